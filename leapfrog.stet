@@ -2,8 +2,17 @@
 
 pub module
 
+import ./src/errors
+import ./src/mechanics
 import ./src/scheme
+
+pub type System = mechanics.System
+pub type Force = mechanics.Force
+pub type Potential = mechanics.Potential
+pub type State = mechanics.State
 
 pub type Scheme = scheme.Scheme
 pub type Stage = scheme.Stage
+
+pub type InputError = errors.InputError
 pub type SchemeError = scheme.SchemeError

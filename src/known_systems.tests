@@ -1,0 +1,43 @@
+// Systems whose motion is known, for the other tests.
+
+import ./mechanics { State, System }
+
+pub fn spring_energy(positions: [F64], stiffness: F64) -> F64 {
+  positions.sum(x => stiffness * x * x / 2.0)
+}
+
+pub fn spring_force(positions: [F64], edit forces: [F64], stiffness: F64) {
+  for at, x in positions { forces[at] -= stiffness * x }
+}
+
+// Each mass is on a spring of its own.
+pub fn springs(masses: [F64], stiffness: F64) -> System {
+  System.new(masses, spring_energy(_, stiffness), spring_force(_, _, stiffness))
+}
+
+pub fn point(position: F64, momentum: F64) -> State {
+  State { positions: [position], momenta: [momentum] }
+}
+
+fn gravity_energy(positions: [F64]) -> F64 { -1.0 / positions[0].hypot(positions[1]) }
+
+fn gravity_force(positions: [F64], edit forces: [F64]) {
+  cube = positions[0].hypot(positions[1]).powi(3)
+  for at, x in positions { forces[at] = -x / cube }
+}
+
+// A planet in a plane, around a fixed sun.
+pub fn kepler() -> System { System.new([1.0, 1.0], gravity_energy, gravity_force) }
+
+// The start of an orbit whose period is 2 pi, and whose energy is -1/2.
+pub fn perihelion(eccentricity: F64) -> State {
+  speed = ((1.0 + eccentricity) / (1.0 - eccentricity)).sqrt()
+  State { positions: [1.0 - eccentricity, 0.0], momenta: [0.0, speed] }
+}
+
+pub fn distance(a: State, b: State) -> F64 {
+  others = b.positions + b.momenta
+  var total = 0.0
+  for at, value in a.positions + a.momenta { total = total.hypot(value - others[at]) }
+  total
+}

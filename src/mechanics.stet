@@ -1,0 +1,41 @@
+// What moves: masses, the forces on them, and their state.
+
+import ./errors { InputError }
+
+// Writes the force on each coordinate, given the positions. The forces start out as zeros, so it
+// may either assign them or add to them.
+//
+// It's a stored function and not a closure, because then it can't remember anything or use a port.
+// Running backward relies on getting the same forces at the same positions.
+pub type Force = fn(positions: [F64], edit forces: [F64])
+
+// Returns the potential energy of all the forces, given the positions.
+pub type Potential = fn(positions: [F64]) -> F64
+
+// A position and a momentum for each coordinate. A body in space has three coordinates.
+pub data State { positions: List<F64>, momenta: List<F64> }
+
+// Masses and the forces on them.
+pub type System { pub readonly masses: List<F64>, potential: Potential, internal force: Force }
+
+// Takes a mass for each coordinate, so a body in space has its mass listed three times.
+pub fn System.new(masses: [F64], take potential: Potential, take force: Force) -> System
+    fails InputError {
+  if masses.find_where(mass => not is_positive(mass)) is some(coordinate) {
+    fail :bad_mass(coordinate)
+  }
+
+  System { masses, potential, force }
+}
+
+// Returns the kinetic energy plus the potential energy.
+pub fn System.energy(self, state: State) -> F64 {
+  require state.positions.size == @masses.size, state.momenta.size == @masses.size
+
+  var twice_kinetic = 0.0
+  for at, momentum in state.momenta { twice_kinetic += momentum * (momentum / @masses[at]) }
+  twice_kinetic / 2.0 + @potential(state.positions)
+}
+
+// Whether a number can be a mass, a unit or a span. Infinity and NaN can't.
+pub fn is_positive(value: F64) -> Bool { value > 0.0 and value.is_finite() }
