@@ -3,6 +3,7 @@
 pub module
 
 import ./src/errors
+import ./src/integrator
 import ./src/mechanics
 import ./src/scheme
 
@@ -14,5 +15,9 @@ pub type State = mechanics.State
 pub type Scheme = scheme.Scheme
 pub type Stage = scheme.Stage
 
+pub type Integrator = integrator.Integrator
+
 pub type InputError = errors.InputError
 pub type SchemeError = scheme.SchemeError
+pub type Breakdown = errors.Breakdown
+pub type Cause = errors.Cause

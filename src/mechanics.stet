@@ -15,6 +15,12 @@ pub type Potential = fn(positions: [F64]) -> F64
 // A position and a momentum for each coordinate. A body in space has three coordinates.
 pub data State { positions: List<F64>, momenta: List<F64> }
 
+pub fn State.is_finite(self) -> Bool {
+  claim result == every value in @positions + @momenta { value.is_finite() }
+
+  @positions.all(value => value.is_finite()) and @momenta.all(value => value.is_finite())
+}
+
 // Masses and the forces on them.
 pub type System { pub readonly masses: List<F64>, potential: Potential, internal force: Force }
 

@@ -1,0 +1,50 @@
+// Steps a state in floating point.
+
+import ./errors { Cause, InputError }
+import ./force_cache { ForceCache }
+import ./mechanics { State, System }
+import ./motion { Motion }
+import ./plan { Plan }
+
+pub type FloatMotion { pub readonly state: State, cache: ForceCache }
+
+pub fn FloatMotion.new(system: System, take start: State) -> FloatMotion fails InputError {
+  size = system.masses.size
+  if start.positions.size != size or start.momenta.size != size { fail :wrong_size }
+  if not start.is_finite() { fail :state_not_finite }
+  FloatMotion { state: start, cache: ForceCache(size) }
+}
+
+pub FloatMotion is Motion {
+  fn step(edit self, plan: Plan) fails Cause {
+    claim if succeeds { @state.is_finite() }
+
+    for update in plan.updates {
+      match update {
+        :drift(time) => {
+          drift(edit @state.positions, @state.momenta, plan.system.masses, time)
+          @cache.expire()
+        }
+        :kick(time) => {
+          @cache.refresh(plan.system.force, @state.positions)
+          kick(edit @state.momenta, @cache.forces, time)
+        }
+      }
+    }
+
+    // Nothing that's added to a NaN or an infinity makes it finite, so once a step is enough.
+    if not @state.is_finite() { fail :not_finite }
+  }
+}
+
+fn drift(edit positions: [F64], momenta: [F64], masses: [F64], time: F64) {
+  require momenta.size == positions.size, masses.size == positions.size
+
+  for at in 0..positions.size { positions[at] += momenta[at] * (time / masses[at]) }
+}
+
+fn kick(edit momenta: [F64], forces: [F64], time: F64) {
+  require forces.size == momenta.size
+
+  for at in 0..momenta.size { momenta[at] += forces[at] * time }
+}

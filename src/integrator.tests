@@ -1,0 +1,62 @@
+import math { tau }
+import ./known_systems { distance, kepler, perihelion, point, springs }
+
+test "one leapfrog step matches a step worked by hand" {
+  // The momentum goes from 4 to 3, the position from 1 to 1.75, and the momentum on to 1.25.
+  integrator = Integrator(springs([2.0], 4.0), Scheme.leapfrog(), 0.5)
+  expect integrator.advance(point(1.0, 4.0), 1) == point(1.75, 1.25)
+  expect integrator.advance(point(1.0, 4.0), 0) == point(1.0, 4.0)
+}
+
+test "each mass swings at its own frequency" {
+  integrator = Integrator(springs([1.0, 4.0], 1.0), Scheme.yoshida6(), 0.01)
+  end = integrator.advance(State { positions: [1.0, 1.0], momenta: [0.0, 0.0] }, 200)
+  exact = State {
+    positions: [F64(2).cos(), F64(1).cos()],
+    momenta: [-F64(2).sin(), -2.0 * F64(1).sin()],
+  }
+
+  expect distance(end, exact) < 1e-12
+}
+
+fn error_after_one_orbit(scheme: Scheme, steps: Size) -> F64 {
+  start = perihelion(0.3)
+  distance(Integrator(kepler(), scheme, tau / F64(steps)).advance(start, steps), start)
+}
+
+test "halving the step shrinks the error by each scheme's order" {
+  (scheme, order, steps) = each(
+    (Scheme.leapfrog(), 2.0, 200),
+    (Scheme.new([:drift(0.5), :kick(1.0), :drift(0.5)]), 2.0, 200),
+    (Scheme.yoshida4(), 4.0, 200),
+    (Scheme.suzuki4(), 4.0, 200),
+    (Scheme.yoshida6(), 6.0, 200),
+    (Scheme.kahan_li8(), 8.0, 40),
+  )
+
+  ratio = error_after_one_orbit(scheme, steps) / error_after_one_orbit(scheme, 2 * steps)
+  expect ratio.log2().is_near(order, 0.1)
+}
+
+test "a negative step retraces a run, apart from rounding" {
+  end = Integrator(kepler(), Scheme.yoshida4(), 0.1).advance(perihelion(0.5), 100)
+  back = Integrator(kepler(), Scheme.yoshida4(), -0.1).advance(end, 100)
+  expect distance(back, perihelion(0.5)) < 1e-11
+}
+
+test "a step has to be finite, and can't be 0" {
+  step = each(0.0, F64.nan(), F64.infinity())
+  expect Integrator(kepler(), Scheme.leapfrog(), step) fails :bad_step
+}
+
+test "a state has to fit the system, and be finite" {
+  integrator = Integrator(springs([1.0], 1.0), Scheme.leapfrog(), 0.1)
+  expect integrator.advance(State { positions: [1.0], momenta: [] }, 1) fails :wrong_size
+  expect integrator.advance(State { positions: [], momenta: [1.0] }, 1) fails :wrong_size
+  expect integrator.advance(point(F64.nan(), 0.0), 0) fails :state_not_finite
+}
+
+test "a run that blows up says at which step" {
+  coasting = Integrator(springs([1.0], 0.0), Scheme.leapfrog(), 1.0)
+  expect coasting.advance(point(0.0, 5e307), 9) fails Breakdown { step: 4, cause: :not_finite }
+}
