@@ -11,6 +11,7 @@ pub type System = mechanics.System
 pub type Force = mechanics.Force
 pub type Potential = mechanics.Potential
 pub type State = mechanics.State
+pub type Count = mechanics.Count
 
 pub type Scheme = scheme.Scheme
 pub type Stage = scheme.Stage

@@ -2,17 +2,17 @@
 
 import ./errors { Cause, InputError }
 import ./force_cache { ForceCache }
-import ./mechanics { State, System }
+import ./mechanics { State }
 import ./motion { Motion }
 import ./plan { Plan }
 
-pub type FloatMotion { pub readonly state: State, cache: ForceCache }
+pub type FloatMotion { pub readonly state: State, slow: ForceCache, fast: ForceCache }
 
-pub fn FloatMotion.new(system: System, take start: State) -> FloatMotion fails InputError {
-  size = system.masses.size
+pub fn FloatMotion.new(plan: Plan, take start: State) -> FloatMotion fails InputError {
+  size = plan.masses.size
   if start.positions.size != size or start.momenta.size != size { fail :wrong_size }
   if not start.is_finite() { fail :state_not_finite }
-  FloatMotion { state: start, cache: ForceCache(size) }
+  FloatMotion { state: start, slow: ForceCache(size), fast: ForceCache(size) }
 }
 
 pub FloatMotion is Motion {
@@ -22,12 +22,17 @@ pub FloatMotion is Motion {
     for update in plan.updates {
       match update {
         :drift(time) => {
-          drift(edit @state.positions, @state.momenta, plan.system.masses, time)
-          @cache.expire()
+          drift(edit @state.positions, @state.momenta, plan.masses, time)
+          @slow.expire()
+          @fast.expire()
         }
-        :kick(time) => {
-          @cache.refresh(plan.system.force, @state.positions)
-          kick(edit @state.momenta, @cache.forces, time)
+        :slow_kick(time) => {
+          @slow.refresh(plan.slow, @state.positions)
+          kick(edit @state.momenta, @slow.forces, time)
+        }
+        :fast_kick(time) => {
+          @fast.refresh(plan.fast, @state.positions)
+          kick(edit @state.momenta, @fast.forces, time)
         }
       }
     }

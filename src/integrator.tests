@@ -1,5 +1,5 @@
 import math { tau }
-import ./known_systems { distance, kepler, perihelion, point, springs }
+import ./known_systems { distance, kepler, perihelion, point, springs, two_springs }
 
 test "one leapfrog step matches a step worked by hand" {
   // The momentum goes from 4 to 3, the position from 1 to 1.75, and the momentum on to 1.25.
@@ -35,6 +35,36 @@ test "halving the step shrinks the error by each scheme's order" {
   )
 
   ratio = error_after_one_orbit(scheme, steps) / error_after_one_orbit(scheme, 2 * steps)
+  expect ratio.log2().is_near(order, 0.1)
+}
+
+fn stiff_spring_error(system: System, scheme: Scheme, steps: Size) -> F64 {
+  end = Integrator(system, scheme, 1.0 / F64(steps)).advance(point(1.0, 0.0), steps)
+  distance(end, point(F64(20).cos(), -20.0 * F64(20).sin()))
+}
+
+test "splitting follows a stiff spring at a step where the whole force is unstable" {
+  expect stiff_spring_error(springs([1.0], 400.0), Scheme.leapfrog(), 9) > 1000.0
+
+  // Many substeps approach the stiff spring's exact swing, between half kicks of the soft one.
+  (step, frequency) = (1.0 / 9.0, F64(399).sqrt())
+  (sin, cos) = ((frequency * step).sin(), (frequency * step).cos())
+  var x = 1.0, p = 0.0
+  for _ in 0..9 {
+    p -= x * step / 2.0
+    (x, p) = (x * cos + p * sin / frequency, p * cos - x * sin * frequency)
+    p -= x * step / 2.0
+  }
+
+  split = Integrator(two_springs(100, Scheme.yoshida6()), Scheme.leapfrog(), step)
+  expect distance(split.advance(point(1.0, 0.0), 9), point(x, p)) < 1e-9
+}
+
+test "a split system keeps its scheme's order" {
+  (scheme, order) =
+    each((Scheme.leapfrog(), 2.0), (Scheme.yoshida4(), 4.0), (Scheme.yoshida6(), 6.0))
+  system = two_springs(3)
+  ratio = stiff_spring_error(system, scheme, 100) / stiff_spring_error(system, scheme, 200)
   expect ratio.log2().is_near(order, 0.1)
 }
 

@@ -1,6 +1,7 @@
 // Systems whose motion is known, for the other tests.
 
-import ./mechanics { State, System }
+import ./mechanics { Count, State, System }
+import ./scheme { Scheme }
 
 pub fn spring_energy(positions: [F64], stiffness: F64) -> F64 {
   positions.sum(x => stiffness * x * x / 2.0)
@@ -13,6 +14,12 @@ pub fn spring_force(positions: [F64], edit forces: [F64], stiffness: F64) {
 // Each mass is on a spring of its own.
 pub fn springs(masses: [F64], stiffness: F64) -> System {
   System.new(masses, spring_energy(_, stiffness), spring_force(_, _, stiffness))
+}
+
+// A unit mass on a soft spring and a stiff one, which together swing at 20 radians a unit of time.
+pub fn two_springs(substeps: Count, fast_scheme: Scheme = Scheme.leapfrog()) -> System {
+  (soft, stiff) = (spring_force(_, _, 1.0), spring_force(_, _, 399.0))
+  System.split([1.0], spring_energy(_, 400.0), soft, stiff, substeps, fast_scheme)
 }
 
 pub fn point(position: F64, momentum: F64) -> State {

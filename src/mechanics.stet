@@ -1,6 +1,7 @@
 // What moves: masses, the forces on them, and their state.
 
 import ./errors { InputError }
+import ./scheme { Scheme }
 
 // Writes the force on each coordinate, given the positions. The forces start out as zeros, so it
 // may either assign them or add to them.
@@ -21,8 +22,17 @@ pub fn State.is_finite(self) -> Bool {
   @positions.all(value => value.is_finite()) and @momenta.all(value => value.is_finite())
 }
 
-// Masses and the forces on them.
-pub type System { pub readonly masses: List<F64>, potential: Potential, internal force: Force }
+pub type Count = Size where it >= 1
+
+internal data FastPart { force: Force, substeps: Count, scheme: Scheme }
+
+// Masses and the forces on them. Unless it's split, all of its force counts as slow.
+pub type System {
+  pub readonly masses: List<F64>,
+  potential: Potential,
+  internal slow: Force,
+  internal fast: FastPart?,
+}
 
 // Takes a mass for each coordinate, so a body in space has its mass listed three times.
 pub fn System.new(masses: [F64], take potential: Potential, take force: Force) -> System
@@ -31,7 +41,24 @@ pub fn System.new(masses: [F64], take potential: Potential, take force: Force) -
     fail :bad_mass(coordinate)
   }
 
-  System { masses, potential, force }
+  System { masses, potential, slow: force, fast: none }
+}
+
+// Makes a system whose force is the sum of two parts, so that a costly part that changes slowly is
+// evaluated less often than a cheap one that changes fast. The potential is that of both parts.
+//
+// A scheme's kicks then use only the slow part. Each of its drifts becomes `substeps` steps of
+// `fast_scheme` under the fast part, which is known as r-RESPA, or the impulse method.
+pub fn System.split(
+  masses: [F64],
+  take potential: Potential,
+  take slow: Force,
+  take fast: Force,
+  substeps: Count,
+  take fast_scheme: Scheme = Scheme.leapfrog(),
+) -> System fails InputError {
+  fast_part = FastPart { force: fast, substeps, scheme: fast_scheme }
+  System { ..System.new(masses, potential, slow), fast: fast_part }
 }
 
 // Returns the kinetic energy plus the potential energy.

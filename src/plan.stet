@@ -1,21 +1,41 @@
 // Turns a scheme and a step size into the updates that make one step.
 
-import ./mechanics { System }
+import ./mechanics { Force, System }
 import ./scheme { Scheme }
 
 // An update, and the time that it covers.
-pub type Update = drift(F64) | kick(F64)
+pub type Update = drift(F64) | slow_kick(F64) | fast_kick(F64)
 
-pub data Plan { system: System, updates: List<Update> }
+// All that it takes to make a step.
+pub data Plan { masses: List<F64>, slow: Force, fast: Force, updates: List<Update> }
 
-pub fn Plan.new(take system: System, scheme: Scheme, step: F64) -> Plan {
+pub fn Plan.new(system: System, scheme: Scheme, step: F64) -> Plan {
   var updates = List<Update>()
   for stage in scheme.stages {
     match stage {
-      :drift(weight) => updates.push(:drift(weight * step))
-      :kick(weight) => updates.push(:kick(weight * step))
+      :drift(weight) => updates.append(between_slow_kicks(system, weight * step))
+      :kick(weight) => updates.push(:slow_kick(weight * step))
     }
   }
 
-  Plan { system, updates }
+  Plan { masses: system.masses, slow: system.slow, fast: system.fast?.force else no_force, updates }
 }
+
+fn between_slow_kicks(system: System, time: F64) -> List<Update> {
+  fast = system.fast else return [:drift(time)]
+  substep = time / F64(fast.substeps)
+  var updates = List<Update>()
+  for _ in 0..fast.substeps {
+    for stage in fast.scheme.stages {
+      match stage {
+        :drift(weight) => updates.push(:drift(weight * substep))
+        :kick(weight) => updates.push(:fast_kick(weight * substep))
+      }
+    }
+  }
+
+  updates
+}
+
+// The fast part of a system that isn't split.
+fn no_force(_positions: [F64], edit _forces: [F64]) {}
