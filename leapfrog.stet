@@ -2,6 +2,7 @@
 
 pub module
 
+import ./src/energy
 import ./src/errors
 import ./src/integrator
 import ./src/mechanics
@@ -17,6 +18,7 @@ pub type Scheme = scheme.Scheme
 pub type Stage = scheme.Stage
 
 pub type Integrator = integrator.Integrator
+pub type EnergyReport = energy.EnergyReport
 
 pub type InputError = errors.InputError
 pub type SchemeError = scheme.SchemeError
