@@ -18,6 +18,8 @@ pub type Scheme = scheme.Scheme
 pub type Stage = scheme.Stage
 
 pub type Integrator = integrator.Integrator
+pub type Run<S: Owned> = integrator.Run<S>
+pub type Sample<S: Owned> = integrator.Sample<S>
 pub type EnergyReport = energy.EnergyReport
 
 pub type InputError = errors.InputError

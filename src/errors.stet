@@ -14,7 +14,7 @@ pub InputError is Shown {
   }
 }
 
-// A run couldn't go on. Steps are counted from 1.
+// A run couldn't go on. Steps are counted from 1, and 0 means the starting state.
 pub data Breakdown { step: Size, cause: Cause }
 
 pub type Cause = not_finite

@@ -2,7 +2,7 @@
 
 import ./errors { Cause, InputError }
 import ./force_cache { ForceCache }
-import ./mechanics { State }
+import ./mechanics { State, System }
 import ./motion { Motion }
 import ./plan { Plan }
 
@@ -16,6 +16,11 @@ pub fn FloatMotion.new(plan: Plan, take start: State) -> FloatMotion fails Input
 }
 
 pub FloatMotion is Motion {
+  Snapshot = State
+
+  fn snapshot(self) -> State { @state }
+  fn energy(self, system: System) -> F64 { system.energy(@state) }
+
   fn step(edit self, plan: Plan) fails Cause {
     claim if succeeds { @state.is_finite() }
 

@@ -1,11 +1,17 @@
 // Runs a system with a scheme and a fixed step.
 
+import ./energy { EnergyMeter, EnergyReport }
 import ./errors { Breakdown, InputError }
 import ./float_motion { FloatMotion }
-import ./mechanics { State, System }
+import ./mechanics { Count, State, System }
 import ./motion { Motion }
 import ./plan { Plan }
 import ./scheme { Scheme }
+
+// The state after some number of steps. Time is counted from the start of the run.
+pub data Sample<S: Owned> { step: Size, time: F64, state: S, energy: F64 }
+
+pub data Run<S: Owned> { samples: List<Sample<S>>, end: S, energy: EnergyReport }
 
 // A system, a scheme and a step. It holds no state, so one can serve any number of runs.
 pub type Integrator { pub readonly step: F64, system: System, plan: Plan }
@@ -24,4 +30,49 @@ pub fn Integrator.advance(self, start: State, steps: Size) -> State fails InputE
   var motion = FloatMotion(@plan, start)
   motion.advance(@plan, steps)
   motion.state
+}
+
+// Takes some steps in floating point. It samples the first state, the last, and one every
+// `sample_every` steps.
+pub fn Integrator.run(self, start: State, steps: Size, sample_every: Count) -> Run<State>
+    fails InputError | Breakdown {
+  claim if succeeds { result.end.is_finite() and result.energy.is_finite() }
+  claim if succeeds {
+    every sample in result.samples { sample.state.is_finite() and sample.energy.is_finite() }
+  }
+
+  @record(FloatMotion(@plan, start), steps, sample_every)
+}
+
+// The energy is measured at every step and not just at the samples, since samples that are a whole
+// orbit apart would miss the wobble altogether.
+fn Integrator.record<M: Motion>(
+  self,
+  take start: M,
+  steps: Size,
+  sample_every: Count,
+) -> Run<M.Snapshot> fails Breakdown {
+  var motion = take start
+  initial = @finite_energy(motion, 0)
+  var meter = EnergyMeter(initial), samples = List<Sample<M.Snapshot>>()
+  samples.push(Sample { step: 0, time: 0.0, state: motion.snapshot(), energy: initial })
+
+  for step in 1..=steps {
+    motion.step(@plan) catch cause { fail Breakdown { step, cause } }
+    energy = @finite_energy(motion, step)
+    meter.record(step, energy)
+    if step % sample_every == 0 or step == steps {
+      samples.push(Sample { step, time: F64(step) * @step, state: motion.snapshot(), energy })
+    }
+  }
+
+  report = meter.report()
+  if not report.is_finite() { fail Breakdown { step: steps, cause: :not_finite } }
+  Run { samples, end: motion.snapshot(), energy: report }
+}
+
+fn Integrator.finite_energy(self, motion: any Motion, step: Size) -> F64 fails Breakdown {
+  energy = motion.energy(@system)
+  if not energy.is_finite() { fail Breakdown { step, cause: :not_finite } }
+  energy
 }

@@ -1,5 +1,7 @@
 import math { tau }
-import ./known_systems { distance, kepler, perihelion, point, springs, two_springs }
+import ./known_systems {
+  distance, kepler, perihelion, point, spring_energy, spring_force, springs, two_springs,
+}
 
 test "one leapfrog step matches a step worked by hand" {
   // The momentum goes from 4 to 3, the position from 1 to 1.75, and the momentum on to 1.25.
@@ -89,4 +91,64 @@ test "a state has to fit the system, and be finite" {
 test "a run that blows up says at which step" {
   coasting = Integrator(springs([1.0], 0.0), Scheme.leapfrog(), 1.0)
   expect coasting.advance(point(0.0, 5e307), 9) fails Breakdown { step: 4, cause: :not_finite }
+}
+
+test "a run samples its start, its end and each interval" (steps: u8, sample_every: Count) {
+  system = springs([2.0], 3.0)
+  (integrator, start) = (Integrator(system, Scheme.yoshida4(), 0.25), point(1.0, 0.5))
+  run = integrator.run(start, steps, sample_every)
+
+  var expected = List<Sample<State>>(), state = start
+  for step in 0..=Int(steps) {
+    if step > 0 { state = integrator.advance(state, 1) }
+    if step == steps or step / sample_every * sample_every == step {
+      expected.push(Sample { step, time: F64(step) / 4.0, state, energy: system.energy(state) })
+    }
+  }
+
+  expect run.samples == expected and run.end == state
+  expect run.energy == integrator.run(start, steps, 1).energy
+}
+
+test "a spring's energy wobbles by just what theory says" {
+  // From rest, leapfrog's energy falls by h^2 / 8 times the square of a sine.
+  depth = 0.1 * 0.1 / 8.0
+  integrator = Integrator(springs([1.0], 1.0), Scheme.leapfrog(), 0.1)
+  report = integrator.run(point(1.0, 0.0), 20_000, 20_000).energy
+  expect report.initial == 0.5 and report.largest_error.is_near(depth, 1e-9)
+  expect report.wobble.is_near(depth / F64(8).sqrt(), depth / 1000.0)
+  expect report.drift.abs() < depth / 100.0
+}
+
+test "five hundred orbits neither gain nor lose energy" {
+  integrator = Integrator(kepler(), Scheme.leapfrog(), tau / 200.0)
+  long = integrator.run(perihelion(0.5), 100_000, 100_000).energy
+  short = integrator.run(perihelion(0.5), 400, 400).energy
+  expect not long.is_drifting() and long.largest_error < 1.01 * short.largest_error
+}
+
+// A spring, and a slight push around the origin, which no potential can stand for.
+fn whirlpool(positions: [F64], edit forces: [F64]) {
+  forces[0] = -positions[0] - 1e-5 * positions[1]
+  forces[1] = -positions[1] + 1e-5 * positions[0]
+}
+
+test "a force that feeds energy in is reported as drift" {
+  system = System.new([1.0, 1.0], spring_energy(_, 1.0), whirlpool)
+  report = Integrator(system, Scheme.yoshida4(), 0.1).run(perihelion(0.0), 1000, 1000).energy
+  expect report.is_drifting() and report.drift.is_near(1e-3, 1e-5)
+}
+
+fn logarithm(positions: [F64]) -> F64 { positions[0].ln() }
+fn cliff(positions: [F64]) -> F64 { F64.max_value().copysign(positions[0]) }
+
+test "an energy that isn't finite is an error, even between samples" {
+  coasting = Integrator(System([1.0], logarithm, spring_force(_, _, 0.0)), Scheme.leapfrog(), 1.0)
+  expect coasting.run(point(3.0, -1.0), 9, 9) fails Breakdown { step: 3, cause: :not_finite }
+  expect coasting.run(point(-3.0, 0.0), 9, 9) fails Breakdown { step: 0, cause: :not_finite }
+}
+
+test "a change in energy that's too large for a float is an error" {
+  coasting = Integrator(System([1.0], cliff, spring_force(_, _, 0.0)), Scheme.leapfrog(), 1.0)
+  expect coasting.run(point(2.5, -1.0), 9, 9) fails Breakdown { step: 9, cause: :not_finite }
 }
