@@ -4,6 +4,7 @@ pub module
 
 import ./src/energy
 import ./src/errors
+import ./src/grid
 import ./src/integrator
 import ./src/mechanics
 import ./src/scheme
@@ -21,6 +22,9 @@ pub type Integrator = integrator.Integrator
 pub type Run<S: Owned> = integrator.Run<S>
 pub type Sample<S: Owned> = integrator.Sample<S>
 pub type EnergyReport = energy.EnergyReport
+
+pub type Grid = grid.Grid
+pub type IntState = grid.IntState
 
 pub type InputError = errors.InputError
 pub type SchemeError = scheme.SchemeError

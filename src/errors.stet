@@ -1,7 +1,13 @@
 // The failures that several modules share.
 
 // An argument that can't be used.
-pub type InputError = bad_mass(Size) | bad_step | wrong_size | state_not_finite
+pub type InputError =
+  | bad_mass(Size)
+  | bad_step
+  | wrong_size
+  | state_not_finite
+  | bad_unit
+  | outside_grid
 
 pub InputError is Shown {
   fn text(self) -> Text {
@@ -10,6 +16,8 @@ pub InputError is Shown {
       :bad_step => "the step has to be finite, and can't be 0"
       :wrong_size => "a state needs one position and one momentum for each mass"
       :state_not_finite => "the state has a number that isn't finite"
+      :bad_unit => "a grid's units have to be positive, and 2^63 of them have to fit in a float"
+      :outside_grid => "the state overflows 64 bits on this grid, so use larger units"
     }
   }
 }
