@@ -5,6 +5,7 @@ pub module
 import ./src/energy
 import ./src/errors
 import ./src/grid
+import ./src/int_motion
 import ./src/integrator
 import ./src/mechanics
 import ./src/scheme
@@ -25,6 +26,7 @@ pub type EnergyReport = energy.EnergyReport
 
 pub type Grid = grid.Grid
 pub type IntState = grid.IntState
+pub type Direction = int_motion.Direction
 
 pub type InputError = errors.InputError
 pub type SchemeError = scheme.SchemeError

@@ -25,12 +25,13 @@ pub InputError is Shown {
 // A run couldn't go on. Steps are counted from 1, and 0 means the starting state.
 pub data Breakdown { step: Size, cause: Cause }
 
-pub type Cause = not_finite
+pub type Cause = not_finite | overflow
 
 pub Breakdown is Shown {
   fn text(self) -> Text {
     match @cause {
       :not_finite => "a number became infinite or NaN at step {@step}"
+      :overflow => "a position or a momentum overflowed 64 bits at step {@step}"
     }
   }
 }

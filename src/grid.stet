@@ -40,7 +40,9 @@ fn to_counts(values: [F64], unit: F64) -> List<Int> fails InputError {
   values.map(value => nearest_int(value / unit) else fail InputError.outside_grid)
 }
 
-fn to_values(counts: [Int], unit: F64) -> List<F64> { counts.map(count => F64(count) * unit) }
+internal fn to_values(counts: [Int], unit: F64) -> List<F64> {
+  counts.map(count => F64(count) * unit)
+}
 
 // Halves round away from 0, so that opposite amounts round to opposite integers.
 internal fn nearest_int(amount: F64) -> Int? { amount.round().to_int() }

@@ -3,6 +3,8 @@
 import ./energy { EnergyMeter, EnergyReport }
 import ./errors { Breakdown, InputError }
 import ./float_motion { FloatMotion }
+import ./grid { IntState }
+import ./int_motion { Direction, IntMotion }
 import ./mechanics { Count, State, System }
 import ./motion { Motion }
 import ./plan { Plan }
@@ -41,7 +43,31 @@ pub fn Integrator.run(self, start: State, steps: Size, sample_every: Count) -> R
     every sample in result.samples { sample.state.is_finite() and sample.energy.is_finite() }
   }
 
-  @record(FloatMotion(@plan, start), steps, sample_every)
+  @record(FloatMotion(@plan, start), @step, steps, sample_every)
+}
+
+// Like `advance`, in integer form. As many steps in the other direction return exactly to `start`.
+pub fn Integrator.advance_int(
+  self,
+  start: IntState,
+  steps: Size,
+  direction: Direction = :forward,
+) -> IntState fails InputError | Breakdown {
+  var motion = IntMotion(@plan, start, direction)
+  motion.advance(@plan, steps)
+  motion.state
+}
+
+// Like `run`, in integer form. Going backward, the samples' times count down from 0.
+pub fn Integrator.run_int(
+  self,
+  start: IntState,
+  steps: Size,
+  sample_every: Count,
+  direction: Direction = :forward,
+) -> Run<IntState> fails InputError | Breakdown {
+  step_time = if direction is :forward { @step } else { -@step }
+  @record(IntMotion(@plan, start, direction), step_time, steps, sample_every)
 }
 
 // The energy is measured at every step and not just at the samples, since samples that are a whole
@@ -49,6 +75,7 @@ pub fn Integrator.run(self, start: State, steps: Size, sample_every: Count) -> R
 fn Integrator.record<M: Motion>(
   self,
   take start: M,
+  step_time: F64,
   steps: Size,
   sample_every: Count,
 ) -> Run<M.Snapshot> fails Breakdown {
@@ -62,7 +89,7 @@ fn Integrator.record<M: Motion>(
     energy = @finite_energy(motion, step)
     meter.record(step, energy)
     if step % sample_every == 0 or step == steps {
-      samples.push(Sample { step, time: F64(step) * @step, state: motion.snapshot(), energy })
+      samples.push(Sample { step, time: F64(step) * step_time, state: motion.snapshot(), energy })
     }
   }
 

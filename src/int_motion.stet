@@ -1,0 +1,97 @@
+// Steps a state in integers, in a way that can be undone exactly.
+//
+// A drift adds amounts that depend only on the momenta, which it leaves alone. A kick adds amounts
+// that depend only on the positions, which it leaves alone. So the same amounts can be worked out
+// afterward and subtracted, however they were rounded.
+
+import ./errors { Cause, InputError }
+import ./force_cache { ForceCache }
+import ./grid { IntState, nearest_int, to_values }
+import ./mechanics { System }
+import ./motion { Motion }
+import ./plan { Plan, Update }
+
+pub type Direction = forward | backward
+
+pub type IntMotion {
+  pub readonly state: IntState,
+  direction: Direction,
+  // The positions as the force functions see them.
+  float_positions: List<F64>,
+  slow: ForceCache,
+  fast: ForceCache,
+}
+
+pub fn IntMotion.new(plan: Plan, take start: IntState, direction: Direction) -> IntMotion
+    fails InputError {
+  size = plan.masses.size
+  if start.positions.size != size or start.momenta.size != size { fail :wrong_size }
+  float_positions = to_values(start.positions, start.grid.position_unit)
+  IntMotion {
+    state: start,
+    direction,
+    float_positions,
+    slow: ForceCache(size),
+    fast: ForceCache(size),
+  }
+}
+
+pub IntMotion is Motion {
+  Snapshot = IntState
+
+  fn snapshot(self) -> IntState { @state }
+  fn energy(self, system: System) -> F64 { system.energy(@state.to_floats()) }
+
+  fn step(edit self, plan: Plan) fails Cause {
+    for done in 0..plan.updates.size {
+      at = if @direction is :forward { done } else { plan.updates.size - 1 - done }
+      @apply(plan, plan.updates[at])
+    }
+  }
+}
+
+fn IntMotion.apply(edit self, plan: Plan, update: Update) fails Cause {
+  grid = @state.grid
+  match update {
+    :drift(time) => {
+      scale = time * (grid.momentum_unit / grid.position_unit)
+      drift(edit @state.positions, @state.momenta, plan.masses, scale, @direction)
+      for at, count in @state.positions { @float_positions[at] = F64(count) * grid.position_unit }
+      @slow.expire()
+      @fast.expire()
+    }
+    :slow_kick(time) => {
+      @slow.refresh(plan.slow, @float_positions)
+      kick(edit @state.momenta, @slow.forces, time / grid.momentum_unit, @direction)
+    }
+    :fast_kick(time) => {
+      @fast.refresh(plan.fast, @float_positions)
+      kick(edit @state.momenta, @fast.forces, time / grid.momentum_unit, @direction)
+    }
+  }
+}
+
+fn drift(edit positions: [Int], momenta: [Int], masses: [F64], scale: F64, direction: Direction)
+    fails Cause {
+  require momenta.size == positions.size, masses.size == positions.size
+
+  for at in 0..positions.size {
+    positions[at] = shifted(positions[at], F64(momenta[at]) * (scale / masses[at]), direction)
+  }
+}
+
+fn kick(edit momenta: [Int], forces: [F64], scale: F64, direction: Direction) fails Cause {
+  require forces.size == momenta.size
+
+  for at in 0..momenta.size {
+    momenta[at] = shifted(momenta[at], forces[at] * scale, direction)
+  }
+}
+
+// Rounds an amount, and adds it going forward or subtracts it going backward.
+fn shifted(count: Int, amount: F64, direction: Direction) -> Int fails Cause {
+  change = nearest_int(amount)
+    else fail if amount.is_nan() { Cause.not_finite } else { Cause.overflow }
+  moved = if direction is :forward { count.checked_add(change) } else { count.checked_sub(change) }
+  moved else fail :overflow
+}

@@ -1,0 +1,129 @@
+import ./errors { Breakdown }
+import ./grid { Grid }
+import ./integrator { Integrator }
+import ./known_systems { distance, kepler, perihelion, point, spring_energy, springs, two_springs }
+import ./scheme { Scheme }
+
+fn whole(position: Int, momentum: Int) -> IntState {
+  IntState { grid: Grid(1.0, 1.0), positions: [position], momenta: [momentum] }
+}
+
+test "one step matches a step worked by hand" {
+  // The kicks of -2.5 and -4.75 round to -3 and -5, and the drift of 9.25 rounds to 9.
+  integrator = Integrator(springs([2.0], 1.0), Scheme.leapfrog(), 0.5)
+  expect integrator.advance_int(whole(10, 40), 1) == whole(19, 32)
+  expect integrator.advance_int(whole(19, 32), 1, :backward) == whole(10, 40)
+}
+
+test "the integer form follows the same path as floating point" {
+  (system, start) = each(
+    (kepler(), perihelion(0.5)),
+    (springs([3.0], 2.0), point(1.0, 2.0)),
+    (two_springs(4), point(1.0, 0.0)),
+    (two_springs(2, Scheme.new([:drift(0.5), :kick(1.0), :drift(0.5)])), point(1.0, 0.0)),
+  )
+
+  integrator = Integrator(system, Scheme.yoshida4(), 0.05)
+  ints = integrator.run_int(Grid(1e-15, 3e-14).snap(start), 100, 10)
+  floats = integrator.run(start, 100, 10)
+  expect distance(ints.end.to_floats(), floats.end) < 1e-10
+  expect ints.energy.wobble.is_near(floats.energy.wobble, 1e-9)
+}
+
+// Changing a position's last bit changes this force completely, so no error can stay small.
+fn scrambled(positions: [F64], edit forces: [F64], seed: u64) {
+  var hash = seed
+  for x in positions { hash = (hash ^ x.bits()) *% 0x9e37_79b9_7f4a_7c15 }
+  for edit force in forces {
+    hash = (hash ^ (hash >> 31)) *% 0x9e37_79b9_7f4a_7c15
+    force += F64(hash >> 11).ldexp(-52) - 1.0
+  }
+}
+
+data Particle { mass: u8, position: i32, momentum: i32 }
+type FewSteps = Int where 0 <= it <= 20
+
+fn flipped(state: IntState) -> IntState {
+  IntState { ..state, momenta: state.momenta.map(momentum => -momentum) }
+}
+
+test "any run is undone by going back, or by flipping the momenta" (
+  particles: List<Particle>,
+  seed: u64,
+  steps: FewSteps,
+  is_split: Bool,
+  is_far: Bool,
+) {
+  masses = particles.map(particle => 0.1 + F64(particle.mass))
+  (potential, force) = (spring_energy(_, 0.0), scrambled(_, _, seed))
+  system = if is_split {
+    System.split(masses, potential, force, scrambled(_, _, ~seed), 3)
+  } else {
+    System(masses, potential, force)
+  }
+
+  // Far from 0, the integers have more bits than a float can hold.
+  offset = if is_far { 1 << 62 } else { 0 }
+  start = IntState {
+    grid: Grid(1e-9, 7e-8),
+    positions: particles.map(particle => offset + particle.position),
+    momenta: particles.map(particle => Int(particle.momentum)),
+  }
+
+  integrator = Integrator(system, Scheme.yoshida4(), 0.3)
+  end = integrator.advance_int(start, steps)
+  expect integrator.advance_int(end, steps, :backward) == start
+  expect integrator.advance_int(integrator.advance_int(start, steps, :backward), steps) == start
+  expect integrator.advance_int(flipped(end), steps) == flipped(start)
+}
+
+test "a long orbit goes back through the very same samples" {
+  integrator = Integrator(kepler(), Scheme.leapfrog(), 0.125)
+  out = integrator.run_int(Grid(1e-17, 1e-17).snap(perihelion(0.4)), 40_000, 10_000)
+  back = integrator.run_int(out.end, 40_000, 10_000, :backward)
+  expect back.samples.map(sample => sample.state)
+    == out.samples.reversed().map(sample => sample.state)
+  expect back.samples.map(sample => sample.time) == [0.0, -1250.0, -2500.0, -3750.0, -5000.0]
+}
+
+const top = Int.max_value()
+const bottom = Int.min_value()
+
+fn steady(_positions: [F64], edit forces: [F64], force: F64) { forces.fill(force) }
+
+fn pushed(force: F64) -> Integrator {
+  Integrator(System([1.0], spring_energy(_, 0.0), steady(_, _, force)), Scheme.leapfrog(), 1.0)
+}
+
+test "a position can reach either end of the range, and overflows one step later" {
+  (start, direction, end) = each(
+    (whole(top - 3, 1), Direction.forward, top),
+    (whole(top - 3, -1), Direction.backward, top),
+    (whole(bottom + 3, -1), Direction.forward, bottom),
+    (whole(bottom + 3, 1), Direction.backward, bottom),
+  )
+
+  expect pushed(0.0).advance_int(start, 3, direction).positions == [end]
+  expect pushed(0.0).advance_int(start, 9, direction) fails Breakdown { step: 4, cause: :overflow }
+  expect pushed(0.0).run_int(start, 9, 9, direction) fails Breakdown { step: 4, cause: :overflow }
+}
+
+test "a momentum or a kick that doesn't fit is an overflow" {
+  (force, momentum) = each((2.0, top), (-2.0, bottom), (1e30, 0), (F64.infinity(), 0))
+  expect pushed(force).advance_int(whole(0, momentum), 1) fails Breakdown {
+    step: 1,
+    cause: :overflow,
+  }
+}
+
+test "a force that's NaN is an error" {
+  expect pushed(F64.nan()).advance_int(whole(0, 0), 1) fails Breakdown {
+    step: 1,
+    cause: :not_finite,
+  }
+}
+
+test "a state has to fit the system" {
+  expect pushed(0.0).advance_int(IntState { ..whole(0, 0), momenta: [] }, 1) fails :wrong_size
+  expect pushed(0.0).advance_int(IntState { ..whole(0, 0), positions: [] }, 1) fails :wrong_size
+}
