@@ -9,6 +9,7 @@ import ./src/int_motion
 import ./src/integrator
 import ./src/mechanics
 import ./src/scheme
+import ./src/search
 
 pub type System = mechanics.System
 pub type Force = mechanics.Force
@@ -28,7 +29,14 @@ pub type Grid = grid.Grid
 pub type IntState = grid.IntState
 pub type Direction = int_motion.Direction
 
+pub type Search = search.Search
+pub type Tolerance = search.Tolerance
+pub type Choice = search.Choice
+pub type Trial = search.Trial
+pub type Outcome = search.Outcome
+
 pub type InputError = errors.InputError
 pub type SchemeError = scheme.SchemeError
 pub type Breakdown = errors.Breakdown
 pub type Cause = errors.Cause
+pub type NoStepFound = search.NoStepFound

@@ -8,6 +8,12 @@ pub type InputError =
   | state_not_finite
   | bad_unit
   | outside_grid
+  | bad_span
+  | no_steps_to_try
+  | energy_not_finite
+  | bad_tolerance
+  | relative_to_zero
+  | grid_too_coarse
 
 pub InputError is Shown {
   fn text(self) -> Text {
@@ -18,6 +24,12 @@ pub InputError is Shown {
       :state_not_finite => "the state has a number that isn't finite"
       :bad_unit => "a grid's units have to be positive, and 2^63 of them have to fit in a float"
       :outside_grid => "the state overflows 64 bits on this grid, so use larger units"
+      :bad_span => "a span of time has to be positive and finite"
+      :no_steps_to_try => "a search's fewest_steps can't be more than its most_steps"
+      :energy_not_finite => "the starting state's energy isn't finite"
+      :bad_tolerance => "the tolerance has to come to a positive and finite amount of energy"
+      :relative_to_zero => "the starting energy is 0, so the tolerance has to be absolute"
+      :grid_too_coarse => "the step that met the tolerance moves nothing, so use smaller units"
     }
   }
 }

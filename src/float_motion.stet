@@ -8,8 +8,8 @@ import ./plan { Plan }
 
 pub type FloatMotion { pub readonly state: State, slow: ForceCache, fast: ForceCache }
 
-pub fn FloatMotion.new(plan: Plan, take start: State) -> FloatMotion fails InputError {
-  size = plan.masses.size
+pub fn FloatMotion.new(system: System, take start: State) -> FloatMotion fails InputError {
+  size = system.masses.size
   if start.positions.size != size or start.momenta.size != size { fail :wrong_size }
   if not start.is_finite() { fail :state_not_finite }
   FloatMotion { state: start, slow: ForceCache(size), fast: ForceCache(size) }

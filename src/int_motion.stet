@@ -22,9 +22,9 @@ pub type IntMotion {
   fast: ForceCache,
 }
 
-pub fn IntMotion.new(plan: Plan, take start: IntState, direction: Direction) -> IntMotion
+pub fn IntMotion.new(system: System, take start: IntState, direction: Direction) -> IntMotion
     fails InputError {
-  size = plan.masses.size
+  size = system.masses.size
   if start.positions.size != size or start.momenta.size != size { fail :wrong_size }
   float_positions = to_values(start.positions, start.grid.position_unit)
   IntMotion {

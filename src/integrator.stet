@@ -29,7 +29,7 @@ pub fn Integrator.new(take system: System, scheme: Scheme, step: F64) -> Integra
 pub fn Integrator.advance(self, start: State, steps: Size) -> State fails InputError | Breakdown {
   claim if succeeds { result.is_finite() }
 
-  var motion = FloatMotion(@plan, start)
+  var motion = FloatMotion(@system, start)
   motion.advance(@plan, steps)
   motion.state
 }
@@ -43,7 +43,7 @@ pub fn Integrator.run(self, start: State, steps: Size, sample_every: Count) -> R
     every sample in result.samples { sample.state.is_finite() and sample.energy.is_finite() }
   }
 
-  @record(FloatMotion(@plan, start), @step, steps, sample_every)
+  @record(FloatMotion(@system, start), @step, steps, sample_every)
 }
 
 // Like `advance`, in integer form. As many steps in the other direction return exactly to `start`.
@@ -53,7 +53,7 @@ pub fn Integrator.advance_int(
   steps: Size,
   direction: Direction = :forward,
 ) -> IntState fails InputError | Breakdown {
-  var motion = IntMotion(@plan, start, direction)
+  var motion = IntMotion(@system, start, direction)
   motion.advance(@plan, steps)
   motion.state
 }
@@ -67,7 +67,7 @@ pub fn Integrator.run_int(
   direction: Direction = :forward,
 ) -> Run<IntState> fails InputError | Breakdown {
   step_time = if direction is :forward { @step } else { -@step }
-  @record(IntMotion(@plan, start, direction), step_time, steps, sample_every)
+  @record(IntMotion(@system, start, direction), step_time, steps, sample_every)
 }
 
 // The energy is measured at every step and not just at the samples, since samples that are a whole
@@ -85,8 +85,7 @@ fn Integrator.record<M: Motion>(
   samples.push(Sample { step: 0, time: 0.0, state: motion.snapshot(), energy: initial })
 
   for step in 1..=steps {
-    motion.step(@plan) catch cause { fail Breakdown { step, cause } }
-    energy = @finite_energy(motion, step)
+    energy = @measured_step(edit motion, step)
     meter.record(step, energy)
     if step % sample_every == 0 or step == steps {
       samples.push(Sample { step, time: F64(step) * step_time, state: motion.snapshot(), energy })
@@ -98,7 +97,14 @@ fn Integrator.record<M: Motion>(
   Run { samples, end: motion.snapshot(), energy: report }
 }
 
-fn Integrator.finite_energy(self, motion: any Motion, step: Size) -> F64 fails Breakdown {
+// Takes the step with this number, and returns the energy after it.
+internal fn Integrator.measured_step(self, edit motion: any Motion, step: Size) -> F64
+    fails Breakdown {
+  motion.step(@plan) catch cause { fail Breakdown { step, cause } }
+  @finite_energy(motion, step)
+}
+
+internal fn Integrator.finite_energy(self, motion: any Motion, step: Size) -> F64 fails Breakdown {
   energy = motion.energy(@system)
   if not energy.is_finite() { fail Breakdown { step, cause: :not_finite } }
   energy

@@ -1,0 +1,187 @@
+// Picks a fixed step from short trial runs.
+
+import ./errors { Breakdown, InputError }
+import ./float_motion { FloatMotion }
+import ./grid { IntState }
+import ./int_motion { IntMotion }
+import ./integrator { Integrator }
+import ./mechanics { Count, State, System, is_positive }
+import ./motion { Motion }
+import ./scheme { Scheme }
+
+// How many times the search halves the gap between a step that passed and one that failed. Four
+// times leaves them about 6% apart.
+const refinements = 4
+
+// How far the energy may get from where it started: a share of that energy, or an amount.
+pub type Tolerance = relative(F64) | absolute(F64)
+
+// Each trial divides `trial_span` into a whole number of steps, so all cover the same stretch of
+// motion. That should include the hardest part, such as an orbit's closest approach.
+pub data Search {
+  tolerance: Tolerance,
+  trial_span: F64,
+  fewest_steps: Count = 16,
+  most_steps: Count = 1 << 20,
+}
+
+// `met` holds the trial's largest energy error. `exceeded` holds the first one that was over the
+// tolerance, which is where that trial stopped.
+pub type Outcome = met(F64) | exceeded(F64) | broke_down(Breakdown)
+
+pub spec fn Outcome.agrees_with(self, allowed_error: F64) -> Bool {
+  match self {
+    :met(error) => error <= allowed_error
+    :exceeded(error) => error > allowed_error
+    :broke_down(_) => true
+  }
+}
+
+pub data Trial { step: F64, steps: Count, outcome: Outcome }
+
+pub fn Trial.passed(self) -> Bool { @outcome is :met(_) }
+
+// An integrator with the chosen step, the tolerance as an amount of energy, and the trials in the
+// order that they were run.
+pub data Choice { integrator: Integrator, allowed_error: F64, trials: List<Trial> }
+
+// The chosen step met the tolerance in its trial, and each larger one either exceeded it or broke
+// down.
+pub spec fn Choice.is_largest_that_met(self) -> Bool {
+  (every trial in @trials { trial.outcome.agrees_with(@allowed_error) })
+    and (any trial in @trials { trial.outcome is :met(_) and trial.step == @integrator.step })
+    and every trial in @trials {
+      if trial.outcome is :met(_) { trial.step <= @integrator.step }
+    }
+}
+
+pub data NoStepFound { trials: List<Trial> }
+
+pub NoStepFound is Shown {
+  fn text(self) -> Text {
+    "no trial met the energy tolerance, so loosen it, raise most_steps or use a higher order"
+  }
+}
+
+// Picks a step for runs in floating point.
+pub fn Search.choose_step(self, system: System, scheme: Scheme, start: State) -> Choice
+    fails InputError | NoStepFound {
+  claim if succeeds { result.is_largest_that_met() }
+
+  @choose(system, scheme, FloatMotion(system, start))
+}
+
+// Picks a step for runs in integer form. The trials use the state's grid, so its rounding counts.
+pub fn Search.choose_step_int(self, system: System, scheme: Scheme, start: IntState) -> Choice
+    fails InputError | NoStepFound | Breakdown {
+  claim if succeeds { result.is_largest_that_met() }
+
+  choice = @choose(system, scheme, IntMotion(system, start, :forward))
+  if is_frozen(choice.integrator, start) { fail :grid_too_coarse }
+  choice
+}
+
+// If every update rounds to 0, a state that should move stands still, and meets any tolerance.
+fn is_frozen(integrator: Integrator, start: IntState) -> Bool fails InputError | Breakdown {
+  floats = start.to_floats()
+  integrator.advance_int(start, 1) == start and integrator.advance(floats, 1) != floats
+}
+
+fn Search.choose<M: Motion + Copy>(self, system: System, scheme: Scheme, start: M) -> Choice
+    fails InputError | NoStepFound {
+  claim if succeeds { result.is_largest_that_met() }
+  claim if fails NoStepFound { trials } { not trials.any(trial => trial.passed()) }
+
+  if not is_positive(@trial_span) { fail :bad_span }
+  if @fewest_steps > @most_steps { fail :no_steps_to_try }
+  allowed_error = @tolerance.allowed_error(start.energy(system))
+
+  trials = @run_trials(steps => {
+    integrator = Integrator(system, scheme, @trial_span / F64(steps))
+    outcome = judge(integrator, start, steps, allowed_error) catch breakdown {
+      :broke_down(breakdown)
+    }
+
+    Trial { step: integrator.step, steps, outcome }
+  })
+
+  prove every trial in trials {
+    trial.step.is_finite() and trial.outcome.agrees_with(allowed_error)
+  }
+
+  step = largest_passing_step(trials) else fail NoStepFound { trials }
+  Choice { integrator: Integrator(system, scheme, step), allowed_error, trials }
+}
+
+fn Tolerance.allowed_error(self, initial_energy: F64) -> F64 fails InputError {
+  if not initial_energy.is_finite() { fail :energy_not_finite }
+  allowed = match self {
+    :relative(_) if initial_energy == 0.0 => fail :relative_to_zero
+    :relative(share) => share * initial_energy.abs()
+    :absolute(amount) => amount
+  }
+
+  if not is_positive(allowed) { fail :bad_tolerance }
+  allowed
+}
+
+// Doubles the number of steps until a trial passes, and then bisects between that trial and the one
+// before it.
+fn Search.run_trials<E>(self, run_trial: fn(Count) -> Trial fails E) -> List<Trial> fails E {
+  claim if succeeds {
+    every trial in result {
+      any steps: Count { run_trial(steps) returns made and identical(made, trial) }
+    }
+  }
+
+  var trials = List<Trial>(), too_few: Size = @fewest_steps - 1, enough: Count = @fewest_steps
+  loop {
+    decreases @most_steps - enough
+
+    trial = run_trial(enough)
+    trials.push(trial)
+    if trial.passed() { break }
+    if enough >= @most_steps { return trials }
+    (too_few, enough) = (enough, min(2 * enough, @most_steps))
+  }
+
+  for _ in 0..refinements {
+    if enough - too_few <= 1 { break }
+    middle = (too_few + enough) / 2
+    trial = run_trial(middle)
+    trials.push(trial)
+    if trial.passed() { enough = middle } else { too_few = middle }
+  }
+
+  trials
+}
+
+fn judge<M: Motion>(
+  integrator: Integrator,
+  take start: M,
+  steps: Count,
+  allowed_error: F64,
+) -> Outcome fails Breakdown {
+  claim if succeeds and allowed_error > 0.0 { result.agrees_with(allowed_error) }
+
+  var motion = take start, largest = 0.0
+  initial = integrator.finite_energy(motion, 0)
+  for step in 1..=steps {
+    error = (integrator.measured_step(edit motion, step) - initial).abs()
+    if error > allowed_error { return :exceeded(error) }
+    if error > largest { largest = error }
+  }
+
+  :met(largest)
+}
+
+fn largest_passing_step(trials: [Trial]) -> F64? {
+  claim (result is none) == (not trials.any(trial => trial.passed()))
+  claim if result is some(step) and trials.all(trial => trial.step.is_finite()) {
+    (any trial in trials { trial.passed() and trial.step == step }) and every trial in trials {
+      if trial.passed() { trial.step <= step }
+    }
+  }
+
+  trials.filter(trial => trial.passed()).max_by(trial => trial.step)?.step
+}

@@ -1,0 +1,129 @@
+import math { tau }
+import ./grid { Grid }
+import ./known_systems { kepler, perihelion, point, spring_force, springs, two_springs }
+
+// Runs each trial again in full, and checks what was said of it and which one was chosen.
+fn check_choice(choice: Choice, allowed_error: F64, largest_error: fn(Trial) -> F64) {
+  var best = 0.0
+  for trial in choice.trials {
+    error = largest_error(trial)
+    if error <= allowed_error {
+      expect trial.outcome == :met(error)
+      best = max(best, trial.step)
+    } else {
+      expect trial.outcome is :exceeded(first) and allowed_error < first <= error
+    }
+  }
+
+  expect choice.integrator.step == best and choice.allowed_error == allowed_error
+}
+
+test "the chosen step is the largest whose trial met the tolerance" {
+  (system, start) = each((kepler(), perihelion(0.7)), (two_springs(8), point(1.0, 0.0)))
+  (scheme, share) = each((Scheme.leapfrog(), 1e-2), (Scheme.yoshida4(), 1e-5))
+  search = Search { tolerance: :relative(share), trial_span: tau }
+  choice = search.choose_step(system, scheme, start)
+  expect choice.trials.all(trial => trial.step == tau / F64(trial.steps))
+  check_choice(choice, share * system.energy(start).abs(), trial => {
+    Integrator(system, scheme, trial.step).run(start, trial.steps, trial.steps).energy.largest_error
+  })
+}
+
+test "the integer form's trials are run on its grid" {
+  (scheme, start) = (Scheme.yoshida4(), Grid(1e-7, 1e-7).snap(perihelion(0.5)))
+  search = Search { tolerance: :absolute(1e-4), trial_span: tau }
+  choice = search.choose_step_int(kepler(), scheme, start)
+  check_choice(choice, 1e-4, trial => {
+    Integrator(kepler(), scheme, trial.step).run_int(start, trial.steps, 1).energy.largest_error
+  })
+}
+
+fn choose_for_spring(
+  tolerance: Tolerance,
+  trial_span: F64 = tau,
+  start: State = point(1.0, 0.0),
+) -> Choice {
+  Search { tolerance, trial_span }.choose_step(springs([1.0], 1.0), Scheme.leapfrog(), start)
+}
+
+test "a spring's step is just under the largest that theory allows" {
+  // Leapfrog's relative error reaches h^2 / 4.
+  expect 0.0187 < choose_for_spring(:relative(1e-4)).integrator.step <= 0.02
+}
+
+test "a tolerance that can't be met is an error, which lists the trials" {
+  expect choose_for_spring(:relative(1e-30)) fails NoStepFound { trials } and trials.size == 17
+}
+
+test "a search that makes no sense is refused" {
+  bad = each(0.0, -1.0, F64.nan(), F64.infinity())
+  expect choose_for_spring(:relative(bad)) fails :bad_tolerance
+  expect choose_for_spring(:absolute(bad)) fails :bad_tolerance
+  expect choose_for_spring(:absolute(1.0), trial_span: bad) fails :bad_span
+  expect choose_for_spring(:absolute(1.0), start: point(1e200, 0.0)) fails :energy_not_finite
+
+  empty = Search { tolerance: :absolute(1.0), trial_span: 1.0, fewest_steps: 5, most_steps: 4 }
+  expect empty.choose_step(kepler(), Scheme.leapfrog(), perihelion(0.0)) fails :no_steps_to_try
+}
+
+test "a system with no energy needs an absolute tolerance" {
+  expect choose_for_spring(:relative(0.1), start: point(0.0, 0.0)) fails :relative_to_zero
+  expect choose_for_spring(:absolute(0.1), start: point(0.0, 0.0)).integrator.step == tau / 16.0
+}
+
+fn undefined_beyond_two(positions: [F64]) -> F64 {
+  if positions[0].abs() < 2.0 { positions[0].powi(2) / 2.0 } else { F64.nan() }
+}
+
+test "a trial that blows up counts as failed, and the search goes on" {
+  system = System([1.0], undefined_beyond_two, spring_force(_, _, 1.0))
+  search = Search { tolerance: :relative(0.1), trial_span: 100.0 }
+  choice = search.choose_step(system, Scheme.leapfrog(), point(1.0, 0.0))
+  expect choice.trials[0].outcome == :broke_down(Breakdown { step: 1, cause: :not_finite })
+  expect 0.59 < choice.integrator.step < 0.64
+}
+
+test "a step that keeps the energy only by freezing the state is refused" {
+  (spring, grid) = (springs([1.0], 1.0), Grid(0.01, 0.01))
+  search = Search { tolerance: :absolute(1e-9), trial_span: tau }
+  (stretched, resting) = (grid.snap(point(1.0, 0.0)), grid.snap(point(0.0, 0.0)))
+  expect search.choose_step_int(spring, Scheme.leapfrog(), stretched) fails :grid_too_coarse
+  expect search.choose_step_int(spring, Scheme.leapfrog(), resting).trials.size == 1
+}
+
+fn trials_where(fewest_steps: Count, most_steps: Count, passes: fn(Count) -> Bool) -> List<Trial> {
+  search = Search { tolerance: :absolute(1.0), trial_span: 1.0, fewest_steps, most_steps }
+  search.run_trials(steps => {
+    outcome: Outcome = if passes(steps) { :met(0.5) } else { :exceeded(2.0) }
+    Trial { step: 1.0 / F64(steps), steps, outcome }
+  })
+}
+
+fn counts_tried(fewest_steps: Count, most_steps: Count, needed: Count) -> List<Int> {
+  trials_where(fewest_steps, most_steps, steps => steps >= needed).map(trial => trial.steps)
+}
+
+test "the search doubles, and then bisects" {
+  expect counts_tried(16, 1000, 99) == [16, 32, 64, 128, 96, 112, 104, 100]
+}
+
+test "the search tries both of its limits, and nothing beyond them" {
+  expect counts_tried(16, 1000, 1) == [16]
+  expect counts_tried(1, 5, 5) == [1, 2, 4, 5]
+  expect counts_tried(1, 5, 6) == [1, 2, 4, 5]
+}
+
+// Resonances can make a small step fail where a larger one passes.
+test "any pattern of passes gives the largest step that passed" (
+  fewest: u8,
+  extra: u8,
+  pattern: u64,
+) {
+  (low, high) = (Int(fewest) + 1, Int(fewest) + 1 + extra)
+  trials = trials_where(low, high, steps => (pattern >> (steps % 64)) & 1 == 1)
+  expect trials.all(trial => low <= trial.steps <= high)
+  expect Set.of(trials.map(trial => trial.steps)).size == trials.size
+
+  passing = trials.filter(trial => trial.passed()).map(trial => trial.steps)
+  expect largest_passing_step(trials) == passing.min().map(steps => 1.0 / F64(steps))
+}
