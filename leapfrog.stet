@@ -40,3 +40,26 @@ pub type SchemeError = scheme.SchemeError
 pub type Breakdown = errors.Breakdown
 pub type Cause = errors.Cause
 pub type NoStepFound = search.NoStepFound
+
+// The step that was chosen, and the run that used it.
+pub data Integration { choice: Choice, run: Run<State> }
+
+// Chooses a step, and then runs in floating point until `span` has passed. The step is never
+// shortened, so the run may end up to one step late. The samples divide it into at most `intervals`
+// parts, which are equal apart from the last.
+pub fn integrate(
+  system: System,
+  scheme: Scheme,
+  start: State,
+  span: F64,
+  step_search: Search,
+  intervals: Count = 100,
+) -> Integration fails InputError | NoStepFound | Breakdown {
+  claim if succeeds { result.choice.is_largest_that_met() }
+
+  if not mechanics.is_positive(span) { fail :bad_span }
+  choice = step_search.choose_step(system, scheme, start)
+  steps = choice.integrator.steps_to_cover(span)
+  run = choice.integrator.run(start, steps, steps.ceil_div(intervals))
+  Integration { choice, run }
+}

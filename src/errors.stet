@@ -9,6 +9,7 @@ pub type InputError =
   | bad_unit
   | outside_grid
   | bad_span
+  | span_too_long
   | no_steps_to_try
   | energy_not_finite
   | bad_tolerance
@@ -25,6 +26,7 @@ pub InputError is Shown {
       :bad_unit => "a grid's units have to be positive, and 2^63 of them have to fit in a float"
       :outside_grid => "the state overflows 64 bits on this grid, so use larger units"
       :bad_span => "a span of time has to be positive and finite"
+      :span_too_long => "the span takes more steps than can be counted"
       :no_steps_to_try => "a search's fewest_steps can't be more than its most_steps"
       :energy_not_finite => "the starting state's energy isn't finite"
       :bad_tolerance => "the tolerance has to come to a positive and finite amount of energy"

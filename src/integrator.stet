@@ -5,7 +5,7 @@ import ./errors { Breakdown, InputError }
 import ./float_motion { FloatMotion }
 import ./grid { IntState }
 import ./int_motion { Direction, IntMotion }
-import ./mechanics { Count, State, System }
+import ./mechanics { Count, State, System, is_positive }
 import ./motion { Motion }
 import ./plan { Plan }
 import ./scheme { Scheme }
@@ -23,6 +23,17 @@ pub fn Integrator.new(take system: System, scheme: Scheme, step: F64) -> Integra
     fails InputError {
   if step == 0.0 or not step.is_finite() { fail :bad_step }
   Integrator { step, plan: Plan(system, scheme, step), system }
+}
+
+// Returns the fewest steps that last at least as long as `span`.
+pub fn Integrator.steps_to_cover(self, span: F64) -> Count fails InputError {
+  if not is_positive(span) { fail :bad_span }
+
+  // A span that's a whole number of steps mustn't get one more just because the division rounds up.
+  steps = span / @step.abs() * (1.0 - 4.0 * F64.epsilon())
+  if steps <= 1.0 { return 1 }
+  whole = steps.ceil().to_int() else fail :span_too_long
+  Count.of(whole) else fail :span_too_long
 }
 
 // Returns the state after some steps in floating point, and measures nothing on the way.

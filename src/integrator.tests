@@ -152,3 +152,11 @@ test "a change in energy that's too large for a float is an error" {
   coasting = Integrator(System([1.0], cliff, spring_force(_, _, 0.0)), Scheme.leapfrog(), 1.0)
   expect coasting.run(point(2.5, -1.0), 9, 9) fails Breakdown { step: 9, cause: :not_finite }
 }
+
+test "a span is covered by the fewest whole steps" {
+  steps = each(1..200)
+  integrator = Integrator(kepler(), Scheme.leapfrog(), each(tau, -tau) / F64(steps))
+  expect integrator.steps_to_cover(1000.0 * tau) == 1000 * steps
+  expect integrator.steps_to_cover(tau + 1e-9) == steps + 1
+  expect integrator.steps_to_cover(5e-324) == 1
+}

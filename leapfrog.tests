@@ -1,0 +1,26 @@
+import math { tau }
+import ./src/known_systems { distance, kepler, perihelion }
+
+fn orbit_for(span: F64, intervals: Count) -> Integration {
+  one_orbit = Search { tolerance: :relative(1e-8), trial_span: tau }
+  integrate(kepler(), Scheme.yoshida6(), perihelion(0.5), span, one_orbit, intervals)
+}
+
+test "a step that's chosen on one orbit keeps its tolerance for fifty" {
+  run = orbit_for(50.0 * tau, 10).run
+  expect run.energy.largest_error <= 0.5e-8 and not run.energy.is_drifting()
+  expect run.samples.size == 11
+  expect run.samples.all(sample => distance(sample.state, perihelion(0.5)) < 1e-4)
+}
+
+test "a run ends at the first step that reaches the span" {
+  (span, intervals) = (each(0.001, 1.0, 10.0), each(1, 7, 1000))
+  Integration { choice, run } = orbit_for(span, intervals)
+  expect run.samples.last() is some(last) and span <= last.time < span + choice.integrator.step
+  expect run.samples.size <= intervals + 1
+}
+
+test "a span that can't be run is refused" {
+  expect orbit_for(each(0.0, -1.0, F64.nan(), F64.infinity()), 1) fails :bad_span
+  expect orbit_for(each(1e17, 1e300), 1) fails :span_too_long
+}
