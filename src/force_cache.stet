@@ -13,8 +13,34 @@ pub fn ForceCache.new(size: Size) -> ForceCache {
 pub fn ForceCache.expire(edit self) { @is_current = false }
 
 pub fn ForceCache.refresh(edit self, force: Force, positions: [F64]) {
+  claim if (old self).is_for(force, positions) {
+    @is_for(force, positions)
+      and answer_of(force, positions) is some(fresh)
+      and identical(@forces, fresh)
+  }
+
   if @is_current { return }
   @forces.fill(0.0)
+  prove if @forces.size == positions.size { identical(@forces, List.filled(positions.size, 0.0)) }
   force(positions, edit @forces)
   @is_current = true
+}
+
+// Whatever the cache counts as current is what this force gives at these positions.
+pub spec fn ForceCache.is_for(self, force: Force, positions: [F64]) -> Bool {
+  @forces.size == positions.size
+    and if @is_current {
+      answer_of(force, positions) is some(fresh) and identical(@forces, fresh)
+    }
+}
+
+// What a force gives with no cache, or none if it panics or never returns.
+pub spec fn answer_of(force: Force, positions: [F64]) -> List<F64>? {
+  if forces_at(force, positions) returns _ { forces_at(force, positions) } else { none }
+}
+
+fn forces_at(force: Force, positions: [F64]) -> List<F64> {
+  var forces = List.filled(positions.size, 0.0)
+  force(positions, edit forces)
+  forces
 }

@@ -4,10 +4,12 @@
 // that depend only on the positions, which it leaves alone. So the same amounts can be worked out
 // afterward and subtracted, however they were rounded.
 
-import ./errors { Cause, InputError }
-import ./force_cache { ForceCache }
+part int_rules
+
+import ./errors { Breakdown, Cause, InputError }
+import ./force_cache { ForceCache, answer_of }
 import ./grid { IntState, nearest_int, to_values }
-import ./mechanics { System }
+import ./mechanics { Force, System }
 import ./motion { Motion }
 import ./plan { Plan, Update }
 
@@ -42,8 +44,34 @@ pub IntMotion is Motion {
   fn snapshot(self) -> IntState { @state }
   fn energy(self, system: System) -> F64 { system.energy(@state.to_floats()) }
 
+  spec fn is_after(self, plan: Plan, start: IntMotion, steps: Int) -> Bool {
+    if start.is_ready_for(plan) {
+      @is_ready_for(plan)
+        and @direction == start.direction
+        and identical(after_steps(plan, start.state, steps, @direction), some(@state))
+    }
+  }
+
+  spec fn may_break_within(self, plan: Plan, steps: Int) -> Bool {
+    if @is_ready_for(plan) { after_steps(plan, @state, steps, @direction) is none }
+  }
+
   fn step(edit self, plan: Plan) fails Cause {
+    spec exact = after_updates(plan, old @state, plan.updates.size, old @direction)
+
+    claim @direction == old @direction
+    claim if (old self).is_ready_for(plan) {
+      if succeeds { @is_ready_for(plan) and identical(exact, some(@state)) } else { exact is none }
+    }
+
     for done in 0..plan.updates.size {
+      invariant @direction == old @direction
+      invariant if (old self).is_ready_for(plan) {
+        @is_ready_for(plan)
+          and identical(after_updates(plan, old @state, done, @direction), some(@state))
+      }
+
+      proof updates_stay_failed(plan, old @state, done + 1, plan.updates.size, @direction)
       at = if @direction is :forward { done } else { plan.updates.size - 1 - done }
       @apply(plan, plan.updates[at])
     }
@@ -51,6 +79,13 @@ pub IntMotion is Motion {
 }
 
 fn IntMotion.apply(edit self, plan: Plan, update: Update) fails Cause {
+  spec exact = after_update(plan, old @state, update, old @direction)
+
+  claim @direction == old @direction
+  claim if (old self).is_ready_for(plan) {
+    if succeeds { @is_ready_for(plan) and identical(exact, some(@state)) } else { exact is none }
+  }
+
   grid = @state.grid
   match update {
     :drift(time) => {
@@ -74,6 +109,10 @@ fn IntMotion.apply(edit self, plan: Plan, update: Update) fails Cause {
 fn drift(edit positions: [Int], momenta: [Int], masses: [F64], scale: F64, direction: Direction)
     fails Cause {
   require momenta.size == positions.size, masses.size == positions.size
+  spec amounts = drift_amounts(momenta, masses, scale)
+
+  claim succeeds == all_fit(old positions, amounts, direction)
+  claim if succeeds { positions == all_shifted(old positions, amounts, direction) }
 
   for at in 0..positions.size {
     positions[at] = shifted(positions[at], F64(momenta[at]) * (scale / masses[at]), direction)
@@ -82,6 +121,10 @@ fn drift(edit positions: [Int], momenta: [Int], masses: [F64], scale: F64, direc
 
 fn kick(edit momenta: [Int], forces: [F64], scale: F64, direction: Direction) fails Cause {
   require forces.size == momenta.size
+  spec amounts = kick_amounts(forces, scale)
+
+  claim succeeds == all_fit(old momenta, amounts, direction)
+  claim if succeeds { momenta == all_shifted(old momenta, amounts, direction) }
 
   for at in 0..momenta.size {
     momenta[at] = shifted(momenta[at], forces[at] * scale, direction)
@@ -90,6 +133,9 @@ fn kick(edit momenta: [Int], forces: [F64], scale: F64, direction: Direction) fa
 
 // Rounds an amount, and adds it going forward or subtracts it going backward.
 fn shifted(count: Int, amount: F64, direction: Direction) -> Int fails Cause {
+  claim succeeds == fits(count, amount, direction)
+  claim if succeeds { result == exactly_shifted(count, amount, direction) }
+
   change = nearest_int(amount)
     else fail if amount.is_nan() { Cause.not_finite } else { Cause.overflow }
   moved = if direction is :forward { count.checked_add(change) } else { count.checked_sub(change) }

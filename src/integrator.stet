@@ -4,7 +4,7 @@ import ./energy { EnergyMeter, EnergyReport }
 import ./errors { Breakdown, InputError }
 import ./float_motion { FloatMotion }
 import ./grid { IntState }
-import ./int_motion { Direction, IntMotion }
+import ./int_motion { Direction, IntMotion, after_steps, steps_stay_failed }
 import ./mechanics { Count, State, System, is_positive }
 import ./motion { Motion }
 import ./plan { Plan }
@@ -17,6 +17,7 @@ pub data Run<S: Owned> { samples: List<Sample<S>>, end: S, energy: EnergyReport 
 
 // A system, a scheme and a step. It holds no state, so one can serve any number of runs.
 pub type Integrator { pub readonly step: F64, system: System, plan: Plan }
+  claim @plan.masses.size == @system.masses.size
 
 // A negative step runs into the past.
 pub fn Integrator.new(take system: System, scheme: Scheme, step: F64) -> Integrator
@@ -64,6 +65,17 @@ pub fn Integrator.advance_int(
   steps: Size,
   direction: Direction = :forward,
 ) -> IntState fails InputError | Breakdown {
+  // It gives what unlimited integers would, and breaks down only where those leave 64 bits or an
+  // amount isn't finite.
+  claim if succeeds {
+    identical(after_steps(@plan, start, steps, direction), some(result))
+  }
+
+  claim if fails Breakdown(_) { after_steps(@plan, start, steps, direction) is none }
+  claim (fails InputError) == not @fits(start)
+  claim if succeeds { @fits(result) }
+
+  proof steps_stay_failed(@plan, start, steps, direction)
   var motion = IntMotion(@system, start, direction)
   motion.advance(@plan, steps)
   motion.state
@@ -77,8 +89,18 @@ pub fn Integrator.run_int(
   sample_every: Count,
   direction: Direction = :forward,
 ) -> Run<IntState> fails InputError | Breakdown {
+  claim if succeeds {
+    identical(after_steps(@plan, start, steps, direction), some(result.end))
+  }
+
+  claim if succeeds { @fits(start) and @fits(result.end) }
+
   step_time = if direction is :forward { @step } else { -@step }
   @record(IntMotion(@system, start, direction), step_time, steps, sample_every)
+}
+
+spec fn Integrator.fits(self, state: IntState) -> Bool {
+  state.positions.size == @system.masses.size and state.momenta.size == @system.masses.size
 }
 
 // The energy is measured at every step and not just at the samples, since samples that are a whole
@@ -95,7 +117,10 @@ fn Integrator.record<M: Motion>(
   var meter = EnergyMeter(initial), samples = List<Sample<M.Snapshot>>()
   samples.push(Sample { step: 0, time: 0.0, state: motion.snapshot(), energy: initial })
 
-  for step in 1..=steps {
+  for done in 0..steps {
+    invariant motion.is_after(@plan, old start, done)
+
+    step = done + 1
     energy = @measured_step(edit motion, step)
     meter.record(step, energy)
     if step % sample_every == 0 or step == steps {

@@ -13,10 +13,22 @@ pub trait Motion {
 
   // Takes one step. After a failure the state is part-way through it, and has to be thrown away.
   step(edit self, plan: Plan) fails Cause
+
+  // A form that has exact rules states them here, so that the loops over steps can carry them
+  // along.
+  spec is_after(self, _plan: Plan, _start: Self, _steps: Int) -> Bool { true }
+  spec may_break_within(self, _plan: Plan, _steps: Int) -> Bool { true }
 }
 
 pub fn Motion.advance(edit self, plan: Plan, steps: Size) fails Breakdown {
+  claim if succeeds { @is_after(plan, old self, steps) }
+  claim if fails Breakdown { step, .. } {
+    step <= steps and (old self).may_break_within(plan, step)
+  }
+
   for done in 0..steps {
+    invariant @is_after(plan, old self, done)
+
     @step(plan) catch cause { fail Breakdown { step: done + 1, cause } }
   }
 }
