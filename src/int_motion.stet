@@ -4,7 +4,7 @@
 // that depend only on the positions, which it leaves alone. So the same amounts can be worked out
 // afterward and subtracted, however they were rounded.
 
-part int_rules
+part int_rules, int_reversal
 
 import ./errors { Breakdown, Cause, InputError }
 import ./force_cache { ForceCache, answer_of }
@@ -14,6 +14,10 @@ import ./motion { Motion }
 import ./plan { Plan, Update }
 
 pub type Direction = forward | backward
+
+pub fn Direction.opposite(self) -> Direction {
+  if self is :forward { :backward } else { :forward }
+}
 
 pub type IntMotion {
   pub readonly state: IntState,

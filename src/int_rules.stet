@@ -1,4 +1,4 @@
-// The integer form in exact arithmetic and with no caches, and the proof that it can be undone.
+// The integer form in exact arithmetic and with no caches.
 // int_motion.stet claims to give these results, and to fail just where these are none.
 
 part of int_motion

@@ -4,7 +4,7 @@ import ./energy { EnergyMeter, EnergyReport }
 import ./errors { Breakdown, InputError }
 import ./float_motion { FloatMotion }
 import ./grid { IntState }
-import ./int_motion { Direction, IntMotion, after_steps, steps_stay_failed }
+import ./int_motion { Direction, IntMotion, after_steps, steps_stay_failed, steps_are_undone }
 import ./mechanics { Count, State, System, is_positive }
 import ./motion { Motion }
 import ./plan { Plan }
@@ -72,9 +72,16 @@ pub fn Integrator.advance_int(
   }
 
   claim if fails Breakdown(_) { after_steps(@plan, start, steps, direction) is none }
+
+  // From its result, the same rules lead back to the start.
+  claim if succeeds {
+    identical(after_steps(@plan, result, steps, direction.opposite()), some(start))
+  }
+
   claim (fails InputError) == not @fits(start)
   claim if succeeds { @fits(result) }
 
+  proof steps_are_undone(@plan, start, steps, direction)
   proof steps_stay_failed(@plan, start, steps, direction)
   var motion = IntMotion(@system, start, direction)
   motion.advance(@plan, steps)
