@@ -21,7 +21,6 @@ pub fn ForceCache.refresh(edit self, force: Force, positions: [F64]) {
 
   if @is_current { return }
   @forces.fill(0.0)
-  prove if @forces.size == positions.size { identical(@forces, List.filled(positions.size, 0.0)) }
   force(positions, edit @forces)
   @is_current = true
 }

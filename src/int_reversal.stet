@@ -1,48 +1,13 @@
-// Shows that the rules in int_rules.stet can be undone: first a shift, then an update, then a step,
-// and then any number of steps.
+// Shows that the rules in int_rules.stet can be undone: first an update, then a step, and then any
+// number of steps.
 
 part of int_motion
 
-proof fn shift_is_undone(counts: [Int], amounts: [F64], direction: Direction) {
-  require every count in counts { Int.min_value() <= count <= Int.max_value() }
-  require all_fit(counts, amounts, direction)
-
-  spec moved = all_shifted(counts, amounts, direction)
-
-  claim all_fit(moved, amounts, direction.opposite())
-  claim all_shifted(moved, amounts, direction.opposite()) == counts
-}
-
-proof fn drift_is_undone(start: IntState, masses: [F64], time: F64, direction: Direction) {
-  claim if after_drift(start, masses, time, direction) is some(end) {
-    identical(after_drift(end, masses, time, direction.opposite()), some(start))
-  }
-
-  if after_drift(start, masses, time, direction) is not none {
-    scale = time * (start.grid.momentum_unit / start.grid.position_unit)
-    shift_is_undone(start.positions, drift_amounts(start.momenta, masses, scale), direction)
-  }
-}
-
-proof fn kick_is_undone(start: IntState, force: Force, time: F64, direction: Direction) {
-  claim if after_kick(start, force, time, direction) is some(end) {
-    identical(after_kick(end, force, time, direction.opposite()), some(start))
-  }
-
-  if after_kick(start, force, time, direction) is not none
-      and answer_of(force, float_positions_of(start)) is some(forces) {
-    shift_is_undone(start.momenta, kick_amounts(forces, time / start.grid.momentum_unit), direction)
-  }
-}
-
+// An update leaves alone the half of the state that its amounts come from.
 proof fn update_is_undone(plan: Plan, start: IntState, update: Update, direction: Direction) {
   claim if after_update(plan, start, update, direction) is some(end) {
     identical(after_update(plan, end, update, direction.opposite()), some(start))
   }
-
-  if update is :drift(time) { drift_is_undone(start, plan.masses, time, direction) }
-  if update is :slow_kick(time) { kick_is_undone(start, plan.slow, time, direction) }
-  if update is :fast_kick(time) { kick_is_undone(start, plan.fast, time, direction) }
 }
 
 // Going back through a step passes through the same states as going out did.

@@ -118,7 +118,7 @@ proof fn updates_stay_failed(
   if later > done { updates_stay_failed(plan, state, done, later - 1, direction) }
 }
 
-pub proof fn steps_stay_failed(plan: Plan, state: IntState, steps: Int, direction: Direction) {
+proof fn steps_stay_failed(plan: Plan, state: IntState, steps: Int, direction: Direction) {
   claim every earlier in 0..=steps {
     if after_steps(plan, state, earlier, direction) is none {
       after_steps(plan, state, steps, direction) is none

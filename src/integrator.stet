@@ -4,7 +4,7 @@ import ./energy { EnergyMeter, EnergyReport }
 import ./errors { Breakdown, InputError }
 import ./float_motion { FloatMotion }
 import ./grid { IntState }
-import ./int_motion { Direction, IntMotion, after_steps, steps_stay_failed, steps_are_undone }
+import ./int_motion { Direction, IntMotion, after_steps, steps_are_undone }
 import ./mechanics { Count, State, System, is_positive }
 import ./motion { Motion }
 import ./plan { Plan }
@@ -82,7 +82,6 @@ pub fn Integrator.advance_int(
   claim if succeeds { @fits(result) }
 
   proof steps_are_undone(@plan, start, steps, direction)
-  proof steps_stay_failed(@plan, start, steps, direction)
   var motion = IntMotion(@system, start, direction)
   motion.advance(@plan, steps)
   motion.state

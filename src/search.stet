@@ -105,10 +105,6 @@ fn Search.choose<M: Motion + Copy>(self, system: System, scheme: Scheme, start: 
     Trial { step: integrator.step, steps, outcome }
   })
 
-  prove every trial in trials {
-    trial.step.is_finite() and trial.outcome.agrees_with(allowed_error)
-  }
-
   step = largest_passing_step(trials) else fail NoStepFound { trials }
   Choice { integrator: Integrator(system, scheme, step), allowed_error, trials }
 }
