@@ -3,6 +3,9 @@
 import ./errors { InputError }
 import ./mechanics { State, is_positive }
 
+// 2^63, the first number that's too large for an Int.
+const int_limit = 9_223_372_036_854_775_808.0
+
 // The position and the momentum that the integer 1 stands for. The integers have 64 bits, so a unit
 // of 1e-15 reaches about 9,200 either side of 0.
 pub type Grid { pub readonly position_unit: F64, pub readonly momentum_unit: F64 }
@@ -13,7 +16,7 @@ pub fn Grid.new(position_unit: F64, momentum_unit: F64) -> Grid fails InputError
 }
 
 // Every integer has to stand for a finite float.
-fn is_unit(unit: F64) -> Bool { is_positive(unit * F64(Int.max_value())) }
+fn is_unit(unit: F64) -> Bool { is_positive(unit * int_limit) }
 
 // Positions and momenta, counted in a grid's units.
 pub data IntState { grid: Grid, positions: List<Int>, momenta: List<Int> }
@@ -45,4 +48,10 @@ internal fn to_values(counts: [Int], unit: F64) -> List<F64> {
 }
 
 // Halves round away from 0, so that opposite amounts round to opposite integers.
-internal fn nearest_int(amount: F64) -> Int? { amount.round().to_int() }
+internal fn nearest_int(amount: F64) -> Int? {
+  // The integer form's rules call this too, so it needs claims of its own against clamping.
+  claim (result is not none) == (-int_limit <= amount < int_limit)
+  claim if result is some(count) { F64(count) == amount.round() }
+
+  amount.round().to_int()
+}

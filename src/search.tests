@@ -51,6 +51,12 @@ test "a spring's step is just under the largest that theory allows" {
   expect 0.0187 < choose_for_spring(:relative(1e-4)).integrator.step <= 0.02
 }
 
+test "an error that equals the tolerance meets it, and the next float up doesn't" {
+  expect choose_for_spring(:absolute(1.0)).trials is [Trial { outcome: :met(error), .. }]
+    and choose_for_spring(:absolute(error)).integrator.step == tau / 16.0
+    and choose_for_spring(:absolute(error.nextafter(0.0))).integrator.step < tau / 16.0
+}
+
 test "a tolerance that can't be met is an error, which lists the trials" {
   expect choose_for_spring(:relative(1e-30)) fails NoStepFound { trials } and trials.size == 17
 }
