@@ -17,3 +17,20 @@
    did. If none met it, I get an error and no step.
 5. Energy that only wobbles isn't reported as drift, and steady drift isn't hidden as wobble.
 6. A run that blows up is an error. I'm never handed a state or a report with a NaN or an infinity.
+
+## Other rules
+- Symmetric means that the stages, as written, are exactly the same from both ends. A table that's
+  padded with a zero weight at one end has to have that stage left out.
+- A scheme's drifts and its kicks each have to add up to 1, within 1e-9.
+- A split system keeps the order of a composed scheme. With a scheme that's made from stages, it may
+  fall to order 2, unless its `fast_scheme` has the higher order too.
+- An integrator lists every update of one step, so its memory grows with `substeps`.
+- A search divides its trial span into `fewest_steps` (16), doubles that until a trial passes or
+  `most_steps` (2^20) fails, and then bisects up to four times. An error equal to the tolerance
+  passes, and a trial that breaks down fails.
+- If the step that's chosen for the integer form moves nothing on the grid, though it would in
+  floats, the search fails with `:grid_too_coarse`. A step of the caller's own isn't checked for that.
+- The integer form rounds halves away from 0, so negating the momenta also retraces a run.
+- A change that doesn't fit in 64 bits is an overflow, even if the sum would fit.
+- A run that fails returns no samples, and leaves the caller's state as it was.
+- `System.energy` panics on a state of the wrong size. The runs and the search fail with `:wrong_size`.
