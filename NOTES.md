@@ -32,5 +32,7 @@
   floats, the search fails with `:grid_too_coarse`. A step of the caller's own isn't checked for that.
 - The integer form rounds halves away from 0, so negating the momenta also retraces a run.
 - A change that doesn't fit in 64 bits is an overflow, even if the sum would fit.
+- `run` and `run_int` break down at the first step whose time is too large for a float, whether or
+  not it's sampled. `advance` and `advance_int` give no times, so they go on.
 - A run that fails returns no samples, and leaves the caller's state as it was.
 - `System.energy` panics on a state of the wrong size. The runs and the search fail with `:wrong_size`.

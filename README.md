@@ -86,8 +86,8 @@ The proofs cover calls that return or fail, so not one whose force function pani
 - The chosen step is the largest among the listed trials that are marked as meeting the tolerance,
   and each trial's mark agrees with its listed error. `NoStepFound` lists no trial that met it.
   Working out the allowed error, measuring a trial's error and listing every trial are only tested.
-- A floating-point run never returns a state, a sampled energy or a report that isn't finite. That's
-  checked on every call.
+- A run, in either form, never returns a state, a sample's time or energy, or a report that isn't
+  finite. That's checked on every call.
 
 ## What's only tested
 

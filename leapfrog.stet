@@ -56,6 +56,9 @@ pub fn integrate(
   intervals: Count = 100,
 ) -> Integration fails InputError | NoStepFound | Breakdown {
   claim if succeeds { result.choice.is_largest_that_met() }
+  claim if succeeds {
+    integrator.has_finite_states(result.run) and result.run.has_finite_measurements()
+  }
 
   if not mechanics.is_positive(span) { fail :bad_span }
   choice = step_search.choose_step(system, scheme, start)

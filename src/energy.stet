@@ -20,6 +20,9 @@ pub data EnergyReport {
 pub fn EnergyReport.is_drifting(self) -> Bool { @drift.abs() > wobble_height * @wobble }
 
 pub fn EnergyReport.is_finite(self) -> Bool {
+  // A run's claims call this too, so it needs a claim of its own against leaving a number out.
+  claim result == every value in [@initial, @largest_error, @drift, @wobble] { value.is_finite() }
+
   @initial.is_finite() and @largest_error.is_finite() and @drift.is_finite() and @wobble.is_finite()
 }
 

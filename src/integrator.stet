@@ -15,6 +15,16 @@ pub data Sample<S: Owned> { step: Size, time: F64, state: S, energy: F64 }
 
 pub data Run<S: Owned> { samples: List<Sample<S>>, end: S, energy: EnergyReport }
 
+// Nothing that a run gives beside its states is a NaN or an infinity.
+pub spec fn Run.has_finite_measurements(self) -> Bool {
+  @energy.is_finite()
+    and every sample in @samples { sample.time.is_finite() and sample.energy.is_finite() }
+}
+
+pub spec fn has_finite_states(run: Run<State>) -> Bool {
+  run.end.is_finite() and every sample in run.samples { sample.state.is_finite() }
+}
+
 // A system, a scheme and a step. It holds no state, so one can serve any number of runs.
 pub type Integrator { pub readonly step: F64, system: System, plan: Plan }
   claim @plan.masses.size == @system.masses.size
@@ -50,9 +60,8 @@ pub fn Integrator.advance(self, start: State, steps: Size) -> State fails InputE
 // `sample_every` steps.
 pub fn Integrator.run(self, start: State, steps: Size, sample_every: Count) -> Run<State>
     fails InputError | Breakdown {
-  claim if succeeds { result.end.is_finite() and result.energy.is_finite() }
   claim if succeeds {
-    every sample in result.samples { sample.state.is_finite() and sample.energy.is_finite() }
+    has_finite_states(result) and result.has_finite_measurements()
   }
 
   @record(FloatMotion(@system, start), @step, steps, sample_every)
@@ -100,6 +109,7 @@ pub fn Integrator.run_int(
   }
 
   claim if succeeds { @fits(start) and @fits(result.end) }
+  claim if succeeds { result.has_finite_measurements() }
 
   step_time = if direction is :forward { @step } else { -@step }
   @record(IntMotion(@system, start, direction), step_time, steps, sample_every)
@@ -129,8 +139,10 @@ fn Integrator.record<M: Motion>(
     step = done + 1
     energy = @measured_step(edit motion, step)
     meter.record(step, energy)
+    time = F64(step) * step_time
+    if not time.is_finite() { fail Breakdown { step, cause: :not_finite } }
     if step % sample_every == 0 or step == steps {
-      samples.push(Sample { step, time: F64(step) * step_time, state: motion.snapshot(), energy })
+      samples.push(Sample { step, time, state: motion.snapshot(), energy })
     }
   }
 

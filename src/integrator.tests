@@ -1,4 +1,5 @@
 import math { tau }
+import ./grid { Grid }
 import ./known_systems {
   distance, kepler, perihelion, point, spring_energy, spring_force, springs, two_springs,
 }
@@ -151,6 +152,18 @@ test "an energy that isn't finite is an error, even between samples" {
 test "a change in energy that's too large for a float is an error" {
   coasting = Integrator(System([1.0], cliff, spring_force(_, _, 0.0)), Scheme.leapfrog(), 1.0)
   expect coasting.run(point(2.5, -1.0), 9, 9) fails Breakdown { step: 9, cause: :not_finite }
+}
+
+test "a time that's too large for a float is an error, even between samples" {
+  resting = Integrator(springs([1.0], 0.0), Scheme.leapfrog(), each(1e308, -1e308))
+  (start, sample_every) = (point(0.0, 0.0), each(1, 3))
+  (int_start, direction) = (Grid(1.0, 1.0).snap(start), each(Direction.all))
+  expect resting.run(start, 1, sample_every).samples[1].time == resting.step
+  expect resting.run(start, 3, sample_every) fails Breakdown { step: 2, cause: :not_finite }
+  expect resting.run_int(int_start, 3, sample_every, direction) fails Breakdown {
+    step: 2,
+    cause: :not_finite,
+  }
 }
 
 test "a span is covered by the fewest whole steps" {
