@@ -70,7 +70,12 @@ fn kick_sum(stages: [Stage]) -> F64 {
   math.sum_of(stages, stage => if stage is :kick(weight) { weight } else { 0.0 })
 }
 
-fn is_whole_step(sum: F64) -> Bool { sum.is_near(1.0, sum_tolerance) }
+fn is_whole_step(sum: F64) -> Bool {
+  // Scheme.new's claim calls this too, so the limit that NOTES.md promises is written out here.
+  claim result == ((sum - 1.0).abs() <= 1e-9)
+
+  sum.is_near(1.0, sum_tolerance)
+}
 
 // Composes leapfrog steps, one for each weight. The weights have to read the same from both ends,
 // and add up to 1. Where two of the steps meet, their half kicks are joined into one.

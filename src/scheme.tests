@@ -31,6 +31,25 @@ test "a scheme has to make one whole step" {
     and (drifts, kicks) == (2.0, 1.0)
 }
 
+fn with_sums(drifts: F64, kicks: F64) -> Scheme {
+  Scheme.new([:kick(kicks / 2.0), :drift(drifts), :kick(kicks / 2.0)])
+}
+
+test "each sum may miss 1 by 1e-9 either way, and no more" {
+  side = each(1.0, -1.0)
+  (near, far) = (1.0 + side * 0.999e-9, 1.0 + side * 1.001e-9)
+  expect with_sums(near, near) succeeds
+  expect with_sums(far, 1.0) fails :wrong_sums(drifts, kicks) and (drifts, kicks) == (far, 1.0)
+  expect with_sums(1.0, far) fails :wrong_sums(drifts, kicks) and (drifts, kicks) == (1.0, far)
+}
+
+test "a published table is accepted at ten digits, but not at seven" {
+  yoshida = [1.3512071920, -1.7024143839, 1.3512071920]
+  expect Scheme.composed(yoshida) succeeds
+  suzuki = [0.4144908, 0.4144908, -0.6579631, 0.4144908, 0.4144908]
+  expect Scheme.composed(suzuki) fails :wrong_sums(_, _)
+}
+
 test "weights have to be finite" {
   weight = each(F64.nan(), F64.infinity())
   expect Scheme.new([:kick(0.5), :drift(weight), :kick(0.5)]) fails :weight_not_finite(1)
