@@ -7,6 +7,10 @@
   the potential energy as well.
 - SPEC.md doesn't say what is an integer in the integer form. Here the state is. The forces are the
   same functions of floats in both forms, and each update is rounded before it's added.
+- SPEC.md doesn't say how long a run has to be to tell wobble from drift, and part of one wobble
+  looks just like a drift. A short run isn't refused, so its `is_drifting()` can be true though the
+  energy only wobbles. It is for a unit spring from position 1 at rest, after 200 leapfrog steps of
+  0.01. Should a report be able to say "too short to tell"? The caller would have to give the period.
 
 ## Rules that must always hold
 1. In integer form, if I go any number of steps forward and as many backward, I get my starting
@@ -15,7 +19,9 @@
 3. A scheme that isn't symmetric is refused, so I can never run one.
 4. The step that's chosen for me met my tolerance in its trial, and no larger step that was tried
    did. If none met it, I get an error and no step.
-5. Energy that only wobbles isn't reported as drift, and steady drift isn't hidden as wobble.
+5. If my run covers two periods of the slowest wobble, energy that only wobbles isn't reported as
+   drift. Steady drift isn't hidden as wobble: it shows in `drift`, and `is_drifting()` is true just
+   when that's over three times the `wobble`, as a gain or a loss.
 6. A run that blows up is an error. I'm never handed a state or a report with a NaN or an infinity.
 
 ## Other rules

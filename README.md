@@ -56,8 +56,15 @@ the step at which a number overflowed or stopped being finite.
 
 The energy report fits a straight line to the energy after every step. `drift` is that line's rise
 over the run, `wobble` is the root mean square of what's left, and `is_drifting()` says whether the
-drift is over three times the wobble. The tolerance is only enforced in the trials, so make them long
-enough to include the hardest part of the motion, and check the full run's `largest_error`.
+drift, up or down, is over three times the wobble. A smaller drift shows only in `drift`.
+
+**Run for at least two periods of the slowest wobble before you trust `drift` or `is_drifting()`,**
+since part of one wobble looks just like a drift. For an orbit or a swing, two whole ones are enough.
+A unit spring from position 1 at rest only wobbles, yet after 200 leapfrog steps of 0.01, which is a
+third of a swing, `is_drifting()` is true.
+
+The tolerance is only enforced in the trials, so make them long enough to include the hardest part of
+the motion, and check the full run's `largest_error`.
 
 demo/main.stet has three more examples to start from. It prints:
 

@@ -15,9 +15,18 @@ pub data EnergyReport {
   wobble: F64,
 }
 
-// Whether the drift is larger than the wobble's full height. It takes a few periods of the slowest
-// motion to tell, since part of one wobble looks just like a drift.
-pub fn EnergyReport.is_drifting(self) -> Bool { @drift.abs() > wobble_height * @wobble }
+// Whether the drift is larger than the wobble's full height. It takes two periods of the slowest
+// wobble to tell, since part of one wobble looks just like a drift.
+pub fn EnergyReport.is_drifting(self) -> Bool {
+  // The factor that README.md promises is written out, so that it can't change with the constant.
+  claim result == (@drift.abs() > 3.0 * @wobble)
+
+  // A gain or a loss with no wobble is never missed, and a level line is never called a drift.
+  claim if @wobble == 0.0 and (@drift > 0.0 or @drift < 0.0) { result }
+  claim if @drift == 0.0 and @wobble >= 0.0 { not result }
+
+  @drift.abs() > wobble_height * @wobble
+}
 
 pub fn EnergyReport.is_finite(self) -> Bool {
   // A run's claims call this too, so it needs a claim of its own against leaving a number out.

@@ -28,6 +28,43 @@ test "a steady loss is drift" {
 test "a drift under a larger wobble is still measured" {
   report = measure(100_000, step => step.sin() + step * 1e-6)
   expect report.drift.is_near(0.1, 0.001) and report.wobble.is_near(sine_wobble, 0.001)
+  expect not report.is_drifting()
+}
+
+test "a gain or a loss counts as drifting once it's over three times the wobble" {
+  sign = each(1.0, -1.0)
+  tie = EnergyReport { initial: 1.0, largest_error: 9.0, drift: sign * 6.0, wobble: 2.0 }
+  expect not tie.is_drifting()
+  expect EnergyReport { ..tie, drift: sign * F64(6).nextafter(7.0) }.is_drifting()
+}
+
+// Measures an energy that goes round and round a pattern, on top of a steady drift.
+fn measure_pattern(pattern: [i16], steps: Size, drift: F64) -> EnergyReport {
+  var meter = EnergyMeter(F64(pattern[0]))
+  for step in 1..=steps {
+    meter.record(step, F64(pattern[step % pattern.size]) + drift * F64(step) / F64(steps))
+  }
+
+  meter.report()
+}
+
+type Pattern = List<i16> where not it.is_empty()
+
+test "no shape of wobble is drift once it has gone round twice" (pattern: Pattern, extra: u8) {
+  expect not measure_pattern(pattern, 2 * pattern.size + extra, 0.0).is_drifting()
+}
+
+test "a sawtooth, the wobble that's most like a drift, is told apart after two teeth" {
+  tooth = List.filled_by(100, at => i16(at))
+  expect measure_pattern(tooth, 100, 0.0).is_drifting()
+  expect not measure_pattern(tooth, each(200..=400), 0.0).is_drifting()
+}
+
+test "no shape of wobble hides a drift of over 2.5 times its height" (pattern: Pattern, extra: u8) {
+  sorted = pattern.sorted()
+  height = F64(sorted[sorted.size - 1]) - F64(sorted[0])
+  drift = each(1.0, -1.0) * (2.5 * height + 0.001)
+  expect measure_pattern(pattern, 1 + Int(extra), drift).is_drifting()
 }
 
 test "a tiny wobble on a large drift is still measured, in any units" {

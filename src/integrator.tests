@@ -121,6 +121,15 @@ test "a spring's energy wobbles by just what theory says" {
   expect report.drift.abs() < depth / 100.0
 }
 
+test "part of one wobble looks like a drift, and two whole ones don't" {
+  // The energy wobbles twice in each swing, so once in about 314 steps.
+  integrator = Integrator(springs([1.0], 1.0), Scheme.leapfrog(), 0.01)
+  expect integrator.run(point(1.0, 0.0), 200, 200).energy.is_drifting()
+
+  (phase, steps) = (F64(each(0..8)) * tau / 16.0, each(629, 700, 800, 900))
+  expect not integrator.run(point(phase.cos(), phase.sin()), steps, steps).energy.is_drifting()
+}
+
 test "five hundred orbits neither gain nor lose energy" {
   integrator = Integrator(kepler(), Scheme.leapfrog(), tau / 200.0)
   long = integrator.run(perihelion(0.5), 100_000, 100_000).energy
