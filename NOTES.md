@@ -33,7 +33,7 @@
 - An integrator lists every update of one step, so its memory grows with `substeps`.
 - A search divides its trial span into `fewest_steps` (16), doubles that until a trial passes or
   `most_steps` (2^20) fails, and then bisects up to four times. An error equal to the tolerance
-  passes, and a trial that breaks down fails.
+  passes, and a trial that breaks down fails. An error that's too large for a float is a breakdown.
 - If the step that's chosen for the integer form moves nothing on the grid, though it would in
   floats, the search fails with `:grid_too_coarse`. A step of the caller's own isn't checked for that.
 - The integer form rounds halves away from 0, so negating the momenta also retraces a run.

@@ -1,7 +1,7 @@
 import math { tau }
 import ./grid { Grid }
 import ./known_systems {
-  distance, kepler, perihelion, point, spring_energy, spring_force, springs, two_springs,
+  cliff, distance, kepler, perihelion, point, spring_energy, spring_force, springs, two_springs,
 }
 
 test "one leapfrog step matches a step worked by hand" {
@@ -150,7 +150,6 @@ test "a force that feeds energy in is reported as drift" {
 }
 
 fn logarithm(positions: [F64]) -> F64 { positions[0].ln() }
-fn cliff(positions: [F64]) -> F64 { F64.max_value().copysign(positions[0]) }
 
 test "an energy that isn't finite is an error, even between samples" {
   coasting = Integrator(System([1.0], logarithm, spring_force(_, _, 0.0)), Scheme.leapfrog(), 1.0)

@@ -26,6 +26,9 @@ pub fn point(position: F64, momentum: F64) -> State {
   State { positions: [position], momenta: [momentum] }
 }
 
+// A potential that's finite everywhere, but whose jump at 0 is too large for a float.
+pub fn cliff(positions: [F64]) -> F64 { F64.max_value().copysign(positions[0]) }
+
 fn gravity_energy(positions: [F64]) -> F64 { -1.0 / positions[0].hypot(positions[1]) }
 
 fn gravity_force(positions: [F64], edit forces: [F64]) {

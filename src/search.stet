@@ -31,8 +31,8 @@ pub type Outcome = met(F64) | exceeded(F64) | broke_down(Breakdown)
 
 pub spec fn Outcome.agrees_with(self, allowed_error: F64) -> Bool {
   match self {
-    :met(error) => error <= allowed_error
-    :exceeded(error) => error > allowed_error
+    :met(error) => error.is_finite() and error <= allowed_error
+    :exceeded(error) => error.is_finite() and error > allowed_error
     :broke_down(_) => true
   }
 }
@@ -164,6 +164,7 @@ fn judge<M: Motion>(
   initial = integrator.finite_energy(motion, 0)
   for step in 1..=steps {
     error = (integrator.measured_step(edit motion, step) - initial).abs()
+    if not error.is_finite() { fail Breakdown { step, cause: :not_finite } }
     if error > allowed_error { return :exceeded(error) }
     if error > largest { largest = error }
   }

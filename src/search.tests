@@ -1,6 +1,7 @@
 import math { tau }
 import ./grid { Grid }
-import ./known_systems { kepler, perihelion, point, spring_force, springs, two_springs }
+import ./known_systems { cliff, kepler, perihelion, point, spring_force, springs, two_springs }
+import ./mechanics { Potential }
 
 // Runs each trial again in full, and checks what was said of it and which one was chosen.
 fn check_choice(choice: Choice, allowed_error: F64, largest_error: fn(Trial) -> F64) {
@@ -87,6 +88,39 @@ test "a trial that blows up counts as failed, and the search goes on" {
   choice = search.choose_step(system, Scheme.leapfrog(), point(1.0, 0.0))
   expect choice.trials[0].outcome == :broke_down(Breakdown { step: 1, cause: :not_finite })
   expect 0.59 < choice.integrator.step < 0.64
+}
+
+fn spike(positions: [F64], place: F64, height: F64) -> F64 {
+  if positions[0] == place { height } else { 0.0 }
+}
+
+// Tries just 8 steps of 1, in which a body coasts from position -1 to 7 whatever the potential is.
+fn coasting_outcome(take potential: Potential, is_int: Bool) -> Outcome {
+  search = Search { tolerance: :absolute(1.0), trial_span: 8.0, fewest_steps: 8, most_steps: 8 }
+  (system, start) = (System([1.0], potential, spring_force(_, _, 0.0)), point(-1.0, 1.0))
+  choice = {
+    if is_int {
+      search.choose_step_int(system, Scheme.leapfrog(), Grid(1.0, 1.0).snap(start))
+    } else {
+      search.choose_step(system, Scheme.leapfrog(), start)
+    }
+  } catch NoStepFound { trials } {
+    return trials[0].outcome
+  }
+
+  choice.trials[0].outcome
+}
+
+test "a trial sees a gain or a loss at each of its steps, and nothing beyond them" {
+  (place, sign, is_int) = (F64(each(0..=7)), each(1.0, -1.0), each(false, true))
+  expect coasting_outcome(spike(_, place, sign * 2.0), is_int) == :exceeded(2.0)
+  expect coasting_outcome(spike(_, place, sign * 0.5), is_int) == :met(0.5)
+  expect coasting_outcome(spike(_, 8.0, sign * 2.0), is_int) == :met(0.0)
+}
+
+test "a trial whose error is too large for a float breaks down" {
+  expect coasting_outcome(cliff, each(false, true))
+    == :broke_down(Breakdown { step: 1, cause: :not_finite })
 }
 
 test "a step that keeps the energy only by freezing the state is refused" {
