@@ -56,6 +56,11 @@ pub fn integrate(
   intervals: Count = 100,
 ) -> Integration fails InputError | NoStepFound | Breakdown {
   claim if succeeds { result.choice.is_largest_that_met() }
+  claim if succeeds { search.are_all_that_ran(result.choice.trials) }
+  claim if succeeds {
+    identical(result.choice, step_search.choose_step(system, scheme, start))
+  }
+
   claim if succeeds {
     integrator.has_finite_states(result.run) and result.run.has_finite_measurements()
   }

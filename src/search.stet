@@ -16,6 +16,14 @@ const refinements = 4
 // How far the energy may get from where it started: a share of that energy, or an amount.
 pub type Tolerance = relative(F64) | absolute(F64)
 
+// The amount of energy that the caller means.
+pub spec fn Tolerance.amount(self, initial_energy: F64) -> F64 {
+  match self {
+    :relative(share) => share * initial_energy.abs()
+    :absolute(amount) => amount
+  }
+}
+
 // Each trial divides `trial_span` into a whole number of steps, so all cover the same stretch of
 // motion. That should include the hardest part, such as an orbit's closest approach.
 pub data Search {
@@ -55,6 +63,11 @@ pub spec fn Choice.is_largest_that_met(self) -> Bool {
     }
 }
 
+// These are all the trials that were run during this call, in order.
+pub spec fn are_all_that_ran(trials: [Trial]) -> Bool {
+  identical(Search.run_trial.calls.map(call => call.result), trials.map(trial => some(trial)))
+}
+
 pub data NoStepFound { trials: List<Trial> }
 
 pub NoStepFound is Shown {
@@ -67,6 +80,14 @@ pub NoStepFound is Shown {
 pub fn Search.choose_step(self, system: System, scheme: Scheme, start: State) -> Choice
     fails InputError | NoStepFound {
   claim if succeeds { result.is_largest_that_met() }
+  claim if succeeds {
+    result.allowed_error == @tolerance.amount(system.energy(start))
+  }
+
+  claim if succeeds { are_all_that_ran(result.trials) }
+  claim if fails NoStepFound { trials } {
+    are_all_that_ran(trials) and not trials.any(trial => trial.passed())
+  }
 
   @choose(system, scheme, FloatMotion(system, start))
 }
@@ -75,6 +96,14 @@ pub fn Search.choose_step(self, system: System, scheme: Scheme, start: State) ->
 pub fn Search.choose_step_int(self, system: System, scheme: Scheme, start: IntState) -> Choice
     fails InputError | NoStepFound | Breakdown {
   claim if succeeds { result.is_largest_that_met() }
+  claim if succeeds {
+    result.allowed_error == @tolerance.amount(system.energy(start.to_floats()))
+  }
+
+  claim if succeeds { are_all_that_ran(result.trials) }
+  claim if fails NoStepFound { trials } {
+    are_all_that_ran(trials) and not trials.any(trial => trial.passed())
+  }
 
   choice = @choose(system, scheme, IntMotion(system, start, :forward))
   if is_frozen(choice.integrator, start) { fail :grid_too_coarse }
@@ -96,15 +125,7 @@ fn Search.choose<M: Motion + Copy>(self, system: System, scheme: Scheme, start: 
   if @fewest_steps > @most_steps { fail :no_steps_to_try }
   allowed_error = @tolerance.allowed_error(start.energy(system))
 
-  trials = @run_trials(steps => {
-    integrator = Integrator(system, scheme, @trial_span / F64(steps))
-    outcome = judge(integrator, start, steps, allowed_error) catch breakdown {
-      :broke_down(breakdown)
-    }
-
-    Trial { step: integrator.step, steps, outcome }
-  })
-
+  trials = @run_trials(steps => @run_trial(system, scheme, start, steps, allowed_error))
   step = largest_passing_step(trials) else fail NoStepFound { trials }
   Choice { integrator: Integrator(system, scheme, step), allowed_error, trials }
 }
@@ -150,6 +171,22 @@ fn Search.run_trials<E>(self, run_trial: fn(Count) -> Trial fails E) -> List<Tri
   }
 
   trials
+}
+
+fn Search.run_trial<M: Motion + Copy>(
+  self,
+  system: System,
+  scheme: Scheme,
+  start: M,
+  steps: Count,
+  allowed_error: F64,
+) -> Trial fails InputError {
+  integrator = Integrator(system, scheme, @trial_span / F64(steps))
+  outcome = judge(integrator, start, steps, allowed_error) catch breakdown {
+    :broke_down(breakdown)
+  }
+
+  Trial { step: integrator.step, steps, outcome }
 }
 
 fn judge<M: Motion>(
