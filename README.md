@@ -93,7 +93,7 @@ The proofs cover calls that return or fail, so not one whose force function pani
 - The chosen step is the largest among the listed trials that are marked as meeting the tolerance,
   and each trial's mark agrees with its listed error. `NoStepFound` lists no trial that met it.
   The allowed error is the caller's tolerance, and every trial that ran is listed, in order.
-  Measuring a trial's error is only tested.
+  A trial is marked as meeting it just if each of its steps did, over the whole trial span.
 - A run, in either form, never returns a state, a sample's time or energy, or a report that isn't
   finite. That's checked on every call.
 

@@ -6,7 +6,7 @@ import ./float_motion { FloatMotion }
 import ./grid { IntState }
 import ./int_motion { Direction, IntMotion, after_steps, steps_are_undone }
 import ./mechanics { Count, State, System, is_positive }
-import ./motion { Motion }
+import ./motion { Motion, reached }
 import ./plan { Plan }
 import ./scheme { Scheme }
 
@@ -162,4 +162,21 @@ internal fn Integrator.finite_energy(self, motion: any Motion, step: Size) -> F6
   energy = motion.energy(@system)
   if not energy.is_finite() { fail Breakdown { step, cause: :not_finite } }
   energy
+}
+
+// How far the energy is from where it started after some steps, or none if they break down.
+pub spec fn Integrator.error_after<M: Motion>(self, start: M, steps: Int) -> F64? {
+  end = try @reaches(start, steps)
+  ((try @energy_of(end)) - (try @energy_of(start))).abs()
+}
+
+pub spec fn Integrator.reaches<M: Motion>(self, start: M, steps: Int) -> M? {
+  reached(start, @plan, steps)
+}
+
+// None if the energy isn't finite, or the potential panics or never returns.
+spec fn Integrator.energy_of<M: Motion>(self, motion: M) -> F64? {
+  if not (motion.energy(@system) returns _) { return none }
+  energy = motion.energy(@system)
+  if energy.is_finite() { energy } else { none }
 }

@@ -5,7 +5,7 @@ import ./mechanics { System }
 import ./plan { Plan }
 
 // A state that's on its way.
-pub trait Motion {
+pub trait Motion: Copy {
   type Snapshot: Owned + Copy
 
   snapshot(self) -> Self.Snapshot
@@ -22,13 +22,28 @@ pub trait Motion {
 
 pub fn Motion.advance(edit self, plan: Plan, steps: Size) fails Breakdown {
   claim if succeeds { @is_after(plan, old self, steps) }
+  claim if succeeds { identical(reached(old self, plan, steps), some(self)) }
   claim if fails Breakdown { step, .. } {
     step <= steps and (old self).may_break_within(plan, step)
   }
 
   for done in 0..steps {
     invariant @is_after(plan, old self, done)
+    invariant identical(reached(old self, plan, done), some(self))
 
     @step(plan) catch cause { fail Breakdown { step: done + 1, cause } }
   }
+}
+
+// Where some steps lead, or none if one of them breaks down.
+pub spec fn reached<M: Motion>(start: M, plan: Plan, steps: Int) -> M? {
+  if steps <= 0 { return start }
+  before = try reached(start, plan, steps - 1)
+  if stepped(before, plan) returns _ { stepped(before, plan) } else { none }
+}
+
+fn stepped<M: Motion>(start: M, plan: Plan) -> M? {
+  var motion = copy start
+  motion.step(plan) catch _ { return none }
+  motion
 }

@@ -1,5 +1,7 @@
 // Picks a fixed step from short trial runs.
 
+part search_rules
+
 import ./errors { Breakdown, InputError }
 import ./float_motion { FloatMotion }
 import ./grid { IntState }
@@ -16,14 +18,6 @@ const refinements = 4
 // How far the energy may get from where it started: a share of that energy, or an amount.
 pub type Tolerance = relative(F64) | absolute(F64)
 
-// The amount of energy that the caller means.
-pub spec fn Tolerance.amount(self, initial_energy: F64) -> F64 {
-  match self {
-    :relative(share) => share * initial_energy.abs()
-    :absolute(amount) => amount
-  }
-}
-
 // Each trial divides `trial_span` into a whole number of steps, so all cover the same stretch of
 // motion. That should include the hardest part, such as an orbit's closest approach.
 pub data Search {
@@ -37,14 +31,6 @@ pub data Search {
 // tolerance, which is where that trial stopped.
 pub type Outcome = met(F64) | exceeded(F64) | broke_down(Breakdown)
 
-pub spec fn Outcome.agrees_with(self, allowed_error: F64) -> Bool {
-  match self {
-    :met(error) => error.is_finite() and error <= allowed_error
-    :exceeded(error) => error.is_finite() and error > allowed_error
-    :broke_down(_) => true
-  }
-}
-
 pub data Trial { step: F64, steps: Count, outcome: Outcome }
 
 pub fn Trial.passed(self) -> Bool { @outcome is :met(_) }
@@ -52,21 +38,6 @@ pub fn Trial.passed(self) -> Bool { @outcome is :met(_) }
 // An integrator with the chosen step, the tolerance as an amount of energy, and the trials in the
 // order that they were run.
 pub data Choice { integrator: Integrator, allowed_error: F64, trials: List<Trial> }
-
-// The chosen step met the tolerance in its trial, and each larger one either exceeded it or broke
-// down.
-pub spec fn Choice.is_largest_that_met(self) -> Bool {
-  (every trial in @trials { trial.outcome.agrees_with(@allowed_error) })
-    and (any trial in @trials { trial.outcome is :met(_) and trial.step == @integrator.step })
-    and every trial in @trials {
-      if trial.outcome is :met(_) { trial.step <= @integrator.step }
-    }
-}
-
-// These are all the trials that were run during this call, in order.
-pub spec fn are_all_that_ran(trials: [Trial]) -> Bool {
-  identical(Search.run_trial.calls.map(call => call.result), trials.map(trial => some(trial)))
-}
 
 pub data NoStepFound { trials: List<Trial> }
 
@@ -79,14 +50,28 @@ pub NoStepFound is Shown {
 // Picks a step for runs in floating point.
 pub fn Search.choose_step(self, system: System, scheme: Scheme, start: State) -> Choice
     fails InputError | NoStepFound {
-  claim if succeeds { result.is_largest_that_met() }
+  claim if succeeds {
+    result.is_largest_that_met() and are_all_that_ran(result.trials)
+  }
+
+  claim if succeeds {
+    identical(result.integrator, Integrator(system, scheme, result.integrator.step))
+  }
+
   claim if succeeds {
     result.allowed_error == @tolerance.amount(system.energy(start))
   }
 
-  claim if succeeds { are_all_that_ran(result.trials) }
+  claim if succeeds {
+    @are_fair(result.trials, system, scheme, FloatMotion(system, start))
+  }
+
   claim if fails NoStepFound { trials } {
     are_all_that_ran(trials) and not trials.any(trial => trial.passed())
+  }
+
+  claim if fails NoStepFound { trials } {
+    @are_fair(trials, system, scheme, FloatMotion(system, start))
   }
 
   @choose(system, scheme, FloatMotion(system, start))
@@ -95,14 +80,28 @@ pub fn Search.choose_step(self, system: System, scheme: Scheme, start: State) ->
 // Picks a step for runs in integer form. The trials use the state's grid, so its rounding counts.
 pub fn Search.choose_step_int(self, system: System, scheme: Scheme, start: IntState) -> Choice
     fails InputError | NoStepFound | Breakdown {
-  claim if succeeds { result.is_largest_that_met() }
+  claim if succeeds {
+    result.is_largest_that_met() and are_all_that_ran(result.trials)
+  }
+
+  claim if succeeds {
+    identical(result.integrator, Integrator(system, scheme, result.integrator.step))
+  }
+
   claim if succeeds {
     result.allowed_error == @tolerance.amount(system.energy(start.to_floats()))
   }
 
-  claim if succeeds { are_all_that_ran(result.trials) }
+  claim if succeeds {
+    @are_fair(result.trials, system, scheme, IntMotion(system, start, :forward))
+  }
+
   claim if fails NoStepFound { trials } {
     are_all_that_ran(trials) and not trials.any(trial => trial.passed())
+  }
+
+  claim if fails NoStepFound { trials } {
+    @are_fair(trials, system, scheme, IntMotion(system, start, :forward))
   }
 
   choice = @choose(system, scheme, IntMotion(system, start, :forward))
@@ -116,10 +115,12 @@ fn is_frozen(integrator: Integrator, start: IntState) -> Bool fails InputError |
   integrator.advance_int(start, 1) == start and integrator.advance(floats, 1) != floats
 }
 
-fn Search.choose<M: Motion + Copy>(self, system: System, scheme: Scheme, start: M) -> Choice
+fn Search.choose<M: Motion>(self, system: System, scheme: Scheme, start: M) -> Choice
     fails InputError | NoStepFound {
   claim if succeeds { result.is_largest_that_met() }
+  claim if succeeds { @are_fair(result.trials, system, scheme, start) }
   claim if fails NoStepFound { trials } { not trials.any(trial => trial.passed()) }
+  claim if fails NoStepFound { trials } { @are_fair(trials, system, scheme, start) }
 
   if not is_positive(@trial_span) { fail :bad_span }
   if @fewest_steps > @most_steps { fail :no_steps_to_try }
@@ -173,7 +174,7 @@ fn Search.run_trials<E>(self, run_trial: fn(Count) -> Trial fails E) -> List<Tri
   trials
 }
 
-fn Search.run_trial<M: Motion + Copy>(
+fn Search.run_trial<M: Motion>(
   self,
   system: System,
   scheme: Scheme,
@@ -181,6 +182,11 @@ fn Search.run_trial<M: Motion + Copy>(
   steps: Count,
   allowed_error: F64,
 ) -> Trial fails InputError {
+  claim if succeeds and is_positive(allowed_error) {
+    @is_fair(result, system, scheme, start, allowed_error)
+      and result.outcome.agrees_with(allowed_error)
+  }
+
   integrator = Integrator(system, scheme, @trial_span / F64(steps))
   outcome = judge(integrator, start, steps, allowed_error) catch breakdown {
     :broke_down(breakdown)
@@ -196,11 +202,28 @@ fn judge<M: Motion>(
   allowed_error: F64,
 ) -> Outcome fails Breakdown {
   claim if succeeds and allowed_error > 0.0 { result.agrees_with(allowed_error) }
+  claim if succeeds and is_positive(allowed_error) {
+    (result is :met(_)) == stays_within(integrator, old start, steps, allowed_error)
+  }
+
+  claim if fails and is_positive(allowed_error) {
+    not stays_within(integrator, old start, steps, allowed_error)
+  }
 
   var motion = take start, largest = 0.0
   initial = integrator.finite_energy(motion, 0)
   for step in 1..=steps {
+    invariant identical(integrator.reaches(old start, step - 1), some(motion))
+    invariant if is_positive(allowed_error) {
+      stays_within(integrator, old start, step - 1, allowed_error)
+    }
+
+    prove if stays_within(integrator, old start, steps, allowed_error) {
+      integrator.error_after(old start, step) is some(next) and next <= allowed_error
+    }
+
     error = (integrator.measured_step(edit motion, step) - initial).abs()
+    prove identical(integrator.error_after(old start, step), some(error))
     if not error.is_finite() { fail Breakdown { step, cause: :not_finite } }
     if error > allowed_error { return :exceeded(error) }
     if error > largest { largest = error }
