@@ -1,7 +1,11 @@
 // Laws about several calls, each stated by a function that makes those calls as a user would. This
 // file is only here for its proofs, and users can't import it.
 
-import ./leapfrog { Count, Direction, IntState, Integrator }
+import ./leapfrog {
+  Choice, Count, Direction, IntState, Integrator, Scheme, Search, State, System, Trial,
+}
+import ./src/float_motion { FloatMotion }
+import ./src/int_motion { IntMotion }
 
 // After any number of steps in either direction, as many the other way don't fail, and end exactly
 // at the start.
@@ -34,4 +38,69 @@ pub fn sampling_changes_nothing(
 
   end = integrator.advance_int(start, steps, direction)
   proof_only(identical(end, run.end))
+}
+
+// The same holds in floating point.
+pub fn sampling_floats_changes_nothing(
+  integrator: Integrator,
+  start: State,
+  steps: Size,
+  sample_every: Count,
+) -> ProofOnly<Bool> {
+  claim succeeds and result
+
+  run = integrator.run(start, steps, sample_every) catch _ { return proof_only(true) }
+  end = integrator.advance(start, steps)
+  proof_only(identical(end, run.end))
+}
+
+// The chosen integrator can be run for any part of its trial. It doesn't break down, and its energy
+// is within the tolerance that the caller gave.
+pub fn chosen_step_keeps_tolerance(
+  search: Search,
+  system: System,
+  scheme: Scheme,
+  start: State,
+  steps: Count,
+) -> ProofOnly<Bool> {
+  claim succeeds and result
+
+  choice = search.choose_step(system, scheme, start) catch _ { return proof_only(true) }
+  trial = chosen_trial(choice) else return proof_only(false)
+  if steps > trial.steps { return proof_only(true) }
+  spec first = FloatMotion(system, start)
+  prove identical(trial.step, choice.integrator.step)
+  prove choice.integrator.error_after(first, steps) is some(error) and error <= choice.allowed_error
+  end = choice.integrator.advance(start, steps)
+  prove choice.integrator.reaches(first, steps) is some(last) and identical(last.state, end)
+  (initial, final) = (system.energy(start), system.energy(end))
+  prove identical(choice.integrator.error_after(first, steps), some((final - initial).abs()))
+  proof_only((final - initial).abs() <= search.tolerance.amount(initial))
+}
+
+// The same holds in integer form.
+pub fn chosen_int_step_keeps_tolerance(
+  search: Search,
+  system: System,
+  scheme: Scheme,
+  start: IntState,
+  steps: Count,
+) -> ProofOnly<Bool> {
+  claim succeeds and result
+
+  choice = search.choose_step_int(system, scheme, start) catch _ { return proof_only(true) }
+  trial = chosen_trial(choice) else return proof_only(false)
+  if steps > trial.steps { return proof_only(true) }
+  spec first = IntMotion(system, start, :forward)
+  prove identical(trial.step, choice.integrator.step)
+  prove choice.integrator.error_after(first, steps) is some(error) and error <= choice.allowed_error
+  end = choice.integrator.advance_int(start, steps)
+  prove choice.integrator.reaches(first, steps) is some(last) and identical(last.state, end)
+  (initial, final) = (system.energy(start.to_floats()), system.energy(end.to_floats()))
+  prove identical(choice.integrator.error_after(first, steps), some((final - initial).abs()))
+  proof_only((final - initial).abs() <= search.tolerance.amount(initial))
+}
+
+fn chosen_trial(choice: Choice) -> Trial? {
+  choice.trials.first_where(trial => trial.passed() and trial.step == choice.integrator.step)
 }

@@ -135,6 +135,7 @@ fn Integrator.record<M: Motion>(
 
   for done in 0..steps {
     invariant motion.is_after(@plan, old start, done)
+    invariant identical(@reaches(old start, done), some(motion))
 
     step = done + 1
     energy = @measured_step(edit motion, step)

@@ -23,6 +23,7 @@ pub trait Motion: Copy {
 pub fn Motion.advance(edit self, plan: Plan, steps: Size) fails Breakdown {
   claim if succeeds { @is_after(plan, old self, steps) }
   claim if succeeds { identical(reached(old self, plan, steps), some(self)) }
+  claim if fails { reached(old self, plan, steps) is none }
   claim if fails Breakdown { step, .. } {
     step <= steps and (old self).may_break_within(plan, step)
   }
@@ -31,6 +32,7 @@ pub fn Motion.advance(edit self, plan: Plan, steps: Size) fails Breakdown {
     invariant @is_after(plan, old self, done)
     invariant identical(reached(old self, plan, done), some(self))
 
+    proof stays_broken(old self, plan, done + 1, steps)
     @step(plan) catch cause { fail Breakdown { step: done + 1, cause } }
   }
 }
@@ -46,4 +48,11 @@ fn stepped<M: Motion>(start: M, plan: Plan) -> M? {
   var motion = copy start
   motion.step(plan) catch _ { return none }
   motion
+}
+
+proof fn stays_broken<M: Motion>(start: M, plan: Plan, steps: Int, later: Int) {
+  require 0 <= steps <= later
+  claim if reached(start, plan, steps) is none { reached(start, plan, later) is none }
+
+  if later > steps { stays_broken(start, plan, steps, later - 1) }
 }
