@@ -9,6 +9,7 @@ const int_limit = 9_223_372_036_854_775_808.0
 // The position and the momentum that the integer 1 stands for. The integers have 64 bits, so a unit
 // of 1e-15 reaches about 9,200 either side of 0.
 pub type Grid { pub readonly position_unit: F64, pub readonly momentum_unit: F64 }
+  claim is_unit(@position_unit) and is_unit(@momentum_unit)
 
 pub fn Grid.new(position_unit: F64, momentum_unit: F64) -> Grid fails InputError {
   if not (is_unit(position_unit) and is_unit(momentum_unit)) { fail :bad_unit }
@@ -23,6 +24,14 @@ pub data IntState { grid: Grid, positions: List<Int>, momenta: List<Int> }
 
 // Rounds a state to the nearest point of the grid.
 pub fn Grid.snap(self, state: State) -> IntState fails InputError {
+  claim succeeds
+    == (all_fit(state.positions, @position_unit) and all_fit(state.momenta, @momentum_unit))
+  claim if succeeds {
+    identical(result.grid, self)
+      and are_nearest(result.positions, state.positions, @position_unit)
+      and are_nearest(result.momenta, state.momenta, @momentum_unit)
+  }
+
   if not state.is_finite() { fail :state_not_finite }
   IntState {
     grid: self,
@@ -31,8 +40,20 @@ pub fn Grid.snap(self, state: State) -> IntState fails InputError {
   }
 }
 
+spec fn all_fit(values: [F64], unit: F64) -> Bool {
+  every value in values { value.is_finite() and -int_limit <= value / unit < int_limit }
+}
+
+spec fn are_nearest(counts: [Int], values: [F64], unit: F64) -> Bool {
+  counts.size == values.size
+    and every at in 0..counts.size { F64(counts[at]) == (values[at] / unit).round() }
+}
+
 // A float has only 53 bits, so this may round. To run backward, keep the IntState itself.
 pub fn IntState.to_floats(self) -> State {
+  // The prover follows floats only up to 1e60, and a unit can be far larger.
+  tested claim result.is_finite()
+
   State {
     positions: to_values(@positions, @grid.position_unit),
     momenta: to_values(@momenta, @grid.momentum_unit),

@@ -21,3 +21,10 @@ test "a unit has to be positive, and keep the whole grid finite" {
   expect Grid(unit, 1.0) fails :bad_unit
   expect Grid(1.0, unit) fails :bad_unit
 }
+
+test "the largest unit keeps both ends of the grid finite, and the next float up is refused" {
+  unit = F64.max_value().ldexp(-63)
+  ends: List<Int> = [Int.min_value(), Int.max_value()]
+  expect IntState { grid: Grid(unit, unit), positions: ends, momenta: ends }.to_floats().is_finite()
+  expect Grid(unit.nextafter(F64.infinity()), 1.0) fails :bad_unit
+}
