@@ -20,6 +20,12 @@ test "a run ends at the first step that reaches the span" {
   expect run.samples.size <= intervals + 1
 }
 
+test "a run is sampled at 100 intervals, unless the caller says otherwise" {
+  loose = Search { tolerance: :relative(0.1), trial_span: 1.0 }
+  run = integrate(kepler(), Scheme.leapfrog(), perihelion(0.0), 100.0, loose).run
+  expect run.samples.map(sample => sample.time) == List.filled_by(101, at => F64(at))
+}
+
 test "a span that can't be run is refused" {
   expect orbit_for(each(0.0, -1.0, F64.nan(), F64.infinity()), 1) fails :bad_span
   expect orbit_for(each(1e17, 1e300), 1) fails :span_too_long

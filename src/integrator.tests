@@ -111,6 +111,28 @@ test "a run samples its start, its end and each interval" (steps: u8, sample_eve
   expect run.energy == integrator.run(start, steps, 1).energy
 }
 
+test "the report is the fit of every step's energy, each at its own step" (steps: u8) {
+  run = Integrator(kepler(), Scheme.leapfrog(), 0.05).run(perihelion(0.5), steps, 1)
+  var meter = EnergyMeter(run.samples[0].energy)
+  for sample in run.samples[1..] { meter.record(sample.step, sample.energy) }
+  expect run.energy == meter.report()
+}
+
+test "an integer run's times follow both its step's sign and its direction" {
+  (step, direction, time) = each(
+    (0.5, Direction.forward, 0.5),
+    (0.5, Direction.backward, -0.5),
+    (-0.5, Direction.forward, -0.5),
+    (-0.5, Direction.backward, 0.5),
+  )
+
+  // A unit mass that coasts from 0 at unit speed is a clock.
+  coasting = Integrator(springs([1.0], 0.0), Scheme.leapfrog(), step)
+  samples = coasting.run_int(Grid(0.5, 1.0).snap(point(0.0, 1.0)), 3, 2, direction).samples
+  expect samples.map(sample => sample.time) == [0.0, 2.0 * time, 3.0 * time]
+  expect samples.all(sample => sample.state.to_floats().positions == [sample.time])
+}
+
 test "a spring's energy wobbles by just what theory says" {
   // From rest, leapfrog's energy falls by h^2 / 8 times the square of a sine.
   depth = 0.1 * 0.1 / 8.0
@@ -179,5 +201,11 @@ test "a span is covered by the fewest whole steps" {
   integrator = Integrator(kepler(), Scheme.leapfrog(), each(tau, -tau) / F64(steps))
   expect integrator.steps_to_cover(1000.0 * tau) == 1000 * steps
   expect integrator.steps_to_cover(tau + 1e-9) == steps + 1
+  expect integrator.steps_to_cover(tau + 2e-14) == steps + 1
   expect integrator.steps_to_cover(5e-324) == 1
+}
+
+test "a span to cover has to be positive and finite" {
+  span = each(0.0, -1.0, F64.nan(), F64.infinity())
+  expect Integrator(kepler(), Scheme.leapfrog(), 0.1).steps_to_cover(span) fails :bad_span
 }
