@@ -23,6 +23,10 @@ test "schemes that aren't symmetric are refused" {
   )
 }
 
+test "a zero weight at just one end isn't symmetric" {
+  expect Scheme.new([:kick(0.5), :drift(1.0), :kick(0.5), :drift(0.0)]) fails :not_symmetric(0)
+}
+
 test "a scheme has to make one whole step" {
   expect Scheme.new([]) fails :wrong_sums(_, _)
   expect Scheme.composed([]) fails :wrong_sums(_, _)

@@ -59,7 +59,8 @@ test "an error that equals the tolerance meets it, and the next float up doesn't
 }
 
 test "a tolerance that can't be met is an error, which lists the trials" {
-  expect choose_for_spring(:relative(1e-30)) fails NoStepFound { trials } and trials.size == 17
+  expect choose_for_spring(:relative(1e-30)) fails NoStepFound { trials }
+    and trials.map(trial => Int(trial.steps)) == List.filled_by(17, doublings => 16 << doublings)
 }
 
 test "a search that makes no sense is refused" {
@@ -131,6 +132,23 @@ test "a step that keeps the energy only by freezing the state is refused" {
   expect search.choose_step_int(spring, Scheme.leapfrog(), resting).trials.size == 1
 }
 
+fn choose_on_grid(stiffness: F64, grid: Grid, start: State) -> Choice {
+  search = Search { tolerance: :absolute(1.0), trial_span: 1.0 }
+  search.choose_step_int(springs([1.0], stiffness), Scheme.leapfrog(), grid.snap(start))
+}
+
+test "a grid is too coarse if it loses the only thing that would move" {
+  // A coasting body only changes its position. One this far out, on so weak a spring, only changes
+  // its momentum.
+  expect choose_on_grid(0.0, Grid(1.0, 1.0), point(0.0, 1.0)) fails :grid_too_coarse
+  expect choose_on_grid(1e-18, Grid(1.0, 1.0), point(1e18, 0.0)) fails :grid_too_coarse
+}
+
+test "a grid isn't too coarse if just a position or just a momentum moves" {
+  expect choose_on_grid(0.0, Grid(1e-6, 1.0), point(0.0, 1.0)) succeeds
+  expect choose_on_grid(1.0, Grid(1.0, 1e-6), point(1.0, 0.0)) succeeds
+}
+
 fn trials_where(fewest_steps: Count, most_steps: Count, passes: fn(Count) -> Bool) -> List<Trial> {
   search = Search { tolerance: :absolute(1.0), trial_span: 1.0, fewest_steps, most_steps }
   search.run_trials(steps => {
@@ -145,6 +163,7 @@ fn counts_tried(fewest_steps: Count, most_steps: Count, needed: Count) -> List<I
 
 test "the search doubles, and then bisects" {
   expect counts_tried(16, 1000, 99) == [16, 32, 64, 128, 96, 112, 104, 100]
+  expect counts_tried(1, 1000, 7) == [1, 2, 4, 8, 6, 7]
 }
 
 test "the search tries both of its limits, and nothing beyond them" {
