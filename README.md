@@ -61,7 +61,8 @@ drift, up or down, is over three times the wobble. A smaller drift shows only in
 **Run for at least two periods of the slowest wobble before you trust `drift` or `is_drifting()`,**
 since part of one wobble looks just like a drift. For an orbit or a swing, two whole ones are enough.
 A unit spring from position 1 at rest only wobbles, yet after 200 leapfrog steps of 0.01, which is a
-third of a swing, `is_drifting()` is true.
+third of a swing, `is_drifting()` is true. It can also be true of a very accurate run, where all that's
+left is rounding that adds up, so look at the size of `drift` too.
 
 The tolerance is only enforced in the trials, so make them long enough to include the hardest part of
 the motion, and check the full run's `largest_error`.
@@ -89,17 +90,31 @@ The proofs cover calls that return or fail, so not one whose force function pani
   `advance_int` does. See proved.stet.
 - Integer steps never wrap or clamp. `advance_int` gives what unlimited integers would, and breaks
   down only if a position, a momentum or a change to one isn't finite or doesn't fit in 64 bits.
-- Every scheme that exists is symmetric.
-- The chosen step is the largest among the listed trials that are marked as meeting the tolerance,
-  and each trial's mark agrees with its listed error. `NoStepFound` lists no trial that met it.
-  The allowed error is the caller's tolerance, and every trial that ran is listed, in order.
-  A trial is marked as meeting it just if each of its steps did, over the whole trial span.
+- `snap` gives each number divided by its unit and rounded, and fails just if one of those isn't
+  finite or doesn't fit in 64 bits.
+- Every scheme that exists is symmetric. `Scheme(stages)` is accepted just if it's symmetric, its
+  weights are finite, and its drifts and its kicks each come to within 1e-9 of 1. Adding them up, and
+  turning a scheme into a step's updates, are only tested.
+- The chosen step is the largest that was tried and met the caller's tolerance. Every trial is listed
+  and divides the whole trial span, and one passes just if none of its steps breaks down or leaves the
+  tolerance. `NoStepFound` means that none passed. Which steps are tried, the exact error that's
+  listed for each, and that a sensible search isn't refused with another error are only tested.
+- If you run the chosen integrator from the same start and in the same form, for no more steps than
+  its trial took, `advance` or `advance_int` doesn't fail, and `System.energy` stays within your
+  tolerance. Nothing is proved about the energy of a longer run. See proved.stet.
+- If `run` succeeds, it ends where `advance` does.
+- `is_drifting()` is true just if the report's drift, up or down, is over three times its wobble.
+  Working out those two numbers is only tested.
 - A run, in either form, never returns a state, a sample's time or energy, or a report that isn't
-  finite. That's checked on every call.
+  finite, and a search's choice never lists such an error. That's checked on every call.
 
 ## What's only tested
 
-- That the steps follow the physics: each scheme's order, splitting, and the integer form's agreement
-  with floating point, on springs and orbits whose motion is known.
-- Wobble and drift, against made-up signals, a textbook line fit and a spring's theory.
-- Which states are sampled, converting to and from a grid, and the refusal of other bad arguments.
+- That the steps follow the physics: each scheme's order, splitting, `System.energy`, and the integer
+  form's agreement with floating point, on springs and orbits whose motion is known. That includes
+  that a sound run in floating point doesn't break down.
+- Wobble and drift, against made-up signals, a textbook line fit and a spring's theory. On generated
+  shapes of wobble, none counts as drift after two periods, and none hides a drift of over 2.5 times
+  its height from trough to crest.
+- Which states are sampled and at what times, converting from a grid back to finite floats, and the
+  refusal of other bad arguments.

@@ -40,7 +40,7 @@ pub fn sampling_changes_nothing(
   proof_only(identical(end, run.end))
 }
 
-// The same holds in floating point.
+// Nor does sampling change where a run in floating point ends.
 pub fn sampling_floats_changes_nothing(
   integrator: Integrator,
   start: State,
