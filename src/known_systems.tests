@@ -22,6 +22,19 @@ pub fn two_springs(substeps: Count, fast_scheme: Scheme = Scheme.leapfrog()) -> 
   System.split([1.0], spring_energy(_, 400.0), soft, stiff, substeps, fast_scheme)
 }
 
+fn hanging_energy(positions: [F64], stiffness: F64, weight: F64) -> F64 {
+  spring_energy(positions[..1], stiffness) - weight * positions[0]
+}
+
+fn hanging_force(positions: [F64], edit forces: [F64], stiffness: F64, weight: F64) {
+  forces[0] = weight - stiffness * positions[0]
+}
+
+// The first mass hangs on a spring, and rests at `weight / stiffness`. Any others are free.
+pub fn hanging(masses: [F64], stiffness: F64, weight: F64) -> System {
+  System.new(masses, hanging_energy(_, stiffness, weight), hanging_force(_, _, stiffness, weight))
+}
+
 pub fn point(position: F64, momentum: F64) -> State {
   State { positions: [position], momenta: [momentum] }
 }

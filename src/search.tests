@@ -1,6 +1,8 @@
 import math { tau }
 import ./grid { Grid }
-import ./known_systems { cliff, kepler, perihelion, point, spring_force, springs, two_springs }
+import ./known_systems {
+  cliff, hanging, kepler, perihelion, point, spring_force, springs, two_springs,
+}
 import ./mechanics { Potential }
 
 // Runs each trial again in full, and checks what was said of it and which one was chosen.
@@ -147,6 +149,13 @@ test "a grid is too coarse if it loses the only thing that would move" {
 test "a grid isn't too coarse if just a position or just a momentum moves" {
   expect choose_on_grid(0.0, Grid(1e-6, 1.0), point(0.0, 1.0)) succeeds
   expect choose_on_grid(1.0, Grid(1.0, 1e-6), point(1.0, 0.0)) succeeds
+}
+
+test "a weight that hangs at rest gets a step, though rounding leaves a force on it" {
+  unit = each(1e-6, 1e-15)
+  (system, start) = (hanging([1.0], 7.0, 9.81), Grid(unit, unit).snap(point(9.81 / 7.0, 0.0)))
+  search = Search { tolerance: :absolute(1e-6), trial_span: 1.0 }
+  expect search.choose_step_int(system, Scheme.leapfrog(), start).integrator.step == 1.0 / 16.0
 }
 
 fn trials_where(fewest_steps: Count, most_steps: Count, passes: fn(Count) -> Bool) -> List<Trial> {
