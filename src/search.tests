@@ -158,6 +158,61 @@ test "a weight that hangs at rest gets a step, though rounding leaves a force on
   expect search.choose_step_int(system, Scheme.leapfrog(), start).integrator.step == 1.0 / 16.0
 }
 
+// A row of unit masses, each on a spring from the one before it. The first spring is tied at 0.
+data Link { stiffness: F64, length: F64 }
+
+fn stretch(positions: [F64], links: [Link], at: Size) -> F64 {
+  positions[at] - (if at == 0 { 0.0 } else { positions[at - 1] }) - links[at].length
+}
+
+fn chain_energy(positions: [F64], links: List<Link>) -> F64 {
+  var energy = 0.0
+  for at, link in links {
+    energy += link.stiffness * stretch(positions, links, at).powi(2) / 2.0
+  }
+
+  energy
+}
+
+fn chain_force(positions: [F64], edit forces: [F64], links: List<Link>) {
+  for at, link in links {
+    tension = link.stiffness * stretch(positions, links, at)
+    forces[at] -= tension
+    if at > 0 { forces[at - 1] += tension }
+  }
+}
+
+type ChainShape = List<(u8, u8)> where it.size <= 12
+type Digits = Int where 3 <= it <= 15
+
+test "any chain at rest gets the first step that's tried, on any grid" (
+  shape: ChainShape,
+  position_digits: Digits,
+  momentum_digits: Digits,
+) {
+  // With negative stiffness, it's balanced on a hilltop.
+  (sign, is_split) = (each(1.0, -1.0), each(false, true))
+  links = shape.map(((stiffness, length)) => {
+    Link { stiffness: sign * (1.0 + F64(stiffness)) / 64.0, length: (1.0 + F64(length)) / 7.0 }
+  })
+
+  (masses, potential) = (List.filled(links.size, 1.0), chain_energy(_, links))
+  system = if is_split {
+    System.split(masses, potential, spring_force(_, _, 0.0), chain_force(_, _, links), 2)
+  } else {
+    System(masses, potential, chain_force(_, _, links))
+  }
+
+  rest = State {
+    positions: List.filled_by(links.size, at => links[..at + 1].sum(link => link.length)),
+    momenta: List.filled(links.size, 0.0),
+  }
+
+  start = Grid(F64(10).powi(-position_digits), F64(10).powi(-momentum_digits)).snap(rest)
+  search = Search { tolerance: :absolute(1e-3), trial_span: 1.0 }
+  expect search.choose_step_int(system, Scheme.leapfrog(), start).integrator.step == 1.0 / 16.0
+}
+
 fn trials_where(fewest_steps: Count, most_steps: Count, passes: fn(Count) -> Bool) -> List<Trial> {
   search = Search { tolerance: :absolute(1.0), trial_span: 1.0, fewest_steps, most_steps }
   search.run_trials(steps => {
