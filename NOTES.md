@@ -35,7 +35,9 @@
   `most_steps` (2^20) fails, and then bisects up to four times. An error equal to the tolerance
   passes, and a trial that breaks down fails. An error that's too large for a float is a breakdown.
 - If the step that's chosen for the integer form moves nothing on the grid, though it would in
-  floats, the search fails with `:grid_too_coarse`. A step of the caller's own isn't checked for that.
+  floats, the search fails with `:grid_too_coarse`. A system at rest is let off: one with no momentum,
+  whose force turns round within the distance that snapping can have moved it.
+- A step of the caller's own isn't checked against the grid.
 - The integer form rounds halves away from 0, so negating the momenta also retraces a run.
 - A change that doesn't fit in 64 bits is an overflow, even if the sum would fit.
 - `run` and `run_int` break down at the first step whose time is too large for a float, whether or

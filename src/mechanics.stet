@@ -70,5 +70,13 @@ pub fn System.energy(self, state: State) -> F64 {
   twice_kinetic / 2.0 + @potential(state.positions)
 }
 
+// Returns the whole force on each coordinate, both slow and fast.
+internal fn System.forces(self, positions: [F64]) -> List<F64> {
+  var slow = List.filled(positions.size, 0.0), fast = List.filled(positions.size, 0.0)
+  @slow(positions, edit slow)
+  if @fast is some(fast_part) { fast_part.force(positions, edit fast) }
+  List.filled_by(positions.size, at => slow[at] + fast[at])
+}
+
 // Whether a number can be a mass, a unit or a span. Infinity and NaN can't.
 pub fn is_positive(value: F64) -> Bool { value > 0.0 and value.is_finite() }

@@ -2,6 +2,7 @@
 
 part search_rules
 
+import ./coarse_grid { is_frozen }
 import ./errors { Breakdown, InputError }
 import ./float_motion { FloatMotion }
 import ./grid { IntState }
@@ -105,14 +106,8 @@ pub fn Search.choose_step_int(self, system: System, scheme: Scheme, start: IntSt
   }
 
   choice = @choose(system, scheme, IntMotion(system, start, :forward))
-  if is_frozen(choice.integrator, start) { fail :grid_too_coarse }
+  if is_frozen(system, choice.integrator, start) { fail :grid_too_coarse }
   choice
-}
-
-// If every update rounds to 0, a state that should move stands still, and meets any tolerance.
-fn is_frozen(integrator: Integrator, start: IntState) -> Bool fails InputError | Breakdown {
-  floats = start.to_floats()
-  integrator.advance_int(start, 1) == start and integrator.advance(floats, 1) != floats
 }
 
 fn Search.choose<M: Motion>(self, system: System, scheme: Scheme, start: M) -> Choice

@@ -158,6 +158,14 @@ test "a weight that hangs at rest gets a step, though rounding leaves a force on
   expect search.choose_step_int(system, Scheme.leapfrog(), start).integrator.step == 1.0 / 16.0
 }
 
+test "a weight is at rest only at the point of the grid that's nearest to its balance" {
+  (search, side) = (Search { tolerance: :absolute(9.0), trial_span: 1.0 }, each(1.0, -1.0))
+  (near, far) = (hanging([1.0], 1.0, side * 0.49), hanging([1.0], 1.0, side * 0.51))
+  start = Grid(1.0, 1.0).snap(point(0.0, 0.0))
+  expect search.choose_step_int(near, Scheme.leapfrog(), start) succeeds
+  expect search.choose_step_int(far, Scheme.leapfrog(), start) fails :grid_too_coarse
+}
+
 // A row of unit masses, each on a spring from the one before it. The first spring is tied at 0.
 data Link { stiffness: F64, length: F64 }
 
