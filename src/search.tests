@@ -134,6 +134,13 @@ test "a step that keeps the energy only by freezing the state is refused" {
   expect search.choose_step_int(spring, Scheme.leapfrog(), resting).trials.size == 1
 }
 
+test "a step that freezes a spring is refused, though a body coasts beside it" {
+  start = Grid(0.01, 0.01).snap(State { positions: [1.0, 0.0], momenta: [0.0, 1.0] })
+  search = Search { tolerance: :absolute(1e-9), trial_span: tau }
+  system = hanging([1.0, 1.0], 1.0, 0.0)
+  expect search.choose_step_int(system, Scheme.leapfrog(), start) fails :grid_too_coarse
+}
+
 fn choose_on_grid(stiffness: F64, grid: Grid, start: State) -> Choice {
   search = Search { tolerance: :absolute(1.0), trial_span: 1.0 }
   search.choose_step_int(springs([1.0], stiffness), Scheme.leapfrog(), grid.snap(start))
