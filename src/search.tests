@@ -141,6 +141,37 @@ test "a step that freezes a spring is refused, though a body coasts beside it" {
   expect search.choose_step_int(system, Scheme.leapfrog(), start) fails :grid_too_coarse
 }
 
+fn one_spring_energy(positions: [F64], at: Size) -> F64 { positions[at].powi(2) / 2.0 }
+
+fn one_spring_force(positions: [F64], edit forces: [F64], at: Size) { forces[at] = -positions[at] }
+
+type Speeds = List<i8> where it.size <= 2
+type Digits = Int where 3 <= it <= 15
+
+test "with any step that's chosen, a spring swings, whatever coasts or rests beside it" (
+  before: Speeds,
+  after: Speeds,
+  fineness: u8,
+  tolerance_digits: Digits,
+) {
+  (at, size) = (before.size, before.size + 1 + after.size)
+  system = System(List.filled(size, 1.0), one_spring_energy(_, at), one_spring_force(_, _, at))
+  momenta = (before + [i8(0)] + after).map(speed => F64(speed))
+  unit = F64(10).pow(-1.0 - F64(fineness) / 32.0)
+  start = Grid(unit, unit).snap(State { positions: List.filled(size, 1.0), momenta })
+
+  allowed_error = F64(10).powi(-tolerance_digits)
+  search = Search { tolerance: :absolute(allowed_error), trial_span: tau, most_steps: 1024 }
+  choice = search.choose_step_int(system, Scheme.leapfrog(), start) catch problem {
+    expect problem is InputError(:grid_too_coarse) | NoStepFound(_)
+    expect unit > 1e-7 or allowed_error < 1e-4
+    return
+  }
+
+  half_swing = choice.integrator.steps_to_cover(tau / 2.0)
+  expect choice.integrator.advance_int(start, half_swing).positions[at] < 0
+}
+
 fn choose_on_grid(stiffness: F64, grid: Grid, start: State) -> Choice {
   search = Search { tolerance: :absolute(1.0), trial_span: 1.0 }
   search.choose_step_int(springs([1.0], stiffness), Scheme.leapfrog(), grid.snap(start))
@@ -198,7 +229,6 @@ fn chain_force(positions: [F64], edit forces: [F64], links: List<Link>) {
 }
 
 type ChainShape = List<(u8, u8)> where it.size <= 12
-type Digits = Int where 3 <= it <= 15
 
 test "any chain at rest gets the first step that's tried, on any grid" (
   shape: ChainShape,
