@@ -37,6 +37,9 @@
 - If the step that's chosen for the integer form moves nothing on the grid, though it would in
   floats, the search fails with `:grid_too_coarse`. A system at rest is let off: one with no momentum,
   whose force turns round within the distance that snapping can have moved it.
+- The search fails in the same way if the chosen step's trial never moves some coordinates, whose
+  kinetic energy in floats would exceed the tolerance plus the float run's own energy error. They're
+  let off if they start at rest on a hilltop.
 - A step of the caller's own isn't checked against the grid.
 - The integer form rounds halves away from 0, so negating the momenta also retraces a run.
 - A change that doesn't fit in 64 bits is an overflow, even if the sum would fit.

@@ -31,7 +31,7 @@ pub InputError is Shown {
       :energy_not_finite => "the starting state's energy isn't finite"
       :bad_tolerance => "the tolerance has to come to a positive and finite amount of energy"
       :relative_to_zero => "the starting energy is 0, so the tolerance has to be absolute"
-      :grid_too_coarse => "the step that met the tolerance moves nothing, so use smaller units"
+      :grid_too_coarse => "the step that met the tolerance freezes a body, so use smaller units"
     }
   }
 }

@@ -2,7 +2,7 @@
 
 part search_rules
 
-import ./coarse_grid { is_frozen }
+import ./coarse_grid { is_frozen, is_partly_frozen }
 import ./errors { Breakdown, InputError }
 import ./float_motion { FloatMotion }
 import ./grid { IntState }
@@ -107,6 +107,11 @@ pub fn Search.choose_step_int(self, system: System, scheme: Scheme, start: IntSt
 
   choice = @choose(system, scheme, IntMotion(system, start, :forward))
   if is_frozen(system, choice.integrator, start) { fail :grid_too_coarse }
+  steps = choice.integrator.steps_to_cover(@trial_span)
+  if is_partly_frozen(system, choice.integrator, start, steps, choice.allowed_error) {
+    fail :grid_too_coarse
+  }
+
   choice
 }
 

@@ -1,7 +1,7 @@
 import math { tau }
 import ./grid { Grid }
 import ./known_systems {
-  cliff, hanging, kepler, perihelion, point, spring_force, springs, two_springs,
+  cliff, hanging, kepler, perihelion, point, spring_energy, spring_force, springs, two_springs,
 }
 import ./mechanics { Potential }
 
@@ -180,7 +180,7 @@ fn choose_on_grid(stiffness: F64, grid: Grid, start: State) -> Choice {
 test "a grid is too coarse if it loses the only thing that would move" {
   // A coasting body only changes its position. One this far out, on so weak a spring, only changes
   // its momentum.
-  expect choose_on_grid(0.0, Grid(1.0, 1.0), point(0.0, 1.0)) fails :grid_too_coarse
+  expect choose_on_grid(0.0, Grid(1.0, 1.0), point(0.0, each(1.0, -1.0))) fails :grid_too_coarse
   expect choose_on_grid(1e-18, Grid(1.0, 1.0), point(1e18, 0.0)) fails :grid_too_coarse
 }
 
@@ -202,6 +202,40 @@ test "a weight is at rest only at the point of the grid that's nearest to its ba
   start = Grid(1.0, 1.0).snap(point(0.0, 0.0))
   expect search.choose_step_int(near, Scheme.leapfrog(), start) succeeds
   expect search.choose_step_int(far, Scheme.leapfrog(), start) fails :grid_too_coarse
+}
+
+test "a body is at rest where its slow and fast forces cancel" {
+  (pull, push) = (spring_force(_, _, 1.0), spring_force(_, _, -1.0))
+  system = System.split([1.0], spring_energy(_, 0.0), pull, push, 2)
+  search = Search { tolerance: :absolute(1.0), trial_span: 1.0 }
+  start = Grid(1.0, 1.0).snap(point(1.0, 0.0))
+  expect search.choose_step_int(system, Scheme.leapfrog(), start) succeeds
+}
+
+// A weight is let go at `position`, and a body coasts beside it.
+fn choose_beside_coaster(system: System, grid: Grid, position: F64, momentum: F64) -> Choice {
+  start = grid.snap(State { positions: [position, 0.0], momenta: [0.0, momentum] })
+  search = Search { tolerance: :absolute(0.125), trial_span: 1.0 }
+  search.choose_step_int(system, Scheme.leapfrog(), start)
+}
+
+test "a coordinate may stand still if its kinetic energy is within the tolerance, and no more" {
+  // The weight moves fast enough for this grid, and the coaster doesn't.
+  (falling, grid) = (hanging([1.0, 4.0], 0.0, 512.0), Grid(1.0, 1.0 / 1024.0))
+  expect choose_beside_coaster(falling, grid, 0.0, each(0.0, 0.001, 1.0)) succeeds
+  expect choose_beside_coaster(falling, grid, 0.0, 1.001) fails :grid_too_coarse
+}
+
+test "a weight at rest gets a step that's unstable in floats, or even breaks down in them" {
+  (system, speed) = (hanging([each(1e-3, 1e-30), 1.0], 7.0, 9.81), each(0.0, 1.0))
+  expect choose_beside_coaster(system, Grid(1e-9, 1e-9), 9.81 / 7.0, speed).trials.size == 1
+}
+
+test "a coordinate isn't frozen if it's only slow to start" {
+  (falling, grid) = (hanging([1.0, 1.0], 0.0, 1.0), Grid(0.01, 1e-9))
+  start = grid.snap(State { positions: [0.0, 0.0], momenta: [0.0, 1.0] })
+  integrator = choose_beside_coaster(falling, grid, 0.0, 1.0).integrator
+  expect integrator.advance_int(start, 1).positions[0] == 0
 }
 
 // A row of unit masses, each on a spring from the one before it. The first spring is tied at 0.
@@ -228,15 +262,21 @@ fn chain_force(positions: [F64], edit forces: [F64], links: List<Link>) {
   }
 }
 
+test "a stiff spring at rest doesn't hide a weak one that's frozen" {
+  links: List<Link> = [
+    Link { stiffness: 10.0, length: 0.3 },
+    Link { stiffness: 1e-3, length: 100.0 },
+  ]
+  system = System([1.0, 1.0], chain_energy(_, links), chain_force(_, _, links))
+  start = Grid(1.0, 1.0).snap(State { positions: [0.0, 1000.0], momenta: [0.0, 0.0] })
+  search = Search { tolerance: :absolute(1.0), trial_span: 4.0, fewest_steps: 64 }
+  expect search.choose_step_int(system, Scheme.leapfrog(), start) fails :grid_too_coarse
+}
+
 type ChainShape = List<(u8, u8)> where it.size <= 12
 
-test "any chain at rest gets the first step that's tried, on any grid" (
-  shape: ChainShape,
-  position_digits: Digits,
-  momentum_digits: Digits,
-) {
-  // With negative stiffness, it's balanced on a hilltop.
-  (sign, is_split) = (each(1.0, -1.0), each(false, true))
+// With a negative sign on its stiffness, the chain is balanced on a hilltop.
+fn step_for_resting_chain(shape: ChainShape, sign: F64, is_split: Bool, grid: Grid) -> F64 {
   links = shape.map(((stiffness, length)) => {
     Link { stiffness: sign * (1.0 + F64(stiffness)) / 64.0, length: (1.0 + F64(length)) / 7.0 }
   })
@@ -253,9 +293,22 @@ test "any chain at rest gets the first step that's tried, on any grid" (
     momenta: List.filled(links.size, 0.0),
   }
 
-  start = Grid(F64(10).powi(-position_digits), F64(10).powi(-momentum_digits)).snap(rest)
   search = Search { tolerance: :absolute(1e-3), trial_span: 1.0 }
-  expect search.choose_step_int(system, Scheme.leapfrog(), start).integrator.step == 1.0 / 16.0
+  search.choose_step_int(system, Scheme.leapfrog(), grid.snap(rest)).integrator.step
+}
+
+test "any chain at rest gets the first step that's tried, on any grid" (
+  shape: ChainShape,
+  position_digits: Digits,
+  momentum_digits: Digits,
+) {
+  grid = Grid(F64(10).powi(-position_digits), F64(10).powi(-momentum_digits))
+  expect step_for_resting_chain(shape, each(1.0, -1.0), each(false, true), grid) == 1.0 / 16.0
+}
+
+test "a chain on a hilltop gets a step, though in floats rounding would tip it off" {
+  shape: ChainShape = [(185, 165), (193, 95), (241, 0), (251, 88)]
+  expect step_for_resting_chain(shape, -1.0, each(false, true), Grid(1e-3, 1e-3)) == 1.0 / 16.0
 }
 
 fn trials_where(fewest_steps: Count, most_steps: Count, passes: fn(Count) -> Bool) -> List<Trial> {
