@@ -47,6 +47,18 @@ test "each sum may miss 1 by 1e-9 either way, and no more" {
   expect with_sums(1.0, far) fails :wrong_sums(drifts, kicks) and (drifts, kicks) == (1.0, far)
 }
 
+test "large weights that cancel don't hide a wrong sum" {
+  large = each(1e17, F64.max_value())
+  weights = [1.0, large, large, large, -large, -large, -large]
+  (half, sums) = each(
+    (weights.map(weight => Stage.drift(weight)), (3.0, 1.0)),
+    (weights.map(weight => Stage.kick(weight)), (1.0, 3.0)),
+  )
+
+  stages = half + Scheme.leapfrog().stages + half.reversed()
+  expect Scheme.new(stages) fails :wrong_sums(drifts, kicks) and (drifts, kicks) == sums
+}
+
 test "a published table is accepted at ten digits, but not at seven" {
   yoshida = [1.3512071920, -1.7024143839, 1.3512071920]
   expect Scheme.composed(yoshida) succeeds
