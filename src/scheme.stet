@@ -63,11 +63,11 @@ pub fn Scheme.new(stages: [Stage]) -> Scheme fails SchemeError {
 }
 
 fn drift_sum(stages: [Stage]) -> F64 {
-  math.sum_of(stages, stage => if stage is :drift(weight) { weight } else { 0.0 })
+  math.exact_sum(stages.map(stage => if stage is :drift(weight) { weight } else { 0.0 }))
 }
 
 fn kick_sum(stages: [Stage]) -> F64 {
-  math.sum_of(stages, stage => if stage is :kick(weight) { weight } else { 0.0 })
+  math.exact_sum(stages.map(stage => if stage is :kick(weight) { weight } else { 0.0 }))
 }
 
 fn is_whole_step(sum: F64) -> Bool {
