@@ -10,7 +10,10 @@
 - SPEC.md doesn't say how long a run has to be to tell wobble from drift, and part of one wobble
   looks just like a drift. A short run isn't refused, so its `is_drifting()` can be true though the
   energy only wobbles. It is for a unit spring from position 1 at rest, after 200 leapfrog steps of
-  0.01. Should a report be able to say "too short to tell"? The caller would have to give the period.
+  0.01, and README.md has an orbit where 100 turns are too few. Should a report be able to say "too
+  short to tell"? The caller would have to give the period, and may not know it.
+- Rounding alone can make `is_drifting()` true, as a drift of 4e-13 in an energy of 0.5 does. Should
+  a drift under some floor, such as the tolerance, not count? That would also hide a slow, real one.
 
 ## Rules that must always hold
 1. In integer form, if I go any number of steps forward and as many backward, I get my starting
@@ -21,7 +24,7 @@
    did. If none met it, I get an error and no step.
 5. If my run covers two periods of the slowest wobble, energy that only wobbles isn't reported as
    drift. Steady drift isn't hidden as wobble: it shows in `drift`, and `is_drifting()` is true just
-   when that's over three times the `wobble`, as a gain or a loss.
+   when that's over three times the `wobble`, as a gain or a loss. Rounding that adds up counts as drift.
 6. A run that blows up is an error. I'm never handed a state or a report with a NaN or an infinity.
 
 ## Other rules

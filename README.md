@@ -59,10 +59,14 @@ over the run, `wobble` is the root mean square of what's left, and `is_drifting(
 drift, up or down, is over three times the wobble. A smaller drift shows only in `drift`.
 
 **Run for at least two periods of the slowest wobble before you trust `drift` or `is_drifting()`,**
-since part of one wobble looks just like a drift. For an orbit or a swing, two whole ones are enough.
-A unit spring from position 1 at rest only wobbles, yet after 200 leapfrog steps of 0.01, which is a
-third of a swing, `is_drifting()` is true. It can also be true of a very accurate run, where all that's
-left is rounding that adds up, so look at the size of `drift` too.
+since part of one wobble looks just like a drift. A unit spring from position 1 at rest only wobbles,
+yet after 200 leapfrog steps of 0.01, which is a third of a swing, `is_drifting()` is true.
+
+The slowest wobble can last far longer than an orbit or a swing, since the step beats against the
+motion. With `kahan_li8()` and a relative tolerance of 1e-6, an orbit of eccentricity 0.9 counts as
+drifting after 100 orbits, and not after 1,000. A very accurate run can count as drifting too, where
+all that's left is rounding that adds up. So look at the size of `drift`, and at whether it grows
+in a longer run.
 
 The tolerance is only enforced in the trials, so make them long enough to include the hardest part of
 the motion, and check the full run's `largest_error`.

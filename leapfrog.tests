@@ -13,6 +13,13 @@ test "a step that's chosen on one orbit keeps its tolerance for fifty" {
   expect run.samples.all(sample => distance(sample.state, perihelion(0.5)) < 1e-4)
 }
 
+test "a beat between the step and the orbit looks like drift, until the run outlasts it" {
+  one_orbit = Search { tolerance: :relative(1e-6), trial_span: tau }
+  (orbits, is_drifting) = each((2.0, false), (100.0, true), (1000.0, false))
+  found = integrate(kepler(), Scheme.kahan_li8(), perihelion(0.9), orbits * tau, one_orbit)
+  expect found.run.energy.is_drifting() == is_drifting and found.run.energy.largest_error < 1e-6
+}
+
 test "a run ends at the first step that reaches the span" {
   (span, intervals) = (each(0.001, 1.0, 10.0), each(1, 7, 1000))
   Integration { choice, run } = orbit_for(span, intervals)
