@@ -30,6 +30,23 @@ test "the integer form follows the same path as floating point" {
   expect ints.energy.wobble.is_near(floats.energy.wobble, 1e-9)
 }
 
+// Swings a spring whose numbers are all scaled by these powers of 2, which rounds none of them.
+fn swing_in_units(length: i8, mass: i8, time: i8) -> List<Int> {
+  system = springs([F64(3).ldexp(mass)], F64(2).ldexp(Int(mass) - 2 * Int(time)))
+  grid = Grid(F64(1e-15).ldexp(length), F64(3e-14).ldexp(Int(mass) + length - time))
+  start = IntState { grid, positions: [1 << 50], momenta: [1 << 44] }
+  end = Integrator(system, Scheme.yoshida4(), F64(0.3).ldexp(time)).advance_int(start, 10)
+  end.positions + end.momenta
+}
+
+test "the integers don't depend on the units of length, mass and time" (
+  length: i8,
+  mass: i8,
+  time: i8,
+) {
+  expect swing_in_units(length, mass, time) == swing_in_units(0, 0, 0)
+}
+
 // Changing a position's last bit changes this force completely, so no error can stay small.
 fn scrambled(positions: [F64], edit forces: [F64], seed: u64) {
   var hash = seed
