@@ -133,6 +133,11 @@ test "a momentum or a kick that doesn't fit is an overflow" {
   }
 }
 
+test "a body that would leave the grid in one step can't just stand still" {
+  coasting = Integrator(springs([1e-260], 0.0), Scheme.leapfrog(), 1e100)
+  expect coasting.advance_int(Grid(1e170, 1e-170).snap(point(0.0, 1e-160)), 1) fails :bad_unit
+}
+
 test "a force that's NaN is an error" {
   expect pushed(F64.nan()).advance_int(whole(0, 0), 1) fails Breakdown {
     step: 1,
