@@ -138,6 +138,28 @@ test "a body that would leave the grid in one step can't just stand still" {
   expect coasting.advance_int(Grid(1e170, 1e-170).snap(point(0.0, 1e-160)), 1) fails :bad_unit
 }
 
+// Every power of 2 that can be a unit.
+type UnitPower = Int where -1074 <= it <= 960
+
+test "a body can coast on any grid that's accepted" (
+  position_power: UnitPower,
+  momentum_power: UnitPower,
+  momentum: i32,
+) {
+  gap = position_power - momentum_power
+  grid = Grid(F64(1).ldexp(position_power), F64(1).ldexp(momentum_power)) catch :bad_unit {
+    expect gap.abs() > 1022
+    return
+  }
+
+  // With this mass, each unit of momentum moves it by one unit of position in a step.
+  step_power = min(gap / 2, momentum_power + 1024)
+  system = springs([F64(1).ldexp(step_power - gap)], 0.0)
+  coasting = Integrator(system, Scheme.leapfrog(), F64(1).ldexp(step_power))
+  start = IntState { grid, positions: [0], momenta: [Int(momentum)] }
+  expect coasting.advance_int(start, 1).positions == start.momenta
+}
+
 test "a force that's NaN is an error" {
   expect pushed(F64.nan()).advance_int(whole(0, 0), 1) fails Breakdown {
     step: 1,
