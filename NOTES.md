@@ -14,6 +14,17 @@
   short to tell"? The caller would have to give the period, and may not know it.
 - Rounding alone can make `is_drifting()` true, as a drift of 4e-13 in an energy of 0.5 does. Should
   a drift under some floor, such as the tolerance, not count? That would also hide a slow, real one.
+- SPEC.md has a step chosen by its energy alone, so one in time with the motion can pass at any
+  tolerance, as README.md shows. Should a step also have to pass at a slightly smaller size? The
+  choice would then not always be the largest that met the tolerance.
+- A tolerance that's finer than a float can resolve in the energy is met by any error that rounds
+  away. With 9e16 added to a unit spring's potential, a step of 0.39 meets an absolute 1e-9. Should
+  such a tolerance be refused?
+- A step's ratios to a mass and to a grid's units are floats. Beyond about 1e308 either way, a run
+  breaks down or silently loses its drifts, as with a step of 1e-170 and a mass of 1e170. No physical
+  units come near that. Should it be refused?
+- An integrator lists every update of one step, so its memory grows with `substeps`, to about 480 MB
+  for a million under `kahan_li8()`. Is more needed? The steps would have to loop over the substeps.
 
 ## Rules that must always hold
 1. In integer form, if I go any number of steps forward and as many backward, I get my starting
@@ -33,7 +44,7 @@
 - A scheme's drifts and its kicks each have to add up to 1, within 1e-9.
 - A split system keeps the order of a composed scheme. With a scheme that's made from stages, it may
   fall to order 2, unless its `fast_scheme` has the higher order too.
-- An integrator lists every update of one step, so its memory grows with `substeps`.
+- `integrate` never shortens its step, so its run can end up to one step after the span.
 - A search divides its trial span into `fewest_steps` (16), doubles that until a trial passes or
   `most_steps` (2^20) fails, and then bisects up to four times. An error equal to the tolerance
   passes, and a trial that breaks down fails. An error that's too large for a float is a breakdown.
@@ -44,6 +55,7 @@
   kinetic energy in floats would exceed the tolerance plus the float run's own energy error. They're
   let off if they start at rest on a hilltop.
 - A step of the caller's own isn't checked against the grid.
+- A grid is refused with `:bad_unit` if a float can't hold its units' ratio, at about 1e308 either way.
 - The integer form rounds halves away from 0, so negating the momenta also retraces a run.
 - A change that doesn't fit in 64 bits is an overflow, even if the sum would fit.
 - `run` and `run_int` break down at the first step whose time is too large for a float, whether or

@@ -69,7 +69,10 @@ all that's left is rounding that adds up. So look at the size of `drift`, and at
 in a longer run.
 
 The tolerance is only enforced in the trials, so make them long enough to include the hardest part of
-the motion, and check the full run's `largest_error`.
+the motion, and check the full run's `largest_error`. A trial judges only the energy, and a step in
+time with the motion can keep that by luck. For the same spring, a `trial_span` of 32 gives a step of
+2 at any tolerance, which just flips it from side to side. So set the search's `fewest_steps` (16) to
+put ten or more steps in each of the fastest swings.
 
 demo/main.stet has three more examples to start from. It prints:
 
@@ -93,7 +96,8 @@ The proofs cover calls that return or fail, so not one whose force function pani
   other way don't fail, and restore the state bit for bit. If `run_int` succeeds, it ends where
   `advance_int` does. See proved.stet.
 - Integer steps never wrap or clamp. `advance_int` gives what unlimited integers would, and breaks
-  down only if a position, a momentum or a change to one isn't finite or doesn't fit in 64 bits.
+  down only if a position, a momentum or a change to one isn't finite or doesn't fit in 64 bits. Each
+  change is worked out in floats and rounded, and that it's the right amount is only tested.
 - `snap` gives each number divided by its unit and rounded, and fails just if one of those isn't
   finite or doesn't fit in 64 bits.
 - Every scheme that exists is symmetric. `Scheme(stages)` is accepted just if it's symmetric, its
@@ -120,5 +124,9 @@ The proofs cover calls that return or fail, so not one whose force function pani
 - Wobble and drift, against made-up signals, a textbook line fit and a spring's theory. On generated
   shapes of wobble, none counts as drift after two periods, and none hides a drift of over 2.5 times
   its height from trough to crest.
+- That the integer search refuses a step that freezes a body on too coarse a grid, and accepts a
+  system at rest, on generated springs and grids.
+- That the integer form gives the same integers in other units of measure.
+- That `integrate` runs the chosen step for the whole span.
 - Which states are sampled and at what times, converting from a grid back to finite floats, and the
   refusal of other bad arguments.

@@ -23,7 +23,8 @@ pub InputError is Shown {
       :bad_step => "the step has to be finite, and can't be 0"
       :wrong_size => "a state needs one position and one momentum for each mass"
       :state_not_finite => "the state has a number that isn't finite"
-      :bad_unit => "a grid's units have to be positive, and 2^63 of them have to fit in a float"
+      :bad_unit =>
+        "a grid's units have to be positive, and a float has to hold 2^63 of each, and their ratio"
       :outside_grid => "the state overflows 64 bits on this grid, so use larger units"
       :bad_span => "a span of time has to be positive and finite"
       :span_too_long => "the span takes more steps than can be counted"

@@ -13,6 +13,10 @@ pub type Grid { pub readonly position_unit: F64, pub readonly momentum_unit: F64
 
 pub fn Grid.new(position_unit: F64, momentum_unit: F64) -> Grid fails InputError {
   if not (is_unit(position_unit) and is_unit(momentum_unit)) { fail :bad_unit }
+
+  // Every drift is scaled by this, so it mustn't overflow or lose its digits.
+  ratio = momentum_unit / position_unit
+  if ratio < F64.smallest_normal() or not ratio.is_finite() { fail :bad_unit }
   Grid { position_unit, momentum_unit }
 }
 

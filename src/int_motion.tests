@@ -133,9 +133,14 @@ test "a momentum or a kick that doesn't fit is an overflow" {
   }
 }
 
+fn step_on_grid(integrator: Integrator, position_unit: F64, momentum_unit: F64) -> IntState {
+  grid = Grid(position_unit, momentum_unit)
+  integrator.advance_int(IntState { grid, positions: [0], momenta: [10_000_000_000] }, 1)
+}
+
 test "a body that would leave the grid in one step can't just stand still" {
   coasting = Integrator(springs([1e-260], 0.0), Scheme.leapfrog(), 1e100)
-  expect coasting.advance_int(Grid(1e170, 1e-170).snap(point(0.0, 1e-160)), 1) fails :bad_unit
+  expect step_on_grid(coasting, 1e170, 1e-170) fails :bad_unit
 }
 
 // Every power of 2 that can be a unit.

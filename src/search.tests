@@ -60,6 +60,11 @@ test "an error that equals the tolerance meets it, and the next float up doesn't
     and choose_for_spring(:absolute(error.nextafter(0.0))).integrator.step < tau / 16.0
 }
 
+test "a step in time with the motion passes, since only its energy is judged" {
+  integrator = choose_for_spring(:relative(1e-9), trial_span: 32.0).integrator
+  expect integrator.step == 2.0 and integrator.advance(point(1.0, 0.0), 1) == point(-1.0, 0.0)
+}
+
 test "a tolerance that can't be met is an error, which lists the trials" {
   expect choose_for_spring(:relative(1e-30)) fails NoStepFound { trials }
     and trials.map(trial => Int(trial.steps)) == List.filled_by(17, doublings => 16 << doublings)
