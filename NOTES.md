@@ -1,19 +1,6 @@
 # Notes
 
 ## Open questions
-- SPEC.md doesn't say whether the energy tolerance is relative or absolute. The caller says which.
-  A relative one is a share of the starting energy, and is refused if that energy is 0.
-- SPEC.md lists force functions, but energy can't be measured from forces alone. The caller passes
-  the potential energy as well.
-- SPEC.md doesn't say what is an integer in the integer form. Here the state is. The forces are the
-  same functions of floats in both forms, and each update is rounded before it's added.
-- SPEC.md doesn't say how long a run has to be to tell wobble from drift, and part of one wobble
-  looks just like a drift. A short run isn't refused, so its `is_drifting()` can be true though the
-  energy only wobbles. It is for a unit spring from position 1 at rest, after 200 leapfrog steps of
-  0.01, and README.md has an orbit where 100 turns are too few. Should a report be able to say "too
-  short to tell"? The caller would have to give the period, and may not know it.
-- Rounding alone can make `is_drifting()` true, as a drift of 4e-13 in an energy of 0.5 does. Should
-  a drift under some floor, such as the tolerance, not count? That would also hide a slow, real one.
 - SPEC.md has a step chosen by its energy alone, so one in time with the motion can pass at any
   tolerance, as README.md shows. Should a step also have to pass at a slightly smaller size? The
   choice would then not always be the largest that met the tolerance.
@@ -23,8 +10,6 @@
 - A step's ratios to a mass and to a grid's units are floats. Beyond about 1e308 either way, a run
   breaks down or silently loses its drifts, as with a step of 1e-170 and a mass of 1e170. No physical
   units come near that. Should it be refused?
-- An integrator lists every update of one step, so its memory grows with `substeps`, to about 480 MB
-  for a million under `kahan_li8()`. Is more needed? The steps would have to loop over the substeps.
 
 ## Rules that must always hold
 1. In integer form, if I go any number of steps forward and as many backward, I get my starting
@@ -39,6 +24,15 @@
 6. A run that blows up is an error. I'm never handed a state or a report with a NaN or an infinity.
 
 ## Other rules
+- The caller passes the potential energy as well as the forces, and says whether the tolerance is
+  relative or absolute. A relative one is a share of the starting energy's size, and is refused if
+  that energy is 0.
+- In the integer form only the state is integers. The forces are the same functions of floats in both
+  forms, and each update is rounded before it's added.
+- A report has no "too short to tell" and no floor on drift. So `is_drifting()` can be true for part
+  of one wobble, or for a drift that's only rounding.
+- An integrator's memory grows with `substeps`, to about 480 MB for a million under `kahan_li8()`.
+  A million are enough.
 - Symmetric means that the stages, as written, are exactly the same from both ends. A table that's
   padded with a zero weight at one end has to have that stage left out.
 - A scheme's drifts and its kicks each have to add up to 1, within 1e-9.
