@@ -231,6 +231,26 @@ test "a coordinate may stand still if its kinetic energy is within the tolerance
   expect choose_beside_coaster(falling, grid, 0.0, 1.001) fails :grid_too_coarse
 }
 
+test "a body is frozen even if it would only pass the tolerance at the trial's last step" {
+  // In floats, the first body's kinetic energy reaches 0.5. The second coasts.
+  system = hanging([1.0, 1.0], 0.0, 1.0)
+  start = Grid(1.0, 1.0).snap(State { positions: [0.0, 0.0], momenta: [0.0, 32.0] })
+  tight = Search { tolerance: :absolute(0.49), trial_span: 1.0 }
+  loose = Search { ..tight, tolerance: :absolute(0.51) }
+  expect tight.choose_step_int(system, Scheme.leapfrog(), start) fails :grid_too_coarse
+  expect loose.choose_step_int(system, Scheme.leapfrog(), start).integrator.step == 0.0625
+}
+
+test "a body is frozen even if it would be at rest again by the trial's end" {
+  // In floats, the weight drops for half a swing, and its kinetic energy peaks at 0.5 on the way.
+  (system, steps) = (hanging([1.0, 1.0], 1.0, 1.0), each(16, 25, 64))
+  start = Grid(4.0, 1.0).snap(State { positions: [0.0, 0.0], momenta: [0.0, 256.0] })
+  tight = Search { tolerance: :absolute(0.48), trial_span: tau / 2.0, fewest_steps: steps }
+  loose = Search { ..tight, tolerance: :absolute(0.51) }
+  expect tight.choose_step_int(system, Scheme.leapfrog(), start) fails :grid_too_coarse
+  expect loose.choose_step_int(system, Scheme.leapfrog(), start).trials.size == 1
+}
+
 test "a weight at rest gets a step that's unstable in floats, or even breaks down in them" {
   (system, speed) = (hanging([each(1e-3, 1e-30), 1.0], 7.0, 9.81), each(0.0, 1.0))
   expect choose_beside_coaster(system, Grid(1e-9, 1e-9), 9.81 / 7.0, speed).trials.size == 1
