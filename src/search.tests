@@ -49,9 +49,13 @@ fn choose_for_spring(
   Search { tolerance, trial_span }.choose_step(springs([1.0], 1.0), Scheme.leapfrog(), start)
 }
 
+fn counts_of(trials: [Trial]) -> List<Int> { trials.map(trial => trial.steps) }
+
 test "a spring's step is just under the largest that theory allows" {
   // Leapfrog's relative error reaches h^2 / 4.
-  expect 0.0187 < choose_for_spring(:relative(1e-4)).integrator.step <= 0.02
+  choice = choose_for_spring(:relative(1e-4))
+  expect 0.0187 < choice.integrator.step <= 0.02 and choice.integrator.step == tau / 320.0
+  expect counts_of(choice.trials) == [16, 32, 64, 128, 256, 512, 384, 320, 288, 304]
 }
 
 test "an error that equals the tolerance meets it, and the next float up doesn't" {
@@ -60,14 +64,38 @@ test "an error that equals the tolerance meets it, and the next float up doesn't
     and choose_for_spring(:absolute(error.nextafter(0.0))).integrator.step < tau / 16.0
 }
 
-test "a step in time with the motion passes, since only its energy is judged" {
-  integrator = choose_for_spring(:relative(1e-9), trial_span: 32.0).integrator
-  expect integrator.step == 2.0 and integrator.advance(point(1.0, 0.0), 1) == point(-1.0, 0.0)
+fn choose_in_form(search: Search, system: System, start: State, is_int: Bool) -> Choice {
+  if is_int {
+    search.choose_step_int(system, Scheme.leapfrog(), Grid(1e-12, 1e-12).snap(start))
+  } else {
+    search.choose_step(system, Scheme.leapfrog(), start)
+  }
+}
+
+test "a step in time with the motion doesn't pass by luck" {
+  // A step of 2 flips the spring between 1 and -1, where its energy is just what it was.
+  (spring, start) = (springs([1.0], 1.0), point(1.0, 0.0))
+  search = Search { tolerance: :relative(1e-3), trial_span: 32.0 }
+  Choice { integrator, trials, .. } = choose_in_form(search, spring, start, each(false, true))
+  expect integrator.step == 0.0625
+  expect counts_of(trials) == [16, 32, 64, 128, 256, 512, 384, 448, 480, 496]
+  expect counts_of(trials.filter(trial => trial.passed())) == [512]
+  expect trials[0] is Trial { step, outcome: :exceeded(error), .. }
+    and step == 2.0
+    and error.to_fixed(4) == "0.1792"
+  expect integrator.advance(start, 512).positions[0].to_fixed(4) == "0.8313"
+}
+
+test "a trial's second run may go past most_steps, and isn't listed" {
+  search = Search { tolerance: :relative(1e-3), trial_span: 32.0, most_steps: 16 }
+  (spring, is_int) = (springs([1.0], 1.0), each(false, true))
+  expect choose_in_form(search, spring, point(1.0, 0.0), is_int) fails NoStepFound { trials }
+    and counts_of(trials) == [16]
 }
 
 test "a tolerance that can't be met is an error, which lists the trials" {
   expect choose_for_spring(:relative(1e-30)) fails NoStepFound { trials }
-    and trials.map(trial => Int(trial.steps)) == List.filled_by(17, doublings => 16 << doublings)
+    and counts_of(trials) == List.filled_by(17, doublings => 16 << doublings)
 }
 
 test "a search that makes no sense is refused" {
@@ -345,7 +373,7 @@ fn trials_where(fewest_steps: Count, most_steps: Count, passes: fn(Count) -> Boo
 }
 
 fn counts_tried(fewest_steps: Count, most_steps: Count, needed: Count) -> List<Int> {
-  trials_where(fewest_steps, most_steps, steps => steps >= needed).map(trial => trial.steps)
+  counts_of(trials_where(fewest_steps, most_steps, steps => steps >= needed))
 }
 
 test "the search doubles, and then bisects" {
