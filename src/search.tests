@@ -86,6 +86,21 @@ test "a step in time with the motion doesn't pass by luck" {
   expect integrator.advance(start, 512).positions[0].to_fixed(4) == "0.8313"
 }
 
+// Round numbers are what put a step in time with the motion.
+test "with the step that's chosen, any spring of round numbers follows its true motion" {
+  (frequency, mass) = (each(0.5, 1.0, 2.0, 4.0), each(1.0, 4.0))
+  (trial_span, fewest_steps) = (each(8.0, 10.0, 16.0, 32.0, 40.0, 64.0), each(5, 16))
+  (spring, start) = (springs([mass], mass * frequency * frequency), point(1.0, 0.0))
+  search = Search { tolerance: :relative(0.01), trial_span, fewest_steps }
+  integrator = choose_in_form(search, spring, start, each(false, true)).integrator
+
+  // Theory has leapfrog's phase gain a sixth of its relative energy error in each radian.
+  for sample in integrator.run(start, integrator.steps_to_cover(trial_span), 1).samples {
+    phase = frequency * sample.time
+    expect sample.state.positions[0].is_near(phase.cos(), phase * 0.01 / 5.0)
+  }
+}
+
 test "a trial's second run may go past most_steps, and isn't listed" {
   search = Search { tolerance: :relative(1e-3), trial_span: 32.0, most_steps: 16 }
   (spring, is_int) = (springs([1.0], 1.0), each(false, true))

@@ -45,7 +45,8 @@ spec fn stays_within<M: Motion>(
   }
 }
 
-// The trial covers the whole span, and it passed just if each of its steps kept the tolerance.
+// The trial covers the whole span. It passed just if each of its steps kept the tolerance, and so
+// did each step of a second run, which divides that span into one step more.
 spec fn Search.is_fair<M: Motion>(
   self,
   trial: Trial,
@@ -56,7 +57,12 @@ spec fn Search.is_fair<M: Motion>(
 ) -> Bool {
   identical(trial.step, @trial_span / F64(trial.steps))
     and Integrator(system, scheme, trial.step) returns integrator
-    and trial.passed() == stays_within(integrator, start, trial.steps, allowed_error)
+    and if stays_within(integrator, start, trial.steps, allowed_error) {
+      Integrator(system, scheme, @trial_span / F64(trial.steps + 1)) returns second
+        and trial.passed() == stays_within(second, start, trial.steps + 1, allowed_error)
+    } else {
+      not trial.passed()
+    }
 }
 
 // Every trial is fair, by the caller's own tolerance.
