@@ -1,9 +1,6 @@
 # Notes
 
 ## Open questions
-- SPEC.md has a step chosen by its energy alone, so one in time with the motion can pass at any
-  tolerance, as README.md shows. Should a step also have to pass at a slightly smaller size? The
-  choice would then not always be the largest that met the tolerance.
 - A tolerance that's finer than a float can resolve in the energy is met by any error that rounds
   away. With 9e16 added to a unit spring's potential, a step of 0.39 meets an absolute 1e-9. Should
   such a tolerance be refused?
@@ -16,8 +13,8 @@
    state, bit for bit.
 2. In integer form, a number that doesn't fit is an error. It's never wrapped or clamped.
 3. A scheme that isn't symmetric is refused, so I can never run one.
-4. The step that's chosen for me met my tolerance in its trial, and no larger step that was tried
-   did. If none met it, I get an error and no step.
+4. My chosen step kept my tolerance in both runs of its trial, and no larger step that was tried
+   did. If none did, I get an error and no step.
 5. If my run covers two periods of the slowest wobble, energy that only wobbles isn't reported as
    drift. Steady drift isn't hidden as wobble: it shows in `drift`, and `is_drifting()` is true just
    when that's over three times the `wobble`, as a gain or a loss. Rounding that adds up counts as drift.
@@ -42,12 +39,15 @@
 - A search divides its trial span into `fewest_steps` (16), doubles that until a trial passes or
   `most_steps` (2^20) fails, and then bisects up to four times. An error equal to the tolerance
   passes, and a trial that breaks down fails. An error that's too large for a float is a breakdown.
+- A trial is listed once, with its first run's steps and step. `met` holds the largest error of both
+  runs. `exceeded` and `broke_down` hold the first failure, with a breakdown's step counted within
+  its own run. The second run is never listed or chosen, and may go one step past `most_steps`.
 - If the step that's chosen for the integer form moves nothing on the grid, though it would in
   floats, the search fails with `:grid_too_coarse`. A system at rest is let off: one with no momentum,
   whose force turns round within the distance that snapping can have moved it.
-- The search fails in the same way if the chosen step's trial never moves some coordinates, whose
-  kinetic energy in floats would exceed the tolerance plus the float run's own energy error. They're
-  let off if they start at rest on a hilltop.
+- The search fails in the same way if the chosen step's own run never moves some coordinates, whose
+  kinetic energy in floats would at any step exceed the tolerance plus the float run's own energy
+  error. They're let off if they start at rest on a hilltop.
 - A step of the caller's own isn't checked against the grid.
 - A grid is refused with `:bad_unit` if a float can't hold its units' ratio, at about 1e308 either way.
 - The integer form rounds halves away from 0, so negating the momenta also retraces a run.

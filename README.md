@@ -68,11 +68,12 @@ drifting after 100 orbits, and not after 1,000. A very accurate run can count as
 all that's left is rounding that adds up. So look at the size of `drift`, and at whether it grows
 in a longer run.
 
-The tolerance is only enforced in the trials, so make them long enough to include the hardest part of
-the motion, and check the full run's `largest_error`. A trial judges only the energy, and a step in
-time with the motion can keep that by luck. For the same spring, a `trial_span` of 32 gives a step of
-2 at any tolerance, which just flips it from side to side. So set the search's `fewest_steps` (16) to
-put ten or more steps in each of the fastest swings.
+A trial of n steps is two runs over the whole `trial_span`, from the same start: one of n steps and,
+if that keeps the tolerance, one of n + 1. It passes just if both do, since one step that's in time
+with the motion can keep the energy by luck. No rule catches all luck, and **both runs can still step
+over a brief encounter.** So set the search's `fewest_steps` (16) to put several steps in the briefest
+one. The tolerance is only enforced in the trials, so make them long enough to include the hardest
+part of the motion, and check the full run's `largest_error`.
 
 demo/main.stet has three more examples to start from. It prints:
 
@@ -104,11 +105,11 @@ The proofs cover calls that return or fail, so not one whose force function pani
   weights are finite, and its drifts and its kicks each come to within 1e-9 of 1. Adding them up, and
   turning a scheme into a step's updates, are only tested.
 - The chosen step is the largest that was tried and met the caller's tolerance. Every trial is listed
-  and divides the whole trial span, and one passes just if none of its steps breaks down or leaves the
-  tolerance. `NoStepFound` means that none passed. Which steps are tried, the exact error that's
-  listed for each, and that a sensible search isn't refused with another error are only tested.
+  and divides the whole trial span, and one passes just if no step of either of its runs breaks down
+  or leaves the tolerance. `NoStepFound` means that none passed. Which steps are tried, the exact error
+  that's listed for each, and that a sensible search isn't refused with another error are only tested.
 - If you run the chosen integrator from the same start and in the same form, for no more steps than
-  its trial took, `advance` or `advance_int` doesn't fail, and `System.energy` stays within your
+  its trial lists, `advance` or `advance_int` doesn't fail, and `System.energy` stays within your
   tolerance. Nothing is proved about the energy of a longer run. See proved.stet.
 - If `run` succeeds, it ends where `advance` does.
 - `is_drifting()` is true just if the report's drift, up or down, is over three times its wobble.
@@ -121,6 +122,7 @@ The proofs cover calls that return or fail, so not one whose force function pani
 - That the steps follow the physics: each scheme's order, splitting, `System.energy`, and the integer
   form's agreement with floating point, on springs and orbits whose motion is known. That includes
   that a sound run in floating point doesn't break down.
+- That the chosen step follows the true motion, on springs and spans of round numbers.
 - Wobble and drift, against made-up signals, a textbook line fit and a spring's theory. On generated
   shapes of wobble, none counts as drift after two periods, and none hides a drift of over 2.5 times
   its height from trough to crest.

@@ -20,7 +20,8 @@ const refinements = 4
 pub type Tolerance = relative(F64) | absolute(F64)
 
 // Each trial divides `trial_span` into a whole number of steps, so all cover the same stretch of
-// motion. That should include the hardest part, such as an orbit's closest approach.
+// motion. That should include the hardest part, such as an orbit's closest approach. A trial that
+// keeps the tolerance has to keep it in a second run too, of one step more, even past `most_steps`.
 pub data Search {
   tolerance: Tolerance,
   trial_span: F64,
@@ -28,10 +29,12 @@ pub data Search {
   most_steps: Count = 1 << 20,
 }
 
-// `met` holds the trial's largest energy error. `exceeded` holds the first one that was over the
-// tolerance, which is where that trial stopped.
+// `met` holds the largest energy error of the trial's two runs. `exceeded` holds the first one that
+// was over the tolerance, which is where that trial stopped. A breakdown's step is counted within
+// its own run.
 pub type Outcome = met(F64) | exceeded(F64) | broke_down(Breakdown)
 
+// The step and the number of steps are those of the first run.
 pub data Trial { step: F64, steps: Count, outcome: Outcome }
 
 pub fn Trial.passed(self) -> Bool { @outcome is :met(_) }
@@ -187,13 +190,31 @@ fn Search.run_trial<M: Motion>(
       and result.outcome.agrees_with(allowed_error)
   }
 
-  integrator = Integrator(system, scheme, @trial_span / F64(steps))
-  outcome = judge(integrator, start, steps, allowed_error) catch breakdown {
-    :broke_down(breakdown)
+  var outcome = @run_once(system, scheme, start, steps, allowed_error)
+
+  // A step that's in time with the motion can keep the energy by luck. A slightly smaller one is
+  // then out of time with it.
+  if outcome is :met(first) {
+    outcome = @run_once(system, scheme, start, steps + 1, allowed_error)
+    if outcome is :met(second) { outcome = :met(max(first, second)) }
   }
 
-  Trial { step: integrator.step, steps, outcome }
+  Trial { step: @step_for(steps), steps, outcome }
 }
+
+fn Search.run_once<M: Motion>(
+  self,
+  system: System,
+  scheme: Scheme,
+  start: M,
+  steps: Count,
+  allowed_error: F64,
+) -> Outcome fails InputError {
+  integrator = Integrator(system, scheme, @step_for(steps))
+  judge(integrator, start, steps, allowed_error) catch breakdown { :broke_down(breakdown) }
+}
+
+fn Search.step_for(self, steps: Count) -> F64 { @trial_span / F64(steps) }
 
 fn judge<M: Motion>(
   integrator: Integrator,

@@ -5,11 +5,12 @@ import ./known_systems {
 }
 import ./mechanics { Potential }
 
-// Runs each trial again in full, and checks what was said of it and which one was chosen.
-fn check_choice(choice: Choice, allowed_error: F64, largest_error: fn(Trial) -> F64) {
+// Makes each trial's runs again in full, and checks what was said of it and which one was chosen.
+fn check_choice(choice: Choice, allowed_error: F64, largest_error: fn(Count) -> F64) {
   var best = 0.0
   for trial in choice.trials {
-    error = largest_error(trial)
+    var error = largest_error(trial.steps)
+    if error <= allowed_error { error = max(error, largest_error(trial.steps + 1)) }
     if error <= allowed_error {
       expect trial.outcome == :met(error)
       best = max(best, trial.step)
@@ -27,8 +28,8 @@ test "the chosen step is the largest whose trial met the tolerance" {
   search = Search { tolerance: :relative(share), trial_span: tau }
   choice = search.choose_step(system, scheme, start)
   expect choice.trials.all(trial => trial.step == tau / F64(trial.steps))
-  check_choice(choice, share * system.energy(start).abs(), trial => {
-    Integrator(system, scheme, trial.step).run(start, trial.steps, trial.steps).energy.largest_error
+  check_choice(choice, share * system.energy(start).abs(), steps => {
+    Integrator(system, scheme, tau / F64(steps)).run(start, steps, steps).energy.largest_error
   })
 }
 
@@ -36,8 +37,8 @@ test "the integer form's trials are run on its grid" {
   (scheme, start) = (Scheme.yoshida4(), Grid(1e-7, 1e-7).snap(perihelion(0.5)))
   search = Search { tolerance: :absolute(1e-4), trial_span: tau }
   choice = search.choose_step_int(kepler(), scheme, start)
-  check_choice(choice, 1e-4, trial => {
-    Integrator(kepler(), scheme, trial.step).run_int(start, trial.steps, 1).energy.largest_error
+  check_choice(choice, 1e-4, steps => {
+    Integrator(kepler(), scheme, tau / F64(steps)).run_int(start, steps, 1).energy.largest_error
   })
 }
 
@@ -145,9 +146,10 @@ fn spike(positions: [F64], place: F64, height: F64) -> F64 {
   if positions[0] == place { height } else { 0.0 }
 }
 
-// Tries just 8 steps of 1, in which a body coasts from position -1 to 7 whatever the potential is.
+// Makes just one trial, in which a body coasts from position -1 to 71 whatever the potential is.
+// Its first run is 8 steps of 9, and its second is 9 steps of 8.
 fn coasting_outcome(take potential: Potential, is_int: Bool) -> Outcome {
-  search = Search { tolerance: :absolute(1.0), trial_span: 8.0, fewest_steps: 8, most_steps: 8 }
+  search = Search { tolerance: :absolute(1.0), trial_span: 72.0, fewest_steps: 8, most_steps: 8 }
   (system, start) = (System([1.0], potential, spring_force(_, _, 0.0)), point(-1.0, 1.0))
   choice = {
     if is_int {
@@ -162,11 +164,36 @@ fn coasting_outcome(take potential: Potential, is_int: Bool) -> Outcome {
   choice.trials[0].outcome
 }
 
-test "a trial sees a gain or a loss at each of its steps, and nothing beyond them" {
-  (place, sign, is_int) = (F64(each(0..=7)), each(1.0, -1.0), each(false, true))
+test "a trial sees a gain or a loss at each step of both runs, and nothing beyond them" {
+  length = each(9, 8)
+  place = F64(each(1..=72 / length) * length - 1)
+  (sign, is_int) = (each(1.0, -1.0), each(false, true))
   expect coasting_outcome(spike(_, place, sign * 2.0), is_int) == :exceeded(2.0)
   expect coasting_outcome(spike(_, place, sign * 0.5), is_int) == :met(0.5)
-  expect coasting_outcome(spike(_, 8.0, sign * 2.0), is_int) == :met(0.0)
+  expect coasting_outcome(spike(_, F64(71 + length), sign * 2.0), is_int) == :met(0.0)
+}
+
+test "both runs can step over a brief encounter" {
+  expect coasting_outcome(spike(_, 30.0, 2.0), each(false, true)) == :met(0.0)
+}
+
+// The first run meets one spike at its 7th step, and the second run meets the other at its 2nd.
+fn two_spikes(positions: [F64], first: F64, second: F64) -> F64 {
+  spike(positions, 62.0, first) + spike(positions, 15.0, second)
+}
+
+test "a trial lists the largest error of both runs, or else the first failure" {
+  (first, second, outcome) = each(
+    (0.5, 0.25, Outcome.met(0.5)),
+    (0.25, 0.5, Outcome.met(0.5)),
+    (0.5, 3.0, Outcome.exceeded(3.0)),
+    (2.0, 3.0, Outcome.exceeded(2.0)),
+    (2.0, F64.nan(), Outcome.exceeded(2.0)),
+    (0.5, F64.nan(), Outcome.broke_down(Breakdown { step: 2, cause: :not_finite })),
+    (F64.nan(), 3.0, Outcome.broke_down(Breakdown { step: 7, cause: :not_finite })),
+  )
+
+  expect coasting_outcome(two_spikes(_, first, second), each(false, true)) == outcome
 }
 
 test "a trial whose error is too large for a float breaks down" {
@@ -268,8 +295,9 @@ fn choose_beside_coaster(system: System, grid: Grid, position: F64, momentum: F6
 }
 
 test "a coordinate may stand still if its kinetic energy is within the tolerance, and no more" {
-  // The weight moves fast enough for this grid, and the coaster doesn't.
-  (falling, grid) = (hanging([1.0, 4.0], 0.0, 512.0), Grid(1.0, 1.0 / 1024.0))
+  // The weight lands on a point of this grid at each of 16 or 17 steps. The coaster is too slow.
+  weight = 2.0 * F64(16 * 17).powi(2)
+  (falling, grid) = (hanging([1.0, 4.0], 0.0, weight), Grid(1.0, 1.0 / 1024.0))
   expect choose_beside_coaster(falling, grid, 0.0, each(0.0, 0.001, 1.0)) succeeds
   expect choose_beside_coaster(falling, grid, 0.0, 1.001) fails :grid_too_coarse
 }
