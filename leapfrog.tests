@@ -1,5 +1,5 @@
 import math { tau }
-import ./src/known_systems { distance, kepler, perihelion }
+import ./src/known_systems { distance, kepler, perihelion, point, raised_spring }
 
 fn orbit_for(span: F64, intervals: Count) -> Integration {
   one_orbit = Search { tolerance: :relative(1e-8), trial_span: tau }
@@ -36,4 +36,10 @@ test "a run is sampled at 100 intervals, unless the caller says otherwise" {
 test "a span that can't be run is refused" {
   expect orbit_for(each(0.0, -1.0, F64.nan(), F64.infinity()), 1) fails :bad_span
   expect orbit_for(each(1e17, 1e300), 1) fails :span_too_long
+}
+
+test "a tolerance that the energy would round away is refused" {
+  (spring, start) = (raised_spring(each(9e16, -9e16)), point(1.0, 0.0))
+  fine = Search { tolerance: :absolute(each(1e-9, 19.0)), trial_span: 6.25 }
+  expect integrate(spring, Scheme.leapfrog(), start, 100.0, fine) fails :bad_tolerance
 }

@@ -16,6 +16,15 @@ pub fn springs(masses: [F64], stiffness: F64) -> System {
   System.new(masses, spring_energy(_, stiffness), spring_force(_, _, stiffness))
 }
 
+pub fn raised_energy(positions: [F64], offset: F64) -> F64 {
+  spring_energy(positions, 1.0) + offset
+}
+
+// A unit spring with a constant added to its potential, which changes nothing about its motion.
+pub fn raised_spring(offset: F64) -> System {
+  System.new([1.0], raised_energy(_, offset), spring_force(_, _, 1.0))
+}
+
 // A unit mass on a soft spring and a stiff one, which together swing at 20 radians a unit of time.
 pub fn two_springs(substeps: Count, fast_scheme: Scheme = Scheme.leapfrog()) -> System {
   (soft, stiff) = (spring_force(_, _, 1.0), spring_force(_, _, 399.0))

@@ -1,7 +1,8 @@
 import math { tau }
 import ./grid { Grid }
 import ./known_systems {
-  cliff, hanging, kepler, perihelion, point, spring_energy, spring_force, springs, two_springs,
+  cliff, hanging, kepler, perihelion, point, raised_spring, spring_energy, spring_force, springs,
+  two_springs,
 }
 import ./mechanics { Potential }
 
@@ -112,6 +113,27 @@ test "a trial's second run may go past most_steps, and isn't listed" {
 test "a tolerance that can't be met is an error, which lists the trials" {
   expect choose_for_spring(:relative(1e-30)) fails NoStepFound { trials }
     and counts_of(trials) == List.filled_by(17, doublings => 16 << doublings)
+}
+
+test "a tolerance that a large energy would round away is refused" {
+  (spring, start, is_int) = (raised_spring(each(9e16, -9e16)), point(1.0, 0.0), each(false, true))
+  fine = Search { tolerance: :absolute(each(1e-9, 19.0)), trial_span: 6.25 }
+  coarse = Search { ..fine, tolerance: :absolute(20.0) }
+  expect choose_in_form(fine, spring, start, is_int) fails :bad_tolerance
+  expect choose_in_form(coarse, spring, start, is_int).integrator.step == 0.390625
+}
+
+fn choose_briefly(tolerance: Tolerance, position: F64, is_int: Bool) -> Choice {
+  search = Search { tolerance, trial_span: 6.0, most_steps: 64 }
+  choose_in_form(search, springs([1.0], 1.0), point(position, 0.0), is_int)
+}
+
+test "the finest tolerance is 2^-52 of the starting energy" {
+  (finest, is_int) = (F64(1).ldexp(-52), each(false, true))
+  expect choose_briefly(:relative(1e-16), 1.0, is_int) fails :bad_tolerance
+  expect choose_briefly(:relative(finest.nextafter(0.0)), 1.0, is_int) fails :bad_tolerance
+  expect choose_briefly(:relative(finest), 1.0, is_int) fails NoStepFound
+  expect choose_briefly(:absolute(1e-300), 0.0, is_int).integrator.step == 0.375
 }
 
 test "a search that makes no sense is refused" {
