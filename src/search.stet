@@ -66,6 +66,10 @@ pub fn Search.choose_step(self, system: System, scheme: Scheme, start: State) ->
     result.allowed_error == @tolerance.amount(system.energy(start))
   }
 
+  claim if succeeds or Search.run_trial.calls.size > 0 {
+    @tolerance.is_resolved_in(system.energy(start))
+  }
+
   claim if succeeds {
     @are_fair(result.trials, system, scheme, FloatMotion(system, start))
   }
@@ -94,6 +98,10 @@ pub fn Search.choose_step_int(self, system: System, scheme: Scheme, start: IntSt
 
   claim if succeeds {
     result.allowed_error == @tolerance.amount(system.energy(start.to_floats()))
+  }
+
+  claim if succeeds or Search.run_trial.calls.size > 0 {
+    @tolerance.is_resolved_in(system.energy(start.to_floats()))
   }
 
   claim if succeeds {

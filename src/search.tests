@@ -136,6 +136,26 @@ test "the finest tolerance is 2^-52 of the starting energy" {
   expect choose_briefly(:absolute(1e-300), 0.0, is_int).integrator.step == 0.375
 }
 
+// Every power of 2 that a float can hold, apart from the last.
+type EnergyPower = Int where -1074 <= it <= 1022
+
+test "at any energy, a tolerance under the gap to the next float is refused, and two gaps aren't" (
+  power: EnergyPower,
+  fraction: u32,
+) {
+  size = (1.0 + F64(fraction).ldexp(-32)).ldexp(power)
+  gap = size.nextafter(F64.infinity()) - size
+  (fine, coarse) = each(
+    (Tolerance.absolute(gap.nextafter(0.0)), Tolerance.absolute(2.0 * gap)),
+    (Tolerance.relative(0.49 * (gap / size)), Tolerance.relative(2.0 * (gap / size))),
+  )
+
+  (spring, rest) = (raised_spring(each(size, -size)), point(0.0, 0.0))
+  (search, is_int) = (Search { tolerance: fine, trial_span: 1.0 }, each(false, true))
+  expect choose_in_form(search, spring, rest, is_int) fails :bad_tolerance
+  expect choose_in_form(Search { ..search, tolerance: coarse }, spring, rest, is_int) succeeds
+}
+
 test "a search that makes no sense is refused" {
   bad = each(0.0, -1.0, F64.nan(), F64.infinity())
   expect choose_for_spring(:relative(bad)) fails :bad_tolerance

@@ -10,6 +10,11 @@ pub spec fn Tolerance.amount(self, initial_energy: F64) -> F64 {
   }
 }
 
+// It comes to at least 2^-52 of this energy's size, so a float of that size can show it.
+pub spec fn Tolerance.is_resolved_in(self, initial_energy: F64) -> Bool {
+  @amount(initial_energy) >= 2.220446049250313e-16 * initial_energy.abs()
+}
+
 pub spec fn Outcome.agrees_with(self, allowed_error: F64) -> Bool {
   match self {
     :met(error) => error.is_finite() and error <= allowed_error
