@@ -1,9 +1,6 @@
 # Notes
 
 ## Open questions
-- A tolerance that's finer than a float can resolve in the energy is met by any error that rounds
-  away. With 9e16 added to a unit spring's potential, a step of 0.39 meets an absolute 1e-9. Should
-  such a tolerance be refused?
 - A step's ratios to a mass and to a grid's units are floats. Beyond about 1e308 either way, a run
   breaks down or silently loses its drifts, as with a step of 1e-170 and a mass of 1e170. No physical
   units come near that. Should it be refused?
@@ -19,6 +16,7 @@
    drift. Steady drift isn't hidden as wobble: it shows in `drift`, and `is_drifting()` is true just
    when that's over three times the `wobble`, as a gain or a loss. Rounding that adds up counts as drift.
 6. A run that blows up is an error. I'm never handed a state or a report with a NaN or an infinity.
+7. I'm never told that a step met a tolerance finer than a float can resolve in my starting energy.
 
 ## Other rules
 - The caller passes the potential energy as well as the forces, and says whether the tolerance is

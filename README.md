@@ -75,6 +75,11 @@ over a brief encounter.** So set the search's `fewest_steps` (16) to put several
 one. The tolerance is only enforced in the trials, so make them long enough to include the hardest
 part of the motion, and check the full run's `largest_error`.
 
+A tolerance that comes to less than 2^-52 times the size of the starting energy is refused with
+`:bad_tolerance`, since a float would round such an error away. So leave any large constant out of
+the potential. Only the total is checked: if a large kinetic energy cancels a large potential, their
+rounding can still hide an error.
+
 demo/main.stet has three more examples to start from. It prints:
 
     A comet, for 100 orbits
@@ -108,6 +113,8 @@ The proofs cover calls that return or fail, so not one whose force function pani
   and divides the whole trial span, and one passes just if no step of either of its runs breaks down
   or leaves the tolerance. `NoStepFound` means that none passed. Which steps are tried, the exact error
   that's listed for each, and that a sensible search isn't refused with another error are only tested.
+- A search never runs a trial, or chooses a step, for a tolerance under 2^-52 times the size of the
+  starting energy. Which error it gives, and that just that much is accepted, are only tested.
 - If you run the chosen integrator from the same start and in the same form, for no more steps than
   its trial lists, `advance` or `advance_int` doesn't fail, and `System.energy` stays within your
   tolerance. Nothing is proved about the energy of a longer run. See proved.stet.

@@ -30,7 +30,8 @@ pub InputError is Shown {
       :span_too_long => "the span takes more steps than can be counted"
       :no_steps_to_try => "a search's fewest_steps can't be more than its most_steps"
       :energy_not_finite => "the starting state's energy isn't finite"
-      :bad_tolerance => "the tolerance has to come to a positive and finite amount of energy"
+      :bad_tolerance =>
+        "the tolerance has to be positive, finite, and at least 2^-52 of the starting energy's size"
       :relative_to_zero => "the starting energy is 0, so the tolerance has to be absolute"
       :grid_too_coarse => "the step that met the tolerance freezes a body, so use smaller units"
     }

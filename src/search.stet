@@ -16,7 +16,8 @@ import ./scheme { Scheme }
 // times leaves them about 6% apart.
 const refinements = 4
 
-// How far the energy may get from where it started: a share of that energy, or an amount.
+// How far the energy may get from where it started: a share of that energy, or an amount. It has to
+// come to at least 2^-52 of that energy's size.
 pub type Tolerance = relative(F64) | absolute(F64)
 
 // Each trial divides `trial_span` into a whole number of steps, so all cover the same stretch of
@@ -130,6 +131,10 @@ fn Search.choose<M: Motion>(self, system: System, scheme: Scheme, start: M) -> C
     fails InputError | NoStepFound {
   claim if succeeds { result.is_largest_that_met() }
   claim if succeeds { @are_fair(result.trials, system, scheme, start) }
+  claim if succeeds or Search.run_trial.calls.size > 0 {
+    start.energy(system) returns _ and @tolerance.is_resolved_in(start.energy(system))
+  }
+
   claim if fails NoStepFound { trials } { not trials.any(trial => trial.passed()) }
   claim if fails NoStepFound { trials } { @are_fair(trials, system, scheme, start) }
 
@@ -151,6 +156,9 @@ fn Tolerance.allowed_error(self, initial_energy: F64) -> F64 fails InputError {
   }
 
   if not is_positive(allowed) { fail :bad_tolerance }
+
+  // A finer tolerance would be met by any error that rounds away.
+  if allowed < F64.epsilon() * initial_energy.abs() { fail :bad_tolerance }
   allowed
 }
 

@@ -111,7 +111,7 @@ test "a trial's second run may go past most_steps, and isn't listed" {
 }
 
 test "a tolerance that can't be met is an error, which lists the trials" {
-  expect choose_for_spring(:relative(1e-30)) fails NoStepFound { trials }
+  expect choose_for_spring(:relative(F64.epsilon())) fails NoStepFound { trials }
     and counts_of(trials) == List.filled_by(17, doublings => 16 << doublings)
 }
 
@@ -190,8 +190,14 @@ fn spike(positions: [F64], place: F64, height: F64) -> F64 {
 
 // Makes just one trial, in which a body coasts from position -1 to 71 whatever the potential is.
 // Its first run is 8 steps of 9, and its second is 9 steps of 8.
-fn coasting_outcome(take potential: Potential, is_int: Bool) -> Outcome {
-  search = Search { tolerance: :absolute(1.0), trial_span: 72.0, fewest_steps: 8, most_steps: 8 }
+fn coasting_outcome(take potential: Potential, is_int: Bool, allowed_error: F64 = 1.0) -> Outcome {
+  search = Search {
+    tolerance: :absolute(allowed_error),
+    trial_span: 72.0,
+    fewest_steps: 8,
+    most_steps: 8,
+  }
+
   (system, start) = (System([1.0], potential, spring_force(_, _, 0.0)), point(-1.0, 1.0))
   choice = {
     if is_int {
@@ -239,7 +245,7 @@ test "a trial lists the largest error of both runs, or else the first failure" {
 }
 
 test "a trial whose error is too large for a float breaks down" {
-  expect coasting_outcome(cliff, each(false, true))
+  expect coasting_outcome(cliff, each(false, true), allowed_error: 1e300)
     == :broke_down(Breakdown { step: 1, cause: :not_finite })
 }
 
@@ -277,7 +283,8 @@ test "with any step that's chosen, a spring swings, whatever coasts or rests bes
   unit = F64(10).pow(-1.0 - F64(fineness) / 32.0)
   start = Grid(unit, unit).snap(State { positions: List.filled(size, 1.0), momenta })
 
-  allowed_error = F64(10).powi(-tolerance_digits)
+  finest = F64.epsilon() * system.energy(start.to_floats())
+  allowed_error = max(F64(10).powi(-tolerance_digits), finest)
   search = Search { tolerance: :absolute(allowed_error), trial_span: tau, most_steps: 1024 }
   choice = search.choose_step_int(system, Scheme.leapfrog(), start) catch problem {
     expect problem is InputError(:grid_too_coarse) | NoStepFound(_)
@@ -289,8 +296,8 @@ test "with any step that's chosen, a spring swings, whatever coasts or rests bes
   expect choice.integrator.advance_int(start, half_swing).positions[at] < 0
 }
 
-fn choose_on_grid(stiffness: F64, grid: Grid, start: State) -> Choice {
-  search = Search { tolerance: :absolute(1.0), trial_span: 1.0 }
+fn choose_on_grid(stiffness: F64, grid: Grid, start: State, allowed_error: F64 = 1.0) -> Choice {
+  search = Search { tolerance: :absolute(allowed_error), trial_span: 1.0 }
   search.choose_step_int(springs([1.0], stiffness), Scheme.leapfrog(), grid.snap(start))
 }
 
@@ -298,7 +305,7 @@ test "a grid is too coarse if it loses the only thing that would move" {
   // A coasting body only changes its position. One this far out, on so weak a spring, only changes
   // its momentum.
   expect choose_on_grid(0.0, Grid(1.0, 1.0), point(0.0, each(1.0, -1.0))) fails :grid_too_coarse
-  expect choose_on_grid(1e-18, Grid(1.0, 1.0), point(1e18, 0.0)) fails :grid_too_coarse
+  expect choose_on_grid(1e-18, Grid(1.0, 1.0), point(1e18, 0.0), 128.0) fails :grid_too_coarse
 }
 
 test "a grid isn't too coarse if just a position or just a momentum moves" {
