@@ -82,6 +82,17 @@ test "a step has to be finite, and can't be 0" {
   expect Integrator(kepler(), Scheme.leapfrog(), step) fails :bad_step
 }
 
+test "a step is refused if a float can't hold its ratio to a mass" {
+  (scheme, sign) = (Scheme.leapfrog(), each(1.0, -1.0))
+  expect Integrator(springs([1.0, 1e170], 0.0), scheme, sign * 1e-170) fails :bad_step
+  expect Integrator(springs([1e-170], 0.0), scheme, sign * 1e170) fails :bad_step
+}
+
+test "a very heavy body still moves in a very short step" {
+  coasting = Integrator(springs([1e150], 0.0), Scheme.leapfrog(), -1e-150)
+  expect coasting.advance(point(0.0, 1e200), 1).positions[0].is_near(-1e-100, 1e-115)
+}
+
 test "a state has to fit the system, and be finite" {
   integrator = Integrator(springs([1.0], 1.0), Scheme.leapfrog(), 0.1)
   expect integrator.advance(State { positions: [1.0], momenta: [] }, 1) fails :wrong_size

@@ -167,6 +167,25 @@ test "a search that makes no sense is refused" {
   expect empty.choose_step(kepler(), Scheme.leapfrog(), perihelion(0.0)) fails :no_steps_to_try
 }
 
+test "a search fails if it comes to a step that's refused, even in a trial's second run" {
+  (rest, is_int) = (point(0.0, 0.0), each(false, true))
+  (light, heavy) = (springs([1e-170], 0.0), springs([1.0 / F64.smallest_normal()], 0.0))
+  long = Search { tolerance: :absolute(1.0), trial_span: 1e170 }
+  expect choose_in_form(long, light, rest, is_int) fails :bad_step
+
+  // The heavy body's smallest step is 1.
+  expect choose_in_form(Search { ..long, trial_span: 17.0 }, heavy, rest, is_int) succeeds
+  short = Search { ..long, trial_span: each(15.0, 16.0) }
+  expect choose_in_form(short, heavy, rest, is_int) fails :bad_step
+}
+
+test "a trial that fails its first run makes no second one" {
+  // The second run's step would be refused.
+  system = System([1.0 / F64.smallest_normal()], spike(_, 0.0, 2.0), spring_force(_, _, 0.0))
+  search = Search { tolerance: :absolute(1.0), trial_span: 16.0, most_steps: 16 }
+  expect search.choose_step(system, Scheme.leapfrog(), point(0.0, 1.0)) fails NoStepFound
+}
+
 test "a system with no energy needs an absolute tolerance" {
   expect choose_for_spring(:relative(0.1), start: point(0.0, 0.0)) fails :relative_to_zero
   expect choose_for_spring(:absolute(0.1), start: point(0.0, 0.0)).integrator.step == tau / 16.0
