@@ -28,6 +28,10 @@ pub spec fn has_finite_states(run: Run<State>) -> Bool {
 // A system, a scheme and a step. It holds no state, so one can serve any number of runs.
 pub type Integrator { pub readonly step: F64, system: System, plan: Plan }
   claim @plan.masses.size == @system.masses.size
+  // No integrator exists whose step overflows or loses digits when it's divided by a mass.
+  claim every mass in @system.masses {
+    F64.smallest_normal() <= @step.abs() / mass <= F64.max_value()
+  }
 
 // A negative step runs into the past.
 pub fn Integrator.new(take system: System, scheme: Scheme, step: F64) -> Integrator

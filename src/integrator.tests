@@ -93,6 +93,36 @@ test "a very heavy body still moves in a very short step" {
   expect coasting.advance(point(0.0, 1e200), 1).positions[0].is_near(-1e-100, 1e-115)
 }
 
+// Every power of 2 that a float can hold.
+type Power = Int where -1074 <= it <= 1023
+
+test "a body coasts as far as it should, with any step and mass that are accepted" (
+  step_power: Power,
+  mass_power: Power,
+) {
+  (sign, at, gap) = (each(1.0, -1.0), each(0, 1), step_power - mass_power)
+  var masses = List.filled(2, F64(1).ldexp(step_power))
+  masses[at] = F64(1).ldexp(mass_power)
+  step = sign * F64(1).ldexp(step_power)
+  coasting = Integrator(springs(masses, 0.0), Scheme.leapfrog(), step) catch :bad_step {
+    expect not (-1022 <= gap <= 1023)
+    return
+  }
+
+  var start = State { positions: [0.0, 0.0], momenta: [0.0, 0.0] }
+  start.momenta[at] = F64(3).ldexp(-gap / 2)
+  end = coasting.advance(start, 1)
+  expect end.positions[at] == sign * start.momenta[at].ldexp(gap) and end.positions[1 - at] == 0.0
+}
+
+test "a step's ratio to a mass can be any normal float, and nothing beyond" {
+  (lowest, highest) = (F64.smallest_normal(), F64.max_value())
+  (scheme, sign) = (Scheme.leapfrog(), each(1.0, -1.0))
+  expect Integrator(springs([1.0], 0.0), scheme, sign * each(lowest, highest)) succeeds
+  expect Integrator(springs([1.0], 0.0), scheme, sign * lowest.nextafter(0.0)) fails :bad_step
+  expect Integrator(springs([F64(1).nextafter(0.0)], 0.0), scheme, sign * highest) fails :bad_step
+}
+
 test "a state has to fit the system, and be finite" {
   integrator = Integrator(springs([1.0], 1.0), Scheme.leapfrog(), 0.1)
   expect integrator.advance(State { positions: [1.0], momenta: [] }, 1) fails :wrong_size
