@@ -1,9 +1,7 @@
 # Notes
 
 ## Open questions
-- A step's ratios to a mass and to a grid's units are floats. Beyond about 1e308 either way, a run
-  breaks down or silently loses its drifts, as with a step of 1e-170 and a mass of 1e170. No physical
-  units come near that. Should it be refused?
+None.
 
 ## Rules that must always hold
 1. In integer form, if I go any number of steps forward and as many backward, I get my starting

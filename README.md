@@ -80,6 +80,12 @@ A tolerance that comes to less than 2^-52 times the size of the starting energy 
 the potential. Only the total is checked: if a large kinetic energy cancels a large potential, their
 rounding can still hide an error.
 
+`Integrator` fails with `:bad_step` if the step's size divided by any mass is infinite, or under the
+smallest normal float, about 2e-308. So does a search that comes to such a step, in either run of a
+trial. **A step's ratio to a grid's units isn't checked.** Beyond about 1e308 either way, an integer
+run can break down or silently lose motion. Nor are a step's parts checked, so one that's at the very
+edge of a float's range can still overflow or lose digits in a scheme's weights or in substeps.
+
 demo/main.stet has three more examples to start from. It prints:
 
     A comet, for 100 orbits
@@ -109,6 +115,8 @@ The proofs cover calls that return or fail, so not one whose force function pani
 - Every scheme that exists is symmetric. `Scheme(stages)` is accepted just if it's symmetric, its
   weights are finite, and its drifts and its kicks each come to within 1e-9 of 1. Adding them up, and
   turning a scheme into a step's updates, are only tested.
+- In every integrator that exists, the step's size divided by each mass is finite, and at least the
+  smallest normal float. That no other step is refused, but for 0, NaN and infinity, is only tested.
 - The chosen step is the largest that was tried and met the caller's tolerance. Every trial is listed
   and divides the whole trial span, and one passes just if no step of either of its runs breaks down
   or leaves the tolerance. `NoStepFound` means that none passed. Which steps are tried, the exact error
@@ -135,6 +143,8 @@ The proofs cover calls that return or fail, so not one whose force function pani
   its height from trough to crest.
 - That the integer search refuses a step that freezes a body on too coarse a grid, and accepts a
   system at rest, on generated springs and grids.
+- That a free body coasts as far as it should in a leapfrog step, with steps and masses from the whole
+  range of floats.
 - That the integer form gives the same integers in other units of measure.
 - That `integrate` runs the chosen step for the whole span.
 - Which states are sampled and at what times, converting from a grid back to finite floats, and the

@@ -20,7 +20,8 @@ pub InputError is Shown {
   fn text(self) -> Text {
     match self {
       :bad_mass(at) => "the mass of coordinate {at} has to be positive and finite"
-      :bad_step => "the step has to be finite, and can't be 0"
+      :bad_step =>
+        "the step has to be finite and not 0, and a float has to hold its ratio to each mass"
       :wrong_size => "a state needs one position and one momentum for each mass"
       :state_not_finite => "the state has a number that isn't finite"
       :bad_unit =>

@@ -135,34 +135,44 @@ test "a momentum or a kick that doesn't fit is an overflow" {
 
 fn step_on_grid(integrator: Integrator, position_unit: F64, momentum_unit: F64) -> IntState {
   grid = Grid(position_unit, momentum_unit)
-  integrator.advance_int(IntState { grid, positions: [0], momenta: [10_000_000_000] }, 1)
+  integrator.advance_int(IntState { grid, positions: [top], momenta: [1 << 60] }, 1)
 }
 
 test "a body that would leave the grid in one step can't just stand still" {
-  coasting = Integrator(springs([1e-260], 0.0), Scheme.leapfrog(), 1e100)
-  expect step_on_grid(coasting, 1e170, 1e-170) fails :bad_unit
+  // It should move by about 100 units, but the ratio of these units underflows to 0.
+  coasting = Integrator(springs([1e-208], 0.0), Scheme.leapfrog(), 1e100)
+  expect step_on_grid(coasting, 1e162, 1e-162) fails :bad_unit
 }
 
 // Every power of 2 that can be a unit.
 type UnitPower = Int where -1074 <= it <= 960
 
-test "a body can coast on any grid that's accepted" (
-  position_power: UnitPower,
-  momentum_power: UnitPower,
-  momentum: i32,
-) {
+fn check_coasting(position_power: UnitPower, momentum_power: UnitPower, momentum: i32) {
   gap = position_power - momentum_power
   grid = Grid(F64(1).ldexp(position_power), F64(1).ldexp(momentum_power)) catch :bad_unit {
     expect gap.abs() > 1022
     return
   }
 
-  // With this mass, each unit of momentum moves it by one unit of position in a step.
+  // With this mass, each unit of momentum moves it by two units of position in a step.
   step_power = min(gap / 2, momentum_power + 1024)
-  system = springs([F64(1).ldexp(step_power - gap)], 0.0)
+  system = springs([F64(1).ldexp(step_power - gap - 1)], 0.0)
   coasting = Integrator(system, Scheme.leapfrog(), F64(1).ldexp(step_power))
   start = IntState { grid, positions: [0], momenta: [Int(momentum)] }
-  expect coasting.advance_int(start, 1).positions == start.momenta
+  expect coasting.advance_int(start, 1).positions == [2 * Int(momentum)]
+}
+
+test "a body can coast on any grid that's accepted" (
+  position_power: UnitPower,
+  momentum_power: UnitPower,
+  momentum: i32,
+) {
+  check_coasting(position_power, momentum_power, momentum)
+}
+
+test "a body can coast where the units are as far apart as they can be" {
+  check_coasting(-512, 511, 7)
+  check_coasting(511, -511, 7)
 }
 
 test "a force that's NaN is an error" {

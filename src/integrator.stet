@@ -37,6 +37,13 @@ pub type Integrator { pub readonly step: F64, system: System, plan: Plan }
 pub fn Integrator.new(take system: System, scheme: Scheme, step: F64) -> Integrator
     fails InputError {
   if step == 0.0 or not step.is_finite() { fail :bad_step }
+
+  // Every drift is scaled by this, so it mustn't overflow or lose its digits.
+  for mass in system.masses {
+    ratio = step.abs() / mass
+    if ratio < F64.smallest_normal() or not ratio.is_finite() { fail :bad_step }
+  }
+
   Integrator { step, plan: Plan(system, scheme, step), system }
 }
 
