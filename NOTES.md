@@ -13,8 +13,12 @@ None.
 5. If my run covers two periods of the slowest wobble, energy that only wobbles isn't reported as
    drift. Steady drift isn't hidden as wobble: it shows in `drift`, and `is_drifting()` is true just
    when that's over three times the `wobble`, as a gain or a loss. Rounding that adds up counts as drift.
-6. A run that blows up is an error. I'm never handed a state or a report with a NaN or an infinity.
+6. A run that blows up is an error. I'm never handed a state, a report or a finding with a NaN or an
+   infinity.
 7. I'm never told that a step met a tolerance finer than a float can resolve in my starting energy.
+8. Watching never changes the motion. My samples, last state and energy report are bit for bit those
+   of an unwatched run of as many steps, so an integer run that stopped still goes back to its start.
+9. Every crossing that my events count is reported exactly once.
 
 ## Other rules
 - The caller passes the potential energy as well as the forces, and says whether the tolerance is
@@ -52,3 +56,15 @@ None.
   not it's sampled. `advance` and `advance_int` give no times, so they go on.
 - A run that fails returns no samples, and leaves the caller's state as it was.
 - `System.energy` panics on a state of the wrong size. The runs and the search fail with `:wrong_size`.
+- A watched time belongs to the step that covers it, as `steps_to_cover` counts. So one that's a
+  rounding error past a step's time is kept if the run ends there, and a breakdown on the way to it
+  names that step. The times 0 and -0 take no steps, and suit a run in either direction.
+- A crossing's time is never past its step's own. Crossings in one step are ordered by where they were
+  located, even if their times round to the same float.
+- If an event's number crosses zero three or more times in one step, one crossing is reported, which
+  has the step's overall direction but needn't be the first.
+- A breakdown in a watched step wins over a stop in that step.
+- A watched run checks its start, then its times, then its energy limit. With a limit, a starting
+  energy that isn't finite is `:energy_not_finite`, as in a search, and not a breakdown at 0.
+- `integrate_watched` checks the watch after its search, since the times depend on the chosen step.
+  The trials aren't watched.
