@@ -1,6 +1,6 @@
 // Runs a system with a scheme and a fixed step.
 
-import ./energy { EnergyMeter, EnergyReport }
+import ./energy { EnergyReport }
 import ./errors { Breakdown, InputError }
 import ./float_motion { FloatMotion }
 import ./grid { IntState }
@@ -8,6 +8,7 @@ import ./int_motion { Direction, IntMotion, after_steps, steps_are_undone }
 import ./mechanics { Count, State, System, is_positive }
 import ./motion { Motion, reached }
 import ./plan { Plan }
+import ./recording { Recording }
 import ./scheme { Scheme }
 
 // The state after some number of steps. Time is counted from the start of the run.
@@ -130,8 +131,6 @@ spec fn Integrator.fits(self, state: IntState) -> Bool {
   state.positions.size == @system.masses.size and state.momenta.size == @system.masses.size
 }
 
-// The energy is measured at every step and not just at the samples, since samples that are a whole
-// orbit apart would miss the wobble altogether.
 fn Integrator.record<M: Motion>(
   self,
   take start: M,
@@ -139,28 +138,15 @@ fn Integrator.record<M: Motion>(
   steps: Size,
   sample_every: Count,
 ) -> Run<M.Snapshot> fails Breakdown {
-  var motion = take start
-  initial = @finite_energy(motion, 0)
-  var meter = EnergyMeter(initial), samples = List<Sample<M.Snapshot>>()
-  samples.push(Sample { step: 0, time: 0.0, state: motion.snapshot(), energy: initial })
-
+  var recording = Recording(self, start, step_time, sample_every)
   for done in 0..steps {
-    invariant motion.is_after(@plan, old start, done)
-    invariant identical(@reaches(old start, done), some(motion))
+    invariant recording.motion.is_after(@plan, old start, done)
+    invariant identical(@reaches(old start, done), some(recording.motion))
 
-    step = done + 1
-    energy = @measured_step(edit motion, step)
-    meter.record(step, energy)
-    time = F64(step) * step_time
-    if not time.is_finite() { fail Breakdown { step, cause: :not_finite } }
-    if step % sample_every == 0 or step == steps {
-      samples.push(Sample { step, time, state: motion.snapshot(), energy })
-    }
+    recording.take_step(self)
   }
 
-  report = meter.report()
-  if not report.is_finite() { fail Breakdown { step: steps, cause: :not_finite } }
-  Run { samples, end: motion.snapshot(), energy: report }
+  recording.finish()
 }
 
 // Takes the step with this number, and returns the energy after it.

@@ -1,4 +1,5 @@
 import math { tau }
+import ./energy { EnergyMeter }
 import ./grid { Grid }
 import ./known_systems {
   cliff, distance, kepler, perihelion, point, spring_energy, spring_force, springs, two_springs,

@@ -1,0 +1,62 @@
+// A run that's under way. It isn't told how many steps there will be, so it can end after any of
+// them, with the same result as if that many had been asked for.
+
+import ./energy { EnergyMeter }
+import ./errors { Breakdown }
+import ./integrator { Integrator, Run, Sample }
+import ./mechanics { Count }
+import ./motion { Motion }
+
+pub type Recording<M: Motion> {
+  pub readonly motion: M,
+  // The steps that have been taken, and the time and the energy after them.
+  pub readonly steps: Size,
+  pub readonly time: F64,
+  pub readonly energy: F64,
+  step_time: F64,
+  sample_every: Count,
+  meter: EnergyMeter,
+  samples: List<Sample<M.Snapshot>>,
+}
+
+pub fn Recording.new(
+  integrator: Integrator,
+  take start: M,
+  step_time: F64,
+  sample_every: Count,
+) -> Recording<M> fails Breakdown {
+  energy = integrator.finite_energy(start, 0)
+  Recording {
+    samples: [Sample { step: 0, time: 0.0, state: start.snapshot(), energy }],
+    motion: start,
+    steps: 0,
+    time: 0.0,
+    energy,
+    step_time,
+    sample_every,
+    meter: EnergyMeter(energy),
+  }
+}
+
+// The energy is measured at every step and not just at the samples, since samples that are a whole
+// orbit apart would miss the wobble altogether.
+pub fn Recording.take_step(edit self, integrator: Integrator) fails Breakdown {
+  @steps += 1
+  @energy = integrator.measured_step(edit @motion, @steps)
+  @meter.record(@steps, @energy)
+  @time = F64(@steps) * @step_time
+  if not @time.is_finite() { fail Breakdown { step: @steps, cause: :not_finite } }
+  if @steps % @sample_every == 0 { @samples.push(@sample()) }
+}
+
+// The last state is always sampled.
+pub fn Recording.finish(take self) -> Run<M.Snapshot> fails Breakdown {
+  report = @meter.report()
+  if not report.is_finite() { fail Breakdown { step: @steps, cause: :not_finite } }
+  if @steps % @sample_every != 0 { @samples.push(@sample()) }
+  Run { end: @motion.snapshot(), energy: report, samples: take @samples }
+}
+
+fn Recording.sample(self) -> Sample<M.Snapshot> {
+  Sample { step: @steps, time: @time, state: @motion.snapshot(), energy: @energy }
+}
