@@ -10,6 +10,7 @@ import ./src/integrator
 import ./src/mechanics
 import ./src/scheme
 import ./src/search
+import ./src/watch
 
 pub type System = mechanics.System
 pub type Force = mechanics.Force
@@ -34,6 +35,10 @@ pub type Tolerance = search.Tolerance
 pub type Choice = search.Choice
 pub type Trial = search.Trial
 pub type Outcome = search.Outcome
+
+pub type Watch = watch.Watch
+pub type WatchedRun<S: Owned> = watch.WatchedRun<S>
+pub type Ending = watch.Ending
 
 pub type InputError = errors.InputError
 pub type SchemeError = scheme.SchemeError

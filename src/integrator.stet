@@ -27,7 +27,7 @@ pub spec fn has_finite_states(run: Run<State>) -> Bool {
 }
 
 // A system, a scheme and a step. It holds no state, so one can serve any number of runs.
-pub type Integrator { pub readonly step: F64, system: System, plan: Plan }
+pub type Integrator { pub readonly step: F64, internal readonly system: System, plan: Plan }
   claim @plan.masses.size == @system.masses.size
   // No integrator exists whose step overflows or loses digits when it's divided by a mass.
   claim every mass in @system.masses {
@@ -123,8 +123,12 @@ pub fn Integrator.run_int(
   claim if succeeds { @fits(start) and @fits(result.end) }
   claim if succeeds { result.has_finite_measurements() }
 
-  step_time = if direction is :forward { @step } else { -@step }
-  @record(IntMotion(@system, start, direction), step_time, steps, sample_every)
+  @record(IntMotion(@system, start, direction), @step_time(direction), steps, sample_every)
+}
+
+// The time that passes in one step of an integer run.
+internal fn Integrator.step_time(self, direction: Direction) -> F64 {
+  if direction is :forward { @step } else { -@step }
 }
 
 spec fn Integrator.fits(self, state: IntState) -> Bool {

@@ -147,7 +147,7 @@ fn Search.choose<M: Motion>(self, system: System, scheme: Scheme, start: M) -> C
   Choice { integrator: Integrator(system, scheme, step), allowed_error, trials }
 }
 
-fn Tolerance.allowed_error(self, initial_energy: F64) -> F64 fails InputError {
+internal fn Tolerance.allowed_error(self, initial_energy: F64) -> F64 fails InputError {
   if not initial_energy.is_finite() { fail :energy_not_finite }
   allowed = match self {
     :relative(_) if initial_energy == 0.0 => fail :relative_to_zero

@@ -1,0 +1,77 @@
+// Watches a run, and may stop it early. Watching only reads the motion, and never changes it.
+
+import ./errors { Breakdown, InputError }
+import ./float_motion { FloatMotion }
+import ./grid { IntState }
+import ./int_motion { Direction, IntMotion }
+import ./integrator { Integrator, Run }
+import ./mechanics { Count, State }
+import ./motion { Motion }
+import ./recording { Recording }
+import ./search { Tolerance }
+
+// What to look out for during a run.
+pub data Watch {
+  // Stops the run at the first step whose energy error is over this.
+  energy_limit: Tolerance? = none,
+}
+
+// Why a run ended.
+pub type Ending = took_all_steps | energy_limit
+
+// `run` is just what an unwatched run of `steps` steps returns.
+pub data WatchedRun<S: Owned> { run: Run<S>, steps: Size, ending: Ending }
+
+// Like `integrator.run`, but watched.
+pub fn Watch.run(
+  self,
+  integrator: Integrator,
+  start: State,
+  steps: Size,
+  sample_every: Count,
+) -> WatchedRun<State> fails InputError | Breakdown {
+  motion = FloatMotion(integrator.system, start)
+  @record(integrator, motion, integrator.step, steps, sample_every)
+}
+
+// Like `integrator.run_int`, but watched.
+pub fn Watch.run_int(
+  self,
+  integrator: Integrator,
+  start: IntState,
+  steps: Size,
+  sample_every: Count,
+  direction: Direction = :forward,
+) -> WatchedRun<IntState> fails InputError | Breakdown {
+  motion = IntMotion(integrator.system, start, direction)
+  @record(integrator, motion, integrator.step_time(direction), steps, sample_every)
+}
+
+fn Watch.record<M: Motion>(
+  self,
+  integrator: Integrator,
+  take start: M,
+  step_time: F64,
+  steps: Size,
+  sample_every: Count,
+) -> WatchedRun<M.Snapshot> fails InputError | Breakdown {
+  allowed_error = @allowed_error(start.energy(integrator.system))
+  var recording = Recording(integrator, start, step_time, sample_every)
+  initial = recording.energy
+
+  var ending = Ending.took_all_steps
+  for _ in 0..steps {
+    recording.take_step(integrator)
+    if (recording.energy - initial).abs() > allowed_error {
+      ending = :energy_limit
+      break
+    }
+  }
+
+  WatchedRun { steps: recording.steps, run: recording.finish(), ending }
+}
+
+fn Watch.allowed_error(self, initial_energy: F64) -> F64 fails InputError {
+  limit = @energy_limit else return F64.infinity()
+  limit.allowed_error(initial_energy)
+}
