@@ -4,7 +4,7 @@ import ./errors { Cause, InputError }
 import ./force_cache { ForceCache }
 import ./mechanics { State, System }
 import ./motion { Motion }
-import ./plan { Plan }
+import ./plan { Plan, Update }
 
 pub type FloatMotion { pub readonly state: State, slow: ForceCache, fast: ForceCache }
 
@@ -24,26 +24,29 @@ pub FloatMotion is Motion {
   fn step(edit self, plan: Plan) fails Cause {
     claim if succeeds { @state.is_finite() }
 
-    for update in plan.updates {
-      match update {
-        :drift(time) => {
-          drift(edit @state.positions, @state.momenta, plan.masses, time)
-          @slow.expire()
-          @fast.expire()
-        }
-        :slow_kick(time) => {
-          @slow.refresh(plan.slow, @state.positions)
-          kick(edit @state.momenta, @slow.forces, time)
-        }
-        :fast_kick(time) => {
-          @fast.refresh(plan.fast, @state.positions)
-          kick(edit @state.momenta, @fast.forces, time)
-        }
-      }
-    }
+    for update in plan.updates { @apply(plan, update) }
 
     // Nothing that's added to a NaN or an infinity makes it finite, so once a step is enough.
     if not @state.is_finite() { fail :not_finite }
+  }
+}
+
+// Makes one update with the plan's masses and forces. It needn't be one of the plan's own.
+pub inline fn FloatMotion.apply(edit self, plan: Plan, update: Update) {
+  match update {
+    :drift(time) => {
+      drift(edit @state.positions, @state.momenta, plan.masses, time)
+      @slow.expire()
+      @fast.expire()
+    }
+    :slow_kick(time) => {
+      @slow.refresh(plan.slow, @state.positions)
+      kick(edit @state.momenta, @slow.forces, time)
+    }
+    :fast_kick(time) => {
+      @fast.refresh(plan.fast, @state.positions)
+      kick(edit @state.momenta, @fast.forces, time)
+    }
   }
 }
 

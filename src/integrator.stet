@@ -7,7 +7,7 @@ import ./grid { IntState }
 import ./int_motion { Direction, IntMotion, after_steps, steps_are_undone }
 import ./mechanics { Count, State, System, is_positive }
 import ./motion { Motion, reached }
-import ./plan { Plan }
+import ./plan { Plan, for_each_update }
 import ./recording { Recording }
 import ./scheme { Scheme }
 
@@ -27,7 +27,12 @@ pub spec fn has_finite_states(run: Run<State>) -> Bool {
 }
 
 // A system, a scheme and a step. It holds no state, so one can serve any number of runs.
-pub type Integrator { pub readonly step: F64, internal readonly system: System, plan: Plan }
+pub type Integrator {
+  pub readonly step: F64,
+  internal readonly system: System,
+  scheme: Scheme,
+  plan: Plan,
+}
   claim @plan.masses.size == @system.masses.size
   // No integrator exists whose step overflows or loses digits when it's divided by a mass.
   claim every mass in @system.masses {
@@ -45,7 +50,7 @@ pub fn Integrator.new(take system: System, scheme: Scheme, step: F64) -> Integra
     if ratio < F64.smallest_normal() or not ratio.is_finite() { fail :bad_step }
   }
 
-  Integrator { step, plan: Plan(system, scheme, step), system }
+  Integrator { step, plan: Plan(system, scheme, step), system, scheme }
 }
 
 // Returns the fewest steps that last at least as long as `span`.
@@ -151,6 +156,17 @@ fn Integrator.record<M: Motion>(
   }
 
   recording.finish()
+}
+
+// Takes one step of another length in floating point, from a state that a run has reached. The
+// result may not be finite. It makes no plan, since one with many substeps takes a lot of memory.
+internal fn Integrator.shorter_step(self, start: State, time: F64) -> State {
+  var motion = FloatMotion(@system, start) catch _ {
+    panic("a run's states are finite, and fit its system")
+  }
+
+  for_each_update(@system, @scheme, time, update => motion.apply(@plan, update))
+  motion.state
 }
 
 // Takes the step with this number, and returns the energy after it.

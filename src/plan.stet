@@ -11,30 +11,35 @@ pub data Plan { masses: List<F64>, slow: Force, fast: Force, updates: List<Updat
 
 pub fn Plan.new(system: System, scheme: Scheme, step: F64) -> Plan {
   var updates = List<Update>()
-  for stage in scheme.stages {
-    match stage {
-      :drift(weight) => updates.append(between_slow_kicks(system, weight * step))
-      :kick(weight) => updates.push(:slow_kick(weight * step))
-    }
-  }
-
+  for_each_update(system, scheme, step, update => updates.push(update))
   Plan { masses: system.masses, slow: system.slow, fast: system.fast?.force else no_force, updates }
 }
 
-fn between_slow_kicks(system: System, time: F64) -> List<Update> {
-  fast = system.fast else return [:drift(time)]
+// Goes through the updates of one step in order, without storing them.
+pub fn for_each_update(system: System, scheme: Scheme, step: F64, visit: fn(Update)) {
+  for stage in scheme.stages {
+    match stage {
+      :drift(weight) => between_slow_kicks(system, weight * step, visit)
+      :kick(weight) => visit(:slow_kick(weight * step))
+    }
+  }
+}
+
+fn between_slow_kicks(system: System, time: F64, visit: fn(Update)) {
+  fast = system.fast else {
+    visit(:drift(time))
+    return
+  }
+
   substep = time / F64(fast.substeps)
-  var updates = List<Update>()
   for _ in 0..fast.substeps {
     for stage in fast.scheme.stages {
       match stage {
-        :drift(weight) => updates.push(:drift(weight * substep))
-        :kick(weight) => updates.push(:fast_kick(weight * substep))
+        :drift(weight) => visit(:drift(weight * substep))
+        :kick(weight) => visit(:fast_kick(weight * substep))
       }
     }
   }
-
-  updates
 }
 
 // The fast part of a system that isn't split.
