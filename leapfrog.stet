@@ -10,6 +10,7 @@ import ./src/integrator
 import ./src/mechanics
 import ./src/scheme
 import ./src/search
+import ./src/timetable
 import ./src/watch
 
 pub type System = mechanics.System
@@ -38,6 +39,7 @@ pub type Outcome = search.Outcome
 
 pub type Watch = watch.Watch
 pub type WatchedRun<S: Owned> = watch.WatchedRun<S>
+pub type Reading = timetable.Reading
 pub type Ending = watch.Ending
 
 pub type InputError = errors.InputError

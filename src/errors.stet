@@ -15,6 +15,7 @@ pub type InputError =
   | bad_tolerance
   | relative_to_zero
   | grid_too_coarse
+  | bad_time(Size)
 
 pub InputError is Shown {
   fn text(self) -> Text {
@@ -35,6 +36,7 @@ pub InputError is Shown {
         "the tolerance has to be positive, finite, and at least 2^-52 of the starting energy's size"
       :relative_to_zero => "the starting energy is 0, so the tolerance has to be absolute"
       :grid_too_coarse => "the step that met the tolerance freezes a body, so use smaller units"
+      :bad_time(at) => "watched time {at} has to be finite, have the sign of the run's times, and be within the run"
     }
   }
 }

@@ -19,6 +19,7 @@ pub FloatMotion is Motion {
   Snapshot = State
 
   fn snapshot(self) -> State { @state }
+  fn to_floats(self) -> State { @state }
   fn energy(self, system: System) -> F64 { system.energy(@state) }
 
   fn step(edit self, plan: Plan) fails Cause {

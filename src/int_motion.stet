@@ -9,7 +9,7 @@ part int_rules, int_reversal
 import ./errors { Breakdown, Cause, InputError }
 import ./force_cache { ForceCache, answer_of }
 import ./grid { IntState, nearest_int, to_values }
-import ./mechanics { Force, System }
+import ./mechanics { Force, State, System }
 import ./motion { Motion }
 import ./plan { Plan, Update }
 
@@ -46,6 +46,7 @@ pub IntMotion is Motion {
   Snapshot = IntState
 
   fn snapshot(self) -> IntState { @state }
+  fn to_floats(self) -> State { @state.to_floats() }
   fn energy(self, system: System) -> F64 { system.energy(@state.to_floats()) }
 
   spec fn is_after(self, plan: Plan, start: IntMotion, steps: Int) -> Bool {

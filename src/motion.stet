@@ -1,7 +1,7 @@
 // What a run needs from each form of arithmetic.
 
 import ./errors { Breakdown, Cause }
-import ./mechanics { System }
+import ./mechanics { State, System }
 import ./plan { Plan }
 
 // A state that's on its way.
@@ -9,6 +9,7 @@ pub trait Motion: Copy {
   type Snapshot: Owned + Copy
 
   snapshot(self) -> Self.Snapshot
+  to_floats(self) -> State
   energy(self, system: System) -> F64
 
   // Takes one step. After a failure the state is part-way through it, and has to be thrown away.

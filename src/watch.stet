@@ -9,9 +9,13 @@ import ./mechanics { Count, State }
 import ./motion { Motion }
 import ./recording { Recording }
 import ./search { Tolerance }
+import ./stride { Stride }
+import ./timetable { Reading, Timetable }
 
 // What to look out for during a run.
 pub data Watch {
+  // Each of these gets a state. They're counted as samples' times are, and can be in any order.
+  times: List<F64> = [],
   // Stops the run at the first step whose energy error is over this.
   energy_limit: Tolerance? = none,
 }
@@ -19,8 +23,14 @@ pub data Watch {
 // Why a run ended.
 pub type Ending = took_all_steps | energy_limit
 
-// `run` is just what an unwatched run of `steps` steps returns.
-pub data WatchedRun<S: Owned> { run: Run<S>, steps: Size, ending: Ending }
+pub data WatchedRun<S: Owned> {
+  // Just what an unwatched run of `steps` steps returns.
+  run: Run<S>,
+  // The states at the times that the run covered, in the order that those were given.
+  readings: List<Reading>,
+  steps: Size,
+  ending: Ending,
+}
 
 // Like `integrator.run`, but watched.
 pub fn Watch.run(
@@ -55,20 +65,30 @@ fn Watch.record<M: Motion>(
   steps: Size,
   sample_every: Count,
 ) -> WatchedRun<M.Snapshot> fails InputError | Breakdown {
+  var timetable = Timetable(@times, integrator, step_time, steps)
   allowed_error = @allowed_error(start.energy(integrator.system))
   var recording = Recording(integrator, start, step_time, sample_every)
   initial = recording.energy
+  var stride = Stride(recording.motion.to_floats())
+  timetable.observe(integrator, stride)
 
   var ending = Ending.took_all_steps
   for _ in 0..steps {
     recording.take_step(integrator)
+    stride.move_to(recording.time, recording.motion.to_floats())
+    timetable.observe(integrator, stride)
     if (recording.energy - initial).abs() > allowed_error {
       ending = :energy_limit
       break
     }
   }
 
-  WatchedRun { steps: recording.steps, run: recording.finish(), ending }
+  WatchedRun {
+    steps: recording.steps,
+    run: recording.finish(),
+    readings: timetable.finish(),
+    ending,
+  }
 }
 
 fn Watch.allowed_error(self, initial_energy: F64) -> F64 fails InputError {

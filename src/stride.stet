@@ -1,0 +1,46 @@
+// The latest whole step of a run, and the motion within it, in floating point.
+
+import ./errors { Breakdown }
+import ./integrator { Integrator }
+import ./mechanics { State }
+
+// Step 0 is the start of the run, which is both before and after it.
+pub type Stride {
+  pub readonly step: Size,
+  pub readonly start_time: F64,
+  pub readonly end_time: F64,
+  before: State,
+  pub readonly after: State,
+}
+
+pub fn Stride.new(take start: State) -> Stride {
+  Stride { step: 0, start_time: 0.0, end_time: 0.0, before: start, after: start }
+}
+
+// Moves on to the next step, which ends at this time and in this state.
+pub fn Stride.move_to(edit self, time: F64, take state: State) {
+  @step += 1
+  @start_time = replace(edit @end_time, time)
+  @before = replace(edit @after, state)
+}
+
+// The state at a time that this step covers, which may be a rounding error past its end.
+pub fn Stride.state_at(self, integrator: Integrator, time: F64) -> State fails Breakdown {
+  if time.abs() < @end_time.abs() {
+    @state_into(integrator, time - @start_time)
+  } else {
+    @follow(integrator, @after, time - @end_time)
+  }
+}
+
+// The state this long after the step's start.
+pub fn Stride.state_into(self, integrator: Integrator, elapsed: F64) -> State fails Breakdown {
+  @follow(integrator, @before, elapsed)
+}
+
+fn Stride.follow(self, integrator: Integrator, from: State, elapsed: F64) -> State fails Breakdown {
+  // A step of length 0 would still evaluate the forces, and could change the sign of a zero.
+  state = if elapsed == 0.0 { from } else { integrator.shorter_step(from, elapsed) }
+  if not state.is_finite() { fail Breakdown { step: @step, cause: :not_finite } }
+  state
+}

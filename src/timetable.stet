@@ -1,0 +1,56 @@
+// Collects the states at the times that the caller chose.
+
+import ./errors { Breakdown, InputError }
+import ./integrator { Integrator }
+import ./mechanics { State }
+import ./stride { Stride }
+
+pub data Reading { time: F64, state: State }
+
+// A time, its place in the caller's list, and the step that covers it.
+data Request { time: F64, place: Size, step: Size }
+
+pub type Timetable {
+  // The last of these is the next that's due.
+  waiting: List<Request>,
+  // Each is at its time's place in the caller's list.
+  readings: List<Reading?>,
+}
+
+pub fn Timetable.new(times: [F64], integrator: Integrator, step_time: F64, steps: Size) -> Timetable
+    fails InputError {
+  var waiting = List<Request>()
+  for place, time in times {
+    step = covering_step(time, integrator, step_time) else fail :bad_time(place)
+    if step > steps { fail :bad_time(place) }
+    waiting.push(Request { time, place, step })
+  }
+
+  waiting.sort_by_int(request => -request.step)
+  Timetable { waiting, readings: List.filled(times.size, none) }
+}
+
+// How many steps it takes to cover a time, or none if no run with this step could.
+fn covering_step(time: F64, integrator: Integrator, step_time: F64) -> Size? {
+  if time == 0.0 { return 0 }
+  if (time > 0.0) != (step_time > 0.0) { return none }
+  integrator.steps_to_cover(time.abs()) catch _ { return none }
+}
+
+// Reads the state at each time that's due by the end of this step.
+pub fn Timetable.observe(edit self, integrator: Integrator, stride: Stride) fails Breakdown {
+  while @waiting.last() is some(Request { time, place, step }) and step <= stride.step {
+    @readings[place] = Reading { time, state: stride.state_at(integrator, time) }
+    _ = @waiting.pop()
+  }
+}
+
+// The readings in the caller's order, without the times that the run never covered.
+pub fn Timetable.finish(take self) -> List<Reading> {
+  var readings = List<Reading>()
+  for slot in take @readings {
+    if take slot is some(reading) { readings.push(reading) }
+  }
+
+  readings
+}
