@@ -4,6 +4,7 @@ pub module
 
 import ./src/energy
 import ./src/errors
+import ./src/events
 import ./src/grid
 import ./src/int_motion
 import ./src/integrator
@@ -38,8 +39,11 @@ pub type Trial = search.Trial
 pub type Outcome = search.Outcome
 
 pub type Watch = watch.Watch
+pub type Event = events.Event
+pub type Sense = events.Sense
 pub type WatchedRun<S: Owned> = watch.WatchedRun<S>
 pub type Reading = timetable.Reading
+pub type Crossing = events.Crossing
 pub type Ending = watch.Ending
 
 pub type InputError = errors.InputError

@@ -44,6 +44,13 @@ pub fn hanging(masses: [F64], stiffness: F64, weight: F64) -> System {
   System.new(masses, hanging_energy(_, stiffness, weight), hanging_force(_, _, stiffness, weight))
 }
 
+// A unit mass under a constant force of -2. From position 1 at rest, it's at 1 - t^2.
+pub fn dropped_weight() -> System { hanging([1.0], 0.0, -2.0) }
+
+// Two numbers for events to watch.
+pub fn above(state: State, level: F64) -> F64 { state.positions[0] - level }
+pub fn momentum_of(state: State) -> F64 { state.momenta[0] }
+
 pub fn point(position: F64, momentum: F64) -> State {
   State { positions: [position], momenta: [momentum] }
 }

@@ -7,14 +7,15 @@ import ./mechanics { State }
 // Step 0 is the start of the run, which is both before and after it.
 pub type Stride {
   pub readonly step: Size,
-  pub readonly start_time: F64,
+  pub readonly step_time: F64,
+  start_time: F64,
   pub readonly end_time: F64,
   before: State,
   pub readonly after: State,
 }
 
-pub fn Stride.new(take start: State) -> Stride {
-  Stride { step: 0, start_time: 0.0, end_time: 0.0, before: start, after: start }
+pub fn Stride.new(take start: State, step_time: F64) -> Stride {
+  Stride { step: 0, step_time, start_time: 0.0, end_time: 0.0, before: start, after: start }
 }
 
 // Moves on to the next step, which ends at this time and in this state.
@@ -22,6 +23,12 @@ pub fn Stride.move_to(edit self, time: F64, take state: State) {
   @step += 1
   @start_time = replace(edit @end_time, time)
   @before = replace(edit @after, state)
+}
+
+// The time after a share of this step. Rounding never takes it past the step's end.
+pub fn Stride.time_at(self, share: F64) -> F64 {
+  time = @start_time + share * @step_time
+  if share < 1.0 and time.abs() < @end_time.abs() { time } else { @end_time }
 }
 
 // The state at a time that this step covers, which may be a rounding error past its end.

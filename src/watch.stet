@@ -1,6 +1,7 @@
 // Watches a run, and may stop it early. Watching only reads the motion, and never changes it.
 
 import ./errors { Breakdown, InputError }
+import ./events { Crossing, Event, Lookout }
 import ./float_motion { FloatMotion }
 import ./grid { IntState }
 import ./int_motion { Direction, IntMotion }
@@ -16,6 +17,7 @@ import ./timetable { Reading, Timetable }
 pub data Watch {
   // Each of these gets a state. They're counted as samples' times are, and can be in any order.
   times: List<F64> = [],
+  events: List<Event> = [],
   // Stops the run at the first step whose energy error is over this.
   energy_limit: Tolerance? = none,
 }
@@ -28,6 +30,8 @@ pub data WatchedRun<S: Owned> {
   run: Run<S>,
   // The states at the times that the run covered, in the order that those were given.
   readings: List<Reading>,
+  // The counted crossings in the order that the run met them, and ties in the events' order.
+  crossings: List<Crossing>,
   steps: Size,
   ending: Ending,
 }
@@ -69,7 +73,8 @@ fn Watch.record<M: Motion>(
   allowed_error = @allowed_error(start.energy(integrator.system))
   var recording = Recording(integrator, start, step_time, sample_every)
   initial = recording.energy
-  var stride = Stride(recording.motion.to_floats())
+  var stride = Stride(recording.motion.to_floats(), step_time)
+  var lookout = Lookout(@events, stride.after)
   timetable.observe(integrator, stride)
 
   var ending = Ending.took_all_steps
@@ -77,6 +82,7 @@ fn Watch.record<M: Motion>(
     recording.take_step(integrator)
     stride.move_to(recording.time, recording.motion.to_floats())
     timetable.observe(integrator, stride)
+    lookout.observe(integrator, stride)
     if (recording.energy - initial).abs() > allowed_error {
       ending = :energy_limit
       break
@@ -87,6 +93,7 @@ fn Watch.record<M: Motion>(
     steps: recording.steps,
     run: recording.finish(),
     readings: timetable.finish(),
+    crossings: lookout.crossings,
     ending,
   }
 }

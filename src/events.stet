@@ -1,0 +1,91 @@
+// Finds where the caller's functions of the state cross zero.
+
+import ./errors { Breakdown }
+import ./integrator { Integrator }
+import ./mechanics { State }
+import ./stride { Stride }
+
+// How many times a step is halved to locate a crossing. 2^-40 is just under 1e-12.
+const halvings = 40
+
+// Which crossings count. Rising means as time increases, also in a run into the past.
+pub type Sense = rising | falling | both
+
+table Sense.includes(self, rose: Bool) -> Bool {
+  :rising  | true  => true
+  :falling | false => true
+  :both    | _     => true
+  _        | _     => false
+}
+
+// A step has a crossing if the number is nonzero at its start, and zero or of the other sign at its
+// end. So two crossings within one step can both be missed.
+pub data Event { number: fn(state: State) -> F64, counts: Sense = :both }
+
+// `event` is a place in the caller's list, from 0. In `state`, the number is zero or has its new
+// sign.
+pub data Crossing { event: Size, rose: Bool, step: Size, time: F64, state: State }
+
+// A crossing, and the share of its step that comes before it. Late in a long run, that still tells
+// apart crossings whose times round to the same float.
+data Located { share: F64, crossing: Crossing }
+
+pub type Lookout {
+  events: List<Event>,
+  // Each event's number after the latest step.
+  numbers: List<F64>,
+  pub readonly crossings: List<Crossing> = [],
+}
+
+pub fn Lookout.new(events: [Event], start: State) -> Lookout fails Breakdown {
+  Lookout { events, numbers: events.map(event => event.measure(start, 0)) }
+}
+
+// Lists the counted crossings of the step that was just taken.
+pub fn Lookout.observe(edit self, integrator: Integrator, stride: Stride) fails Breakdown {
+  var found = List<Located>()
+  for at, event in @events {
+    after = event.measure(stride.after, stride.step)
+    before = replace(edit @numbers[at], after)
+    rose = (before < 0.0) == (stride.step_time > 0.0)
+    if has_crossed(before, after) and event.counts.includes(rose) {
+      (share, state) = event.locate(before, integrator, stride)
+      crossing = Crossing { event: at, rose, step: stride.step, time: stride.time_at(share), state }
+      found.push(Located { share, crossing })
+    }
+  }
+
+  found.sort_by(located => located.share)
+  for located in take found { @crossings.push(located.crossing) }
+}
+
+// The signs are compared, since the product of two small numbers can round to 0.
+fn has_crossed(before: F64, after: F64) -> Bool {
+  (before < 0.0 and after >= 0.0) or (before > 0.0 and after <= 0.0)
+}
+
+// Returns the share of the step that it takes to cross, and the state there.
+//
+// Bisection looks only at signs, so it copes with a number that jumps or rests on zero, and events
+// that cross together get just the same share.
+fn Event.locate(self, before: F64, integrator: Integrator, stride: Stride) -> (F64, State)
+    fails Breakdown {
+  var near = 0.0, far = 1.0, far_state = stride.state_at(integrator, stride.end_time)
+  for _ in 0..halvings {
+    middle = (near + far) / 2.0
+    state = stride.state_into(integrator, middle * stride.step_time)
+    if has_crossed(before, @measure(state, stride.step)) {
+      (far, far_state) = (middle, state)
+    } else {
+      near = middle
+    }
+  }
+
+  (far, far_state)
+}
+
+fn Event.measure(self, state: State, step: Size) -> F64 fails Breakdown {
+  number = @number(state)
+  if not number.is_finite() { fail Breakdown { step, cause: :not_finite } }
+  number
+}
