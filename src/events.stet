@@ -2,7 +2,7 @@
 
 import ./errors { Breakdown }
 import ./integrator { Integrator }
-import ./mechanics { State }
+import ./mechanics { Count, State }
 import ./stride { Stride }
 
 // How many times a step is halved to locate a crossing. 2^-40 is just under 1e-12.
@@ -20,7 +20,12 @@ table Sense.includes(self, rose: Bool) -> Bool {
 
 // A step has a crossing if the number is nonzero at its start, and zero or of the other sign at its
 // end. So two crossings within one step can both be missed.
-pub data Event { number: fn(state: State) -> F64, counts: Sense = :both }
+pub data Event {
+  number: fn(state: State) -> F64,
+  counts: Sense = :both,
+  // Stops the run at this counted crossing, where 1 is the first.
+  stop_at: Count? = none,
+}
 
 // `event` is a place in the caller's list, from 0. In `state`, the number is zero or has its new
 // sign.
@@ -34,11 +39,16 @@ pub type Lookout {
   events: List<Event>,
   // Each event's number after the latest step.
   numbers: List<F64>,
+  // How many crossings each event has counted.
+  tallies: List<Size>,
   pub readonly crossings: List<Crossing> = [],
+  // The event of the first listed crossing that stops the run.
+  pub readonly stopped_by: Size? = none,
 }
 
 pub fn Lookout.new(events: [Event], start: State) -> Lookout fails Breakdown {
-  Lookout { events, numbers: events.map(event => event.measure(start, 0)) }
+  numbers = events.map(event => event.measure(start, 0))
+  Lookout { events, numbers, tallies: List.filled(events.size, 0) }
 }
 
 // Lists the counted crossings of the step that was just taken.
@@ -56,7 +66,14 @@ pub fn Lookout.observe(edit self, integrator: Integrator, stride: Stride) fails 
   }
 
   found.sort_by(located => located.share)
-  for located in take found { @crossings.push(located.crossing) }
+  for located in take found { @list(located.crossing) }
+}
+
+fn Lookout.list(edit self, take crossing: Crossing) {
+  at = crossing.event
+  @tallies[at] += 1
+  if @stopped_by is none and @events[at].stop_at == @tallies[at] { @stopped_by = at }
+  @crossings.push(crossing)
 }
 
 // The signs are compared, since the product of two small numbers can round to 0.

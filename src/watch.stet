@@ -22,8 +22,9 @@ pub data Watch {
   energy_limit: Tolerance? = none,
 }
 
-// Why a run ended.
-pub type Ending = took_all_steps | energy_limit
+// Why a run ended. A stop is the reason even in the last step. If a step has several, the energy
+// limit wins, or else the first listed crossing that stops the run, whose event's place is given.
+pub type Ending = took_all_steps | energy_limit | event(Size)
 
 pub data WatchedRun<S: Owned> {
   // Just what an unwatched run of `steps` steps returns.
@@ -85,8 +86,11 @@ fn Watch.record<M: Motion>(
     lookout.observe(integrator, stride)
     if (recording.energy - initial).abs() > allowed_error {
       ending = :energy_limit
-      break
+    } else if lookout.stopped_by is some(at) {
+      ending = :event(at)
     }
+
+    if ending is not :took_all_steps { break }
   }
 
   WatchedRun {

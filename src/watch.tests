@@ -1,5 +1,6 @@
+import math { pi }
 import ./grid { Grid }
-import ./known_systems { cliff, point, spring_force, springs }
+import ./known_systems { above, cliff, distance, dropped_weight, point, spring_force, springs }
 import ./mechanics { System }
 import ./scheme { Scheme }
 
@@ -80,4 +81,73 @@ test "a watched run's state has to fit the system" {
   (watch, short) = (Watch { energy_limit: :relative(0.1) }, State { positions: [1.0], momenta: [] })
   expect watch.run(spring(0.5), short, 1, 1) fails :wrong_size
   expect watch.run_int(spring(0.5), Grid(1.0, 1.0).snap(short), 1, 1) fails :wrong_size
+}
+
+fn falling(step: F64) -> Integrator { Integrator(dropped_weight(), Scheme.leapfrog(), step) }
+
+fn stops_at(level: F64) -> Event { Event { number: above(_, level), stop_at: 1 } }
+
+test "an event stops the run, which finishes that step and keeps all of its crossings" {
+  landing = Event { number: above(_, 0.0), counts: :falling, stop_at: 1 }
+  watch = Watch {
+    times: [1.1, 1.5, 0.5],
+    events: [landing, Event { number: above(_, -0.21) }, Event { number: above(_, 0.0975) }],
+  }
+
+  WatchedRun { run, readings, crossings, steps, ending } = watch.run(falling(0.3), at_rest(), 10, 3)
+  expect steps == 4 and ending == :event(0) and distance(run.end, point(-0.44, -2.4)) < 1e-11
+  expect run.samples.map(sample => sample.step) == [0, 3, 4] and run.samples[2].state == run.end
+
+  expect crossings.map(crossing => (crossing.event, crossing.step)) == [(2, 4), (0, 4), (1, 4)]
+  for at, time in [0.95, 1.0, 1.1] { expect crossings[at].time.is_near(time, 1e-11) }
+  expect distance(crossings[1].state, point(0.0, -2.0)) < 1e-11
+  expect crossings[1].state.positions[0] <= 0.0
+
+  expect readings.map(reading => reading.time) == [1.1, 0.5]
+  expect distance(readings[0].state, point(-0.21, -2.2)) < 1e-11
+  expect distance(readings[1].state, point(0.75, -1.0)) < 1e-11
+}
+
+test "an integer run stops at the second rising crossing, either way, and still goes back" {
+  (direction, steps, times) = each(
+    (Direction.forward, 44, [1.5 * pi, 3.5 * pi]),
+    (Direction.backward, 32, [-0.5 * pi, -2.5 * pi]),
+  )
+
+  integrator = Integrator(springs([1.0], 1.0), Scheme.kahan_li8(), 0.25)
+  start = Grid(1e-15, 1e-15).snap(at_rest())
+  watch = Watch { events: [Event { number: above(_, 0.0), counts: :rising, stop_at: 2 }] }
+  watched = watch.run_int(integrator, start, 1000, 10, direction)
+  expect watched.steps == steps and watched.ending == :event(0) and watched.crossings.size == 2
+  for at, crossing in watched.crossings {
+    expect crossing.rose and crossing.time.is_near(times[at], 1e-9)
+    expect crossing.state.momenta[0].is_near(1.0, 1e-9)
+  }
+
+  expect integrator.advance_int(watched.run.end, steps, direction.opposite()) == start
+}
+
+test "of several crossings that stop one step, the first that's listed is the reason" {
+  // The stop is the reason even in the last step, and the steps that are left cost nothing.
+  steps = each(4, 10, 1 << 56)
+  watch = Watch { events: [stops_at(-0.21), stops_at(0.0), stops_at(0.0)] }
+  watched = watch.run(falling(0.3), at_rest(), steps, 1)
+  expect watched.steps == 4 and watched.ending == :event(1) and watched.crossings.size == 3
+}
+
+test "the energy limit wins over an event, whose crossing is still listed" {
+  watch = Watch { events: [stops_at(0.9)], energy_limit: :absolute(0.007) }
+  watched = watch.run(spring(0.5), at_rest(), 100, 1)
+  expect watched.steps == 1 and watched.ending == :energy_limit
+  [crossing] = watched.crossings else panic("there's one crossing")
+  expect not crossing.rose and crossing.step == 1 and crossing.time.is_near(F64(0.2).sqrt(), 1e-11)
+}
+
+fn root_above(state: State, level: F64) -> F64 { above(state, level).sqrt() }
+
+test "a breakdown wins over a stop in its own step, and can't happen after one" {
+  same_step = Watch { events: [stops_at(0.0), Event { number: root_above(_, -0.3) }] }
+  expect same_step.run(falling(0.3), at_rest(), 10, 1) fails Breakdown { step: 4, .. }
+  next_step = Watch { events: [stops_at(0.0), Event { number: root_above(_, -0.5) }] }
+  expect next_step.run(falling(0.3), at_rest(), 10, 1).steps == 4
 }
