@@ -12,7 +12,7 @@ import ./src/mechanics
 import ./src/scheme
 import ./src/search
 import ./src/timetable
-import ./src/watch
+import ./src/watch as watching
 
 pub type System = mechanics.System
 pub type Force = mechanics.Force
@@ -38,13 +38,13 @@ pub type Choice = search.Choice
 pub type Trial = search.Trial
 pub type Outcome = search.Outcome
 
-pub type Watch = watch.Watch
+pub type Watch = watching.Watch
 pub type Event = events.Event
 pub type Sense = events.Sense
-pub type WatchedRun<S: Owned> = watch.WatchedRun<S>
+pub type WatchedRun<S: Owned> = watching.WatchedRun<S>
 pub type Reading = timetable.Reading
 pub type Crossing = events.Crossing
-pub type Ending = watch.Ending
+pub type Ending = watching.Ending
 
 pub type InputError = errors.InputError
 pub type SchemeError = scheme.SchemeError
@@ -81,4 +81,25 @@ pub fn integrate(
   steps = choice.integrator.steps_to_cover(span)
   run = choice.integrator.run(start, steps, steps.ceil_div(intervals))
   Integration { choice, run }
+}
+
+// The step that was chosen, and the watched run that used it.
+pub data WatchedIntegration { choice: Choice, watched: WatchedRun<State> }
+
+// Like `integrate`, but the run is watched. Its samples are spaced for the whole span, even if it
+// stops early.
+pub fn integrate_watched(
+  system: System,
+  scheme: Scheme,
+  start: State,
+  span: F64,
+  step_search: Search,
+  watch: Watch,
+  intervals: Count = 100,
+) -> WatchedIntegration fails InputError | NoStepFound | Breakdown {
+  if not mechanics.is_positive(span) { fail :bad_span }
+  choice = step_search.choose_step(system, scheme, start)
+  steps = choice.integrator.steps_to_cover(span)
+  watched = watch.run(choice.integrator, start, steps, steps.ceil_div(intervals))
+  WatchedIntegration { choice, watched }
 }
