@@ -22,6 +22,8 @@ pub FloatMotion is Motion {
   fn to_floats(self) -> State { @state }
   fn energy(self, system: System) -> F64 { system.energy(@state) }
 
+  spec fn is_finite(snapshot: State) -> Bool { snapshot.is_finite() }
+
   fn step(edit self, plan: Plan) fails Cause {
     claim if succeeds { @state.is_finite() }
 

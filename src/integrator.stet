@@ -151,6 +151,7 @@ fn Integrator.record<M: Motion>(
   for done in 0..steps {
     invariant recording.motion.is_after(@plan, old start, done)
     invariant identical(@reaches(old start, done), some(recording.motion))
+    invariant if M.is_finite((old start).snapshot()) { recording.is_finite() }
 
     recording.take_step(self)
   }

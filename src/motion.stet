@@ -19,6 +19,9 @@ pub trait Motion: Copy {
   // along.
   spec is_after(self, _plan: Plan, _start: Self, _steps: Int) -> Bool { true }
   spec may_break_within(self, _plan: Plan, _steps: Int) -> Bool { true }
+
+  // Integers are always finite, so only a form in floats has to say.
+  spec is_finite(_snapshot: Self.Snapshot) -> Bool { true }
 }
 
 pub fn Motion.advance(edit self, plan: Plan, steps: Size) fails Breakdown {

@@ -41,6 +41,8 @@ pub fn Recording.new(
 // The energy is measured at every step and not just at the samples, since samples that are a whole
 // orbit apart would miss the wobble altogether.
 pub fn Recording.take_step(edit self, integrator: Integrator) fails Breakdown {
+  claim if succeeds and (old self).is_finite() { @is_finite() }
+
   @steps += 1
   @energy = integrator.measured_step(edit @motion, @steps)
   @meter.record(@steps, @energy)
@@ -51,6 +53,12 @@ pub fn Recording.take_step(edit self, integrator: Integrator) fails Breakdown {
 
 // The last state is always sampled.
 pub fn Recording.finish(take self) -> Run<M.Snapshot> fails Breakdown {
+  claim if succeeds and (old self).is_finite() {
+    result.has_finite_measurements()
+      and M.is_finite(result.end)
+      and every sample in result.samples { M.is_finite(sample.state) }
+  }
+
   report = @meter.report()
   if not report.is_finite() { fail Breakdown { step: @steps, cause: :not_finite } }
   if @steps % @sample_every != 0 { @samples.push(@sample()) }
@@ -59,4 +67,13 @@ pub fn Recording.finish(take self) -> Run<M.Snapshot> fails Breakdown {
 
 fn Recording.sample(self) -> Sample<M.Snapshot> {
   Sample { step: @steps, time: @time, state: @motion.snapshot(), energy: @energy }
+}
+
+pub spec fn Recording.is_finite(self) -> Bool {
+  M.is_finite(@motion.snapshot())
+    and @time.is_finite()
+    and @energy.is_finite()
+    and every sample in @samples {
+      M.is_finite(sample.state) and sample.time.is_finite() and sample.energy.is_finite()
+    }
 }
