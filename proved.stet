@@ -2,7 +2,7 @@
 // file is only here for its proofs, and users can't import it.
 
 import ./leapfrog {
-  Choice, Count, Direction, IntState, Integrator, Scheme, Search, State, System, Trial,
+  Choice, Count, Direction, IntState, Integrator, Scheme, Search, State, System, Trial, Watch,
 }
 import ./src/float_motion { FloatMotion }
 import ./src/int_motion { IntMotion }
@@ -52,6 +52,43 @@ pub fn sampling_floats_changes_nothing(
   run = integrator.run(start, steps, sample_every) catch _ { return proof_only(true) }
   end = integrator.advance(start, steps)
   proof_only(identical(end, run.end))
+}
+
+// If a watched run succeeds, so does an unwatched run of as many steps as it took, and their
+// samples, last states and energy reports are the same bit for bit.
+pub fn watching_floats_changes_nothing(
+  watch: Watch,
+  integrator: Integrator,
+  start: State,
+  steps: Size,
+  sample_every: Count,
+) -> ProofOnly<Bool> {
+  claim succeeds and result
+
+  watched = watch.run(integrator, start, steps, sample_every) catch _ { return proof_only(true) }
+  run = integrator.run(start, watched.steps, sample_every)
+  proof_only(identical(run, watched.run))
+}
+
+// The same holds in integer form, and so a run that stopped still goes back to its start.
+pub fn watching_changes_nothing(
+  watch: Watch,
+  integrator: Integrator,
+  start: IntState,
+  steps: Size,
+  sample_every: Count,
+  direction: Direction,
+) -> ProofOnly<Bool> {
+  claim succeeds and result
+
+  watched = watch.run_int(integrator, start, steps, sample_every, direction) catch _ {
+    return proof_only(true)
+  }
+
+  run = integrator.run_int(start, watched.steps, sample_every, direction)
+  end = integrator.advance_int(start, watched.steps, direction)
+  back = integrator.advance_int(end, watched.steps, direction.opposite())
+  proof_only(identical(run, watched.run) and identical(end, run.end) and identical(back, start))
 }
 
 // The chosen integrator can be run for any part of its trial. It doesn't break down, and its energy

@@ -8,7 +8,7 @@ import ./int_motion { Direction, IntMotion, after_steps, steps_are_undone }
 import ./mechanics { Count, State, System, is_positive }
 import ./motion { Motion, reached }
 import ./plan { Plan, for_each_update }
-import ./recording { Recording }
+import ./recording { Recording, recorded, stays_broken }
 import ./scheme { Scheme }
 
 // The state after some number of steps. Time is counted from the start of the run.
@@ -147,12 +147,19 @@ fn Integrator.record<M: Motion>(
   steps: Size,
   sample_every: Count,
 ) -> Run<M.Snapshot> fails Breakdown {
+  spec whole = recorded(self, old start, step_time, steps, sample_every)
+
+  claim if succeeds { identical(whole, some(result)) } else { whole is none }
+
   var recording = Recording(self, start, step_time, sample_every)
+  spec first = recording
   for done in 0..steps {
     invariant recording.motion.is_after(@plan, old start, done)
     invariant identical(@reaches(old start, done), some(recording.motion))
     invariant if M.is_finite((old start).snapshot()) { recording.is_finite() }
+    invariant identical(first.after(self, done), some(recording))
 
+    proof stays_broken(first, self, done + 1, steps)
     recording.take_step(self)
   }
 

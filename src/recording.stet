@@ -77,3 +77,45 @@ pub spec fn Recording.is_finite(self) -> Bool {
       M.is_finite(sample.state) and sample.time.is_finite() and sample.energy.is_finite()
     }
 }
+
+// The run that these steps make, or none if it breaks down.
+pub spec fn recorded<M: Motion>(
+  integrator: Integrator,
+  start: M,
+  step_time: F64,
+  steps: Int,
+  sample_every: Count,
+) -> Run<M.Snapshot>? {
+  if Recording(integrator, start, step_time, sample_every) returns first
+      and first.after(integrator, steps) is some(last)
+      and last.finish() returns run {
+    run
+  } else {
+    none
+  }
+}
+
+// The recording after some more steps, or none if one of them breaks down.
+pub spec fn Recording.after(self, integrator: Integrator, steps: Int) -> Recording<M>? {
+  if steps <= 0 { return self }
+  before = try @after(integrator, steps - 1)
+  if before.stepped(integrator) returns _ { before.stepped(integrator) } else { none }
+}
+
+fn Recording.stepped(self, integrator: Integrator) -> Recording<M>? {
+  var next = copy self
+  next.take_step(integrator) catch _ { return none }
+  next
+}
+
+pub proof fn stays_broken<M: Motion>(
+  first: Recording<M>,
+  integrator: Integrator,
+  steps: Int,
+  later: Int,
+) {
+  require 0 <= steps <= later
+  claim if first.after(integrator, steps) is none { first.after(integrator, later) is none }
+
+  if later > steps { stays_broken(first, integrator, steps, later - 1) }
+}

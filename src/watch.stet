@@ -8,7 +8,7 @@ import ./int_motion { Direction, IntMotion }
 import ./integrator { Integrator, Run }
 import ./mechanics { Count, State }
 import ./motion { Motion }
-import ./recording { Recording }
+import ./recording { Recording, recorded }
 import ./search { Tolerance }
 import ./stride { Stride }
 import ./timetable { Reading, Timetable }
@@ -70,16 +70,27 @@ fn Watch.record<M: Motion>(
   steps: Size,
   sample_every: Count,
 ) -> WatchedRun<M.Snapshot> fails InputError | Breakdown {
+  claim if succeeds {
+    result.steps <= steps
+      and identical(
+        recorded(integrator, old start, step_time, result.steps, sample_every),
+        some(result.run),
+      )
+  }
+
   var timetable = Timetable(@times, integrator, step_time, steps)
   allowed_error = @allowed_error(start.energy(integrator.system))
   var recording = Recording(integrator, start, step_time, sample_every)
+  spec first = recording
   initial = recording.energy
   var stride = Stride(recording.motion.to_floats(), step_time)
   var lookout = Lookout(@events, stride.after)
   timetable.observe(integrator, stride)
 
   var ending = Ending.took_all_steps
-  for _ in 0..steps {
+  for done in 0..steps {
+    invariant recording.steps == done and identical(first.after(integrator, done), some(recording))
+
     recording.take_step(integrator)
     stride.move_to(recording.time, recording.motion.to_floats())
     timetable.observe(integrator, stride)
