@@ -97,6 +97,14 @@ pub fn integrate_watched(
   watch: Watch,
   intervals: Count = 100,
 ) -> WatchedIntegration fails InputError | NoStepFound | Breakdown {
+  claim if succeeds {
+    identical(result.choice, step_search.choose_step(system, scheme, start))
+  }
+
+  claim if succeeds {
+    result.watched.is_finite() and integrator.has_finite_states(result.watched.run)
+  }
+
   if not mechanics.is_positive(span) { fail :bad_span }
   choice = step_search.choose_step(system, scheme, start)
   steps = choice.integrator.steps_to_cover(span)

@@ -31,6 +31,8 @@ pub data Event {
 // sign.
 pub data Crossing { event: Size, rose: Bool, step: Size, time: F64, state: State }
 
+pub spec fn Crossing.is_finite(self) -> Bool { @time.is_finite() and @state.is_finite() }
+
 // A crossing, and the share of its step that comes before it. Late in a long run, that still tells
 // apart crossings whose times round to the same float.
 data Located { share: F64, crossing: Crossing }
@@ -53,6 +55,27 @@ pub fn Lookout.new(events: [Event], start: State) -> Lookout fails Breakdown {
 
 // Lists the counted crossings of the step that was just taken.
 pub fn Lookout.observe(edit self, integrator: Integrator, stride: Stride) fails Breakdown {
+  spec were_finite = every crossing in old @crossings { crossing.is_finite() }
+
+  claim if were_finite and stride.end_time.is_finite() {
+    every crossing in @crossings { crossing.is_finite() }
+  }
+
+  for crossing in take @find(integrator, stride) {
+    at = crossing.event
+    @tallies[at] += 1
+    if @stopped_by is none and @events[at].stop_at == @tallies[at] { @stopped_by = at }
+    @crossings.push(crossing)
+  }
+}
+
+// Returns this step's counted crossings, in the order that the run meets them.
+fn Lookout.find(edit self, integrator: Integrator, stride: Stride) -> List<Crossing>
+    fails Breakdown {
+  claim if succeeds and stride.end_time.is_finite() {
+    every crossing in result { crossing.is_finite() }
+  }
+
   var found = List<Located>()
   for at, event in @events {
     after = event.measure(stride.after, stride.step)
@@ -66,14 +89,7 @@ pub fn Lookout.observe(edit self, integrator: Integrator, stride: Stride) fails 
   }
 
   found.sort_by(located => located.share)
-  for located in take found { @list(located.crossing) }
-}
-
-fn Lookout.list(edit self, take crossing: Crossing) {
-  at = crossing.event
-  @tallies[at] += 1
-  if @stopped_by is none and @events[at].stop_at == @tallies[at] { @stopped_by = at }
-  @crossings.push(crossing)
+  found.map(located => located.crossing)
 }
 
 // The signs are compared, since the product of two small numbers can round to 0.
@@ -87,6 +103,8 @@ fn has_crossed(before: F64, after: F64) -> Bool {
 // that cross together get just the same share.
 fn Event.locate(self, before: F64, integrator: Integrator, stride: Stride) -> (F64, State)
     fails Breakdown {
+  claim if succeeds { result.1.is_finite() }
+
   var near = 0.0, far = 1.0, far_state = stride.state_at(integrator, stride.end_time)
   for _ in 0..halvings {
     middle = (near + far) / 2.0

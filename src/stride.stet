@@ -27,6 +27,8 @@ pub fn Stride.move_to(edit self, time: F64, take state: State) {
 
 // The time after a share of this step. Rounding never takes it past the step's end.
 pub fn Stride.time_at(self, share: F64) -> F64 {
+  claim if @end_time.is_finite() { result.is_finite() }
+
   time = @start_time + share * @step_time
   if share < 1.0 and time.abs() < @end_time.abs() { time } else { @end_time }
 }
@@ -46,6 +48,8 @@ pub fn Stride.state_into(self, integrator: Integrator, elapsed: F64) -> State fa
 }
 
 fn Stride.follow(self, integrator: Integrator, from: State, elapsed: F64) -> State fails Breakdown {
+  claim if succeeds { result.is_finite() }
+
   // A step of length 0 would still evaluate the forces, and could change the sign of a zero.
   state = if elapsed == 0.0 { from } else { integrator.shorter_step(from, elapsed) }
   if not state.is_finite() { fail Breakdown { step: @step, cause: :not_finite } }

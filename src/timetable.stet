@@ -7,6 +7,8 @@ import ./stride { Stride }
 
 pub data Reading { time: F64, state: State }
 
+pub spec fn Reading.is_finite(self) -> Bool { @time.is_finite() and @state.is_finite() }
+
 // A time, its place in the caller's list, and the step that covers it.
 data Request { time: F64, place: Size, step: Size }
 
@@ -16,6 +18,10 @@ pub type Timetable {
   // Each is at its time's place in the caller's list.
   readings: List<Reading?>,
 }
+  claim every request in @waiting { request.time.is_finite() }
+  claim every slot in @readings {
+    if slot is some(reading) { reading.is_finite() }
+  }
 
 pub fn Timetable.new(times: [F64], integrator: Integrator, step_time: F64, steps: Size) -> Timetable
     fails InputError {
@@ -47,6 +53,8 @@ pub fn Timetable.observe(edit self, integrator: Integrator, stride: Stride) fail
 
 // The readings in the caller's order, without the times that the run never covered.
 pub fn Timetable.finish(take self) -> List<Reading> {
+  claim every reading in result { reading.is_finite() }
+
   var readings = List<Reading>()
   for slot in take @readings {
     if take slot is some(reading) { readings.push(reading) }

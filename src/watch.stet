@@ -5,7 +5,7 @@ import ./events { Crossing, Event, Lookout }
 import ./float_motion { FloatMotion }
 import ./grid { IntState }
 import ./int_motion { Direction, IntMotion }
-import ./integrator { Integrator, Run }
+import ./integrator { Integrator, Run, has_finite_states }
 import ./mechanics { Count, State }
 import ./motion { Motion }
 import ./recording { Recording, recorded }
@@ -37,6 +37,13 @@ pub data WatchedRun<S: Owned> {
   ending: Ending,
 }
 
+// No finding, and nothing that the run gives beside its states, is a NaN or an infinity.
+pub spec fn WatchedRun.is_finite(self) -> Bool {
+  @run.has_finite_measurements()
+    and (every reading in @readings { reading.is_finite() })
+    and every crossing in @crossings { crossing.is_finite() }
+}
+
 // Like `integrator.run`, but watched.
 pub fn Watch.run(
   self,
@@ -45,6 +52,8 @@ pub fn Watch.run(
   steps: Size,
   sample_every: Count,
 ) -> WatchedRun<State> fails InputError | Breakdown {
+  claim if succeeds { result.is_finite() and has_finite_states(result.run) }
+
   motion = FloatMotion(integrator.system, start)
   @record(integrator, motion, integrator.step, steps, sample_every)
 }
@@ -58,6 +67,8 @@ pub fn Watch.run_int(
   sample_every: Count,
   direction: Direction = :forward,
 ) -> WatchedRun<IntState> fails InputError | Breakdown {
+  claim if succeeds { result.is_finite() }
+
   motion = IntMotion(integrator.system, start, direction)
   @record(integrator, motion, integrator.step_time(direction), steps, sample_every)
 }
@@ -78,6 +89,12 @@ fn Watch.record<M: Motion>(
       )
   }
 
+  claim if succeeds and M.is_finite((old start).snapshot()) {
+    result.is_finite()
+      and M.is_finite(result.run.end)
+      and every sample in result.run.samples { M.is_finite(sample.state) }
+  }
+
   var timetable = Timetable(@times, integrator, step_time, steps)
   allowed_error = @allowed_error(start.energy(integrator.system))
   var recording = Recording(integrator, start, step_time, sample_every)
@@ -90,6 +107,8 @@ fn Watch.record<M: Motion>(
   var ending = Ending.took_all_steps
   for done in 0..steps {
     invariant recording.steps == done and identical(first.after(integrator, done), some(recording))
+    invariant if M.is_finite((old start).snapshot()) { recording.is_finite() }
+    invariant every crossing in lookout.crossings { crossing.is_finite() }
 
     recording.take_step(integrator)
     stride.move_to(recording.time, recording.motion.to_floats())
