@@ -1,5 +1,7 @@
 // Finds where the caller's functions of the state cross zero.
 
+part event_rules
+
 import ./errors { Breakdown }
 import ./integrator { Integrator }
 import ./mechanics { Count, State }
@@ -38,7 +40,7 @@ pub spec fn Crossing.is_finite(self) -> Bool { @time.is_finite() and @state.is_f
 data Located { share: F64, crossing: Crossing }
 
 pub type Lookout {
-  events: List<Event>,
+  pub readonly events: List<Event>,
   // Each event's number after the latest step.
   numbers: List<F64>,
   // How many crossings each event has counted.
@@ -49,6 +51,10 @@ pub type Lookout {
 }
 
 pub fn Lookout.new(events: [Event], start: State) -> Lookout fails Breakdown {
+  claim if succeeds {
+    identical(result.events, events) and result.is_at(start) and result.crossings.is_empty()
+  }
+
   numbers = events.map(event => event.measure(start, 0))
   Lookout { events, numbers, tallies: List.filled(events.size, 0) }
 }
@@ -61,7 +67,22 @@ pub fn Lookout.observe(edit self, integrator: Integrator, stride: Stride) fails 
     every crossing in @crossings { crossing.is_finite() }
   }
 
-  for crossing in take @find(integrator, stride) {
+  claim if succeeds and (old self).is_at(stride.before) {
+    @is_at(stride.after) and every step: Int, at: Int {
+      times_listed(@crossings, step, at) - times_listed(old @crossings, step, at)
+        == if step == stride.step
+            and has_counted(@events, at, stride.before, stride.after, stride.step_time) {
+              1
+            } else {
+              0
+            }
+    }
+  }
+
+  found = @find(integrator, stride)
+  for done, crossing in found {
+    invariant identical(@crossings, old @crossings + found[..done])
+
     at = crossing.event
     @tallies[at] += 1
     if @stopped_by is none and @events[at].stop_at == @tallies[at] { @stopped_by = at }
@@ -76,8 +97,43 @@ fn Lookout.find(edit self, integrator: Integrator, stride: Stride) -> List<Cross
     every crossing in result { crossing.is_finite() }
   }
 
+  claim if succeeds and (old self).is_at(stride.before) {
+    @is_at(stride.after) and every step: Int, at: Int {
+      times_listed(result, step, at)
+        == if step == stride.step
+            and has_counted(@events, at, stride.before, stride.after, stride.step_time) {
+              1
+            } else {
+              0
+            }
+    }
+  }
+
   var found = List<Located>()
   for at, event in @events {
+    invariant @numbers.size == (old @numbers).size
+    invariant if (old self).is_at(stride.before) {
+      every other in 0..@events.size {
+        identical(
+          @events[other].number_in(if other < at { stride.after } else { stride.before }),
+          some(@numbers[other]),
+        )
+      }
+    }
+
+    invariant if (old self).is_at(stride.before) {
+      every step: Int, other: Int {
+        found.count(located => located.crossing.step == step and located.crossing.event == other)
+          == if step == stride.step
+              and other < at
+              and has_counted(@events, other, stride.before, stride.after, stride.step_time) {
+                1
+              } else {
+                0
+              }
+      }
+    }
+
     after = event.measure(stride.after, stride.step)
     before = replace(edit @numbers[at], after)
     rose = (before < 0.0) == (stride.step_time > 0.0)

@@ -196,6 +196,12 @@ pub spec fn Integrator.error_after<M: Motion>(self, start: M, steps: Int) -> F64
   ((try @energy_of(end)) - (try @energy_of(start))).abs()
 }
 
+// The state after some steps, as floats, or none if they break down.
+pub spec fn Integrator.floats_after<M: Motion>(self, start: M, steps: Int) -> State? {
+  end = try @reaches(start, steps)
+  if end.to_floats() returns _ { end.to_floats() } else { none }
+}
+
 pub spec fn Integrator.reaches<M: Motion>(self, start: M, steps: Int) -> M? {
   reached(start, @plan, steps)
 }

@@ -10,7 +10,7 @@ pub type Stride {
   pub readonly step_time: F64,
   start_time: F64,
   pub readonly end_time: F64,
-  before: State,
+  pub readonly before: State,
   pub readonly after: State,
 }
 

@@ -1,7 +1,9 @@
 // Watches a run, and may stop it early. Watching only reads the motion, and never changes it.
 
+part watch_rules
+
 import ./errors { Breakdown, InputError }
-import ./events { Crossing, Event, Lookout }
+import ./events { Crossing, Event, Lookout, has_counted, times_listed }
 import ./float_motion { FloatMotion }
 import ./grid { IntState }
 import ./int_motion { Direction, IntMotion }
@@ -37,13 +39,6 @@ pub data WatchedRun<S: Owned> {
   ending: Ending,
 }
 
-// No finding, and nothing that the run gives beside its states, is a NaN or an infinity.
-pub spec fn WatchedRun.is_finite(self) -> Bool {
-  @run.has_finite_measurements()
-    and (every reading in @readings { reading.is_finite() })
-    and every crossing in @crossings { crossing.is_finite() }
-}
-
 // Like `integrator.run`, but watched.
 pub fn Watch.run(
   self,
@@ -53,6 +48,15 @@ pub fn Watch.run(
   sample_every: Count,
 ) -> WatchedRun<State> fails InputError | Breakdown {
   claim if succeeds { result.is_finite() and has_finite_states(result.run) }
+  claim if succeeds {
+    @are_listed_once(
+      result.crossings,
+      integrator,
+      FloatMotion(integrator.system, start),
+      integrator.step,
+      result.steps,
+    )
+  }
 
   motion = FloatMotion(integrator.system, start)
   @record(integrator, motion, integrator.step, steps, sample_every)
@@ -68,6 +72,15 @@ pub fn Watch.run_int(
   direction: Direction = :forward,
 ) -> WatchedRun<IntState> fails InputError | Breakdown {
   claim if succeeds { result.is_finite() }
+  claim if succeeds {
+    @are_listed_once(
+      result.crossings,
+      integrator,
+      IntMotion(integrator.system, start, direction),
+      if direction is :forward { integrator.step } else { -integrator.step },
+      result.steps,
+    )
+  }
 
   motion = IntMotion(integrator.system, start, direction)
   @record(integrator, motion, integrator.step_time(direction), steps, sample_every)
@@ -95,6 +108,10 @@ fn Watch.record<M: Motion>(
       and every sample in result.run.samples { M.is_finite(sample.state) }
   }
 
+  claim if succeeds {
+    @are_listed_once(result.crossings, integrator, old start, step_time, result.steps)
+  }
+
   var timetable = Timetable(@times, integrator, step_time, steps)
   allowed_error = @allowed_error(start.energy(integrator.system))
   var recording = Recording(integrator, start, step_time, sample_every)
@@ -109,6 +126,11 @@ fn Watch.record<M: Motion>(
     invariant recording.steps == done and identical(first.after(integrator, done), some(recording))
     invariant if M.is_finite((old start).snapshot()) { recording.is_finite() }
     invariant every crossing in lookout.crossings { crossing.is_finite() }
+    invariant identical(integrator.reaches(old start, done), some(recording.motion))
+    invariant identical(integrator.floats_after(old start, done), some(stride.after))
+    invariant stride.step == done and identical(stride.step_time, step_time)
+    invariant identical(lookout.events, @events) and lookout.is_at(stride.after)
+    invariant @are_listed_once(lookout.crossings, integrator, old start, step_time, done)
 
     recording.take_step(integrator)
     stride.move_to(recording.time, recording.motion.to_floats())
