@@ -207,7 +207,7 @@ pub spec fn Integrator.reaches<M: Motion>(self, start: M, steps: Int) -> M? {
 }
 
 // None if the energy isn't finite, or the potential panics or never returns.
-spec fn Integrator.energy_of<M: Motion>(self, motion: M) -> F64? {
+pub spec fn Integrator.energy_of<M: Motion>(self, motion: M) -> F64? {
   if not (motion.energy(@system) returns _) { return none }
   energy = motion.energy(@system)
   if energy.is_finite() { energy } else { none }

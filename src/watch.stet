@@ -49,6 +49,10 @@ pub fn Watch.run(
 ) -> WatchedRun<State> fails InputError | Breakdown {
   claim if succeeds { result.is_finite() and has_finite_states(result.run) }
   claim if succeeds {
+    @has_ended_rightly(result, integrator, FloatMotion(integrator.system, start), steps)
+  }
+
+  claim if succeeds {
     @are_listed_once(
       result.crossings,
       integrator,
@@ -72,6 +76,10 @@ pub fn Watch.run_int(
   direction: Direction = :forward,
 ) -> WatchedRun<IntState> fails InputError | Breakdown {
   claim if succeeds { result.is_finite() }
+  claim if succeeds {
+    @has_ended_rightly(result, integrator, IntMotion(integrator.system, start, direction), steps)
+  }
+
   claim if succeeds {
     @are_listed_once(
       result.crossings,
@@ -112,6 +120,8 @@ fn Watch.record<M: Motion>(
     @are_listed_once(result.crossings, integrator, old start, step_time, result.steps)
   }
 
+  claim if succeeds { @has_ended_rightly(result, integrator, old start, steps) }
+
   var timetable = Timetable(@times, integrator, step_time, steps)
   allowed_error = @allowed_error(start.energy(integrator.system))
   var recording = Recording(integrator, start, step_time, sample_every)
@@ -131,12 +141,17 @@ fn Watch.record<M: Motion>(
     invariant stride.step == done and identical(stride.step_time, step_time)
     invariant identical(lookout.events, @events) and lookout.is_at(stride.after)
     invariant @are_listed_once(lookout.crossings, integrator, old start, step_time, done)
+    invariant ending is :took_all_steps
+    invariant every step in 1..=done { not @is_over_limit(integrator, old start, step) }
 
     recording.take_step(integrator)
     stride.move_to(recording.time, recording.motion.to_floats())
     timetable.observe(integrator, stride)
     lookout.observe(integrator, stride)
-    if (recording.energy - initial).abs() > allowed_error {
+    error = (recording.energy - initial).abs()
+    prove identical(integrator.error_after(old start, done + 1), some(error))
+    prove (error > allowed_error) == @is_over_limit(integrator, old start, done + 1)
+    if error > allowed_error {
       ending = :energy_limit
     } else if lookout.stopped_by is some(at) {
       ending = :event(at)

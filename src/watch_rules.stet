@@ -41,3 +41,25 @@ spec fn Watch.counts_in<M: Motion>(
     and integrator.floats_after(start, step) is some(to)
     and has_counted(@events, at, from, to, step_time)
 }
+
+// The run never went on past a step whose energy error was over the limit. It gives the limit as
+// its reason just if its last step's was, and it only ends early for a reason.
+pub spec fn Watch.has_ended_rightly<M: Motion>(
+  self,
+  watched: WatchedRun<M.Snapshot>,
+  integrator: Integrator,
+  start: M,
+  steps: Int,
+) -> Bool {
+  (every step in 1..watched.steps { not @is_over_limit(integrator, start, step) })
+    and (watched.ending is :energy_limit)
+      == (watched.steps > 0 and @is_over_limit(integrator, start, watched.steps))
+    and if watched.ending is :took_all_steps { watched.steps == steps }
+}
+
+spec fn Watch.is_over_limit<M: Motion>(self, integrator: Integrator, start: M, step: Int) -> Bool {
+  @energy_limit is some(limit)
+    and integrator.energy_of(start) is some(initial)
+    and integrator.error_after(start, step) is some(error)
+    and error > limit.amount(initial)
+}
