@@ -18,6 +18,12 @@ pub spec fn times_listed(crossings: [Crossing], step: Int, event: Int) -> Int {
   crossings.count(crossing => crossing.step == step and crossing.event == event)
 }
 
+// How many crossings this stride adds for a step and an event, which is 1 or 0.
+pub spec fn times_counted(events: [Event], stride: Stride, step: Int, event: Int) -> Int {
+  is_counted = has_counted(events, event, stride.before, stride.after, stride.step_time)
+  if step == stride.step and is_counted { 1 } else { 0 }
+}
+
 // The lookout holds each event's number in this state.
 pub spec fn Lookout.is_at(self, state: State) -> Bool {
   @numbers.size == @events.size

@@ -70,12 +70,7 @@ pub fn Lookout.observe(edit self, integrator: Integrator, stride: Stride) fails 
   claim if succeeds and (old self).is_at(stride.before) {
     @is_at(stride.after) and every step: Int, at: Int {
       times_listed(@crossings, step, at) - times_listed(old @crossings, step, at)
-        == if step == stride.step
-            and has_counted(@events, at, stride.before, stride.after, stride.step_time) {
-              1
-            } else {
-              0
-            }
+        == times_counted(@events, stride, step, at)
     }
   }
 
@@ -99,13 +94,7 @@ fn Lookout.find(edit self, integrator: Integrator, stride: Stride) -> List<Cross
 
   claim if succeeds and (old self).is_at(stride.before) {
     @is_at(stride.after) and every step: Int, at: Int {
-      times_listed(result, step, at)
-        == if step == stride.step
-            and has_counted(@events, at, stride.before, stride.after, stride.step_time) {
-              1
-            } else {
-              0
-            }
+      times_listed(result, step, at) == times_counted(@events, stride, step, at)
     }
   }
 
@@ -124,13 +113,7 @@ fn Lookout.find(edit self, integrator: Integrator, stride: Stride) -> List<Cross
     invariant if (old self).is_at(stride.before) {
       every step: Int, other: Int {
         found.count(located => located.crossing.step == step and located.crossing.event == other)
-          == if step == stride.step
-              and other < at
-              and has_counted(@events, other, stride.before, stride.after, stride.step_time) {
-                1
-              } else {
-                0
-              }
+          == if other < at { times_counted(@events, stride, step, other) } else { 0 }
       }
     }
 
