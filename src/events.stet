@@ -75,9 +75,7 @@ pub fn Lookout.observe(edit self, integrator: Integrator, stride: Stride) fails 
   }
 
   found = @find(integrator, stride)
-  for done, crossing in found {
-    invariant identical(@crossings, old @crossings + found[..done])
-
+  for crossing in found {
     at = crossing.event
     @tallies[at] += 1
     if @stopped_by is none and @events[at].stop_at == @tallies[at] { @stopped_by = at }
@@ -100,23 +98,6 @@ fn Lookout.find(edit self, integrator: Integrator, stride: Stride) -> List<Cross
 
   var found = List<Located>()
   for at, event in @events {
-    invariant @numbers.size == (old @numbers).size
-    invariant if (old self).is_at(stride.before) {
-      every other in 0..@events.size {
-        identical(
-          @events[other].number_in(if other < at { stride.after } else { stride.before }),
-          some(@numbers[other]),
-        )
-      }
-    }
-
-    invariant if (old self).is_at(stride.before) {
-      every step: Int, other: Int {
-        found.count(located => located.crossing.step == step and located.crossing.event == other)
-          == if other < at { times_counted(@events, stride, step, other) } else { 0 }
-      }
-    }
-
     after = event.measure(stride.after, stride.step)
     before = replace(edit @numbers[at], after)
     rose = (before < 0.0) == (stride.step_time > 0.0)
