@@ -96,12 +96,13 @@ test "two crossings within one step are both missed" {
 
 test "late in a run, crossings keep their order and stay within their step" {
   // The body reaches 0 late, so its position is far finer than the time.
-  start = point(-30_000.0, 1.0)
-  last = each(100_001, 100_002, 100_003, 100_004, 100_005)
-  end = coasting(0.3).advance(start, last).positions[0]
-  found = crossings(coasting(0.3), start, last, [passes(end - 4e-13), passes(end - 8e-13)])
-  expect found.map(crossing => crossing.event) == [1, 0]
-  expect found[0].time <= found[1].time <= F64(last) * 0.3
+  (step, last) = (each(0.1, 0.3), each(100_001..=100_005))
+  start = point(-100_000.0 * step, 1.0)
+  end = coasting(step).advance(start, last).positions[0]
+  events = [passes(end), passes(end - 4e-13), passes(end - 8e-13)]
+  found = crossings(coasting(step), start, last, events)
+  expect found.map(crossing => crossing.event) == [2, 1, 0]
+  expect found[0].time <= found[1].time <= found[2].time and found[2].time == F64(last) * step
 }
 
 fn root(state: State) -> F64 { state.positions[0].sqrt() }

@@ -102,3 +102,9 @@ test "a shorter step that isn't finite breaks the run down at its step" {
     cause: :not_finite,
   }
 }
+
+test "a step's own time takes no shorter step, even one of length 0" {
+  coasting = Integrator(System([1.0], spring_energy(_, 0.0), thorn), Scheme.leapfrog(), 1.0)
+  start = point(1.5, 1.0)
+  expect Watch { times: [0.0] }.run(coasting, start, 0, 1).readings[0].state == start
+}
