@@ -28,7 +28,7 @@ None.
   forms, and each update is rounded before it's added.
 - A report has no "too short to tell" and no floor on drift. So `is_drifting()` can be true for part
   of one wobble, or for a drift that's only rounding.
-- An integrator's memory grows with `substeps`, to about 480 MB for a million under `kahan_li8()`.
+- An integrator's memory grows with `substeps`, to about 460 MB for a million under `kahan_li8()`.
   A million are enough.
 - Symmetric means that the stages, as written, are exactly the same from both ends. A table that's
   padded with a zero weight at one end has to have that stage left out.
@@ -63,6 +63,8 @@ None.
   located, even if their times round to the same float.
 - If an event's number crosses zero three or more times in one step, one crossing is reported, which
   has the step's overall direction but needn't be the first.
+- On a grid, shorter steps that cross zero and come back before the step's end can be missed in
+  locating a crossing, which is then put at the step's end.
 - A breakdown in a watched step wins over a stop in that step.
 - A watched run checks its start, then its times, then its energy limit. With a limit, a starting
   energy that isn't finite is `:energy_not_finite`, as in a search, and not a breakdown at 0.

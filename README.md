@@ -3,7 +3,8 @@
 A Stet package that integrates frictionless motion, such as orbits, molecules and pendulums, over
 long spans without the steady gain or loss of energy that ordinary solvers have. It picks a fixed
 step from short trial runs, and reports energy wobble apart from drift. Its integer form runs
-backward to precisely its starting state.
+backward to precisely its starting state. A run can be watched for states at chosen times and for
+crossings, and can stop early.
 
 Add it to a program with `stet add PATH_TO_THIS_FOLDER physics/leapfrog`.
 
@@ -50,6 +51,8 @@ potential is a named function, and can carry parameters, as in `spring(_, _, sti
 | `integrator.advance(start, steps)` | Returns just the last state, and never evaluates the potential. |
 | `Grid(position_unit, momentum_unit).snap(state)`, `to_floats()` | Converts a state to 64-bit integers, and back. |
 | `choose_step_int`, `run_int`, `advance_int` | The integer forms. The last two also take `:backward`. |
+| `watch.run(integrator, start, steps, sample_every)`, `watch.run_int(…)` | Like `run` and `run_int`, but [watched](#watching-a-run). |
+| `integrate_watched(system, scheme, start, span, search, watch)` | Like `integrate`, but watched. Returns `choice` and `watched`. |
 
 A call can fail with a `SchemeError`, an `InputError`, `NoStepFound`, or a `Breakdown`, which names
 the step at which a number overflowed or stopped being finite.
@@ -86,11 +89,15 @@ trial. **A step's ratio to a grid's units isn't checked.** Beyond about 1e308 ei
 run can break down or silently lose motion. Nor are a step's parts checked, so one that's at the very
 edge of a float's range can still overflow or lose digits in a scheme's weights or in substeps.
 
-demo/main.stet has three more examples to start from. It prints:
+demo/main.stet has four more examples to start from. It prints:
 
     A comet, for 100 orbits
       step 0.0115, from 11 trials
       energy wobble 0.083 ppm, drift 0.000 ppm
+    The same comet, watched for 1257 steps
+      x = -1.8000 at time 3.1416
+      perihelion at time 6.2832
+      perihelion at time 12.5664
     A molecule, with 20 fast steps to each slow one
       energy wobble 98.824 ppm, drift 0.177 ppm
     Two chaotic pendulums, 20000 steps forward and back
@@ -99,6 +106,70 @@ demo/main.stet has three more examples to start from. It prints:
 
 bench/main.stet times the package. With 1,000 coordinates on springs, a leapfrog step of `advance`
 took about 1 ns a coordinate, and one of `advance_int` about 4 ns.
+
+## Watching a run
+
+A `Watch` holds any times, any events and an optional energy limit. This one follows the pendulum
+above until its third swing to the right through the bottom.
+
+```stet
+import physics/leapfrog { Event, Integrator, Scheme, State, System, Watch }
+
+fn potential(angles: [F64]) -> F64 { 1.0 - angles[0].cos() }
+fn force(angles: [F64], edit forces: [F64]) { forces[0] = -angles[0].sin() }
+fn angle(state: State) -> F64 { state.positions[0] }
+
+fn main() {
+  integrator = Integrator(System([1.0], potential, force), Scheme.suzuki4(), 0.1)
+  start = State { positions: [2.0], momenta: [0.0] }
+  watch = Watch {
+    times: [1.25, 12.34],
+    events: [Event { number: angle, counts: :rising, stop_at: 3 }],
+    energy_limit: :relative(1e-6),
+  }
+
+  watched = watch.run(integrator, start, 10_000, sample_every: 100)
+  for reading in watched.readings { Console.print("{angle(reading.state)} at {reading.time}") }
+  for crossing in watched.crossings { Console.print("at the bottom at {crossing.time}") }
+  match watched.ending {
+    :event(_) => Console.print("the third swing ended it, after {watched.steps} steps")
+    :energy_limit => Console.print("the energy strayed, so take a smaller step")
+    :took_all_steps => Console.print("it never swung three times")
+  }
+}
+```
+
+`watched.run` is what an unwatched run of `watched.steps` steps returns. The findings, `readings` and
+`crossings`, are floats in both forms. Memory grows with them and the samples, and not with the steps.
+
+**Times** are counted as samples' times are, so they're negative in a run into the past. Each gets a
+reading, in the order given. Between steps, its state is one shorter step, of the same scheme and
+splitting, from the last whole step before it. Before any step, `:bad_time(at)` gives the place, from
+0, of the first time that isn't finite, has the wrong sign, or takes more steps to cover than the run
+has.
+
+**An event's** `number` is a named function of the state. It `counts` crossings that are `:rising`,
+`:falling` or `:both`, which is the default. Rising means as time increases, also in a run into the
+past. A step has a crossing when the number is nonzero at its start, and zero or of the other sign at
+its end. So starting on zero isn't one, and landing on zero counts once. **Two crossings within one
+step can both be missed,** so use a step that's shorter than the time between them.
+
+A `Crossing` has its `event`'s place in your list, whether it `rose`, its `step`, its `time` and its
+`state`. It's located along that step's shorter steps to within 1e-12 of a step, apart from the time's
+own rounding, which costs 40 shorter steps. It's only as near the true moment as your step is accurate.
+Its state is on the far side, where the number is zero or has the new sign. If no shorter step gets
+there, as can happen on a grid, it's at the step's end. Crossings are listed in the order that the run
+meets them, and ties in the events' order.
+
+**Stopping.** `stop_at: n` stops the run at that event's nth counted crossing. `energy_limit` stops it
+at the first step whose energy error is over the limit, and is refused as a search's tolerance is. A
+stop isn't an error, so **look at `ending`.** It's the reason given even in the last step. The run
+finishes that step, keeps all of its crossings, and leaves out the times that it no longer covers. If
+one step has several reasons to stop, the energy limit wins, or else the first listed crossing that
+stops it.
+
+If an event's number or a shorter step's state isn't finite, the run fails with a `Breakdown` at that
+step, or at 0 for the start.
 
 ## What's proved
 
@@ -131,6 +202,15 @@ The proofs cover calls that return or fail, so not one whose force function pani
   Working out those two numbers is only tested.
 - A run, in either form, never returns a state, a sample's time or energy, or a report that isn't
   finite, and a search's choice never lists such an error. That's checked on every call.
+- Watching never changes the motion. If `watch.run` or `watch.run_int` succeeds, so does an unwatched
+  run of as many steps, with the same samples, last state and energy report, bit for bit. So an integer
+  run that stopped still goes back to its start. See proved.stet.
+- Those two calls list one crossing for each step and event whose crossing counts, and no others. A
+  crossing's time, state and `rose`, and the order of the list, are only tested.
+- They never go on past a step whose energy error is over the limit, and give the limit as the reason
+  just if their last step's was. If they give `:took_all_steps`, they took them all. When an event
+  stops a run, and which event is named, are only tested.
+- No finding holds a NaN or an infinity. That's checked on every call.
 
 ## What's only tested
 
@@ -146,6 +226,9 @@ The proofs cover calls that return or fail, so not one whose force function pani
 - That a free body coasts as far as it should in a leapfrog step, with steps and masses from the whole
   range of floats.
 - That the integer form gives the same integers in other units of measure.
-- That `integrate` runs the chosen step for the whole span.
+- That `integrate` runs the chosen step for the whole span, and that `integrate_watched` watches that
+  same run.
+- A watched run's readings, crossings and stops, against a slow model on generated watches, in both
+  forms. Which times and limits are refused, and when a watched run breaks down, on examples.
 - Which states are sampled and at what times, converting from a grid back to finite floats, and the
   refusal of other bad arguments.

@@ -1,10 +1,11 @@
-// Three uses of the package: a long orbit, a stiff molecule, and chaos run backward.
+// Four uses of the package: a long orbit, a watched one, a stiff molecule, and chaos run backward.
 
-import leapfrog { EnergyReport, Grid, Integrator, Scheme, Search, State, System }
+import leapfrog { EnergyReport, Event, Grid, Integrator, Scheme, Search, State, System, Watch }
 import math { tau }
 
 fn main() {
   follow_a_comet()
+  watch_a_comet()
   spin_a_molecule()
   rewind_two_pendulums()
 }
@@ -27,6 +28,31 @@ fn follow_a_comet() {
     "  step {found.choice.integrator.step.to_fixed(4)}, from {found.choice.trials.size} trials"
   )
   print_energy(found.run.energy)
+}
+
+// This rises through zero at each perihelion.
+fn outward(state: State) -> F64 { math.dot(state.positions, state.momenta) }
+
+fn watch_a_comet() {
+  integrator = Integrator(System([1.0, 1.0], gravity_energy, gravity), Scheme.yoshida6(), 0.01)
+  start = State { positions: [0.2, 0.0], momenta: [0.0, 3.0] }
+  watch = Watch {
+    times: [tau / 2.0],
+    events: [Event { number: outward, counts: :rising, stop_at: 2 }],
+    energy_limit: :relative(1e-6),
+  }
+
+  watched = watch.run(integrator, start, 1_000_000, sample_every: 1000)
+  Console.print("The same comet, watched for {watched.steps} steps")
+  for reading in watched.readings {
+    Console.print(
+      "  x = {reading.state.positions[0].to_fixed(4)} at time {reading.time.to_fixed(4)}"
+    )
+  }
+
+  for crossing in watched.crossings {
+    Console.print("  perihelion at time {crossing.time.to_fixed(4)}")
+  }
 }
 
 // The molecule is a stiff bond of length 1, which turns in a weak electric field.
