@@ -145,6 +145,13 @@ fn Watch.record<M: Motion>(
     invariant every step in 1..=done { not @is_over_limit(integrator, old start, step) }
 
     recording.take_step(integrator)
+
+    // Saying where the run has got to, before the watching, keeps the proofs short.
+    prove recording.steps == done + 1
+      and identical(first.after(integrator, done + 1), some(recording))
+    prove identical(integrator.reaches(old start, done + 1), some(recording.motion))
+      and identical(integrator.energy_of(old start), some(initial))
+      and identical(integrator.energy_of(recording.motion), some(recording.energy))
     stride.move_to(recording.time, recording.motion.to_floats())
     timetable.observe(integrator, stride)
     lookout.observe(integrator, stride)
