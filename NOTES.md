@@ -1,7 +1,9 @@
 # Notes
 
 ## Open questions
-None.
+- What should a start outside its range do? The ticket on ranges doesn't say. In floats it's brought
+  in. In integer form it's refused with `:outside_range`, since bringing it in would break rule 1, and
+  leaving it would break rule 10. That includes a position that `snap` rounded up to the high end.
 
 ## Rules that must always hold
 1. In integer form, if I go any number of steps forward and as many backward, I get my starting
@@ -19,6 +21,9 @@ None.
 8. Watching never changes the motion. My samples, last state and energy report are bit for bit those
    of an unwatched run of as many steps, so an integer run that stopped still goes back to its start.
 9. Every crossing that my events count is reported exactly once.
+10. Every position that a run gives me, in a sample, a last state or a finding, is in its range. For an
+    integer run's findings, that's to within the grid's and a float's rounding.
+11. Coming round changes a position only by whole lengths of its range, exactly so in integer form.
 
 ## Other rules
 - The caller passes the potential energy as well as the forces, and says whether the tolerance is
@@ -48,10 +53,12 @@ None.
 - The search fails in the same way if the chosen step's own run never moves some coordinates, whose
   kinetic energy in floats would at any step exceed the tolerance plus the float run's own energy
   error. They're let off if they start at rest on a hilltop.
+- For both of those checks, a coordinate that comes round to just where it was has moved.
 - A step of the caller's own isn't checked against the grid.
 - A grid is refused with `:bad_unit` if a float can't hold its units' ratio, at about 1e308 either way.
 - The integer form rounds halves away from 0, so negating the momenta also retraces a run.
-- A change that doesn't fit in 64 bits is an overflow, even if the sum would fit.
+- A change that doesn't fit in 64 bits is an overflow, even if the sum would fit. In a range only the
+  change has to fit, and neither the sum before it comes round nor the range's length does.
 - `run` and `run_int` break down at the first step whose time is too large for a float, whether or
   not it's sampled. `advance` and `advance_int` give no times, so they go on.
 - A run that fails returns no samples, and leaves the caller's state as it was.
@@ -70,3 +77,12 @@ None.
   energy that isn't finite is `:energy_not_finite`, as in a search, and not a breakdown at 0.
 - `integrate_watched` checks the watch after its search, since the times depend on the chosen step.
   The trials aren't watched.
+- A position comes round after every drift, and not just at the end of a step. In floats, one that
+  would round to the high end gives the low end, and one that isn't finite is a breakdown.
+- A system checks its masses, and then its ranges in the order given. An integer run or search checks
+  its start's size, then every range's rounded ends, and then that the start is in range.
+- An integer run's shorter steps, and the floats that its search compares it with, come round at the
+  rounded ends.
+- On a grid that's finer than floats, a position just under the high end can round up to it as a float.
+  The forces, the potential, events and findings then get the float just under that end.
+- `System.energy`, `snap` and `to_floats` take positions as they're given, and bring none into range.
