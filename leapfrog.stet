@@ -9,6 +9,7 @@ import ./src/grid
 import ./src/int_motion
 import ./src/integrator
 import ./src/mechanics
+import ./src/range
 import ./src/scheme
 import ./src/search
 import ./src/timetable
@@ -17,6 +18,7 @@ import ./src/watch as watching
 pub type System = mechanics.System
 pub type Force = mechanics.Force
 pub type Potential = mechanics.Potential
+pub type Range = range.Range
 pub type State = mechanics.State
 pub type Count = mechanics.Count
 

@@ -16,6 +16,7 @@ pub type InputError =
   | relative_to_zero
   | grid_too_coarse
   | bad_time(Size)
+  | bad_range(Int)
 
 pub InputError is Shown {
   fn text(self) -> Text {
@@ -37,6 +38,8 @@ pub InputError is Shown {
       :relative_to_zero => "the starting energy is 0, so the tolerance has to be absolute"
       :grid_too_coarse => "the step that met the tolerance freezes a body, so use smaller units"
       :bad_time(at) => "watched time {at} has to be finite, have the sign of the run's times, and be within the run"
+      :bad_range(at) =>
+        "coordinate {at} has to exist and have just one range, whose length is positive and finite"
     }
   }
 }

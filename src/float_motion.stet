@@ -5,14 +5,27 @@ import ./force_cache { ForceCache }
 import ./mechanics { State, System }
 import ./motion { Motion }
 import ./plan { Plan, Update }
+import ./range { Interval, bring_in }
 
-pub type FloatMotion { pub readonly state: State, slow: ForceCache, fast: ForceCache }
+pub type FloatMotion {
+  pub readonly state: State,
+  ranges: List<Interval?>,
+  slow: ForceCache,
+  fast: ForceCache,
+}
 
+// A start that's outside its ranges is brought in.
 pub fn FloatMotion.new(system: System, take start: State) -> FloatMotion fails InputError {
   size = system.masses.size
   if start.positions.size != size or start.momenta.size != size { fail :wrong_size }
   if not start.is_finite() { fail :state_not_finite }
-  FloatMotion { state: start, slow: ForceCache(size), fast: ForceCache(size) }
+  bring_in(edit start.positions, system.ranges) catch _ { fail :state_not_finite }
+  FloatMotion {
+    state: start,
+    ranges: system.ranges,
+    slow: ForceCache(size),
+    fast: ForceCache(size),
+  }
 }
 
 pub FloatMotion is Motion {
@@ -35,10 +48,11 @@ pub FloatMotion is Motion {
 }
 
 // Makes one update with the plan's masses and forces. It needn't be one of the plan's own.
-pub inline fn FloatMotion.apply(edit self, plan: Plan, update: Update) {
+pub inline fn FloatMotion.apply(edit self, plan: Plan, update: Update) fails Cause {
   match update {
     :drift(time) => {
       drift(edit @state.positions, @state.momenta, plan.masses, time)
+      bring_in(edit @state.positions, @ranges)
       @slow.expire()
       @fast.expire()
     }

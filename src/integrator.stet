@@ -1,7 +1,7 @@
 // Runs a system with a scheme and a fixed step.
 
 import ./energy { EnergyReport }
-import ./errors { Breakdown, InputError }
+import ./errors { Breakdown, Cause, InputError }
 import ./float_motion { FloatMotion }
 import ./grid { IntState }
 import ./int_motion { Direction, IntMotion, after_steps, steps_are_undone }
@@ -168,7 +168,7 @@ fn Integrator.record<M: Motion>(
 
 // Takes one step of another length in floating point, from a state that a run has reached. The
 // result may not be finite. It makes no plan, since one with many substeps takes a lot of memory.
-internal fn Integrator.shorter_step(self, start: State, time: F64) -> State {
+internal fn Integrator.shorter_step(self, start: State, time: F64) -> State fails Cause {
   var motion = FloatMotion(@system, start) catch _ {
     panic("a run's states are finite, and fit its system")
   }

@@ -1,6 +1,8 @@
 // Systems whose motion is known, for the other tests.
 
+import math { pi }
 import ./mechanics { Count, State, System }
+import ./range { Range }
 import ./scheme { Scheme }
 
 pub fn spring_energy(positions: [F64], stiffness: F64) -> F64 {
@@ -12,8 +14,24 @@ pub fn spring_force(positions: [F64], edit forces: [F64], stiffness: F64) {
 }
 
 // Each mass is on a spring of its own.
-pub fn springs(masses: [F64], stiffness: F64) -> System {
-  System.new(masses, spring_energy(_, stiffness), spring_force(_, _, stiffness))
+pub fn springs(masses: [F64], stiffness: F64, ranges: [Range] = []) -> System {
+  System.new(masses, spring_energy(_, stiffness), spring_force(_, _, stiffness), ranges)
+}
+
+fn no_energy(_positions: [F64]) -> F64 { 0.0 }
+pub fn no_force(_positions: [F64], edit _forces: [F64]) {}
+
+// A unit mass with no force on it, which comes round at these ends.
+pub fn free_body(low: F64, high: F64) -> System {
+  System.new([1.0], no_energy, no_force, [Range { coordinate: 0, low, high }])
+}
+
+fn pendulum_energy(angles: [F64]) -> F64 { 1.0 - angles[0].cos() }
+fn pendulum_force(angles: [F64], edit forces: [F64]) { forces[0] = -angles[0].sin() }
+
+// README.md's pendulum, with its angle kept from -pi to pi.
+pub fn pendulum() -> System {
+  System.new([1.0], pendulum_energy, pendulum_force, [Range { coordinate: 0, low: -pi, high: pi }])
 }
 
 pub fn raised_energy(positions: [F64], offset: F64) -> F64 {

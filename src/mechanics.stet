@@ -1,6 +1,7 @@
 // What moves: masses, the forces on them, and their state.
 
 import ./errors { InputError }
+import ./range { Interval, Range, by_coordinate }
 import ./scheme { Scheme }
 
 // Writes the force on each coordinate, given the positions. The forces start out as zeros, so it
@@ -32,16 +33,22 @@ pub type System {
   potential: Potential,
   internal slow: Force,
   internal fast: FastPart?,
+  // Each is at its coordinate's place. The coordinates after the last of these have none.
+  internal readonly ranges: List<Interval?>,
 }
 
 // Takes a mass for each coordinate, so a body in space has its mass listed three times.
-pub fn System.new(masses: [F64], take potential: Potential, take force: Force) -> System
-    fails InputError {
+pub fn System.new(
+  masses: [F64],
+  take potential: Potential,
+  take force: Force,
+  ranges: [Range] = [],
+) -> System fails InputError {
   if masses.find_where(mass => not is_positive(mass)) is some(coordinate) {
     fail :bad_mass(coordinate)
   }
 
-  System { masses, potential, slow: force, fast: none }
+  System { masses, potential, slow: force, fast: none, ranges: by_coordinate(ranges, masses.size) }
 }
 
 // Makes a system whose force is the sum of two parts, so that a costly part that changes slowly is
@@ -56,9 +63,10 @@ pub fn System.split(
   take fast: Force,
   substeps: Count,
   take fast_scheme: Scheme = Scheme.leapfrog(),
+  ranges: [Range] = [],
 ) -> System fails InputError {
   fast_part = FastPart { force: fast, substeps, scheme: fast_scheme }
-  System { ..System.new(masses, potential, slow), fast: fast_part }
+  System { ..System.new(masses, potential, slow, ranges), fast: fast_part }
 }
 
 // Returns the kinetic energy plus the potential energy.

@@ -16,7 +16,8 @@ pub fn Plan.new(system: System, scheme: Scheme, step: F64) -> Plan {
 }
 
 // Goes through the updates of one step in order, without storing them.
-pub fn for_each_update(system: System, scheme: Scheme, step: F64, visit: fn(Update)) {
+pub fn for_each_update<E>(system: System, scheme: Scheme, step: F64, visit: fn(Update) fails E)
+    fails E {
   for stage in scheme.stages {
     match stage {
       :drift(weight) => between_slow_kicks(system, weight * step, visit)
@@ -25,7 +26,7 @@ pub fn for_each_update(system: System, scheme: Scheme, step: F64, visit: fn(Upda
   }
 }
 
-fn between_slow_kicks(system: System, time: F64, visit: fn(Update)) {
+fn between_slow_kicks<E>(system: System, time: F64, visit: fn(Update) fails E) fails E {
   fast = system.fast else {
     visit(:drift(time))
     return

@@ -51,7 +51,12 @@ fn Stride.follow(self, integrator: Integrator, from: State, elapsed: F64) -> Sta
   claim if succeeds { result.is_finite() }
 
   // A step of length 0 would still evaluate the forces, and could change the sign of a zero.
-  state = if elapsed == 0.0 { from } else { integrator.shorter_step(from, elapsed) }
+  state = if elapsed == 0.0 {
+    from
+  } else {
+    integrator.shorter_step(from, elapsed) catch cause { fail Breakdown { step: @step, cause } }
+  }
+
   if not state.is_finite() { fail Breakdown { step: @step, cause: :not_finite } }
   state
 }

@@ -1,0 +1,56 @@
+// Coordinates that come round, such as an angle, or a position in a repeating box.
+
+import ./errors { Cause, InputError }
+
+// Keeps a coordinate's position from `low` up to but not including `high`. Coordinates are counted
+// from 0. The caller has to make the forces and the potential repeat.
+pub data Range { coordinate: Int, low: F64, high: F64 }
+
+// The ends of a range that has been accepted.
+pub type Interval { pub readonly low: F64, pub readonly high: F64 }
+  claim @low < @high
+
+// None unless the ends are in order, and they and the length are finite.
+pub fn Interval.between(low: F64, high: F64) -> Interval? {
+  if low < high and (high - low).is_finite() { Interval { low, high } } else { none }
+}
+
+// Puts each range at its coordinate's place. The list ends at the last coordinate that has one, so
+// a system without ranges has nothing to look through.
+pub fn by_coordinate(ranges: [Range], size: Size) -> List<Interval?> fails InputError {
+  var intervals = List<Interval?>()
+  for Range { coordinate, low, high } in ranges {
+    if not (0 <= coordinate < size) { fail :bad_range(coordinate) }
+    if coordinate >= intervals.size { intervals.grow_to(coordinate + 1, none) }
+    if intervals[coordinate] is not none { fail :bad_range(coordinate) }
+    intervals[coordinate] = Interval.between(low, high) else fail :bad_range(coordinate)
+  }
+
+  intervals
+}
+
+pub fn Interval.has(self, position: F64) -> Bool { @low <= position < @high }
+
+// Moves a finite position into the range, by whole lengths.
+fn Interval.brought_in(self, position: F64) -> F64 {
+  length = @high - @low
+
+  // The length may have been rounded, so measuring from the end that was passed is what makes the
+  // high end give exactly the low end. Remainders come first, since far from the range a plain
+  // difference would overflow, or round that end away.
+  passed = if position < @low { @low } else { @high }
+  inside = @low + (position.floor_mod(length) - passed.floor_mod(length)).floor_mod(length)
+
+  // Just under the high end can round to it, and that's the same place as the low end.
+  if @has(inside) { inside } else { @low }
+}
+
+// Brings in each position that's outside its range. No length brings in a NaN or an infinity.
+pub inline fn bring_in(edit positions: [F64], ranges: [Interval?]) fails Cause {
+  for at, slot in ranges {
+    if slot is some(range) and not range.has(positions[at]) {
+      if not positions[at].is_finite() { fail :not_finite }
+      positions[at] = range.brought_in(positions[at])
+    }
+  }
+}
