@@ -2,13 +2,15 @@
 //
 // A drift adds amounts that depend only on the momenta, which it leaves alone. A kick adds amounts
 // that depend only on the positions, which it leaves alone. So the same amounts can be worked out
-// afterward and subtracted, however they were rounded.
+// afterward and subtracted, however they were rounded. A position that came round goes back too,
+// since only one place in its range is a whole number of lengths from where the subtraction leads.
 
 part int_rules, int_reversal
 
 import ./errors { Breakdown, Cause, InputError }
 import ./force_cache { ForceCache, answer_of }
 import ./grid { IntState, nearest_int, to_values }
+import ./int_range { IntInterval, on_grid }
 import ./mechanics { Force, State, System }
 import ./motion { Motion }
 import ./plan { Plan, Update }
@@ -22,6 +24,7 @@ pub fn Direction.opposite(self) -> Direction {
 pub type IntMotion {
   pub readonly state: IntState,
   direction: Direction,
+  pub readonly ranges: List<IntInterval?>,
   // The positions as the force functions see them.
   float_positions: List<F64>,
   slow: ForceCache,
@@ -32,10 +35,18 @@ pub fn IntMotion.new(system: System, take start: IntState, direction: Direction)
     fails InputError {
   size = system.masses.size
   if start.positions.size != size or start.momenta.size != size { fail :wrong_size }
+  ranges = on_grid(system.ranges, start.grid)
+
+  // If the start were brought in, going back couldn't restore it.
+  for at, slot in ranges {
+    if slot is some(range) and not range.has(start.positions[at]) { fail :outside_range(at) }
+  }
+
   float_positions = to_values(start.positions, start.grid.position_unit)
   IntMotion {
     state: start,
     direction,
+    ranges,
     float_positions,
     slow: ForceCache(size),
     fast: ForceCache(size),
@@ -95,7 +106,7 @@ fn IntMotion.apply(edit self, plan: Plan, update: Update) fails Cause {
   match update {
     :drift(time) => {
       scale = time * (grid.momentum_unit / grid.position_unit)
-      drift(edit @state.positions, @state.momenta, plan.masses, scale, @direction)
+      drift(edit @state.positions, @state.momenta, plan.masses, @ranges, scale, @direction)
       for at, count in @state.positions { @float_positions[at] = F64(count) * grid.position_unit }
       @slow.expire()
       @fast.expire()
@@ -111,15 +122,31 @@ fn IntMotion.apply(edit self, plan: Plan, update: Update) fails Cause {
   }
 }
 
-fn drift(edit positions: [Int], momenta: [Int], masses: [F64], scale: F64, direction: Direction)
-    fails Cause {
+fn drift(
+  edit positions: [Int],
+  momenta: [Int],
+  masses: [F64],
+  ranges: [IntInterval?],
+  scale: F64,
+  direction: Direction,
+) fails Cause {
   require momenta.size == positions.size, masses.size == positions.size
+  require ranges.size <= positions.size
   spec amounts = drift_amounts(momenta, masses, scale)
 
   claim succeeds == all_fit(old positions, amounts, direction)
   claim if succeeds { positions == all_shifted(old positions, amounts, direction) }
 
-  for at in 0..positions.size {
+  for at, slot in ranges {
+    amount = F64(momenta[at]) * (scale / masses[at])
+    positions[at] = if slot is some(range) {
+      shifted_within(range, positions[at], amount, direction)
+    } else {
+      shifted(positions[at], amount, direction)
+    }
+  }
+
+  for at in ranges.size..positions.size {
     positions[at] = shifted(positions[at], F64(momenta[at]) * (scale / masses[at]), direction)
   }
 }
@@ -141,8 +168,18 @@ fn shifted(count: Int, amount: F64, direction: Direction) -> Int fails Cause {
   claim succeeds == fits(count, amount, direction)
   claim if succeeds { result == exactly_shifted(count, amount, direction) }
 
-  change = nearest_int(amount)
-    else fail if amount.is_nan() { Cause.not_finite } else { Cause.overflow }
+  change = rounded(amount)
   moved = if direction is :forward { count.checked_add(change) } else { count.checked_sub(change) }
   moved else fail :overflow
+}
+
+// The same in a range, where only the change has to fit in 64 bits.
+fn shifted_within(range: IntInterval, count: Int, amount: F64, direction: Direction) -> Int
+    fails Cause {
+  change = i128(rounded(amount))
+  range.brought_in(if direction is :forward { count + change } else { count - change })
+}
+
+inline fn rounded(amount: F64) -> Int fails Cause {
+  nearest_int(amount) else fail if amount.is_nan() { Cause.not_finite } else { Cause.overflow }
 }

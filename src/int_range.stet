@@ -1,0 +1,37 @@
+// Ranges on a grid, where coming round is exact.
+
+import ./errors { InputError }
+import ./grid { Grid, nearest_int }
+import ./range { Interval }
+
+// A range's ends, counted in a grid's units. Its length may not fit in 64 bits.
+pub type IntInterval { pub readonly low: Int, pub readonly high: Int }
+  claim @low < @high
+
+// Rounds each range's ends as `snap` rounds a position.
+pub fn on_grid(ranges: [Interval?], grid: Grid) -> List<IntInterval?> fails InputError {
+  var rounded = List<IntInterval?>()
+  for at, slot in ranges {
+    if slot is some(range) {
+      rounded.push(IntInterval.nearest(range, grid.position_unit) else fail :bad_range(at))
+    } else {
+      rounded.push(none)
+    }
+  }
+
+  rounded
+}
+
+// None if an end doesn't fit in 64 bits, or both round to the same integer.
+fn IntInterval.nearest(range: Interval, unit: F64) -> IntInterval? {
+  (low, high) = (try nearest_int(range.low / unit), try nearest_int(range.high / unit))
+  if low < high { IntInterval { low, high } } else { none }
+}
+
+pub fn IntInterval.has(self, count: i128) -> Bool { @low <= count < @high }
+
+// Moves a position into the range, by whole lengths.
+pub fn IntInterval.brought_in(self, count: i128) -> Int {
+  if @has(count) { return Int(count) }
+  Int(@low + (count - @low).floor_mod(i128(@high) - @low))
+}

@@ -1,0 +1,107 @@
+import math { pi }
+import ./errors { Breakdown }
+import ./grid { IntState }
+import ./int_motion { Direction }
+import ./integrator { Integrator }
+import ./known_systems { distance, free_body, pendulum, point, springs }
+import ./range { Range }
+import ./scheme { Scheme }
+import ./search { Search }
+import ./watch { Watch }
+
+fn coasting(low: F64, high: F64, step: F64 = 1.0) -> Integrator {
+  Integrator(free_body(low, high), Scheme.leapfrog(), step)
+}
+
+fn counted(unit: F64, position: Int, momentum: Int) -> IntState {
+  IntState { grid: Grid(unit, unit), positions: [position], momenta: [momentum] }
+}
+
+test "a free body comes round at the rounded ends, in either direction" {
+  (position, direction, path) = each<(Int, Direction, List<Int>)>(
+    (18, :forward, [1, 4, 7]),
+    (2, :backward, [19, 16, 13]),
+    (17, :forward, [0]),
+    (3, :backward, [0]),
+  )
+
+  run = coasting(0.2, 9.8).run_int(counted(0.5, position, 3), path.size, 1, direction)
+  expect run.samples[1..].map(sample => sample.state) == path.map(x => counted(0.5, x, 3))
+}
+
+test "a move can be any number of lengths, so long as it fits in 64 bits" {
+  start = counted(1.0, 0, 1 << 62)
+  expect coasting(0.0, 10.0).advance_int(start, 1) == counted(1.0, 4, 1 << 62)
+  expect coasting(0.0, 10.0, 4.0).advance_int(start, 1) fails Breakdown {
+    step: 1,
+    cause: :overflow,
+  }
+}
+
+test "neither a range's length, nor a position before it comes round, has to fit in 64 bits" {
+  edge = F64(1).ldexp(63)
+  (widest, last) = (coasting(-edge, edge - 1024.0), Int.max_value() - 1024)
+  (before, after) = (counted(1.0, last, 4096), counted(1.0, Int.min_value() + 4095, 4096))
+  expect widest.advance_int(before, 1) == after
+  expect widest.advance_int(after, 1, :backward) == before
+
+  // 2^63 is 8 more than a multiple of 10.
+  expect coasting(0.0, 10.0).advance_int(counted(1.0, 0, Int.min_value()), 1, :backward).positions
+    == [8]
+}
+
+test "a coordinate without a range still overflows, beside one that has a range" {
+  (ranged, free) = each((0, 1), (1, 0))
+  system = springs([1.0, 1.0], 0.0, [Range { coordinate: ranged, low: 0.0, high: 10.0 }])
+  integrator = Integrator(system, Scheme.leapfrog(), 1.0)
+  start = IntState { grid: Grid(1.0, 1.0), positions: [0, 0], momenta: [1 << 62, 1 << 62] }
+  end = integrator.advance_int(start, 1)
+  expect end.positions[ranged] == 4 and end.positions[free] == 1 << 62
+  expect integrator.advance_int(start, 2) fails Breakdown { step: 2, cause: :overflow }
+}
+
+test "a pendulum spins for a million steps within its range, and goes back" {
+  set_time_limit(120s)
+  (integrator, grid) = (Integrator(pendulum(), Scheme.suzuki4(), 0.1), Grid(1e-15, 1e-15))
+  start = grid.snap(point(0.0, 3.0))
+  run = integrator.run_int(start, 1_000_000, 1000)
+  expect distance(run.samples[1].state.to_floats(), point(2.838752694, 2.256324814)) < 1e-8
+  expect run.samples.all(sample => -pi <= sample.state.to_floats().positions[0] < pi)
+  expect run.energy.largest_error < 1e-5
+  expect integrator.advance_int(run.end, 1_000_000, :backward) == start
+}
+
+type Call = advance | run | watched_run | search
+
+// Makes an integer call that takes as few steps as it can.
+fn begin(call: Call, integrator: Integrator, start: IntState) {
+  search = Search { tolerance: :absolute(1.0), trial_span: 1.0 }
+  match call {
+    :advance => _ = integrator.advance_int(start, 0)
+    :run => _ = integrator.run_int(start, 0, 1)
+    :watched_run => _ = Watch {}.run_int(integrator, start, 0, 1)
+    :search => _ = search.choose_step_int(integrator.system, Scheme.leapfrog(), start)
+  }
+}
+
+test "a range is refused if its rounded ends are equal, or either doesn't fit" {
+  (low, high, unit) = each((0.1, 0.3, 1.0), (0.0, 10_000.0, 1e-15), (-10_000.0, 1.0, 1e-15))
+  expect coasting(low, high).advance(point(0.2, 0.0), 1) == point(0.2, 0.0)
+  expect begin(each(Call.all), coasting(low, high), counted(unit, 0, 0)) fails :bad_range(0)
+}
+
+test "a start that's outside its rounded range is refused" {
+  call = each(Call.all)
+  expect begin(call, coasting(0.2, 9.8), counted(0.5, each(-1, 20), 0)) fails :outside_range(0)
+  expect begin(call, coasting(0.2, 9.8), counted(0.5, each(0, 19), 0)) succeeds
+}
+
+test "a refusal names its coordinate, and every range is checked before the start" {
+  start = IntState { grid: Grid(1.0, 1.0), positions: [0, 10, 0], momenta: [0, 0, 0] }
+  wide = Range { coordinate: 1, low: 0.0, high: 10.0 }
+  narrow = Range { coordinate: 2, low: 0.1, high: 0.3 }
+  one = Integrator(springs([1.0, 1.0, 1.0], 0.0, [wide]), Scheme.leapfrog(), 1.0)
+  both = Integrator(springs([1.0, 1.0, 1.0], 0.0, [wide, narrow]), Scheme.leapfrog(), 1.0)
+  expect one.advance_int(start, 1) fails :outside_range(1)
+  expect both.advance_int(start, 1) fails :bad_range(2)
+}
