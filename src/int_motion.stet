@@ -10,7 +10,7 @@ part int_rules, int_reversal
 import ./errors { Breakdown, Cause, InputError }
 import ./force_cache { ForceCache, answer_of }
 import ./grid { IntState, nearest_int, to_values }
-import ./int_range { IntInterval, on_grid }
+import ./int_range { IntInterval, as_seen, keep_under_high_ends, on_grid }
 import ./mechanics { Force, State, System }
 import ./motion { Motion }
 import ./plan { Plan, Update }
@@ -42,7 +42,8 @@ pub fn IntMotion.new(system: System, take start: IntState, direction: Direction)
     if slot is some(range) and not range.has(start.positions[at]) { fail :outside_range(at) }
   }
 
-  float_positions = to_values(start.positions, start.grid.position_unit)
+  var float_positions = to_values(start.positions, start.grid.position_unit)
+  keep_under_high_ends(edit float_positions, ranges)
   IntMotion {
     state: start,
     direction,
@@ -57,8 +58,8 @@ pub IntMotion is Motion {
   Snapshot = IntState
 
   fn snapshot(self) -> IntState { @state }
-  fn to_floats(self) -> State { @state.to_floats() }
-  fn energy(self, system: System) -> F64 { system.energy(@state.to_floats()) }
+  fn to_floats(self) -> State { as_seen(@state, @ranges) }
+  fn energy(self, system: System) -> F64 { system.energy(as_seen(@state, @ranges)) }
 
   spec fn is_after(self, plan: Plan, start: IntMotion, steps: Int) -> Bool {
     if start.is_ready_for(plan) {
@@ -108,6 +109,7 @@ fn IntMotion.apply(edit self, plan: Plan, update: Update) fails Cause {
       scale = time * (grid.momentum_unit / grid.position_unit)
       drift(edit @state.positions, @state.momenta, plan.masses, @ranges, scale, @direction)
       for at, count in @state.positions { @float_positions[at] = F64(count) * grid.position_unit }
+      keep_under_high_ends(edit @float_positions, @ranges)
       @slow.expire()
       @fast.expire()
     }

@@ -1,11 +1,17 @@
 // Ranges on a grid, where coming round is exact.
 
 import ./errors { InputError }
-import ./grid { Grid, nearest_int }
+import ./grid { Grid, IntState, nearest_int }
+import ./mechanics { State }
 import ./range { Interval }
 
 // A range's ends, counted in a grid's units. Its length may not fit in 64 bits.
-pub type IntInterval { pub readonly low: Int, pub readonly high: Int }
+pub type IntInterval {
+  pub readonly low: Int,
+  pub readonly high: Int,
+  // The last float that's under the high end, both as it was given and as it was rounded.
+  ceiling: F64,
+}
   claim @low < @high
 
 // Rounds each range's ends as `snap` rounds a position.
@@ -25,7 +31,8 @@ pub fn on_grid(ranges: [Interval?], grid: Grid) -> List<IntInterval?> fails Inpu
 // None if an end doesn't fit in 64 bits, or both round to the same integer.
 fn IntInterval.nearest(range: Interval, unit: F64) -> IntInterval? {
   (low, high) = (try nearest_int(range.low / unit), try nearest_int(range.high / unit))
-  if low < high { IntInterval { low, high } } else { none }
+  if low >= high { return none }
+  IntInterval { low, high, ceiling: min(range.high, F64(high) * unit).nextafter(-F64.infinity()) }
 }
 
 pub fn IntInterval.has(self, count: i128) -> Bool { @low <= count < @high }
@@ -34,4 +41,19 @@ pub fn IntInterval.has(self, count: i128) -> Bool { @low <= count < @high }
 pub fn IntInterval.brought_in(self, count: i128) -> Int {
   if @has(count) { return Int(count) }
   Int(@low + (count - @low).floor_mod(i128(@high) - @low))
+}
+
+// A state as the forces, the potential and events see it.
+pub fn as_seen(state: IntState, ranges: [IntInterval?]) -> State {
+  var floats = state.to_floats()
+  keep_under_high_ends(edit floats.positions, ranges)
+  floats
+}
+
+// Where a grid is finer than floats, a range's last few points round up to its high end. A force
+// that looks up a cell of its box mustn't be given that.
+pub inline fn keep_under_high_ends(edit positions: [F64], ranges: [IntInterval?]) {
+  for at, slot in ranges {
+    if slot is some(range) and positions[at] > range.ceiling { positions[at] = range.ceiling }
+  }
 }

@@ -3,7 +3,7 @@ import ./errors { Breakdown }
 import ./grid { IntState }
 import ./int_motion { Direction }
 import ./integrator { Integrator }
-import ./known_systems { distance, free_body, pendulum, point, springs }
+import ./known_systems { distance, free_body, fussy_body, pendulum, point, springs }
 import ./range { Range }
 import ./scheme { Scheme }
 import ./search { Search }
@@ -69,6 +69,17 @@ test "a pendulum spins for a million steps within its range, and goes back" {
   expect run.samples.all(sample => -pi <= sample.state.to_floats().positions[0] < pi)
   expect run.energy.largest_error < 1e-5
   expect integrator.advance_int(run.end, 1_000_000, :backward) == start
+}
+
+test "on a grid that's finer than floats, the force and the potential never see the high end" {
+  (high, unit) = (each(10.0, 64.0, 100.0, 2.0 * pi), each(1e-15, 3e-17))
+  integrator = Integrator(fussy_body(0.0, high), Scheme.leapfrog(), 1.0)
+  out = integrator.run_int(counted(unit, 0, -1), 1, 1)
+  expect out.end.positions[0] == Grid(unit, unit).snap(point(high, 0.0)).positions[0] - 1
+  expect integrator.run_int(out.end, 1, 1, :backward).end == counted(unit, 0, -1)
+
+  watched = Watch { times: [1.0] }.run_int(integrator, counted(unit, 0, -1), 1, 1)
+  expect high - 1e-13 < watched.readings[0].state.positions[0] < high
 }
 
 type Call = advance | run | watched_run | search

@@ -26,6 +26,26 @@ pub fn free_body(low: F64, high: F64) -> System {
   System.new([1.0], no_energy, no_force, [Range { coordinate: 0, low, high }])
 }
 
+pub fn insist_within(positions: [F64], low: F64, high: F64) {
+  if not (low <= positions[0] < high) { panic("{positions[0]} isn't from {low} up to {high}") }
+}
+
+fn fussy_energy(positions: [F64], low: F64, high: F64, push: F64) -> F64 {
+  insist_within(positions, low, high)
+  -push * positions[0]
+}
+
+fn fussy_force(positions: [F64], edit forces: [F64], low: F64, high: F64, push: F64) {
+  insist_within(positions, low, high)
+  forces[0] = push
+}
+
+// A unit mass under a steady push, whose force and potential panic outside its range.
+pub fn fussy_body(low: F64, high: F64, push: F64 = 0.0) -> System {
+  (potential, force) = (fussy_energy(_, low, high, push), fussy_force(_, _, low, high, push))
+  System.new([1.0], potential, force, [Range { coordinate: 0, low, high }])
+}
+
 fn pendulum_energy(angles: [F64]) -> F64 { 1.0 - angles[0].cos() }
 fn pendulum_force(angles: [F64], edit forces: [F64]) { forces[0] = -angles[0].sin() }
 

@@ -2,7 +2,7 @@ import math { pi }
 import ./errors { Breakdown }
 import ./integrator { Integrator }
 import ./known_systems {
-  distance, free_body, no_force, pendulum, point, spring_energy, spring_force, springs,
+  distance, free_body, fussy_body, no_force, pendulum, point, spring_energy, spring_force, springs,
 }
 import ./mechanics { State, System }
 import ./scheme { Scheme }
@@ -116,15 +116,8 @@ test "a position comes round though its distance from the range is too large for
   expect brought_into(-7.0 * unit, -4.0 * unit, 6.0 * unit) == -6.0 * unit
 }
 
-fn exploding(positions: [F64], edit forces: [F64], force: F64) {
-  if not (0.0 <= positions[0] < 10.0) { panic("the force saw {positions[0]}") }
-  forces[0] = force
-}
-
 test "a run that blows up is an error, and the force never sees where it went" {
-  force = exploding(_, _, each(F64.infinity(), -F64.infinity(), F64.nan()))
-  system =
-    System([1.0], spring_energy(_, 0.0), force, [Range { coordinate: 0, low: 0.0, high: 10.0 }])
+  system = fussy_body(0.0, 10.0, push: each(F64.infinity(), -F64.infinity(), F64.nan()))
   expect Integrator(system, Scheme.leapfrog(), 1.0).advance(point(1.0, 0.0), 3) fails Breakdown {
     step: 1,
     cause: :not_finite,
