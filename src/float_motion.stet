@@ -14,18 +14,18 @@ pub type FloatMotion {
   fast: ForceCache,
 }
 
-// A start that's outside its ranges is brought in.
 pub fn FloatMotion.new(system: System, take start: State) -> FloatMotion fails InputError {
+  FloatMotion.within(system.ranges, system, start)
+}
+
+// Uses these ranges in place of the system's own. A start that's outside them is brought in.
+pub fn FloatMotion.within(ranges: [Interval?], system: System, take start: State) -> FloatMotion
+    fails InputError {
   size = system.masses.size
   if start.positions.size != size or start.momenta.size != size { fail :wrong_size }
   if not start.is_finite() { fail :state_not_finite }
-  bring_in(edit start.positions, system.ranges) catch _ { fail :state_not_finite }
-  FloatMotion {
-    state: start,
-    ranges: system.ranges,
-    slow: ForceCache(size),
-    fast: ForceCache(size),
-  }
+  bring_in(edit start.positions, ranges) catch _ { fail :state_not_finite }
+  FloatMotion { state: start, ranges, slow: ForceCache(size), fast: ForceCache(size) }
 }
 
 pub FloatMotion is Motion {
@@ -33,6 +33,7 @@ pub FloatMotion is Motion {
 
   fn snapshot(self) -> State { @state }
   fn to_floats(self) -> State { @state }
+  fn float_ranges(self) -> List<Interval?> { @ranges }
   fn energy(self, system: System) -> F64 { system.energy(@state) }
 
   spec fn is_finite(snapshot: State) -> Bool { snapshot.is_finite() }

@@ -10,10 +10,11 @@ part int_rules, int_reversal
 import ./errors { Breakdown, Cause, InputError }
 import ./force_cache { ForceCache, answer_of }
 import ./grid { IntState, nearest_int, to_values }
-import ./int_range { IntInterval, as_seen, keep_under_high_ends, on_grid }
+import ./int_range { IntInterval, as_floats, as_seen, keep_under_high_ends, on_grid }
 import ./mechanics { Force, State, System }
 import ./motion { Motion }
 import ./plan { Plan, Update }
+import ./range { Interval }
 
 pub type Direction = forward | backward
 
@@ -59,6 +60,7 @@ pub IntMotion is Motion {
 
   fn snapshot(self) -> IntState { @state }
   fn to_floats(self) -> State { as_seen(@state, @ranges) }
+  fn float_ranges(self) -> List<Interval?> { as_floats(@ranges) }
   fn energy(self, system: System) -> F64 { system.energy(as_seen(@state, @ranges)) }
 
   spec fn is_after(self, plan: Plan, start: IntMotion, steps: Int) -> Bool {

@@ -9,6 +9,8 @@ import ./range { Interval }
 pub type IntInterval {
   pub readonly low: Int,
   pub readonly high: Int,
+  // The same ends as floats.
+  floats: Interval,
   // The last float that's under the high end, both as it was given and as it was rounded.
   ceiling: F64,
 }
@@ -32,7 +34,16 @@ pub fn on_grid(ranges: [Interval?], grid: Grid) -> List<IntInterval?> fails Inpu
 fn IntInterval.nearest(range: Interval, unit: F64) -> IntInterval? {
   (low, high) = (try nearest_int(range.low / unit), try nearest_int(range.high / unit))
   if low >= high { return none }
-  IntInterval { low, high, ceiling: min(range.high, F64(high) * unit).nextafter(-F64.infinity()) }
+
+  // Rounding can spoil a range that's about as short or as long as floats allow. The ends that were
+  // given are then as good.
+  floats = Interval.between(F64(low) * unit, F64(high) * unit) else range
+  IntInterval {
+    low,
+    high,
+    floats,
+    ceiling: min(range.high, floats.high).nextafter(-F64.infinity()),
+  }
 }
 
 pub fn IntInterval.has(self, count: i128) -> Bool { @low <= count < @high }
@@ -42,6 +53,9 @@ pub fn IntInterval.brought_in(self, count: i128) -> Int {
   if @has(count) { return Int(count) }
   Int(@low + (count - @low).floor_mod(i128(@high) - @low))
 }
+
+// The ranges for motion in floats that goes on from a state on the grid.
+pub fn as_floats(ranges: [IntInterval?]) -> List<Interval?> { ranges.map(slot => slot?.floats) }
 
 // A state as the forces, the potential and events see it.
 pub fn as_seen(state: IntState, ranges: [IntInterval?]) -> State {

@@ -1,9 +1,10 @@
 import math { pi }
 import ./errors { Breakdown }
+import ./events { Event }
 import ./grid { IntState }
 import ./int_motion { Direction }
 import ./integrator { Integrator }
-import ./known_systems { distance, free_body, fussy_body, pendulum, point, springs }
+import ./known_systems { above, distance, free_body, fussy_body, pendulum, point, springs }
 import ./range { Range }
 import ./scheme { Scheme }
 import ./search { Search }
@@ -80,6 +81,24 @@ test "on a grid that's finer than floats, the force and the potential never see 
 
   watched = Watch { times: [1.0] }.run_int(integrator, counted(unit, 0, -1), 1, 1)
   expect high - 1e-13 < watched.readings[0].state.positions[0] < high
+}
+
+test "between an integer run's steps, a position comes round at the rounded ends" {
+  watch = Watch { times: [0.0, 0.0625, 6.625, 6.75], events: [Event { number: above(_, 4.0) }] }
+  watched = watch.run_int(coasting(0.2, 9.8), counted(0.5, 0, 3), 7, 1)
+  expect watched.readings.map(reading => reading.state.positions[0])
+    == [0.0, 0.09375, 9.9375, 0.125]
+
+  [_, jump] = watched.crossings else panic("there are two crossings")
+  expect not jump.rose and jump.time.is_near(10.0 / 1.5, 1e-11)
+  expect distance(jump.state, point(0.0, 1.5)) < 1e-11
+}
+
+test "a range can be watched on a grid, though its rounded length is too large for a float" {
+  (edge, grid) = (F64.max_value() / 2.0, Grid(1.5e289, 1.0))
+  start = grid.snap(point(0.9 * edge, 1e18))
+  watched = Watch { times: [0.5e290] }.run_int(coasting(-edge, edge, 1e290), start, 1, 1)
+  expect watched.readings[0].state.positions[0].is_near(0.5e308 - 1.1 * edge, 1e294)
 }
 
 type Call = advance | run | watched_run | search

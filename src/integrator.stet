@@ -8,6 +8,7 @@ import ./int_motion { Direction, IntMotion, after_steps, steps_are_undone }
 import ./mechanics { Count, State, System, is_positive }
 import ./motion { Motion, reached }
 import ./plan { Plan, for_each_update }
+import ./range { Interval }
 import ./recording { Recording, recorded, stays_broken }
 import ./scheme { Scheme }
 
@@ -168,8 +169,9 @@ fn Integrator.record<M: Motion>(
 
 // Takes one step of another length in floating point, from a state that a run has reached. The
 // result may not be finite. It makes no plan, since one with many substeps takes a lot of memory.
-internal fn Integrator.shorter_step(self, start: State, time: F64) -> State fails Cause {
-  var motion = FloatMotion(@system, start) catch _ {
+internal fn Integrator.shorter_step(self, start: State, time: F64, ranges: [Interval?]) -> State
+    fails Cause {
+  var motion = FloatMotion.within(ranges, @system, start) catch _ {
     panic("a run's states are finite, and fit its system")
   }
 

@@ -3,6 +3,7 @@
 import ./errors { Breakdown, Cause }
 import ./mechanics { State, System }
 import ./plan { Plan }
+import ./range { Interval }
 
 // A state that's on its way.
 pub trait Motion: Copy {
@@ -10,6 +11,9 @@ pub trait Motion: Copy {
 
   snapshot(self) -> Self.Snapshot
   to_floats(self) -> State
+
+  // Where motion in floats has to come round, to agree with this one.
+  float_ranges(self) -> List<Interval?>
   energy(self, system: System) -> F64
 
   // Takes one step. After a failure the state is part-way through it, and has to be thrown away.

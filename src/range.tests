@@ -1,12 +1,15 @@
 import math { pi }
 import ./errors { Breakdown }
+import ./events { Event }
 import ./integrator { Integrator }
 import ./known_systems {
-  distance, free_body, fussy_body, no_force, pendulum, point, spring_energy, spring_force, springs,
+  above, distance, free_body, fussy_body, no_force, pendulum, point, spring_energy, spring_force,
+  springs,
 }
 import ./mechanics { State, System }
 import ./scheme { Scheme }
 import ./search { Search }
+import ./watch { Watch }
 
 fn coasting(low: F64, high: F64) -> Integrator {
   Integrator(free_body(low, high), Scheme.leapfrog(), 1.0)
@@ -72,6 +75,19 @@ test "a search starts from the position that's brought in" {
   outside = search.choose_step(spring, Scheme.leapfrog(), point(5.0, 0.0))
   expect outside.trials == search.choose_step(spring, Scheme.leapfrog(), point(1.0, 0.0)).trials
   expect outside.allowed_error == 0.5e-3
+}
+
+test "a watched run's findings are in range, and a jump through zero is a crossing" {
+  watch = Watch { times: [0.25, 0.75], events: [Event { number: above(_, 4.0) }] }
+  integrator = Integrator(fussy_body(0.0, 10.0), Scheme.leapfrog(), 1.0)
+  watched = watch.run(integrator, point(9.0, 2.0), 4, 1)
+  expect watched.readings.map(reading => reading.state) == [point(9.5, 2.0), point(0.5, 2.0)]
+
+  [jump, rise] = watched.crossings else panic("there are two crossings")
+  expect not jump.rose and jump.step == 1 and jump.time.is_near(0.5, 1e-11)
+  expect distance(jump.state, point(0.0, 2.0)) < 1e-11
+  expect rise.rose and rise.step == 3 and rise.time.is_near(2.5, 1e-11)
+  expect distance(rise.state, point(4.0, 2.0)) < 1e-11
 }
 
 fn brought_into(low: F64, high: F64, position: F64) -> F64 {

@@ -3,6 +3,7 @@
 import ./errors { Breakdown }
 import ./integrator { Integrator }
 import ./mechanics { State }
+import ./range { Interval }
 
 // Step 0 is the start of the run, which is both before and after it.
 pub type Stride {
@@ -12,10 +13,11 @@ pub type Stride {
   pub readonly end_time: F64,
   pub readonly before: State,
   pub readonly after: State,
+  ranges: List<Interval?>,
 }
 
-pub fn Stride.new(take start: State, step_time: F64) -> Stride {
-  Stride { step: 0, step_time, start_time: 0.0, end_time: 0.0, before: start, after: start }
+pub fn Stride.new(take start: State, step_time: F64, take ranges: List<Interval?>) -> Stride {
+  Stride { step: 0, step_time, start_time: 0.0, end_time: 0.0, before: start, after: start, ranges }
 }
 
 // Moves on to the next step, which ends at this time and in this state.
@@ -54,7 +56,9 @@ fn Stride.follow(self, integrator: Integrator, from: State, elapsed: F64) -> Sta
   state = if elapsed == 0.0 {
     from
   } else {
-    integrator.shorter_step(from, elapsed) catch cause { fail Breakdown { step: @step, cause } }
+    integrator.shorter_step(from, elapsed, @ranges) catch cause {
+      fail Breakdown { step: @step, cause }
+    }
   }
 
   if not state.is_finite() { fail Breakdown { step: @step, cause: :not_finite } }

@@ -127,7 +127,7 @@ fn Watch.record<M: Motion>(
   var recording = Recording(integrator, start, step_time, sample_every)
   spec first = recording
   initial = recording.energy
-  var stride = Stride(recording.motion.to_floats(), step_time)
+  var stride = Stride(recording.motion.to_floats(), step_time, recording.motion.float_ranges())
   var lookout = Lookout(@events, stride.after)
   timetable.observe(integrator, stride)
 
