@@ -8,14 +8,19 @@ import ./grid { IntState }
 import ./int_motion { IntMotion }
 import ./integrator { Integrator }
 import ./mechanics { Count, System }
+import ./range { Interval, bring_in }
 
 // Whether a step moves nothing at all, though it should.
 internal fn is_frozen(system: System, integrator: Integrator, start: IntState) -> Bool
     fails InputError | Breakdown {
-  floats = start.to_floats()
-  integrator.advance_int(start, 1) == start
-    and integrator.advance(floats, 1) != floats
-    and resting_place(system, start, all_coordinates(start)) is none
+  (first, coordinates) = (IntMotion(system, start, :forward), all_coordinates(start))
+  var ints = copy first
+  integrator.take_step(edit ints, 1)
+  if ints.state != start or not coordinates.all(at => ints.is_unmoved(at, start)) { return false }
+
+  var floats = in_floats(system, first)
+  integrator.take_step(edit floats, 1)
+  floats.state != first.to_floats() and resting_place(system, first, coordinates) is none
 }
 
 // Whether these steps never move some coordinates, which in floats would have more kinetic energy
@@ -31,9 +36,10 @@ internal fn is_partly_frozen(
   if unmoved.is_empty() { return false }
 
   // Floats would fall off a hilltop, but only because of rounding.
-  if resting_place(system, start, unmoved) is some(:hilltop) { return false }
+  first = IntMotion(system, start, :forward)
+  if resting_place(system, first, unmoved) is some(:hilltop) { return false }
 
-  var floats = FloatMotion(system, start.to_floats())
+  var floats = in_floats(system, first)
   initial = floats.energy(system)
   for step in 1..=steps {
     // A stiff spring at rest on the grid can be unstable in floats, at a step that never had to
@@ -47,6 +53,10 @@ internal fn is_partly_frozen(
   false
 }
 
+fn in_floats(system: System, motion: IntMotion) -> FloatMotion fails InputError {
+  FloatMotion.within(motion.float_ranges(), system, motion.to_floats())
+}
+
 fn unmoved_coordinates(
   system: System,
   integrator: Integrator,
@@ -57,7 +67,7 @@ fn unmoved_coordinates(
   var unmoved = all_coordinates(start)
   for step in 1..=steps {
     _ = integrator.measured_step(edit motion, step)
-    unmoved.retain(at => motion.state.positions[at] == start.positions[at])
+    unmoved.retain(at => motion.is_unmoved(at, start))
     if unmoved.is_empty() { break }
   }
 
@@ -71,24 +81,35 @@ type Rest = level | valley | hilltop
 // Snapping moves a body off its point of balance, so the force on one at rest is seldom 0. But that
 // force turns round within the distance that rounding can have moved it: ahead of it in a valley,
 // and behind it on a hilltop.
-fn resting_place(system: System, state: IntState, coordinates: [Int]) -> Rest? {
-  if coordinates.any(at => state.momenta[at] != 0) { return none }
-  positions = state.to_floats().positions
+fn resting_place(system: System, motion: IntMotion, coordinates: [Int]) -> Rest? {
+  if coordinates.any(at => motion.state.momenta[at] != 0) { return none }
+  (positions, ranges) = (motion.to_floats().positions, motion.float_ranges())
   forces = system.forces(positions)
   strength = length(coordinates.map(at => forces[at]))
   if strength == 0.0 { return :level }
 
-  half_unit = state.grid.position_unit / 2.0
-  reach = length(coordinates.map(at => half_unit + 4.0 * F64.epsilon() * positions[at].abs()))
+  half_unit = motion.state.grid.position_unit / 2.0
+  reach = length(coordinates.map(at => half_unit + float_rounding(positions, ranges, at)))
   var heading = List.filled(positions.size, 0.0)
   for at in coordinates { heading[at] = forces[at] / strength }
 
   for (place, shift) in [(Rest.valley, reach), (Rest.hilltop, -reach)] {
-    nearby = List.filled_by(positions.size, at => positions[at] + shift * heading[at])
+    var nearby = List.filled_by(positions.size, at => positions[at] + shift * heading[at])
+    bring_in(edit nearby, ranges) catch _ { return none }
     if math.dot(system.forces(nearby), heading) <= 0.0 { return place }
   }
 
   none
+}
+
+// A range's low end is also its high end, where floats may be further apart.
+fn float_rounding(positions: [F64], ranges: [Interval?], at: Int) -> F64 {
+  var size = positions[at].abs()
+  if at < ranges.size and ranges[at] is some(range) and positions[at] == range.low {
+    size = max(size, range.high.abs())
+  }
+
+  4.0 * F64.epsilon() * size
 }
 
 fn all_coordinates(state: IntState) -> List<Int> {

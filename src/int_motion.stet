@@ -26,6 +26,8 @@ pub type IntMotion {
   pub readonly state: IntState,
   direction: Direction,
   pub readonly ranges: List<IntInterval?>,
+  // How many times each of those has been gone round upward, less the times downward.
+  laps: List<i128>,
   // The positions as the force functions see them.
   float_positions: List<F64>,
   slow: ForceCache,
@@ -48,11 +50,17 @@ pub fn IntMotion.new(system: System, take start: IntState, direction: Direction)
   IntMotion {
     state: start,
     direction,
+    laps: List.filled(ranges.size, 0),
     ranges,
     float_positions,
     slow: ForceCache(size),
     fast: ForceCache(size),
   }
+}
+
+// Whether a coordinate is where it started, and not because it has gone all the way round.
+pub fn IntMotion.is_unmoved(self, at: Int, start: IntState) -> Bool {
+  @state.positions[at] == start.positions[at] and (at >= @laps.size or @laps[at] == 0)
 }
 
 pub IntMotion is Motion {
@@ -109,7 +117,15 @@ fn IntMotion.apply(edit self, plan: Plan, update: Update) fails Cause {
   match update {
     :drift(time) => {
       scale = time * (grid.momentum_unit / grid.position_unit)
-      drift(edit @state.positions, @state.momenta, plan.masses, @ranges, scale, @direction)
+      drift(
+        edit @state.positions,
+        edit @laps,
+        @state.momenta,
+        plan.masses,
+        @ranges,
+        scale,
+        @direction,
+      )
       for at, count in @state.positions { @float_positions[at] = F64(count) * grid.position_unit }
       keep_under_high_ends(edit @float_positions, @ranges)
       @slow.expire()
@@ -128,6 +144,7 @@ fn IntMotion.apply(edit self, plan: Plan, update: Update) fails Cause {
 
 fn drift(
   edit positions: [Int],
+  edit laps: [i128],
   momenta: [Int],
   masses: [F64],
   ranges: [IntInterval?],
@@ -135,7 +152,7 @@ fn drift(
   direction: Direction,
 ) fails Cause {
   require momenta.size == positions.size, masses.size == positions.size
-  require ranges.size <= positions.size
+  require ranges.size <= positions.size, laps.size == ranges.size
   spec amounts = drift_amounts(momenta, masses, scale)
 
   claim succeeds == all_fit(old positions, amounts, direction)
@@ -144,7 +161,7 @@ fn drift(
   for at, slot in ranges {
     amount = F64(momenta[at]) * (scale / masses[at])
     positions[at] = if slot is some(range) {
-      shifted_within(range, positions[at], amount, direction)
+      shifted_within(range, positions[at], edit laps[at], amount, direction)
     } else {
       shifted(positions[at], amount, direction)
     }
@@ -178,10 +195,18 @@ fn shifted(count: Int, amount: F64, direction: Direction) -> Int fails Cause {
 }
 
 // The same in a range, where only the change has to fit in 64 bits.
-fn shifted_within(range: IntInterval, count: Int, amount: F64, direction: Direction) -> Int
-    fails Cause {
+fn shifted_within(
+  range: IntInterval,
+  count: Int,
+  edit laps: i128,
+  amount: F64,
+  direction: Direction,
+) -> Int fails Cause {
   change = i128(rounded(amount))
-  range.brought_in(if direction is :forward { count + change } else { count - change })
+  moved = if direction is :forward { count + change } else { count - change }
+  if range.has(moved) { return Int(moved) }
+  laps += range.laps_to(moved)
+  range.brought_in(moved)
 }
 
 inline fn rounded(amount: F64) -> Int fails Cause {

@@ -48,11 +48,15 @@ fn IntInterval.nearest(range: Interval, unit: F64) -> IntInterval? {
 
 pub fn IntInterval.has(self, count: i128) -> Bool { @low <= count < @high }
 
+fn IntInterval.length(self) -> i128 { i128(@high) - @low }
+
 // Moves a position into the range, by whole lengths.
 pub fn IntInterval.brought_in(self, count: i128) -> Int {
-  if @has(count) { return Int(count) }
-  Int(@low + (count - @low).floor_mod(i128(@high) - @low))
+  Int(@low + (count - @low).floor_mod(@length()))
 }
+
+// How many lengths above the range a position is, which is negative below it.
+pub fn IntInterval.laps_to(self, count: i128) -> i128 { (count - @low).floor_div(@length()) }
 
 // The ranges for motion in floats that goes on from a state on the grid.
 pub fn as_floats(ranges: [IntInterval?]) -> List<Interval?> { ranges.map(slot => slot?.floats) }

@@ -179,10 +179,15 @@ internal fn Integrator.shorter_step(self, start: State, time: F64, ranges: [Inte
   motion.state
 }
 
-// Takes the step with this number, and returns the energy after it.
+// Takes the step with this number.
+internal inline fn Integrator.take_step(self, edit motion: any Motion, step: Size) fails Breakdown {
+  motion.step(@plan) catch cause { fail Breakdown { step, cause } }
+}
+
+// The same, and returns the energy after it.
 internal fn Integrator.measured_step(self, edit motion: any Motion, step: Size) -> F64
     fails Breakdown {
-  motion.step(@plan) catch cause { fail Breakdown { step, cause } }
+  @take_step(edit motion, step)
   @finite_energy(motion, step)
 }
 

@@ -1,10 +1,11 @@
 import math { tau }
 import ./grid { Grid }
 import ./known_systems {
-  cliff, hanging, kepler, perihelion, point, raised_spring, spring_energy, spring_force, springs,
-  two_springs,
+  cliff, fussy_body, hanging, kepler, perihelion, point, raised_spring, spring_energy, spring_force,
+  springs, two_springs,
 }
 import ./mechanics { Potential }
+import ./range { Range }
 
 // Makes each trial's runs again in full, and checks what was said of it and which one was chosen.
 fn check_choice(choice: Choice, allowed_error: F64, largest_error: fn(Count) -> F64) {
@@ -400,6 +401,65 @@ test "a coordinate isn't frozen if it's only slow to start" {
   start = grid.snap(State { positions: [0.0, 0.0], momenta: [0.0, 1.0] })
   integrator = choose_beside_coaster(falling, grid, 0.0, 1.0).integrator
   expect integrator.advance_int(start, 1).positions[0] == 0
+}
+
+test "a body that comes round to where it was at every step isn't frozen" {
+  // In floats it misses its place by a rounding error.
+  (search, laps) = (Search { tolerance: :absolute(1e-6), trial_span: 1.0 }, each(1.0, -1.0, 3.0))
+  start = Grid(0.1, 0.1).snap(point(0.1, 160.0 * laps))
+  integrator = search.choose_step_int(fussy_body(0.0, 10.0), Scheme.leapfrog(), start).integrator
+  expect integrator.step == 0.0625 and integrator.advance_int(start, 1) == start
+}
+
+test "nor is it frozen beside a body that moves" {
+  system = springs([1.0, 1.0], 0.0, [Range { coordinate: 1, low: 0.0, high: 10.0 }])
+  expect choose_beside_coaster(system, Grid(1.0, 1.0), 0.0, 160.0) succeeds
+
+  start = Grid(1.0, 1.0).snap(State { positions: [0.0, 0.0], momenta: [16.0, 160.0] })
+  search = Search { tolerance: :absolute(0.125), trial_span: 1.0 }
+  expect search.choose_step_int(system, Scheme.leapfrog(), start) succeeds
+}
+
+test "a body in a range is frozen if it's too slow, or only steps over the end and back" {
+  (search, body) = (Search { tolerance: :absolute(1e-6), trial_span: 1.0 }, fussy_body(0.0, 10.0))
+  expect search.choose_step_int(
+    body,
+    Scheme.leapfrog(),
+    Grid(1.0, 1.0).snap(point(0.0, -1.0)),
+  ) fails :grid_too_coarse
+
+  // These drifts round to 1, -2 and 1 units.
+  (zigzag, start) =
+    (Scheme.composed([3.0, -5.0, 3.0]), Grid(1.0, 1.0).snap(point(each(0.0, 9.0), 6.0)))
+  expect search.choose_step_int(body, zigzag, start) fails :grid_too_coarse
+}
+
+test "the checks on a grid never show the force a position outside its range" {
+  // The push is too weak for this grid. At either end, it or its reverse points out of the range.
+  body = fussy_body(0.0, 10.0, push: each(1e-30, -1e-30))
+  start = IntState { grid: Grid(1.0 / 1024.0, 1.0), positions: [each(0, 10_239)], momenta: [0] }
+  search = Search { tolerance: :absolute(1e-6), trial_span: 1.0 }
+  expect search.choose_step_int(body, Scheme.leapfrog(), start) fails :grid_too_coarse
+}
+
+test "a body at a low end that was rounded down isn't taken to move in floats" {
+  start = Grid(0.5, 1e-30).snap(point(0.0, 0.0))
+  system = springs([1.0], 1.0, [Range { coordinate: 0, low: 0.2, high: 9.8 }])
+  search = Search { tolerance: :absolute(1e-6), trial_span: 1.0 }
+  expect search.choose_step_int(system, Scheme.leapfrog(), start) succeeds
+}
+
+// This has a valley just under 0, which is also just under 100.
+fn ripple_force(positions: [F64], edit forces: [F64]) {
+  forces[0] = -((positions[0] + 3e-16) * tau / 100.0).sin()
+}
+
+test "a body can be at rest at its range's low end, with its balance just past it" {
+  ranges = [Range { coordinate: 0, low: 0.0, high: 100.0 }]
+  system = System([1.0], spring_energy(_, 0.0), ripple_force, ranges)
+  start = Grid(each(1e-6, 1e-15), 1e-15).snap(point(0.0, 0.0))
+  search = Search { tolerance: :absolute(1e-6), trial_span: 1.0 }
+  expect search.choose_step_int(system, Scheme.leapfrog(), start) succeeds
 }
 
 // A row of unit masses, each on a spring from the one before it. The first spring is tied at 0.
