@@ -53,7 +53,9 @@ pub inline fn FloatMotion.apply(edit self, plan: Plan, update: Update) fails Cau
   match update {
     :drift(time) => {
       drift(edit @state.positions, @state.momenta, plan.masses, time)
-      bring_in(edit @state.positions, @ranges)
+
+      // With this loop inline, a small system without ranges ran a quarter slower.
+      if not @ranges.is_empty() { bring_in(edit @state.positions, @ranges) }
       @slow.expire()
       @fast.expire()
     }

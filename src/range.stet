@@ -46,7 +46,7 @@ fn Interval.brought_in(self, position: F64) -> F64 {
 }
 
 // Brings in each position that's outside its range. No length brings in a NaN or an infinity.
-pub inline fn bring_in(edit positions: [F64], ranges: [Interval?]) fails Cause {
+pub fn bring_in(edit positions: [F64], ranges: [Interval?]) fails Cause {
   for at, slot in ranges {
     if slot is some(range) and not range.has(positions[at]) {
       if not positions[at].is_finite() { fail :not_finite }
