@@ -108,8 +108,10 @@ pub fn chosen_step_keeps_tolerance(
   spec first = FloatMotion(system, start)
   prove identical(trial.step, choice.integrator.step)
   prove choice.integrator.error_after(first, steps) is some(error) and error <= choice.allowed_error
+  prove choice.integrator.is_for(system)
+  prove choice.integrator.reaches(first, steps) is not none
   end = choice.integrator.advance(start, steps)
-  (initial, final) = (system.energy(start), system.energy(end))
+  (initial, final) = (system.energy(choice.integrator.advance(start, 0)), system.energy(end))
   proof_only((final - initial).abs() <= search.tolerance.amount(initial))
 }
 
@@ -129,12 +131,18 @@ pub fn chosen_int_step_keeps_tolerance(
   spec first = IntMotion(system, start, :forward)
   prove identical(trial.step, choice.integrator.step)
   prove choice.integrator.error_after(first, steps) is some(error) and error <= choice.allowed_error
+  prove choice.integrator.is_for(system)
+  prove choice.integrator.reaches(first, steps) is not none
   end = choice.integrator.advance_int(start, steps)
   prove choice.integrator.reaches(first, steps) is some(last) and identical(last.state, end)
-  (initial, final) = (system.energy(start.to_floats()), system.energy(end.to_floats()))
+  (initial, final) = (system.energy(seen(system, start)), system.energy(seen(system, end)))
   prove identical(choice.integrator.error_after(first, steps), some((final - initial).abs()))
   proof_only((final - initial).abs() <= search.tolerance.amount(initial))
 }
+
+// An integer state as the potential sees it. That's `to_floats`, but for a position that would
+// round up to its range's high end.
+fn seen(system: System, state: IntState) -> State { IntMotion(system, state, :forward).to_floats() }
 
 fn chosen_trial(choice: Choice) -> Trial? {
   choice.trials.first_where(trial => trial.passed() and trial.step == choice.integrator.step)

@@ -5,7 +5,7 @@ import ./force_cache { ForceCache }
 import ./mechanics { State, System }
 import ./motion { Motion }
 import ./plan { Plan, Update }
-import ./range { Interval, bring_in }
+import ./range { Interval, are_within, bring_in }
 
 pub type FloatMotion {
   pub readonly state: State,
@@ -21,6 +21,17 @@ pub fn FloatMotion.new(system: System, take start: State) -> FloatMotion fails I
 // Uses these ranges in place of the system's own. A start that's outside them is brought in.
 pub fn FloatMotion.within(ranges: [Interval?], system: System, take start: State) -> FloatMotion
     fails InputError {
+  claim if succeeds {
+    result.state.is_finite()
+      and identical(result.ranges, ranges)
+      and are_within(result.state.positions, ranges)
+  }
+
+  // A start that's in range, as any is if there are no ranges, is left as it is.
+  claim if succeeds and are_within(old start.positions, ranges) {
+    identical(result.state, old start)
+  }
+
   size = system.masses.size
   if start.positions.size != size or start.momenta.size != size { fail :wrong_size }
   if not start.is_finite() { fail :state_not_finite }

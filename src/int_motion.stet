@@ -10,7 +10,10 @@ part int_rules, int_reversal
 import ./errors { Breakdown, Cause, InputError }
 import ./force_cache { ForceCache, answer_of }
 import ./grid { IntState, nearest_int, to_values }
-import ./int_range { IntInterval, as_floats, as_seen, keep_under_high_ends, on_grid }
+import ./int_range {
+  IntInterval, are_in_range, as_floats, as_seen, float_positions_of, keep_under_high_ends, on_grid,
+  range_at,
+}
 import ./mechanics { Force, State, System }
 import ./motion { Motion }
 import ./plan { Plan, Update }
@@ -36,6 +39,14 @@ pub type IntMotion {
 
 pub fn IntMotion.new(system: System, take start: IntState, direction: Direction) -> IntMotion
     fails InputError {
+  claim succeeds == can_start(system, old start)
+  claim if succeeds {
+    identical(result.state, old start)
+      and result.direction == direction
+      and identical(result.ranges, on_grid(system.ranges, (old start).grid))
+      and result.is_fresh()
+  }
+
   size = system.masses.size
   if start.positions.size != size or start.momenta.size != size { fail :wrong_size }
   ranges = on_grid(system.ranges, start.grid)
@@ -75,16 +86,20 @@ pub IntMotion is Motion {
     if start.is_ready_for(plan) {
       @is_ready_for(plan)
         and @direction == start.direction
-        and identical(after_steps(plan, start.state, steps, @direction), some(@state))
+        and identical(@ranges, start.ranges)
+        and identical(@state.grid, start.state.grid)
+        and identical(after_steps(plan, @ranges, start.state, steps, @direction), some(@state))
     }
   }
 
   spec fn may_break_within(self, plan: Plan, steps: Int) -> Bool {
-    if @is_ready_for(plan) { after_steps(plan, @state, steps, @direction) is none }
+    if @is_ready_for(plan) {
+      after_steps(plan, @ranges, @state, steps, @direction) is none
+    }
   }
 
   fn step(edit self, plan: Plan) fails Cause {
-    spec exact = after_updates(plan, old @state, plan.updates.size, old @direction)
+    spec exact = after_updates(plan, old @ranges, old @state, plan.updates.size, old @direction)
 
     claim @direction == old @direction
     claim if (old self).is_ready_for(plan) {
@@ -95,10 +110,10 @@ pub IntMotion is Motion {
       invariant @direction == old @direction
       invariant if (old self).is_ready_for(plan) {
         @is_ready_for(plan)
-          and identical(after_updates(plan, old @state, done, @direction), some(@state))
+          and identical(after_updates(plan, @ranges, old @state, done, @direction), some(@state))
       }
 
-      proof updates_stay_failed(plan, old @state, done + 1, plan.updates.size, @direction)
+      proof updates_stay_failed(plan, @ranges, old @state, done + 1, plan.updates.size, @direction)
       at = if @direction is :forward { done } else { plan.updates.size - 1 - done }
       @apply(plan, plan.updates[at])
     }
@@ -106,7 +121,7 @@ pub IntMotion is Motion {
 }
 
 fn IntMotion.apply(edit self, plan: Plan, update: Update) fails Cause {
-  spec exact = after_update(plan, old @state, update, old @direction)
+  spec exact = after_update(plan, old @ranges, old @state, update, old @direction)
 
   claim @direction == old @direction
   claim if (old self).is_ready_for(plan) {
@@ -155,8 +170,15 @@ fn drift(
   require ranges.size <= positions.size, laps.size == ranges.size
   spec amounts = drift_amounts(momenta, masses, scale)
 
-  claim succeeds == all_fit(old positions, amounts, direction)
-  claim if succeeds { positions == all_shifted(old positions, amounts, direction) }
+  claim if are_in_range(old positions, ranges) {
+    succeeds == all_fit(old positions, amounts, ranges, direction)
+  }
+
+  claim if succeeds {
+    positions == all_shifted(old positions, amounts, ranges, direction)
+  }
+
+  claim if succeeds { are_in_range(positions, ranges) }
 
   for at, slot in ranges {
     amount = F64(momenta[at]) * (scale / masses[at])
@@ -176,8 +198,8 @@ fn kick(edit momenta: [Int], forces: [F64], scale: F64, direction: Direction) fa
   require forces.size == momenta.size
   spec amounts = kick_amounts(forces, scale)
 
-  claim succeeds == all_fit(old momenta, amounts, direction)
-  claim if succeeds { momenta == all_shifted(old momenta, amounts, direction) }
+  claim succeeds == all_fit(old momenta, amounts, [], direction)
+  claim if succeeds { momenta == all_shifted(old momenta, amounts, [], direction) }
 
   for at in 0..momenta.size {
     momenta[at] = shifted(momenta[at], forces[at] * scale, direction)
@@ -202,6 +224,11 @@ fn shifted_within(
   amount: F64,
   direction: Direction,
 ) -> Int fails Cause {
+  claim succeeds == (nearest_int(amount) is not none)
+  claim if succeeds {
+    result == range.place_of(exactly_shifted(count, amount, direction))
+  }
+
   change = i128(rounded(amount))
   moved = if direction is :forward { count + change } else { count - change }
   if range.has(moved) { return Int(moved) }

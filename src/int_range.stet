@@ -1,5 +1,7 @@
 // Ranges on a grid, where coming round is exact.
 
+part int_range_rules
+
 import ./errors { InputError }
 import ./grid { Grid, IntState, nearest_int }
 import ./mechanics { State }
@@ -18,6 +20,8 @@ pub type IntInterval {
 
 // Rounds each range's ends as `snap` rounds a position.
 pub fn on_grid(ranges: [Interval?], grid: Grid) -> List<IntInterval?> fails InputError {
+  claim if succeeds { result.size == ranges.size }
+
   var rounded = List<IntInterval?>()
   for at, slot in ranges {
     if slot is some(range) {
@@ -52,6 +56,8 @@ fn IntInterval.length(self) -> i128 { i128(@high) - @low }
 
 // Moves a position into the range, by whole lengths.
 pub fn IntInterval.brought_in(self, count: i128) -> Int {
+  claim result == @place_of(count)
+
   Int(@low + (count - @low).floor_mod(@length()))
 }
 
@@ -63,6 +69,10 @@ pub fn as_floats(ranges: [IntInterval?]) -> List<Interval?> { ranges.map(slot =>
 
 // A state as the forces, the potential and events see it.
 pub fn as_seen(state: IntState, ranges: [IntInterval?]) -> State {
+  claim identical(result.positions, float_positions_of(state, ranges))
+  claim identical(result.momenta, state.to_floats().momenta)
+  claim if ranges.is_empty() { identical(result, state.to_floats()) }
+
   var floats = state.to_floats()
   keep_under_high_ends(edit floats.positions, ranges)
   floats
@@ -71,6 +81,10 @@ pub fn as_seen(state: IntState, ranges: [IntInterval?]) -> State {
 // Where a grid is finer than floats, a range's last few points round up to its high end. A force
 // that looks up a cell of its box mustn't be given that.
 pub inline fn keep_under_high_ends(edit positions: [F64], ranges: [IntInterval?]) {
+  claim every at in 0..positions.size {
+    identical(positions[at], under_high_end((old positions)[at], range_at(ranges, at)))
+  }
+
   for at, slot in ranges {
     if slot is some(range) and positions[at] > range.ceiling { positions[at] = range.ceiling }
   }

@@ -4,61 +4,107 @@
 part of int_motion
 
 // An update leaves alone the half of the state that its amounts come from.
-proof fn update_is_undone(plan: Plan, start: IntState, update: Update, direction: Direction) {
-  claim if after_update(plan, start, update, direction) is some(end) {
-    identical(after_update(plan, end, update, direction.opposite()), some(start))
+proof fn update_is_undone(
+  plan: Plan,
+  ranges: [IntInterval?],
+  start: IntState,
+  update: Update,
+  direction: Direction,
+) {
+  claim if after_update(plan, ranges, start, update, direction) is some(end) {
+    identical(after_update(plan, ranges, end, update, direction.opposite()), some(start))
+  }
+
+  if update is :drift(time)
+      and plan.masses.size == start.momenta.size
+      and start.positions.size == start.momenta.size {
+    scale = time * (start.grid.momentum_unit / start.grid.position_unit)
+    amounts = drift_amounts(start.momenta, plan.masses, scale)
+    prove every at in 0..amounts.size {
+      is_undone(range_at(ranges, at), start.positions[at], amounts[at], direction)
+    } by {
+      shift_is_undone(range_at(ranges, at), start.positions[at], amounts[at], direction)
+    }
+  }
+}
+
+spec fn is_undone(slot: IntInterval?, count: Int, amount: F64, direction: Direction) -> Bool {
+  end = exactly_shifted_within(slot, count, amount, direction)
+  if slot is not none and fits_within(slot, count, amount, direction) {
+    exactly_shifted_within(slot, end, amount, direction.opposite()) == count
+  }
+}
+
+proof fn shift_is_undone(slot: IntInterval?, count: Int, amount: F64, direction: Direction) {
+  claim is_undone(slot, count, amount, direction)
+
+  if slot is some(range) {
+    range.comes_back(count, exactly_shifted(count, amount, direction) - count)
   }
 }
 
 // Going back through a step passes through the same states as going out did.
-proof fn updates_are_undone(plan: Plan, start: IntState, undone: Int, direction: Direction) {
+proof fn updates_are_undone(
+  plan: Plan,
+  ranges: [IntInterval?],
+  start: IntState,
+  undone: Int,
+  direction: Direction,
+) {
   require 0 <= undone <= plan.updates.size
-  claim if after_updates(plan, start, plan.updates.size, direction) is some(end) {
+  claim if after_updates(plan, ranges, start, plan.updates.size, direction) is some(end) {
     identical(
-      after_updates(plan, end, undone, direction.opposite()),
-      after_updates(plan, start, plan.updates.size - undone, direction),
+      after_updates(plan, ranges, end, undone, direction.opposite()),
+      after_updates(plan, ranges, start, plan.updates.size - undone, direction),
     )
   }
 
   if undone == 0 { return }
   left = plan.updates.size - undone
-  updates_are_undone(plan, start, undone - 1, direction)
-  updates_stay_failed(plan, start, left, plan.updates.size, direction)
-  updates_stay_failed(plan, start, left + 1, plan.updates.size, direction)
-  if after_updates(plan, start, left, direction) is some(before) {
+  updates_are_undone(plan, ranges, start, undone - 1, direction)
+  updates_stay_failed(plan, ranges, start, left, plan.updates.size, direction)
+  updates_stay_failed(plan, ranges, start, left + 1, plan.updates.size, direction)
+  if after_updates(plan, ranges, start, left, direction) is some(before) {
     at = if direction is :forward { left } else { undone - 1 }
-    update_is_undone(plan, before, plan.updates[at], direction)
+    update_is_undone(plan, ranges, before, plan.updates[at], direction)
   }
 }
 
 // Going back through a run passes through the same states as going out did.
 proof fn steps_are_retraced(
   plan: Plan,
+  ranges: [IntInterval?],
   start: IntState,
   steps: Int,
   undone: Int,
   direction: Direction,
 ) {
   require 0 <= undone <= steps
-  claim if after_steps(plan, start, steps, direction) is some(end) {
+  claim if after_steps(plan, ranges, start, steps, direction) is some(end) {
     identical(
-      after_steps(plan, end, undone, direction.opposite()),
-      after_steps(plan, start, steps - undone, direction),
+      after_steps(plan, ranges, end, undone, direction.opposite()),
+      after_steps(plan, ranges, start, steps - undone, direction),
     )
   }
 
   if undone == 0 { return }
-  steps_are_retraced(plan, start, steps, undone - 1, direction)
-  steps_stay_failed(plan, start, steps, direction)
-  if after_steps(plan, start, steps - undone, direction) is some(before) {
-    updates_are_undone(plan, before, plan.updates.size, direction)
+  steps_are_retraced(plan, ranges, start, steps, undone - 1, direction)
+  steps_stay_failed(plan, ranges, start, steps, direction)
+  if after_steps(plan, ranges, start, steps - undone, direction) is some(before) {
+    updates_are_undone(plan, ranges, before, plan.updates.size, direction)
   }
 }
 
-pub proof fn steps_are_undone(plan: Plan, start: IntState, steps: Size, direction: Direction) {
-  claim if after_steps(plan, start, steps, direction) is some(end) {
-    identical(after_steps(plan, end, steps, direction.opposite()), some(start))
+pub proof fn steps_are_undone(
+  plan: Plan,
+  ranges: [IntInterval?],
+  start: IntState,
+  steps: Size,
+  direction: Direction,
+) {
+  claim if after_steps(plan, ranges, start, steps, direction) is some(end) {
+    identical(after_steps(plan, ranges, end, steps, direction.opposite()), some(start))
   }
 
-  steps_are_retraced(plan, start, steps, steps, direction)
+  steps_are_retraced(plan, ranges, start, steps, steps, direction)
 }

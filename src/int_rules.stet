@@ -13,19 +13,47 @@ spec fn fits(count: Int, amount: F64, direction: Direction) -> Bool {
     and Int.min_value() <= exactly_shifted(count, amount, direction) <= Int.max_value()
 }
 
-spec fn all_fit(counts: [Int], amounts: [F64], direction: Direction) -> Bool {
-  amounts.size == counts.size
-    and every at in 0..counts.size { fits(counts[at], amounts[at], direction) }
+// In a range, only the change has to fit.
+spec fn fits_within(slot: IntInterval?, count: Int, amount: F64, direction: Direction) -> Bool {
+  range = slot else return fits(count, amount, direction)
+  range.low <= count < range.high and nearest_int(amount) is not none
 }
 
-spec fn all_shifted(counts: [Int], amounts: [F64], direction: Direction) -> [Int] {
+spec fn exactly_shifted_within(
+  slot: IntInterval?,
+  count: Int,
+  amount: F64,
+  direction: Direction,
+) -> Int {
+  moved = exactly_shifted(count, amount, direction)
+  if slot is some(range) { range.place_of(moved) } else { moved }
+}
+
+spec fn all_fit(
+  counts: [Int],
+  amounts: [F64],
+  ranges: [IntInterval?],
+  direction: Direction,
+) -> Bool {
+  amounts.size == counts.size and every at in 0..counts.size {
+    fits_within(range_at(ranges, at), counts[at], amounts[at], direction)
+  }
+}
+
+spec fn all_shifted(
+  counts: [Int],
+  amounts: [F64],
+  ranges: [IntInterval?],
+  direction: Direction,
+) -> [Int] {
   require amounts.size == counts.size
   claim result.size == counts.size
   claim every at in 0..counts.size {
-    result[at] == exactly_shifted(counts[at], amounts[at], direction)
+    result[at] == exactly_shifted_within(range_at(ranges, at), counts[at], amounts[at], direction)
   }
 
-  range_list(0, counts.size).map(at => exactly_shifted(counts[at], amounts[at], direction))
+  range_list(0, counts.size)
+    .map(at => exactly_shifted_within(range_at(ranges, at), counts[at], amounts[at], direction))
 }
 
 spec fn drift_amounts(momenta: [Int], masses: [F64], scale: F64) -> [F64] {
@@ -36,41 +64,51 @@ spec fn drift_amounts(momenta: [Int], masses: [F64], scale: F64) -> [F64] {
 
 spec fn kick_amounts(forces: [F64], scale: F64) -> [F64] { forces.map(force => force * scale) }
 
-spec fn float_positions_of(state: IntState) -> [F64] {
-  state.positions.map(count => F64(count) * state.grid.position_unit)
-}
-
-spec fn after_drift(state: IntState, masses: [F64], time: F64, direction: Direction) -> IntState? {
+spec fn after_drift(
+  state: IntState,
+  ranges: [IntInterval?],
+  masses: [F64],
+  time: F64,
+  direction: Direction,
+) -> IntState? {
   if masses.size != state.momenta.size { return none }
   scale = time * (state.grid.momentum_unit / state.grid.position_unit)
   amounts = drift_amounts(state.momenta, masses, scale)
-  if not all_fit(state.positions, amounts, direction) { return none }
-  IntState { ..state, positions: all_shifted(state.positions, amounts, direction) }
+  if not all_fit(state.positions, amounts, ranges, direction) { return none }
+  IntState { ..state, positions: all_shifted(state.positions, amounts, ranges, direction) }
 }
 
-spec fn after_kick(state: IntState, force: Force, time: F64, direction: Direction) -> IntState? {
-  forces = try answer_of(force, float_positions_of(state))
+spec fn after_kick(
+  state: IntState,
+  ranges: [IntInterval?],
+  force: Force,
+  time: F64,
+  direction: Direction,
+) -> IntState? {
+  forces = try answer_of(force, float_positions_of(state, ranges))
   amounts = kick_amounts(forces, time / state.grid.momentum_unit)
-  if not all_fit(state.momenta, amounts, direction) { return none }
-  IntState { ..state, momenta: all_shifted(state.momenta, amounts, direction) }
+  if not all_fit(state.momenta, amounts, [], direction) { return none }
+  IntState { ..state, momenta: all_shifted(state.momenta, amounts, [], direction) }
 }
 
 spec fn after_update(
   plan: Plan,
+  ranges: [IntInterval?],
   state: IntState,
   update: Update,
   direction: Direction,
 ) -> IntState? {
   match update {
-    :drift(time) => after_drift(state, plan.masses, time, direction)
-    :slow_kick(time) => after_kick(state, plan.slow, time, direction)
-    :fast_kick(time) => after_kick(state, plan.fast, time, direction)
+    :drift(time) => after_drift(state, ranges, plan.masses, time, direction)
+    :slow_kick(time) => after_kick(state, ranges, plan.slow, time, direction)
+    :fast_kick(time) => after_kick(state, ranges, plan.fast, time, direction)
   }
 }
 
 // The state after a step's first `done` updates. A backward step starts from the last update.
 pub spec fn after_updates(
   plan: Plan,
+  ranges: [IntInterval?],
   state: IntState,
   done: Int,
   direction: Direction,
@@ -78,52 +116,76 @@ pub spec fn after_updates(
   require 0 <= done <= plan.updates.size
 
   if done == 0 { return state }
-  before = try after_updates(plan, state, done - 1, direction)
+  before = try after_updates(plan, ranges, state, done - 1, direction)
   at = if direction is :forward { done - 1 } else { plan.updates.size - done }
-  after_update(plan, before, plan.updates[at], direction)
+  after_update(plan, ranges, before, plan.updates[at], direction)
 }
 
 pub spec fn after_steps(
   plan: Plan,
+  ranges: [IntInterval?],
   state: IntState,
   steps: Int,
   direction: Direction,
 ) -> IntState? {
   if steps <= 0 { return state }
-  before = try after_steps(plan, state, steps - 1, direction)
-  after_updates(plan, before, plan.updates.size, direction)
+  before = try after_steps(plan, ranges, state, steps - 1, direction)
+  after_updates(plan, ranges, before, plan.updates.size, direction)
+}
+
+pub spec fn can_start(system: System, state: IntState) -> Bool {
+  state.positions.size == system.masses.size
+    and state.momenta.size == system.masses.size
+    and on_grid(system.ranges, state.grid) returns ranges
+    and are_in_range(state.positions, ranges)
+}
+
+spec fn IntMotion.is_fresh(self) -> Bool {
+  identical(@float_positions, float_positions_of(@state, @ranges))
+    and identical(@slow, ForceCache(@state.positions.size))
+    and identical(@fast, ForceCache(@state.positions.size))
 }
 
 // The state fits the plan, and nothing that's kept beside it is out of date.
 pub spec fn IntMotion.is_ready_for(self, plan: Plan) -> Bool {
   @state.positions.size == plan.masses.size
     and @state.momenta.size == plan.masses.size
-    and identical(@float_positions, float_positions_of(@state))
+    and are_in_range(@state.positions, @ranges)
+    and identical(@float_positions, float_positions_of(@state, @ranges))
     and @slow.is_for(plan.slow, @float_positions)
     and @fast.is_for(plan.fast, @float_positions)
 }
 
 proof fn updates_stay_failed(
   plan: Plan,
+  ranges: [IntInterval?],
   state: IntState,
   done: Int,
   later: Int,
   direction: Direction,
 ) {
   require 0 <= done <= later <= plan.updates.size
-  claim if after_updates(plan, state, done, direction) is none {
-    after_updates(plan, state, later, direction) is none
+  claim if after_updates(plan, ranges, state, done, direction) is none {
+    after_updates(plan, ranges, state, later, direction) is none
   }
 
-  if later > done { updates_stay_failed(plan, state, done, later - 1, direction) }
+  if later > done {
+    updates_stay_failed(plan, ranges, state, done, later - 1, direction)
+  }
 }
 
-proof fn steps_stay_failed(plan: Plan, state: IntState, steps: Int, direction: Direction) {
+pub proof fn steps_stay_failed(
+  plan: Plan,
+  ranges: [IntInterval?],
+  state: IntState,
+  steps: Int,
+  direction: Direction,
+) {
   claim every earlier in 0..=steps {
-    if after_steps(plan, state, earlier, direction) is none {
-      after_steps(plan, state, steps, direction) is none
+    if after_steps(plan, ranges, state, earlier, direction) is none {
+      after_steps(plan, ranges, state, steps, direction) is none
     }
   }
 
-  if steps > 0 { steps_stay_failed(plan, state, steps - 1, direction) }
+  if steps > 0 { steps_stay_failed(plan, ranges, state, steps - 1, direction) }
 }

@@ -4,7 +4,10 @@ import ./energy { EnergyReport }
 import ./errors { Breakdown, Cause, InputError }
 import ./float_motion { FloatMotion }
 import ./grid { IntState }
-import ./int_motion { Direction, IntMotion, after_steps, steps_are_undone }
+import ./int_motion {
+  Direction, IntMotion, after_steps, can_start, steps_are_undone, steps_stay_failed,
+}
+import ./int_range { on_grid }
 import ./mechanics { Count, State, System, is_positive }
 import ./motion { Motion, reached }
 import ./plan { Plan, for_each_update }
@@ -68,6 +71,9 @@ pub fn Integrator.steps_to_cover(self, span: F64) -> Count fails InputError {
 // Returns the state after some steps in floating point, and measures nothing on the way.
 pub fn Integrator.advance(self, start: State, steps: Size) -> State fails InputError | Breakdown {
   claim if succeeds { result.is_finite() }
+  claim if FloatMotion(@system, start) returns first and @reaches(first, steps) is some(last) {
+    succeeds and identical(result, last.state)
+  }
 
   var motion = FloatMotion(@system, start)
   motion.advance(@plan, steps)
@@ -95,21 +101,31 @@ pub fn Integrator.advance_int(
   // It gives what unlimited integers would, and breaks down only where those leave 64 bits or an
   // amount isn't finite.
   claim if succeeds {
-    identical(after_steps(@plan, start, steps, direction), some(result))
+    identical(@exactly_after(start, steps, direction), some(result))
   }
 
-  claim if fails Breakdown(_) { after_steps(@plan, start, steps, direction) is none }
+  claim if fails Breakdown(_) { @exactly_after(start, steps, direction) is none }
 
   // From its result, the same rules lead back to the start.
   claim if succeeds {
-    identical(after_steps(@plan, result, steps, direction.opposite()), some(start))
+    identical(@exactly_after(result, steps, direction.opposite()), some(start))
   }
 
   claim (fails InputError) == not @fits(start)
   claim if succeeds { @fits(result) }
+  claim if IntMotion(@system, start, direction) returns first
+      and @reaches(first, steps) is some(last) {
+    succeeds and identical(result, last.state)
+  }
 
-  proof steps_are_undone(@plan, start, steps, direction)
   var motion = IntMotion(@system, start, direction)
+  prove motion.is_ready_for(@plan)
+  prove identical(
+    @exactly_after(start, steps, direction),
+    after_steps(@plan, motion.ranges, start, steps, direction),
+  )
+  proof steps_stay_failed(@plan, motion.ranges, start, steps, direction)
+  proof steps_are_undone(@plan, motion.ranges, start, steps, direction)
   motion.advance(@plan, steps)
   motion.state
 }
@@ -123,7 +139,7 @@ pub fn Integrator.run_int(
   direction: Direction = :forward,
 ) -> Run<IntState> fails InputError | Breakdown {
   claim if succeeds {
-    identical(after_steps(@plan, start, steps, direction), some(result.end))
+    identical(@exactly_after(start, steps, direction), some(result.end))
   }
 
   claim if succeeds { @fits(start) and @fits(result.end) }
@@ -137,9 +153,21 @@ internal fn Integrator.step_time(self, direction: Direction) -> F64 {
   if direction is :forward { @step } else { -@step }
 }
 
-spec fn Integrator.fits(self, state: IntState) -> Bool {
-  state.positions.size == @system.masses.size and state.momenta.size == @system.masses.size
+// What the integer form's exact rules give, with the system's ranges on the state's grid.
+spec fn Integrator.exactly_after(
+  self,
+  start: IntState,
+  steps: Int,
+  direction: Direction,
+) -> IntState? {
+  if on_grid(@system.ranges, start.grid) returns ranges {
+    after_steps(@plan, ranges, start, steps, direction)
+  } else {
+    none
+  }
 }
+
+spec fn Integrator.fits(self, state: IntState) -> Bool { can_start(@system, state) }
 
 fn Integrator.record<M: Motion>(
   self,
@@ -219,3 +247,5 @@ pub spec fn Integrator.energy_of<M: Motion>(self, motion: M) -> F64? {
   energy = motion.energy(@system)
   if energy.is_finite() { energy } else { none }
 }
+
+pub spec fn Integrator.is_for(self, system: System) -> Bool { identical(@system, system) }

@@ -36,6 +36,7 @@ pub type System {
   // Each is at its coordinate's place. The coordinates after the last of these have none.
   internal readonly ranges: List<Interval?>,
 }
+  claim @ranges.size <= @masses.size
 
 // Takes a mass for each coordinate, so a body in space has its mass listed three times.
 pub fn System.new(

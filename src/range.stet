@@ -8,16 +8,22 @@ pub data Range { coordinate: Int, low: F64, high: F64 }
 
 // The ends of a range that has been accepted.
 pub type Interval { pub readonly low: F64, pub readonly high: F64 }
-  claim @low < @high
+  claim @low < @high and @low.is_finite() and @high.is_finite()
 
 // None unless the ends are in order, and they and the length are finite.
 pub fn Interval.between(low: F64, high: F64) -> Interval? {
-  if low < high and (high - low).is_finite() { Interval { low, high } } else { none }
+  if low.is_finite() and high.is_finite() and low < high and (high - low).is_finite() {
+    Interval { low, high }
+  } else {
+    none
+  }
 }
 
 // Puts each range at its coordinate's place. The list ends at the last coordinate that has one, so
 // a system without ranges has nothing to look through.
 pub fn by_coordinate(ranges: [Range], size: Size) -> List<Interval?> fails InputError {
+  claim if succeeds { result.size <= size }
+
   var intervals = List<Interval?>()
   for Range { coordinate, low, high } in ranges {
     if not (0 <= coordinate < size) { fail :bad_range(coordinate) }
@@ -33,6 +39,8 @@ pub fn Interval.has(self, position: F64) -> Bool { @low <= position < @high }
 
 // Moves a finite position into the range, by whole lengths.
 fn Interval.brought_in(self, position: F64) -> F64 {
+  claim @low <= result < @high
+
   length = @high - @low
 
   // The length may have been rounded, so measuring from the end that was passed is what makes the
@@ -47,10 +55,26 @@ fn Interval.brought_in(self, position: F64) -> F64 {
 
 // Brings in each position that's outside its range. No length brings in a NaN or an infinity.
 pub fn bring_in(edit positions: [F64], ranges: [Interval?]) fails Cause {
+  require ranges.size <= positions.size
+  spec were_finite = every position in old positions { position.is_finite() }
+
+  claim if succeeds { are_within(positions, ranges) }
+  claim if were_finite {
+    succeeds and every position in positions { position.is_finite() }
+  }
+
+  claim if are_within(old positions, ranges) { succeeds and identical(positions, old positions) }
+
   for at, slot in ranges {
     if slot is some(range) and not range.has(positions[at]) {
       if not positions[at].is_finite() { fail :not_finite }
       positions[at] = range.brought_in(positions[at])
     }
+  }
+}
+
+pub spec fn are_within(positions: [F64], ranges: [Interval?]) -> Bool {
+  ranges.size <= positions.size and every at in 0..ranges.size {
+    if ranges[at] is some(range) { range.low <= positions[at] < range.high }
   }
 }

@@ -64,11 +64,11 @@ pub fn Search.choose_step(self, system: System, scheme: Scheme, start: State) ->
   }
 
   claim if succeeds {
-    result.allowed_error == @tolerance.amount(system.energy(start))
+    result.allowed_error == @tolerance.amount(system.energy(FloatMotion(system, start).state))
   }
 
   claim if succeeds or Search.run_trial.calls.size > 0 {
-    @tolerance.is_resolved_in(system.energy(start))
+    @tolerance.is_resolved_in(system.energy(FloatMotion(system, start).state))
   }
 
   claim if succeeds {
@@ -98,11 +98,12 @@ pub fn Search.choose_step_int(self, system: System, scheme: Scheme, start: IntSt
   }
 
   claim if succeeds {
-    result.allowed_error == @tolerance.amount(system.energy(start.to_floats()))
+    result.allowed_error
+      == @tolerance.amount(system.energy(IntMotion(system, start, :forward).to_floats()))
   }
 
   claim if succeeds or Search.run_trial.calls.size > 0 {
-    @tolerance.is_resolved_in(system.energy(start.to_floats()))
+    @tolerance.is_resolved_in(system.energy(IntMotion(system, start, :forward).to_floats()))
   }
 
   claim if succeeds {

@@ -1,0 +1,39 @@
+// What it means to come round on a grid, in exact arithmetic.
+
+part of int_range
+
+pub spec fn range_at(ranges: [IntInterval?], at: Int) -> IntInterval? {
+  if 0 <= at < ranges.size { ranges[at] } else { none }
+}
+
+pub spec fn are_in_range(counts: [Int], ranges: [IntInterval?]) -> Bool {
+  ranges.size <= counts.size and every at in 0..ranges.size {
+    if ranges[at] is some(range) { range.low <= counts[at] < range.high }
+  }
+}
+
+// Where a position comes round to.
+pub spec fn IntInterval.place_of(self, count: Int) -> Int {
+  // It's in the range, and a whole number of lengths away.
+  claim @low <= result < @high
+  claim (count - result) % (@high - @low) == 0
+  claim if @low <= count < @high { result == count }
+
+  @low + (count - @low).floor_mod(@high - @low)
+}
+
+pub proof fn IntInterval.comes_back(self, count: Int, change: Int) {
+  claim if @low <= count < @high { @place_of(@place_of(count + change) - change) == count }
+}
+
+spec fn under_high_end(position: F64, slot: IntInterval?) -> F64 {
+  if slot is some(range) and position > range.ceiling { range.ceiling } else { position }
+}
+
+pub spec fn float_positions_of(state: IntState, ranges: [IntInterval?]) -> [F64] {
+  claim result.size == state.positions.size
+
+  range_list(0, state.positions.size).map(at => {
+    under_high_end(F64(state.positions[at]) * state.grid.position_unit, range_at(ranges, at))
+  })
+}
