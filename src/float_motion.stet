@@ -48,9 +48,12 @@ pub FloatMotion is Motion {
   fn energy(self, system: System) -> F64 { system.energy(@state) }
 
   spec fn is_finite(snapshot: State) -> Bool { snapshot.is_finite() }
+  spec fn has_in_range(self, snapshot: State) -> Bool { are_within(snapshot.positions, @ranges) }
+  spec fn has_ranges_of(self, other: FloatMotion) -> Bool { identical(@ranges, other.ranges) }
 
   fn step(edit self, plan: Plan) fails Cause {
     claim if succeeds { @state.is_finite() }
+    claim if succeeds and @has_in_range(old @state) { @has_in_range(@state) }
 
     for update in plan.updates { @apply(plan, update) }
 
@@ -61,6 +64,8 @@ pub FloatMotion is Motion {
 
 // Makes one update with the plan's masses and forces. It needn't be one of the plan's own.
 pub inline fn FloatMotion.apply(edit self, plan: Plan, update: Update) fails Cause {
+  claim if succeeds and @has_in_range(old @state) { @has_in_range(@state) }
+
   match update {
     :drift(time) => {
       drift(edit @state.positions, @state.momenta, plan.masses, time)

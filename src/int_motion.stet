@@ -98,16 +98,24 @@ pub IntMotion is Motion {
     }
   }
 
+  spec fn has_in_range(self, snapshot: IntState) -> Bool {
+    are_in_range(snapshot.positions, @ranges)
+  }
+
+  spec fn has_ranges_of(self, other: IntMotion) -> Bool { identical(@ranges, other.ranges) }
+
   fn step(edit self, plan: Plan) fails Cause {
     spec exact = after_updates(plan, old @ranges, old @state, plan.updates.size, old @direction)
 
     claim @direction == old @direction
+    claim if succeeds and @has_in_range(old @state) { @has_in_range(@state) }
     claim if (old self).is_ready_for(plan) {
       if succeeds { @is_ready_for(plan) and identical(exact, some(@state)) } else { exact is none }
     }
 
     for done in 0..plan.updates.size {
       invariant @direction == old @direction
+      invariant if @has_in_range(old @state) { @has_in_range(@state) }
       invariant if (old self).is_ready_for(plan) {
         @is_ready_for(plan)
           and identical(after_updates(plan, @ranges, old @state, done, @direction), some(@state))
@@ -124,6 +132,7 @@ fn IntMotion.apply(edit self, plan: Plan, update: Update) fails Cause {
   spec exact = after_update(plan, old @ranges, old @state, update, old @direction)
 
   claim @direction == old @direction
+  claim if succeeds and @has_in_range(old @state) { @has_in_range(@state) }
   claim if (old self).is_ready_for(plan) {
     if succeeds { @is_ready_for(plan) and identical(exact, some(@state)) } else { exact is none }
   }

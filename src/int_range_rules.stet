@@ -12,6 +12,13 @@ pub spec fn are_in_range(counts: [Int], ranges: [IntInterval?]) -> Bool {
   }
 }
 
+spec fn is_rounded_from(rounded: IntInterval?, given: Interval?, unit: F64) -> Bool {
+  range = given else return rounded is none
+  rounded is some(ends)
+    and F64(ends.low) == (range.low / unit).round()
+    and F64(ends.high) == (range.high / unit).round()
+}
+
 // Where a position comes round to.
 pub spec fn IntInterval.place_of(self, count: Int) -> Int {
   // It's in the range, and a whole number of lengths away.

@@ -3,16 +3,16 @@
 import ./energy { EnergyReport }
 import ./errors { Breakdown, Cause, InputError }
 import ./float_motion { FloatMotion }
-import ./grid { IntState }
+import ./grid { Grid, IntState }
 import ./int_motion {
   Direction, IntMotion, after_steps, can_start, steps_are_undone, steps_stay_failed,
 }
-import ./int_range { on_grid }
+import ./int_range { are_in_range, on_grid }
 import ./mechanics { Count, State, System, is_positive }
 import ./motion { Motion, reached }
 import ./plan { Plan, for_each_update }
-import ./range { Interval }
-import ./recording { Recording, recorded, stays_broken }
+import ./range { Interval, are_within }
+import ./recording { Recording, keeps_ranges_of, recorded, stays_broken }
 import ./scheme { Scheme }
 
 // The state after some number of steps. Time is counted from the start of the run.
@@ -70,7 +70,10 @@ pub fn Integrator.steps_to_cover(self, span: F64) -> Count fails InputError {
 
 // Returns the state after some steps in floating point, and measures nothing on the way.
 pub fn Integrator.advance(self, start: State, steps: Size) -> State fails InputError | Breakdown {
-  claim if succeeds { result.is_finite() }
+  claim if succeeds {
+    result.is_finite() and are_within(result.positions, @system.ranges)
+  }
+
   claim if FloatMotion(@system, start) returns first and @reaches(first, steps) is some(last) {
     succeeds and identical(result, last.state)
   }
@@ -87,6 +90,8 @@ pub fn Integrator.run(self, start: State, steps: Size, sample_every: Count) -> R
   claim if succeeds {
     has_finite_states(result) and result.has_finite_measurements()
   }
+
+  claim if succeeds { @keeps_ranges(result) }
 
   @record(FloatMotion(@system, start), @step, steps, sample_every)
 }
@@ -144,6 +149,7 @@ pub fn Integrator.run_int(
 
   claim if succeeds { @fits(start) and @fits(result.end) }
   claim if succeeds { result.has_finite_measurements() }
+  claim if succeeds { @keeps_int_ranges(result, start.grid) }
 
   @record(IntMotion(@system, start, direction), @step_time(direction), steps, sample_every)
 }
@@ -169,6 +175,19 @@ spec fn Integrator.exactly_after(
 
 spec fn Integrator.fits(self, state: IntState) -> Bool { can_start(@system, state) }
 
+// Every position of the samples and the last state is in its range.
+pub spec fn Integrator.keeps_ranges(self, run: Run<State>) -> Bool {
+  are_within(run.end.positions, @system.ranges)
+    and every sample in run.samples { are_within(sample.state.positions, @system.ranges) }
+}
+
+// The same, with the ranges' ends rounded to this grid.
+pub spec fn Integrator.keeps_int_ranges(self, run: Run<IntState>, grid: Grid) -> Bool {
+  on_grid(@system.ranges, grid) returns ranges
+    and are_in_range(run.end.positions, ranges)
+    and every sample in run.samples { are_in_range(sample.state.positions, ranges) }
+}
+
 fn Integrator.record<M: Motion>(
   self,
   take start: M,
@@ -177,8 +196,10 @@ fn Integrator.record<M: Motion>(
   sample_every: Count,
 ) -> Run<M.Snapshot> fails Breakdown {
   spec whole = recorded(self, old start, step_time, steps, sample_every)
+  spec starts_in_range = (old start).has_in_range((old start).snapshot())
 
   claim if succeeds { identical(whole, some(result)) } else { whole is none }
+  claim if succeeds and starts_in_range { keeps_ranges_of(old start, result) }
 
   var recording = Recording(self, start, step_time, sample_every)
   spec first = recording
@@ -186,6 +207,7 @@ fn Integrator.record<M: Motion>(
     invariant recording.motion.is_after(@plan, old start, done)
     invariant identical(@reaches(old start, done), some(recording.motion))
     invariant if M.is_finite((old start).snapshot()) { recording.is_finite() }
+    invariant if starts_in_range { recording.is_in_ranges_of(old start) }
     invariant identical(first.after(self, done), some(recording))
 
     proof stays_broken(first, self, done + 1, steps)

@@ -1,7 +1,7 @@
 // What moves: masses, the forces on them, and their state.
 
 import ./errors { InputError }
-import ./range { Interval, Range, by_coordinate }
+import ./range { Interval, Range, by_coordinate, is_kept }
 import ./scheme { Scheme }
 
 // Writes the force on each coordinate, given the positions. The forces start out as zeros, so it
@@ -45,6 +45,10 @@ pub fn System.new(
   take force: Force,
   ranges: [Range] = [],
 ) -> System fails InputError {
+  claim if succeeds {
+    every given in ranges { is_kept(given, result.ranges) }
+  }
+
   if masses.find_where(mass => not is_positive(mass)) is some(coordinate) {
     fail :bad_mass(coordinate)
   }
@@ -66,6 +70,10 @@ pub fn System.split(
   take fast_scheme: Scheme = Scheme.leapfrog(),
   ranges: [Range] = [],
 ) -> System fails InputError {
+  claim if succeeds {
+    every given in ranges { is_kept(given, result.ranges) }
+  }
+
   fast_part = FastPart { force: fast, substeps, scheme: fast_scheme }
   System { ..System.new(masses, potential, slow, ranges), fast: fast_part }
 }

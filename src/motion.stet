@@ -26,11 +26,19 @@ pub trait Motion: Copy {
 
   // Integers are always finite, so only a form in floats has to say.
   spec is_finite(_snapshot: Self.Snapshot) -> Bool { true }
+
+  // Each of a state's positions is in this motion's range for it.
+  spec has_in_range(self, snapshot: Self.Snapshot) -> Bool
+  spec has_ranges_of(self, other: Self) -> Bool
 }
 
 pub fn Motion.advance(edit self, plan: Plan, steps: Size) fails Breakdown {
   claim if succeeds { @is_after(plan, old self, steps) }
   claim if succeeds { identical(reached(old self, plan, steps), some(self)) }
+  claim if succeeds and (old self).has_in_range((old self).snapshot()) {
+    (old self).has_in_range(@snapshot())
+  }
+
   claim if fails { reached(old self, plan, steps) is none }
   claim if fails Breakdown { step, .. } {
     step <= steps and (old self).may_break_within(plan, step)
@@ -39,6 +47,8 @@ pub fn Motion.advance(edit self, plan: Plan, steps: Size) fails Breakdown {
   for done in 0..steps {
     invariant @is_after(plan, old self, done)
     invariant identical(reached(old self, plan, done), some(self))
+    invariant @has_ranges_of(old self)
+    invariant if (old self).has_in_range((old self).snapshot()) { @has_in_range(@snapshot()) }
 
     proof stays_broken(old self, plan, done + 1, steps)
     @step(plan) catch cause { fail Breakdown { step: done + 1, cause } }

@@ -23,9 +23,14 @@ pub fn Interval.between(low: F64, high: F64) -> Interval? {
 // a system without ranges has nothing to look through.
 pub fn by_coordinate(ranges: [Range], size: Size) -> List<Interval?> fails InputError {
   claim if succeeds { result.size <= size }
+  claim if succeeds {
+    every range in ranges { is_kept(range, result) }
+  }
 
   var intervals = List<Interval?>()
-  for Range { coordinate, low, high } in ranges {
+  for done, Range { coordinate, low, high } in ranges {
+    invariant every range in ranges[..done] { is_kept(range, intervals) }
+
     if not (0 <= coordinate < size) { fail :bad_range(coordinate) }
     if coordinate >= intervals.size { intervals.grow_to(coordinate + 1, none) }
     if intervals[coordinate] is not none { fail :bad_range(coordinate) }
@@ -77,4 +82,11 @@ pub spec fn are_within(positions: [F64], ranges: [Interval?]) -> Bool {
   ranges.size <= positions.size and every at in 0..ranges.size {
     if ranges[at] is some(range) { range.low <= positions[at] < range.high }
   }
+}
+
+pub spec fn is_kept(range: Range, intervals: [Interval?]) -> Bool {
+  0 <= range.coordinate < intervals.size
+    and intervals[range.coordinate] is some(kept)
+    and kept.low == range.low
+    and kept.high == range.high
 }

@@ -42,6 +42,8 @@ pub fn Recording.new(
 // orbit apart would miss the wobble altogether.
 pub fn Recording.take_step(edit self, integrator: Integrator) fails Breakdown {
   claim if succeeds and (old self).is_finite() { @is_finite() }
+  claim @motion.has_ranges_of(old @motion)
+  claim if succeeds and (old self).is_in_ranges_of(old @motion) { @is_in_ranges_of(old @motion) }
 
   @steps += 1
   @energy = integrator.measured_step(edit @motion, @steps)
@@ -57,6 +59,10 @@ pub fn Recording.finish(take self) -> Run<M.Snapshot> fails Breakdown {
     result.has_finite_measurements()
       and M.is_finite(result.end)
       and every sample in result.samples { M.is_finite(sample.state) }
+  }
+
+  claim if succeeds and (old self).is_in_ranges_of(old @motion) {
+    keeps_ranges_of(old @motion, result)
   }
 
   report = @meter.report()
@@ -76,6 +82,16 @@ pub spec fn Recording.is_finite(self) -> Bool {
     and every sample in @samples {
       M.is_finite(sample.state) and sample.time.is_finite() and sample.energy.is_finite()
     }
+}
+
+pub spec fn Recording.is_in_ranges_of(self, start: M) -> Bool {
+  @motion.has_ranges_of(start)
+    and start.has_in_range(@motion.snapshot())
+    and every sample in @samples { start.has_in_range(sample.state) }
+}
+
+pub spec fn keeps_ranges_of<M: Motion>(start: M, run: Run<M.Snapshot>) -> Bool {
+  start.has_in_range(run.end) and every sample in run.samples { start.has_in_range(sample.state) }
 }
 
 // The run that these steps make, or none if it breaks down.

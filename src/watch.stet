@@ -10,7 +10,7 @@ import ./int_motion { Direction, IntMotion }
 import ./integrator { Integrator, Run, has_finite_states }
 import ./mechanics { Count, State }
 import ./motion { Motion }
-import ./recording { Recording, recorded }
+import ./recording { Recording, keeps_ranges_of, recorded }
 import ./search { Tolerance }
 import ./stride { Stride }
 import ./timetable { Reading, Timetable }
@@ -48,6 +48,7 @@ pub fn Watch.run(
   sample_every: Count,
 ) -> WatchedRun<State> fails InputError | Breakdown {
   claim if succeeds { result.is_finite() and has_finite_states(result.run) }
+  claim if succeeds { integrator.keeps_ranges(result.run) }
   claim if succeeds {
     @has_ended_rightly(result, integrator, FloatMotion(integrator.system, start), steps)
   }
@@ -76,6 +77,7 @@ pub fn Watch.run_int(
   direction: Direction = :forward,
 ) -> WatchedRun<IntState> fails InputError | Breakdown {
   claim if succeeds { result.is_finite() }
+  claim if succeeds { integrator.keeps_int_ranges(result.run, start.grid) }
   claim if succeeds {
     @has_ended_rightly(result, integrator, IntMotion(integrator.system, start, direction), steps)
   }
@@ -102,6 +104,8 @@ fn Watch.record<M: Motion>(
   steps: Size,
   sample_every: Count,
 ) -> WatchedRun<M.Snapshot> fails InputError | Breakdown {
+  spec starts_in_range = (old start).has_in_range((old start).snapshot())
+
   claim if succeeds {
     result.steps <= steps
       and identical(
@@ -121,6 +125,7 @@ fn Watch.record<M: Motion>(
   }
 
   claim if succeeds { @has_ended_rightly(result, integrator, old start, steps) }
+  claim if succeeds and starts_in_range { keeps_ranges_of(old start, result.run) }
 
   var timetable = Timetable(@times, integrator, step_time, steps)
   allowed_error = @allowed_error(start.energy(integrator.system))
@@ -135,6 +140,7 @@ fn Watch.record<M: Motion>(
   for done in 0..steps {
     invariant recording.steps == done and identical(first.after(integrator, done), some(recording))
     invariant if M.is_finite((old start).snapshot()) { recording.is_finite() }
+    invariant if starts_in_range { recording.is_in_ranges_of(old start) }
     invariant every crossing in lookout.crossings { crossing.is_finite() }
     invariant identical(integrator.reaches(old start, done), some(recording.motion))
     invariant identical(integrator.floats_after(old start, done), some(stride.after))
