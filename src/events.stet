@@ -5,6 +5,7 @@ part event_rules
 import ./errors { Breakdown }
 import ./integrator { Integrator }
 import ./mechanics { Count, State }
+import ./range { Interval, are_within }
 import ./stride { Stride }
 
 // How many times a step is halved to locate a crossing. 2^-40 is just under 1e-12.
@@ -74,6 +75,10 @@ pub fn Lookout.observe(edit self, integrator: Integrator, stride: Stride) fails 
     }
   }
 
+  claim if stride.is_in_range() and are_all_within(old @crossings, stride.ranges) {
+    are_all_within(@crossings, stride.ranges)
+  }
+
   found = @find(integrator, stride)
   for crossing in found {
     at = crossing.event
@@ -95,6 +100,8 @@ fn Lookout.find(edit self, integrator: Integrator, stride: Stride) -> List<Cross
       times_listed(result, step, at) == times_counted(@events, stride, step, at)
     }
   }
+
+  claim if succeeds and stride.is_in_range() { are_all_within(result, stride.ranges) }
 
   var found = List<Located>()
   for at, event in @events {
@@ -124,6 +131,7 @@ fn has_crossed(before: F64, after: F64) -> Bool {
 fn Event.locate(self, before: F64, integrator: Integrator, stride: Stride) -> (F64, State)
     fails Breakdown {
   claim if succeeds { result.1.is_finite() }
+  claim if succeeds and stride.is_in_range() { are_within(result.1.positions, stride.ranges) }
 
   var near = 0.0, far = 1.0, far_state = stride.state_at(integrator, stride.end_time)
   for _ in 0..halvings {

@@ -50,6 +50,7 @@ pub FloatMotion is Motion {
   spec fn is_finite(snapshot: State) -> Bool { snapshot.is_finite() }
   spec fn has_in_range(self, snapshot: State) -> Bool { are_within(snapshot.positions, @ranges) }
   spec fn has_ranges_of(self, other: FloatMotion) -> Bool { identical(@ranges, other.ranges) }
+  spec fn is_in_floats(self) -> Bool { true }
 
   fn step(edit self, plan: Plan) fails Cause {
     claim if succeeds { @state.is_finite() }

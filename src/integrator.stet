@@ -221,11 +221,18 @@ fn Integrator.record<M: Motion>(
 // result may not be finite. It makes no plan, since one with many substeps takes a lot of memory.
 internal fn Integrator.shorter_step(self, start: State, time: F64, ranges: [Interval?]) -> State
     fails Cause {
+  claim if succeeds { are_within(result.positions, ranges) }
+
   var motion = FloatMotion.within(ranges, @system, start) catch _ {
     panic("a run's states are finite, and fit its system")
   }
 
-  for_each_update(@system, @scheme, time, update => motion.apply(@plan, update))
+  for_each_update(@system, @scheme, time, update => {
+    invariant identical(motion.float_ranges(), ranges) and motion.has_in_range(motion.state)
+
+    motion.apply(@plan, update)
+  })
+
   motion.state
 }
 

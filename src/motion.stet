@@ -30,6 +30,9 @@ pub trait Motion: Copy {
   // Each of a state's positions is in this motion's range for it.
   spec has_in_range(self, snapshot: Self.Snapshot) -> Bool
   spec has_ranges_of(self, other: Self) -> Bool
+
+  // Whether `to_floats` and `float_ranges` round nothing.
+  spec is_in_floats(self) -> Bool { false }
 }
 
 pub fn Motion.advance(edit self, plan: Plan, steps: Size) fails Breakdown {

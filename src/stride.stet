@@ -3,7 +3,7 @@
 import ./errors { Breakdown }
 import ./integrator { Integrator }
 import ./mechanics { State }
-import ./range { Interval }
+import ./range { Interval, are_within }
 
 // Step 0 is the start of the run, which is both before and after it.
 pub type Stride {
@@ -13,7 +13,7 @@ pub type Stride {
   pub readonly end_time: F64,
   pub readonly before: State,
   pub readonly after: State,
-  ranges: List<Interval?>,
+  pub readonly ranges: List<Interval?>,
 }
 
 pub fn Stride.new(take start: State, step_time: F64, take ranges: List<Interval?>) -> Stride {
@@ -51,6 +51,9 @@ pub fn Stride.state_into(self, integrator: Integrator, elapsed: F64) -> State fa
 
 fn Stride.follow(self, integrator: Integrator, from: State, elapsed: F64) -> State fails Breakdown {
   claim if succeeds { result.is_finite() }
+  claim if succeeds and are_within(from.positions, @ranges) {
+    are_within(result.positions, @ranges)
+  }
 
   // A step of length 0 would still evaluate the forces, and could change the sign of a zero.
   state = if elapsed == 0.0 {
@@ -63,4 +66,8 @@ fn Stride.follow(self, integrator: Integrator, from: State, elapsed: F64) -> Sta
 
   if not state.is_finite() { fail Breakdown { step: @step, cause: :not_finite } }
   state
+}
+
+pub spec fn Stride.is_in_range(self) -> Bool {
+  are_within(@before.positions, @ranges) and are_within(@after.positions, @ranges)
 }

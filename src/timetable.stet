@@ -3,6 +3,7 @@
 import ./errors { Breakdown, InputError }
 import ./integrator { Integrator }
 import ./mechanics { State }
+import ./range { Interval, are_within }
 import ./stride { Stride }
 
 pub data Reading { time: F64, state: State }
@@ -25,6 +26,10 @@ pub type Timetable {
 
 pub fn Timetable.new(times: [F64], integrator: Integrator, step_time: F64, steps: Size) -> Timetable
     fails InputError {
+  claim if succeeds {
+    every slot in result.readings { slot is none }
+  }
+
   var waiting = List<Request>()
   for place, time in times {
     step = covering_step(time, integrator, step_time) else fail :bad_time(place)
@@ -45,7 +50,13 @@ fn covering_step(time: F64, integrator: Integrator, step_time: F64) -> Size? {
 
 // Reads the state at each time that's due by the end of this step.
 pub fn Timetable.observe(edit self, integrator: Integrator, stride: Stride) fails Breakdown {
+  spec were_in_range = stride.is_in_range() and (old self).is_within(stride.ranges)
+
+  claim if were_in_range { @is_within(stride.ranges) }
+
   while @waiting.last() is some(Request { time, place, step }) and step <= stride.step {
+    invariant if were_in_range { @is_within(stride.ranges) }
+
     @readings[place] = Reading { time, state: stride.state_at(integrator, time) }
     _ = @waiting.pop()
   }
@@ -54,6 +65,9 @@ pub fn Timetable.observe(edit self, integrator: Integrator, stride: Stride) fail
 // The readings in the caller's order, without the times that the run never covered.
 pub fn Timetable.finish(take self) -> List<Reading> {
   claim every reading in result { reading.is_finite() }
+  claim every reading in result {
+    any slot in old @readings { identical(slot, some(reading)) }
+  }
 
   var readings = List<Reading>()
   for slot in take @readings {
@@ -61,4 +75,10 @@ pub fn Timetable.finish(take self) -> List<Reading> {
   }
 
   readings
+}
+
+pub spec fn Timetable.is_within(self, ranges: [Interval?]) -> Bool {
+  every slot in @readings {
+    if slot is some(reading) { are_within(reading.state.positions, ranges) }
+  }
 }

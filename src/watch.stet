@@ -3,13 +3,14 @@
 part watch_rules
 
 import ./errors { Breakdown, InputError }
-import ./events { Crossing, Event, Lookout, has_counted, times_listed }
+import ./events { Crossing, Event, Lookout, are_all_within, has_counted, times_listed }
 import ./float_motion { FloatMotion }
 import ./grid { IntState }
 import ./int_motion { Direction, IntMotion }
 import ./integrator { Integrator, Run, has_finite_states }
 import ./mechanics { Count, State }
 import ./motion { Motion }
+import ./range { Interval, are_within }
 import ./recording { Recording, keeps_ranges_of, recorded }
 import ./search { Tolerance }
 import ./stride { Stride }
@@ -49,6 +50,7 @@ pub fn Watch.run(
 ) -> WatchedRun<State> fails InputError | Breakdown {
   claim if succeeds { result.is_finite() and has_finite_states(result.run) }
   claim if succeeds { integrator.keeps_ranges(result.run) }
+  claim if succeeds { has_findings_within(result, integrator.system.ranges) }
   claim if succeeds {
     @has_ended_rightly(result, integrator, FloatMotion(integrator.system, start), steps)
   }
@@ -126,6 +128,9 @@ fn Watch.record<M: Motion>(
 
   claim if succeeds { @has_ended_rightly(result, integrator, old start, steps) }
   claim if succeeds and starts_in_range { keeps_ranges_of(old start, result.run) }
+  claim if succeeds and starts_in_range and (old start).is_in_floats() {
+    has_findings_within(result, (old start).float_ranges())
+  }
 
   var timetable = Timetable(@times, integrator, step_time, steps)
   allowed_error = @allowed_error(start.energy(integrator.system))
@@ -141,6 +146,13 @@ fn Watch.record<M: Motion>(
     invariant recording.steps == done and identical(first.after(integrator, done), some(recording))
     invariant if M.is_finite((old start).snapshot()) { recording.is_finite() }
     invariant if starts_in_range { recording.is_in_ranges_of(old start) }
+    invariant if starts_in_range and (old start).is_in_floats() {
+      identical(stride.ranges, (old start).float_ranges())
+        and stride.is_in_range()
+        and timetable.is_within(stride.ranges)
+        and are_all_within(lookout.crossings, stride.ranges)
+    }
+
     invariant every crossing in lookout.crossings { crossing.is_finite() }
     invariant identical(integrator.reaches(old start, done), some(recording.motion))
     invariant identical(integrator.floats_after(old start, done), some(stride.after))
