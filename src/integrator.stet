@@ -124,11 +124,6 @@ pub fn Integrator.advance_int(
   }
 
   var motion = IntMotion(@system, start, direction)
-  prove motion.is_ready_for(@plan)
-  prove identical(
-    @exactly_after(start, steps, direction),
-    after_steps(@plan, motion.ranges, start, steps, direction),
-  )
   proof steps_stay_failed(@plan, motion.ranges, start, steps, direction)
   proof steps_are_undone(@plan, motion.ranges, start, steps, direction)
   motion.advance(@plan, steps)

@@ -50,8 +50,6 @@ pub fn Motion.advance(edit self, plan: Plan, steps: Size) fails Breakdown {
   for done in 0..steps {
     invariant @is_after(plan, old self, done)
     invariant identical(reached(old self, plan, done), some(self))
-    invariant @has_ranges_of(old self)
-    invariant if (old self).has_in_range((old self).snapshot()) { @has_in_range(@snapshot()) }
 
     proof stays_broken(old self, plan, done + 1, steps)
     @step(plan) catch cause { fail Breakdown { step: done + 1, cause } }

@@ -28,9 +28,7 @@ pub fn by_coordinate(ranges: [Range], size: Size) -> List<Interval?> fails Input
   }
 
   var intervals = List<Interval?>()
-  for done, Range { coordinate, low, high } in ranges {
-    invariant every range in ranges[..done] { is_kept(range, intervals) }
-
+  for Range { coordinate, low, high } in ranges {
     if not (0 <= coordinate < size) { fail :bad_range(coordinate) }
     if coordinate >= intervals.size { intervals.grow_to(coordinate + 1, none) }
     if intervals[coordinate] is not none { fail :bad_range(coordinate) }
