@@ -105,6 +105,10 @@ fn Lookout.find(edit self, integrator: Integrator, stride: Stride) -> List<Cross
 
   var found = List<Located>()
   for at, event in @events {
+    invariant if stride.is_in_range() {
+      every located in found { are_within(located.crossing.state.positions, stride.ranges) }
+    }
+
     after = event.measure(stride.after, stride.step)
     before = replace(edit @numbers[at], after)
     rose = (before < 0.0) == (stride.step_time > 0.0)
@@ -116,6 +120,10 @@ fn Lookout.find(edit self, integrator: Integrator, stride: Stride) -> List<Cross
   }
 
   found.sort_by(located => located.share)
+  prove if stride.is_in_range() {
+    every located in found { are_within(located.crossing.state.positions, stride.ranges) }
+  }
+
   found.map(located => located.crossing)
 }
 
