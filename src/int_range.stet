@@ -71,7 +71,7 @@ pub fn IntInterval.laps_to(self, count: i128) -> i128 { (count - @low).floor_div
 pub fn as_floats(ranges: [IntInterval?]) -> List<Interval?> { ranges.map(slot => slot?.floats) }
 
 // A state as the forces, the potential and events see it.
-pub fn as_seen(state: IntState, ranges: [IntInterval?]) -> State {
+pub inline fn as_seen(state: IntState, ranges: [IntInterval?]) -> State {
   claim identical(result.positions, float_positions_of(state, ranges))
   claim identical(result.momenta, state.to_floats().momenta)
   claim if ranges.is_empty() { identical(result, state.to_floats()) }
