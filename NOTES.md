@@ -8,7 +8,8 @@
 ## Rules that must always hold
 1. In integer form, if I go any number of steps forward and as many backward, I get my starting
    state, bit for bit.
-2. In integer form, a number that doesn't fit is an error. It's never wrapped or clamped.
+2. In integer form, a number that doesn't fit is an error. It's never wrapped or clamped. Only
+   a range that I gave brings a position round.
 3. A scheme that isn't symmetric is refused, so I can never run one.
 4. My chosen step kept my tolerance in both runs of its trial, and no larger step that was tried
    did. If none did, I get an error and no step.

@@ -4,7 +4,7 @@ A Stet package that integrates frictionless motion, such as orbits, molecules an
 long spans without the steady gain or loss of energy that ordinary solvers have. It picks a fixed
 step from short trial runs, and reports energy wobble apart from drift. Its integer form runs
 backward to precisely its starting state. A run can be watched for states at chosen times and for
-crossings, and can stop early.
+crossings, and can stop early. An angle, or a position in a repeating box, can be kept within a range.
 
 Add it to a program with `stet add PATH_TO_THIS_FOLDER physics/leapfrog`.
 
@@ -41,6 +41,7 @@ potential is a named function, and can carry parameters, as in `spring(_, _, sti
 |-|-|
 | `System(masses, potential, force)` | Describes what moves. |
 | `System.split(masses, potential, slow, fast, substeps)` | The same, with a fast force that takes `substeps` small steps between kicks of the slow one. |
+| `System(…, ranges)`, `System.split(…, ranges: ranges)` | Either of those, with coordinates that [come round](#keeping-an-angle-within-its-range). |
 | `Scheme.leapfrog()`, `yoshida4()`, `suzuki4()`, `yoshida6()`, `kahan_li8()` | Schemes of order 2 to 8. |
 | `Scheme.composed(weights)`, `Scheme(stages)` | Your own scheme, from leapfrog steps or from drifts and kicks. It's refused unless it's symmetric. |
 | `integrate(system, scheme, start, span, search)` | Chooses a step, and runs in floating point. |
@@ -171,6 +172,52 @@ stops it.
 If an event's number or a shorter step's state isn't finite, the run fails with a `Breakdown` at that
 step, or at 0 for the start.
 
+## Keeping an angle within its range
+
+A system, split or not, can give any of its coordinates a `Range`, from `low` up to but not including
+`high`. A position that moves out is brought back in, by as many whole lengths of the range as it
+takes, so landing on `high` gives `low`. Momenta are untouched. Without its range, this spinning
+pendulum would overflow at step 35,421.
+
+```stet
+import math { pi }
+import physics/leapfrog { Grid, Integrator, Range, Scheme, State, System }
+
+fn potential(angles: [F64]) -> F64 { 1.0 - angles[0].cos() }
+fn force(angles: [F64], edit forces: [F64]) { forces[0] = -angles[0].sin() }
+
+fn main() {
+  pendulum = System([1.0], potential, force, ranges: [Range { coordinate: 0, low: -pi, high: pi }])
+  integrator = Integrator(pendulum, Scheme.suzuki4(), 0.1)
+  first = Grid(1e-15, 1e-15).snap(State { positions: [0.0], momenta: [3.0] })
+
+  run = integrator.run_int(first, 1_000_000, sample_every: 100_000)
+  for sample in run.samples { Console.print("{sample.state.to_floats().positions[0]}") }
+  Console.print("{integrator.advance_int(run.end, 1_000_000, :backward) == first}")  // true
+}
+```
+
+Ranges hold in both forms and directions, and in trials and watched runs. The forces, the potential and
+events all see positions in range. **It's your job to make the forces and the potential repeat.**
+
+**An event's number can jump when a position does, and a change of sign there is a crossing like any
+other.** As this pendulum spins, its angle rises through zero at the bottom, and also falls through it
+at the top, from pi to -pi. A jump can hide a true crossing in the same step, too. To leave jumps out,
+watch a number that repeats, such as the sine of the angle.
+
+In integer form, each end is rounded to the grid as a position is, and the range lies between those
+two. So its length can be up to a unit off the one that you gave. A single move that doesn't fit in 64
+bits is still an overflow. On a grid that's finer than floats, `to_floats` can round a position that's
+just under the high end up to it.
+
+In floats, a start that's outside its range is brought in. **An integer start has to be in range,** or
+the call fails with `:outside_range(coordinate)`, since going back couldn't restore it. `snap` knows
+nothing of ranges, so if it rounds a position up to the high end, start from the low end instead.
+
+`:bad_range(coordinate)` refuses a range whose coordinate doesn't exist or has another range, whose
+ends or length aren't finite, or whose low end isn't below its high end. An integer run or search also
+gives it, before any step, if the rounded ends are equal or either doesn't fit in 64 bits.
+
 ## What's proved
 
 The proofs cover calls that return or fail, so not one whose force function panics.
@@ -178,9 +225,15 @@ The proofs cover calls that return or fail, so not one whose force function pani
 - In integer form, after any number of steps in either direction, as many steps of `advance_int` the
   other way don't fail, and restore the state bit for bit. If `run_int` succeeds, it ends where
   `advance_int` does. See proved.stet.
-- Integer steps never wrap or clamp. `advance_int` gives what unlimited integers would, and breaks
-  down only if a position, a momentum or a change to one isn't finite or doesn't fit in 64 bits. Each
-  change is worked out in floats and rounded, and that it's the right amount is only tested.
+- Integer steps never wrap or clamp at 64 bits. `advance_int` gives what unlimited integers would, and
+  breaks down only if a position, a momentum or a change to one isn't finite or doesn't fit in 64 bits.
+  Each change is worked out in floats and rounded, and that it's the right amount is only tested.
+- In integer form, coming round changes a position by exactly a whole number of its range's lengths,
+  and leaves it between the rounded ends. Every sample and last state of `advance_int`, `run_int` and
+  `watch.run_int` is in range. That an integer run's findings are in range is only tested.
+- In floats, every position that `advance`, `run` or `watch.run` gives, in a sample, a last state or a
+  finding, is in the range that you gave. That's checked each time that one comes round, and that it
+  moves by whole lengths is only tested.
 - `snap` gives each number divided by its unit and rounded, and fails just if one of those isn't
   finite or doesn't fit in 64 bits.
 - Every scheme that exists is symmetric. `Scheme(stages)` is accepted just if it's symmetric, its
@@ -196,7 +249,8 @@ The proofs cover calls that return or fail, so not one whose force function pani
   starting energy. Which error it gives, and that just that much is accepted, are only tested.
 - If you run the chosen integrator from the same start and in the same form, for no more steps than
   its trial lists, `advance` or `advance_int` doesn't fail, and `System.energy` stays within your
-  tolerance. Nothing is proved about the energy of a longer run. See proved.stet.
+  tolerance. With ranges, that's the energy of the positions as the potential sees them. Nothing is
+  proved about the energy of a longer run. See proved.stet.
 - If `run` succeeds, it ends where `advance` does.
 - `is_drifting()` is true just if the report's drift, up or down, is over three times its wobble.
   Working out those two numbers is only tested.
@@ -230,5 +284,8 @@ The proofs cover calls that return or fail, so not one whose force function pani
   same run.
 - A watched run's readings, crossings and stops, against a slow model on generated watches, in both
   forms. Which times and limits are refused, and when a watched run breaks down, on examples.
+- Runs that have ranges, against a slow model on generated systems, in both forms. That includes that
+  the forces, the potential and events see positions in range. Which ranges are refused, and that the
+  integer search doesn't take a body that comes round for a frozen one, on examples.
 - Which states are sampled and at what times, converting from a grid back to finite floats, and the
   refusal of other bad arguments.
