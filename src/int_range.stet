@@ -20,6 +20,10 @@ pub type IntInterval {
 
 // Rounds each range's ends as `snap` rounds a position.
 pub fn on_grid(ranges: [Interval?], grid: Grid) -> List<IntInterval?> fails InputError {
+  claim succeeds == every slot in ranges {
+    if slot is some(range) { suits_unit(range, grid.position_unit) }
+  }
+
   claim if succeeds {
     result.size == ranges.size
       and every at in 0..ranges.size { is_rounded_from(result[at], ranges[at], grid.position_unit) }

@@ -12,6 +12,13 @@ pub spec fn are_in_range(counts: [Int], ranges: [IntInterval?]) -> Bool {
   }
 }
 
+// Both ends fit in 64 bits, and stay apart when they're rounded.
+spec fn suits_unit(range: Interval, unit: F64) -> Bool {
+  nearest_int(range.low / unit) is some(low)
+    and nearest_int(range.high / unit) is some(high)
+    and low < high
+}
+
 spec fn is_rounded_from(rounded: IntInterval?, given: Interval?, unit: F64) -> Bool {
   range = given else return rounded is none
   rounded is some(ends)
