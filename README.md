@@ -220,51 +220,64 @@ gives it, before any step, if the rounded ends are equal or either doesn't fit i
 
 ## What's proved
 
-The proofs cover calls that return or fail, so not one whose force function panics.
+The proofs cover calls that return or fail. They don't rule out a panic, in your functions or in the
+package. The rules that compare several calls are stated in proved.stet.
 
-- In integer form, after any number of steps in either direction, as many steps of `advance_int` the
-  other way don't fail, and restore the state bit for bit. If `run_int` succeeds, it ends where
-  `advance_int` does. See proved.stet.
+**The integer form**
+- After any number of steps in either direction, as many steps of `advance_int` the other way don't
+  fail, and restore the state bit for bit.
 - Integer steps never wrap or clamp at 64 bits. `advance_int` gives what unlimited integers would, and
   breaks down only if a position, a momentum or a change to one isn't finite or doesn't fit in 64 bits.
   Each change is worked out in floats and rounded, and that it's the right amount is only tested.
-- In integer form, coming round changes a position by exactly a whole number of its range's lengths,
-  and leaves it between the rounded ends. Every sample and last state of `advance_int`, `run_int` and
-  `watch.run_int` is in range. That an integer run's findings are in range is only tested.
-- In floats, every position that `advance`, `run` or `watch.run` gives, in a sample, a last state or a
-  finding, is in the range that you gave. That's checked each time that one comes round, and that it
-  moves by whole lengths is only tested.
 - `snap` gives each number divided by its unit and rounded, and fails just if one of those isn't
   finite or doesn't fit in 64 bits.
+
+**Ranges**
+- In integer form, coming round changes a position by exactly a whole number of its range's lengths.
+  Every sample and last state of `advance_int`, `run_int` and `watch.run_int` is between the rounded
+  ends. **That's proved of the integers alone.** The floats that your functions see, and those in
+  findings or from `to_floats`, can be just outside the range that you gave. See REVIEWS.md.
+- In floats, every position that `advance`, `run` or `watch.run` gives, in a sample, a last state or a
+  finding, is in the range that you gave. Each one that comes round is checked, and is put at the low
+  end if it's still outside. That it moves by whole lengths is only tested.
+
+**Schemes and steps**
 - Every scheme that exists is symmetric. `Scheme(stages)` is accepted just if it's symmetric, its
   weights are finite, and its drifts and its kicks each come to within 1e-9 of 1. Adding them up, and
   turning a scheme into a step's updates, are only tested.
 - In every integrator that exists, the step's size divided by each mass is finite, and at least the
-  smallest normal float. That no other step is refused, but for 0, NaN and infinity, is only tested.
-- The chosen step is the largest that was tried and met the caller's tolerance. Every trial is listed
-  and divides the whole trial span, and one passes just if no step of either of its runs breaks down
-  or leaves the tolerance. `NoStepFound` means that none passed. Which steps are tried, the exact error
+  smallest normal float. That every such step is accepted is only tested.
+
+**Choosing a step**
+- The chosen step is the largest that was tried and met your tolerance. Every trial is listed and
+  covers the whole trial span. One passes just if no step of either of its runs breaks down or leaves
+  the tolerance, and `NoStepFound` means that none passed. Which steps are tried, the exact error
   that's listed for each, and that a sensible search isn't refused with another error are only tested.
 - A search never runs a trial, or chooses a step, for a tolerance under 2^-52 times the size of the
   starting energy. Which error it gives, and that just that much is accepted, are only tested.
-- If you run the chosen integrator from the same start and in the same form, for no more steps than
-  its trial lists, `advance` or `advance_int` doesn't fail, and `System.energy` stays within your
-  tolerance. With ranges, that's the energy of the positions as the potential sees them. Nothing is
-  proved about the energy of a longer run. See proved.stet.
-- If `run` succeeds, it ends where `advance` does.
+- You can repeat the chosen step's trial. Go forward from the same start, in the same form, for no more
+  steps than the trial lists. Then `advance` or `advance_int` doesn't fail, and `System.energy` stays
+  within your tolerance. With ranges, measure the energy at the positions that the potential saw, so
+  after a start has been brought in. Nothing is proved about the energy of a longer or a backward run.
+
+**Runs and their reports**
+- If `run` succeeds, it ends where `advance` does. The same goes for `run_int` and `advance_int`.
 - `is_drifting()` is true just if the report's drift, up or down, is over three times its wobble.
   Working out those two numbers is only tested.
-- A run, in either form, never returns a state, a sample's time or energy, or a report that isn't
-  finite, and a search's choice never lists such an error. That's checked on every call.
-- Watching never changes the motion. If `watch.run` or `watch.run_int` succeeds, so does an unwatched
-  run of as many steps, with the same samples, last state and energy report, bit for bit. So an integer
-  run that stopped still goes back to its start. See proved.stet.
-- Those two calls list one crossing for each step and event whose crossing counts, and no others. A
-  crossing's time, state and `rose`, and the order of the list, are only tested.
-- They never go on past a step whose energy error is over the limit, and give the limit as the reason
-  just if their last step's was. If they give `:took_all_steps`, they took them all. When an event
+- No state, sample, report or finding of a run holds a NaN or an infinity, in either form. Nor does an
+  energy error that's listed with a chosen step. That's checked on every call.
+
+**Watching,** by `watch.run` or `watch.run_int`
+- Watching never changes the motion. If a watched run succeeds, so does an unwatched run of as many
+  steps, with the same samples, last state and energy report, bit for bit. So an integer run that
+  stopped still goes back to its start. But a watched run can fail where an unwatched one doesn't, since
+  it also calls your events, and your forces between steps.
+- Each crossing that an event counts is listed exactly once, and nothing else is. That goes by the
+  event's number at the two ends of each step, so it leaves out crossings that cancel within a step.
+  A crossing's time, state and `rose`, and the order of the list, are only tested.
+- A run never goes on past a step whose energy error is over the limit, and gives the limit as its
+  reason just if its last step's was. If it gives `:took_all_steps`, it took them all. When an event
   stops a run, and which event is named, are only tested.
-- No finding holds a NaN or an infinity. That's checked on every call.
 
 ## What's only tested
 
@@ -284,8 +297,10 @@ The proofs cover calls that return or fail, so not one whose force function pani
   same run.
 - A watched run's readings, crossings and stops, against a slow model on generated watches, in both
   forms. Which times and limits are refused, and when a watched run breaks down, on examples.
-- Runs that have ranges, against a slow model on generated systems, in both forms. That includes that
-  the forces, the potential and events see positions in range. Which ranges are refused, and that the
-  integer search doesn't take a body that comes round for a frozen one, on examples.
+- Runs that have ranges, against a slow model on generated systems, in both forms. That includes that a
+  coordinate without a range never comes round. It also includes that the forces, the potential and
+  events see positions in range, but only on a grid whose points floats hold exactly. Which ranges are
+  refused, and that the integer search doesn't take a body that comes round for a frozen one, on
+  examples.
 - Which states are sampled and at what times, converting from a grid back to finite floats, and the
   refusal of other bad arguments.
