@@ -65,3 +65,60 @@ README.md or NOTES.md names each of these. Worst first:
 - **A rounded length can add drift on a coarse grid.** README.md's spinning pendulum, on units of 1e-6
   for a million steps, drifts by -0.0097 in the range -pi/2 to 3pi/2, and by -0.0015 with no range.
   The report does call the first a drift.
+
+## 2027-01-08, a second look at the same code (93b6779)
+
+The bugs above are still open, so I looked away from them, again from a separate program. Nothing was
+wrong in these:
+- 3,000 random integer runs against a model in Python: coupled, split, with uneven masses and units,
+  a range, schemes made from stages, and both directions. Every last state was the same, and every
+  report was within 1e-15 of its largest error from an exact line fit.
+- 200,000 float starts, brought into ranges with ends up to 1e307, against exact fractions. All were in
+  range, and within two floats' spacing of a whole number of lengths.
+- A watched integer run of 100 million steps, which took 14 MB and went back to its start.
+- Forces, potentials and events that carry a table of a million numbers, which doesn't slow the steps.
+- README.md's three programs, and schemes that are empty, lopsided or have the largest weights.
+
+Then I gave the integer search systems at rest, and bodies too slow or too light for their grid. That
+found two bugs, both with one body balanced on a hilltop beside another that isn't. Masses are 1, the
+scheme is leapfrog, the trial span is 20, and every momentum starts at 0.
+
+### Bugs
+
+1. **A body on a hilltop makes the integer search accept a step that freezes another body.**
+   - Input: a pendulum and a falling body, with the potential `1 - cos(x0) - 1e-4 * x1`, from the
+     positions (pi, 0) on `Grid(1e-3, 1e-3)`. `choose_step_int` with `:absolute(1e-7)`.
+   - Right: `:grid_too_coarse`. The second body should fall 0.02, which is 20 units, and gain a kinetic
+     energy of 20 times the tolerance. NOTES.md lets off only coordinates that start at rest on a
+     hilltop, and this one is on a slope. The search does refuse that body alone, or with the pendulum
+     hanging at 0.
+   - Did: it chose the step 1.25. After 16 steps the body is still at 0, and `largest_error` is 0.
+2. **The integer search refuses a system at rest, if one body is on a hilltop and one in a valley.**
+   - Input: two separate pendulums whose angles are measured from the level, so that the potential is
+     `sin(x0) + sin(x1)`. One is up and one is down, at (pi/2, -pi/2), on README.md's
+     `Grid(1e-15, 1e-15)`. `choose_step_int` with `:absolute(1e-6)`.
+   - Right: the step 1.25. NOTES.md says that a system at rest is let off, and README.md that the search
+     accepts one. That's the step for either pendulum alone, for both up, for both down, and for this
+     start in floats. An integer run of it from this start has no energy error.
+   - Did: it failed with `:grid_too_coarse`, "the step that met the tolerance freezes a body, so use
+     smaller units". So did units of 1e-3, 1e-6, 1e-9 and 1e-12.
+   - It needs no symmetry. README.md's pendulum at pi, beside a spring of stiffness 2 at its rest
+     length of 1/3, is refused on units of 1e-3, 1e-6 and 1e-9, and with a trial span of 100 on 1e-12
+     and 1e-15 too.
+
+### More gaps that could hurt, for the owner to decide
+
+In each, `choose_step_int` keeps its written rules, and chooses a step whose motion is wrong. Worst first:
+- **A light body can ignore gravity, on README.md's grid.** All bodies share one unit of momentum, and
+  a light one's kicks round to 0. With G = 1, take a sun of mass 1 at (0, 0) with velocity (0, -0.001),
+  a planet of 1e-3 at (1, 0) with (0, 1), and an asteroid of 1e-13 at (-4, 0) with (0, -0.5). Search
+  with `suzuki4()` over 25, for an absolute 1e-12. The asteroid flies straight to (-4, -12.5), within
+  the tolerance. In floats, the same steps take it half round the sun, to (3.995, -0.05).
+- **A slow body can move backward.** A scheme's drifts are rounded one by one, so the negative one can
+  be all that's left. On units of 1e-6, a free body from (0, 1.3e-5) gets the step 0.0625 from a search
+  over 1 with `suzuki4()`. It ends at -1.6e-5, and in floats at 1.3e-5. The check for a coarse grid
+  asks only whether it moved.
+- **A stiff spring at rest can hide a frozen body.** In bug 1, replace the pendulum with a mass of 1e-3
+  on a spring of stiffness 0.01, at its rest length of 1/3, and add a free body with momentum 1. The
+  search chooses 1.25, and the falling body never moves. With a stiffness of 1e-6 it's refused. NOTES.md
+  allows for the float run's own energy error, which the stiff spring makes huge.
