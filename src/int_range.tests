@@ -4,7 +4,10 @@ import ./events { Event }
 import ./grid { IntState }
 import ./int_motion { Direction }
 import ./integrator { Integrator }
-import ./known_systems { above, distance, free_body, fussy_body, pendulum, point, springs }
+import ./known_systems {
+  above, distance, free_body, fussy_body, insist_within, pendulum, point, spring_energy, springs,
+}
+import ./mechanics { System }
 import ./range { Range }
 import ./scheme { Scheme }
 import ./search { Search }
@@ -81,6 +84,62 @@ test "on a grid that's finer than floats, the force and the potential never see 
 
   watched = Watch { times: [1.0] }.run_int(integrator, counted(unit, 0, -1), 1, 1)
   expect high - 1e-13 < watched.readings[0].state.positions[0] < high
+}
+
+fn fussy_above(state: State, level: F64, low: F64, high: F64) -> F64 {
+  insist_within(state.positions, low, high)
+  above(state, level)
+}
+
+test "a shorter step stays in range, though the rounded high end is just past the given one" {
+  (body, grid) = (fussy_body(0.0, 12.0), Grid(1e-15, 1e-15))
+  whole = Integrator(body, Scheme.leapfrog(), 1.0)
+  readings = Watch { times: [0.5] }.run_int(whole, grid.snap(point(11.0, 2.0)), 4, 1).readings
+  expect readings[0].state.positions == [F64(12).nextafter(0.0)]
+
+  watch = Watch { events: [Event { number: fussy_above(_, 4.0, 0.0, 12.0) }] }
+  fine = Integrator(body, Scheme.leapfrog(), 0.01)
+  crossings = watch.run_int(fine, grid.snap(point(5.3, 0.7)), 10_000, 10_000).crossings
+  expect crossings.size == 11 and crossings.count(crossing => crossing.rose) == 5
+  expect crossings.all(crossing => 0.0 <= crossing.state.positions[0] < 12.0)
+}
+
+fn insist_at(positions: [F64], edit _forces: [F64], places: List<F64>) {
+  if not places.has(positions[0]) { panic("the force was given {positions[0]}") }
+}
+
+test "at a low end that was rounded down, the force sees the end that was given" {
+  (low, high, unit, from, landing) =
+    each((-12.0, 12.0, 1e-15, 11.0, -12_000_000_000_000_000), (0.2, 9.8, 0.5, 9.0, 0))
+  start = Grid(unit, unit).snap(point(from, 1.0))
+  force = insist_at(_, _, start.to_floats().positions + [low])
+  system = System([1.0], spring_energy(_, 0.0), force, [Range { coordinate: 0, low, high }])
+  integrator = Integrator(each(system, fussy_body(low, high)), Scheme.leapfrog(), 1.0)
+  end = integrator.run_int(start, 1, 1).end
+  expect end.positions == [landing] and integrator.advance_int(end, 1, :backward) == start
+}
+
+fn fussy_sine(angles: [F64]) -> F64 {
+  insist_within(angles, -pi, pi)
+  angles[0].sin()
+}
+
+fn fussy_swing_energy(angles: [F64]) -> F64 {
+  insist_within(angles, -pi, pi)
+  1.0 - angles[0].cos()
+}
+
+fn fussy_swing_force(angles: [F64], edit forces: [F64]) { forces[0] = -fussy_sine(angles) }
+fn sine_of(state: State) -> F64 { fussy_sine(state.positions) }
+
+test "a spinning pendulum can be watched, though both of its ends were rounded outward" {
+  ranges = [Range { coordinate: 0, low: -pi, high: pi }]
+  system = System([1.0], fussy_swing_energy, fussy_swing_force, ranges)
+  integrator = Integrator(system, Scheme.suzuki4(), 0.1)
+  start = Grid(1e-9, 1e-9).snap(point(0.0, 3.0))
+  watched = Watch { events: [Event { number: sine_of }] }.run_int(integrator, start, 1000, 1000)
+  expect watched.crossings.size == 82 and watched.run.end.positions == [2_838_752_755]
+  expect watched.run.end == integrator.advance_int(start, 1000)
 }
 
 test "between an integer run's steps, a position comes round at the rounded ends" {
