@@ -142,6 +142,33 @@ test "a spinning pendulum can be watched, though both of its ends were rounded o
   expect watched.run.end == integrator.advance_int(start, 1000)
 }
 
+type Digits = Int where 1 <= it <= 17
+type Offset = Int where 0 <= it <= 2
+
+test "on any grid, no call shows or finds a position outside the range that was given" (
+  low_sevenths: i8,
+  length: u8,
+  digits: Digits,
+  offset: Offset,
+  momentum: i8,
+) {
+  (low, unit) = (F64(low_sevenths) / 7.0, F64(10).powi(-digits))
+  high = low + 1.0 + F64(length) / 7.0
+  ends = Grid(unit, unit).snap(State { positions: [low, high], momenta: [] }).positions
+  start = counted(unit, each(ends[0] + offset, ends[1] - 1 - offset), each(0, Int(momentum)))
+  (body, scheme) = (fussy_body(low, high, push: each(0.1, -0.1) * unit), Scheme.yoshida4())
+
+  event = Event { number: fussy_above(_, low + 0.5, low, high) }
+  watch = Watch { times: [0.0, 0.01, 0.3, 1.0], events: [event] }
+  watched = watch.run_int(Integrator(body, scheme, 0.5), start, 2, 1)
+  expect watched.readings.all(reading => low <= reading.state.positions[0] < high)
+  expect watched.crossings.all(crossing => low <= crossing.state.positions[0] < high)
+
+  // A body that's too slow for the grid takes the search through its comparisons with floats.
+  search = Search { tolerance: :absolute(1e6), trial_span: 1.0 }
+  _ = search.choose_step_int(body, scheme, start) catch :grid_too_coarse { return }
+}
+
 test "between an integer run's steps, a position comes round at the rounded ends" {
   watch = Watch { times: [0.0, 0.0625, 6.625, 6.75], events: [Event { number: above(_, 4.0) }] }
   watched = watch.run_int(coasting(0.2, 9.8), counted(0.5, 0, 3), 7, 1)

@@ -80,6 +80,7 @@ pub fn Watch.run_int(
 ) -> WatchedRun<IntState> fails InputError | Breakdown {
   claim if succeeds { result.is_finite() }
   claim if succeeds { integrator.keeps_int_ranges(result.run, start.grid) }
+  claim if succeeds { has_findings_within(result, integrator.system.ranges) }
   claim if succeeds {
     @has_ended_rightly(result, integrator, IntMotion(integrator.system, start, direction), steps)
   }
