@@ -1,9 +1,7 @@
 # Notes
 
 ## Open questions
-- What should a start outside its range do? The ticket on ranges doesn't say. In floats it's brought
-  in. In integer form it's refused with `:outside_range`, since bringing it in would break rule 1, and
-  leaving it would break rule 10. That includes a position that `snap` rounded up to the high end.
+None.
 
 ## Rules that must always hold
 1. In integer form, if I go any number of steps forward and as many backward, I get my starting
@@ -22,8 +20,9 @@
 8. Watching never changes the motion. My samples, last state and energy report are bit for bit those
    of an unwatched run of as many steps, so an integer run that stopped still goes back to its start.
 9. Every crossing that my events count is reported exactly once.
-10. Every position that a run gives me, in a sample, a last state or a finding, is in its range. For an
-    integer run's findings, that's to within the grid's and a float's rounding.
+10. In either form, every position that my forces, potential or events are given by a run or a search,
+    and every position in a finding, is in the range that I gave. Those of samples and last states are
+    in their ranges too, which in integer form lie between the rounded ends.
 11. Coming round changes a position only by whole lengths of its range, exactly so in integer form.
 
 ## Other rules
@@ -83,7 +82,8 @@
 - A system checks its masses, and then its ranges in the order given. An integer run or search checks
   its start's size, then every range's rounded ends, and then that the start is in range.
 - An integer run's shorter steps, and the floats that its search compares it with, come round at the
-  rounded ends.
+  rounded ends. A position that's outside the given range is shown as the nearest float inside, but the
+  motion goes on from where it really is.
 - On a grid that's finer than floats, a position just under the high end can round up to it as a float.
   The forces, the potential, events and findings then get the float just under that end.
 - `System.energy`, `snap` and `to_floats` take positions as they're given, and bring none into range.

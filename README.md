@@ -207,8 +207,11 @@ watch a number that repeats, such as the sine of the angle.
 
 In integer form, each end is rounded to the grid as a position is, and the range lies between those
 two. So its length can be up to a unit off the one that you gave. A single move that doesn't fit in 64
-bits is still an overflow. On a grid that's finer than floats, `to_floats` can round a position that's
-just under the high end up to it.
+bits is still an overflow.
+
+Positions come round at the rounded ends, so one can be just outside the range that you gave. Your
+functions and the findings then get the nearest float inside. **`to_floats` knows nothing of ranges, so
+its positions can land just outside either end.**
 
 In floats, a start that's outside its range is brought in. **An integer start has to be in range,** or
 the call fails with `:outside_range(coordinate)`, since going back couldn't restore it. `snap` knows
@@ -235,8 +238,9 @@ package. The rules that compare several calls are stated in proved.stet.
 **Ranges**
 - In integer form, coming round changes a position by exactly a whole number of its range's lengths.
   Every sample and last state of `advance_int`, `run_int` and `watch.run_int` is between the rounded
-  ends. **That's proved of the integers alone.** The floats that your functions see, and those in
-  findings or from `to_floats`, can be just outside the range that you gave. See REVIEWS.md.
+  ends.
+- Every position in a finding of `watch.run_int` is in the range that you gave. That one which would
+  lie outside becomes the nearest float inside is only tested.
 - In floats, every position that `advance`, `run` or `watch.run` gives, in a sample, a last state or a
   finding, is in the range that you gave. Each one that comes round is checked, and is put at the low
   end if it's still outside. That it moves by whole lengths is only tested.
@@ -299,7 +303,7 @@ package. The rules that compare several calls are stated in proved.stet.
   forms. Which times and limits are refused, and when a watched run breaks down, on examples.
 - Runs that have ranges, against a slow model on generated systems, in both forms. That includes that a
   coordinate without a range never comes round. It also includes that the forces, the potential and
-  events see positions in range, but only on a grid whose points floats hold exactly. Which ranges are
+  events see positions in the range that you gave, whichever way its ends were rounded. Which ranges are
   refused, and that the integer search doesn't take a body that comes round for a frozen one, on
   examples.
 - Which states are sampled and at what times, converting from a grid back to finite floats, and the

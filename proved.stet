@@ -140,8 +140,8 @@ pub fn chosen_int_step_keeps_tolerance(
   proof_only((final - initial).abs() <= search.tolerance.amount(initial))
 }
 
-// An integer state as the potential sees it. That's `to_floats`, but for a position that would
-// round up to its range's high end.
+// An integer state as the potential sees it. That's `to_floats`, but for a position that would lie
+// outside its range.
 fn seen(system: System, state: IntState) -> State { IntMotion(system, state, :forward).to_floats() }
 
 fn chosen_trial(choice: Choice) -> Trial? {

@@ -2,13 +2,13 @@
 // move stands still, and meets any tolerance. This tells that apart from a body that's at rest.
 
 import math
-import ./errors { Breakdown, InputError }
+import ./errors { Breakdown, Cause, InputError }
 import ./float_motion { FloatMotion }
 import ./grid { IntState }
 import ./int_motion { IntMotion }
 import ./integrator { Integrator }
-import ./mechanics { Count, System }
-import ./range { Interval, bring_in }
+import ./mechanics { Count, State, System }
+import ./range { Interval, bring_in, all_confined }
 
 // Whether a step moves nothing at all, though it should.
 internal fn is_frozen(system: System, integrator: Integrator, start: IntState) -> Bool
@@ -19,8 +19,8 @@ internal fn is_frozen(system: System, integrator: Integrator, start: IntState) -
   if ints.state != start or not coordinates.all(at => ints.is_unmoved(at, start)) { return false }
 
   var floats = in_floats(system, first)
-  integrator.take_step(edit floats, 1)
-  floats.state != first.to_floats() and resting_place(system, first, coordinates) is none
+  step_in_floats(integrator, edit floats) catch cause { fail Breakdown { step: 1, cause } }
+  floats.state != float_start(first) and resting_place(system, first, coordinates) is none
 }
 
 // Whether these steps never move some coordinates, which in floats would have more kinetic energy
@@ -40,11 +40,13 @@ internal fn is_partly_frozen(
   if resting_place(system, first, unmoved) is some(:hilltop) { return false }
 
   var floats = in_floats(system, first)
-  initial = floats.energy(system)
-  for step in 1..=steps {
+  initial = energy_in_floats(system, floats)
+  for _ in 0..steps {
     // A stiff spring at rest on the grid can be unstable in floats, at a step that never had to
     // follow it. That isn't motion, so neither a breakdown nor the energy that it gains counts.
-    energy = integrator.measured_step(edit floats, step) catch _ { return false }
+    step_in_floats(integrator, edit floats) catch _ { return false }
+    energy = energy_in_floats(system, floats)
+    if not energy.is_finite() { return false }
     momenta = floats.state.momenta
     kinetic = unmoved.sum(at => momenta[at] * (momenta[at] / system.masses[at])) / 2.0
     if kinetic > allowed_error + (energy - initial).abs() { return true }
@@ -54,7 +56,22 @@ internal fn is_partly_frozen(
 }
 
 fn in_floats(system: System, motion: IntMotion) -> FloatMotion fails InputError {
-  FloatMotion.within(motion.float_ranges(), system, motion.to_floats())
+  FloatMotion.within(motion.float_ranges(), system, float_start(motion))
+}
+
+fn float_start(motion: IntMotion) -> State { motion.unconfined() else motion.to_floats() }
+
+fn step_in_floats(integrator: Integrator, edit floats: FloatMotion) fails Cause {
+  for update in integrator.plan.updates {
+    floats.apply_confined(integrator.plan, update, integrator.system.ranges)
+  }
+
+  if not floats.state.is_finite() { fail :not_finite }
+}
+
+fn energy_in_floats(system: System, floats: FloatMotion) -> F64 {
+  positions = all_confined(floats.state.positions, system.ranges)
+  system.energy(State { positions, momenta: floats.state.momenta })
 }
 
 fn unmoved_coordinates(
@@ -83,8 +100,8 @@ type Rest = level | valley | hilltop
 // and behind it on a hilltop.
 fn resting_place(system: System, motion: IntMotion, coordinates: [Int]) -> Rest? {
   if coordinates.any(at => motion.state.momenta[at] != 0) { return none }
-  (positions, ranges) = (motion.to_floats().positions, motion.float_ranges())
-  forces = system.forces(positions)
+  (positions, ranges) = (float_start(motion).positions, motion.float_ranges())
+  forces = system.forces(all_confined(positions, system.ranges))
   strength = length(coordinates.map(at => forces[at]))
   if strength == 0.0 { return :level }
 
@@ -96,7 +113,7 @@ fn resting_place(system: System, motion: IntMotion, coordinates: [Int]) -> Rest?
   for (place, shift) in [(Rest.valley, reach), (Rest.hilltop, -reach)] {
     var nearby = List.filled_by(positions.size, at => positions[at] + shift * heading[at])
     bring_in(edit nearby, ranges) catch _ { return none }
-    if math.dot(system.forces(nearby), heading) <= 0.0 { return place }
+    if math.dot(system.forces(all_confined(nearby, system.ranges)), heading) <= 0.0 { return place }
   }
 
   none

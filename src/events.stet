@@ -75,8 +75,8 @@ pub fn Lookout.observe(edit self, integrator: Integrator, stride: Stride) fails 
     }
   }
 
-  claim if stride.is_in_range() and are_all_within(old @crossings, stride.ranges) {
-    are_all_within(@crossings, stride.ranges)
+  claim if are_all_within(old @crossings, integrator.system.ranges) {
+    are_all_within(@crossings, integrator.system.ranges)
   }
 
   found = @find(integrator, stride)
@@ -101,12 +101,12 @@ fn Lookout.find(edit self, integrator: Integrator, stride: Stride) -> List<Cross
     }
   }
 
-  claim if succeeds and stride.is_in_range() { are_all_within(result, stride.ranges) }
+  claim if succeeds { are_all_within(result, integrator.system.ranges) }
 
   var found = List<Located>()
   for at, event in @events {
-    invariant if stride.is_in_range() {
-      every located in found { are_within(located.crossing.state.positions, stride.ranges) }
+    invariant every located in found {
+      are_within(located.crossing.state.positions, integrator.system.ranges)
     }
 
     after = event.measure(stride.after, stride.step)
@@ -120,8 +120,8 @@ fn Lookout.find(edit self, integrator: Integrator, stride: Stride) -> List<Cross
   }
 
   found.sort_by(located => located.share)
-  prove if stride.is_in_range() {
-    every located in found { are_within(located.crossing.state.positions, stride.ranges) }
+  prove every located in found {
+    are_within(located.crossing.state.positions, integrator.system.ranges)
   }
 
   found.map(located => located.crossing)
@@ -139,7 +139,7 @@ fn has_crossed(before: F64, after: F64) -> Bool {
 fn Event.locate(self, before: F64, integrator: Integrator, stride: Stride) -> (F64, State)
     fails Breakdown {
   claim if succeeds { result.1.is_finite() }
-  claim if succeeds and stride.is_in_range() { are_within(result.1.positions, stride.ranges) }
+  claim if succeeds { are_within(result.1.positions, integrator.system.ranges) }
 
   var near = 0.0, far = 1.0, far_state = stride.state_at(integrator, stride.end_time)
   for _ in 0..halvings {

@@ -5,7 +5,7 @@ import ./force_cache { ForceCache }
 import ./mechanics { State, System }
 import ./motion { Motion }
 import ./plan { Plan, Update }
-import ./range { Interval, are_within, bring_in }
+import ./range { Interval, all_confined, are_within, bring_in }
 
 pub type FloatMotion {
   pub readonly state: State,
@@ -44,13 +44,13 @@ pub FloatMotion is Motion {
 
   fn snapshot(self) -> State { @state }
   fn to_floats(self) -> State { @state }
+  fn unconfined(self) -> State? { none }
   fn float_ranges(self) -> List<Interval?> { @ranges }
   fn energy(self, system: System) -> F64 { system.energy(@state) }
 
   spec fn is_finite(snapshot: State) -> Bool { snapshot.is_finite() }
   spec fn has_in_range(self, snapshot: State) -> Bool { are_within(snapshot.positions, @ranges) }
   spec fn has_ranges_of(self, other: FloatMotion) -> Bool { identical(@ranges, other.ranges) }
-  spec fn is_in_floats(self) -> Bool { true }
 
   fn step(edit self, plan: Plan) fails Cause {
     claim if succeeds { @state.is_finite() }
@@ -85,6 +85,20 @@ pub inline fn FloatMotion.apply(edit self, plan: Plan, update: Update) fails Cau
       kick(edit @state.momenta, @fast.forces, time)
     }
   }
+}
+
+// The same for a motion that comes round at a grid's rounded ends, whose forces have to see
+// positions in the ranges that were given. As a test within `apply`, this slowed small systems.
+pub fn FloatMotion.apply_confined(edit self, plan: Plan, update: Update, given: [Interval?])
+    fails Cause {
+  // A kick uses the forces that it finds in the cache.
+  match update {
+    :drift(_) => {}
+    :slow_kick(_) => @slow.refresh(plan.slow, all_confined(@state.positions, given))
+    :fast_kick(_) => @fast.refresh(plan.fast, all_confined(@state.positions, given))
+  }
+
+  @apply(plan, update)
 }
 
 fn drift(edit positions: [F64], momenta: [F64], masses: [F64], time: F64) {

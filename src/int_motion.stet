@@ -11,8 +11,8 @@ import ./errors { Breakdown, Cause, InputError }
 import ./force_cache { ForceCache, answer_of }
 import ./grid { IntState, nearest_int, to_values }
 import ./int_range {
-  IntInterval, are_in_range, as_floats, as_seen, float_positions_of, keep_under_high_ends, on_grid,
-  range_at,
+  IntInterval, are_in_range, as_floats, as_seen, as_unconfined, float_positions_of,
+  keep_in_given_ranges, on_grid, range_at,
 }
 import ./mechanics { Force, State, System }
 import ./motion { Motion }
@@ -57,7 +57,7 @@ pub fn IntMotion.new(system: System, take start: IntState, direction: Direction)
   }
 
   var float_positions = to_values(start.positions, start.grid.position_unit)
-  keep_under_high_ends(edit float_positions, ranges)
+  keep_in_given_ranges(edit float_positions, ranges)
   IntMotion {
     state: start,
     direction,
@@ -81,6 +81,10 @@ pub IntMotion is Motion {
   fn to_floats(self) -> State { as_seen(@state, @ranges) }
   fn float_ranges(self) -> List<Interval?> { as_floats(@ranges) }
   fn energy(self, system: System) -> F64 { system.energy(as_seen(@state, @ranges)) }
+
+  fn unconfined(self) -> State? {
+    if @ranges.is_empty() { none } else { as_unconfined(@state, @ranges) }
+  }
 
   spec fn is_after(self, plan: Plan, start: IntMotion, steps: Int) -> Bool {
     if start.is_ready_for(plan) {
@@ -151,7 +155,7 @@ fn IntMotion.apply(edit self, plan: Plan, update: Update) fails Cause {
         @direction,
       )
       for at, count in @state.positions { @float_positions[at] = F64(count) * grid.position_unit }
-      keep_under_high_ends(edit @float_positions, @ranges)
+      keep_in_given_ranges(edit @float_positions, @ranges)
       @slow.expire()
       @fast.expire()
     }

@@ -13,10 +13,12 @@ pub type IntInterval {
   pub readonly high: Int,
   // The same ends as floats.
   floats: Interval,
+  given: Interval,
   // The last float that's under the high end, both as it was given and as it was rounded.
   ceiling: F64,
 }
   claim @low < @high
+  claim @given.low <= @ceiling < @given.high
 
 // Rounds each range's ends as `snap` rounds a position.
 pub fn on_grid(ranges: [Interval?], grid: Grid) -> List<IntInterval?> fails InputError {
@@ -53,7 +55,8 @@ fn IntInterval.nearest(range: Interval, unit: F64) -> IntInterval? {
     low,
     high,
     floats,
-    ceiling: min(range.high, floats.high).nextafter(-F64.infinity()),
+    given: range,
+    ceiling: range.confined(floats.high.nextafter(-F64.infinity())),
   }
 }
 
@@ -81,18 +84,36 @@ pub inline fn as_seen(state: IntState, ranges: [IntInterval?]) -> State {
   claim if ranges.is_empty() { identical(result, state.to_floats()) }
 
   var floats = state.to_floats()
-  keep_under_high_ends(edit floats.positions, ranges)
+  keep_in_given_ranges(edit floats.positions, ranges)
   floats
 }
 
-// Where a grid is finer than floats, a range's last few points round up to its high end. A force
-// that looks up a cell of its box mustn't be given that.
-pub inline fn keep_under_high_ends(edit positions: [F64], ranges: [IntInterval?]) {
+// The same, but a position that's under the low end that was given stays there. Motion in floats
+// has to go on from here, or it would start up to half a unit off.
+pub fn as_unconfined(state: IntState, ranges: [IntInterval?]) -> State {
+  var floats = state.to_floats()
+  for at, slot in ranges {
+    if slot is some(range) {
+      floats.positions[at] = min(floats.positions[at], range.ceiling)
+    }
+  }
+
+  floats
+}
+
+// A low end may have been rounded down, and where a grid is finer than floats, a range's last few
+// points round up to its high end. A force that looks up a cell of its box mustn't be given those.
+pub inline fn keep_in_given_ranges(edit positions: [F64], ranges: [IntInterval?]) {
   claim every at in 0..positions.size {
-    identical(positions[at], under_high_end((old positions)[at], range_at(ranges, at)))
+    identical(positions[at], in_given_range((old positions)[at], range_at(ranges, at)))
   }
 
   for at, slot in ranges {
-    if slot is some(range) and positions[at] > range.ceiling { positions[at] = range.ceiling }
+    range = slot else continue
+    if positions[at] > range.ceiling {
+      positions[at] = range.ceiling
+    } else if positions[at] < range.given.low {
+      positions[at] = range.given.low
+    }
   }
 }

@@ -170,14 +170,18 @@ test "on any grid, no call shows or finds a position outside the range that was 
 }
 
 test "between an integer run's steps, a position comes round at the rounded ends" {
-  watch = Watch { times: [0.0, 0.0625, 6.625, 6.75], events: [Event { number: above(_, 4.0) }] }
+  watch = Watch {
+    times: [0.0, 0.0625, 0.5, 6.625, 6.75, 6.875],
+    events: [Event { number: above(_, 4.0) }],
+  }
+
   watched = watch.run_int(coasting(0.2, 9.8), counted(0.5, 0, 3), 7, 1)
   expect watched.readings.map(reading => reading.state.positions[0])
-    == [0.0, 0.09375, 9.9375, 0.125]
+    == [0.2, 0.2, 0.75, F64(9.8).nextafter(0.0), 0.2, 0.3125]
 
   [_, jump] = watched.crossings else panic("there are two crossings")
   expect not jump.rose and jump.time.is_near(10.0 / 1.5, 1e-11)
-  expect distance(jump.state, point(0.0, 1.5)) < 1e-11
+  expect distance(jump.state, point(0.2, 1.5)) < 1e-11
 }
 
 test "a range can be watched on a grid, though its rounded length is too large for a float" {

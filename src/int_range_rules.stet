@@ -22,6 +22,7 @@ spec fn suits_unit(range: Interval, unit: F64) -> Bool {
 spec fn is_rounded_from(rounded: IntInterval?, given: Interval?, unit: F64) -> Bool {
   range = given else return rounded is none
   rounded is some(ends)
+    and identical(ends.given, range)
     and F64(ends.low) == (range.low / unit).round()
     and F64(ends.high) == (range.high / unit).round()
 }
@@ -40,14 +41,20 @@ pub proof fn IntInterval.comes_back(self, count: Int, change: Int) {
   claim if @low <= count < @high { @place_of(@place_of(count + change) - change) == count }
 }
 
-spec fn under_high_end(position: F64, slot: IntInterval?) -> F64 {
-  if slot is some(range) and position > range.ceiling { range.ceiling } else { position }
+spec fn in_given_range(position: F64, slot: IntInterval?) -> F64 {
+  claim if slot is some(ends) and not position.is_nan() {
+    ends.given.low <= result < ends.given.high
+  }
+
+  range = slot else return position
+  if position > range.ceiling { return range.ceiling }
+  if position < range.given.low { range.given.low } else { position }
 }
 
 pub spec fn float_positions_of(state: IntState, ranges: [IntInterval?]) -> [F64] {
   claim result.size == state.positions.size
 
   range_list(0, state.positions.size).map(at => {
-    under_high_end(F64(state.positions[at]) * state.grid.position_unit, range_at(ranges, at))
+    in_given_range(F64(state.positions[at]) * state.grid.position_unit, range_at(ranges, at))
   })
 }

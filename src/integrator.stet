@@ -35,7 +35,7 @@ pub type Integrator {
   pub readonly step: F64,
   internal readonly system: System,
   scheme: Scheme,
-  plan: Plan,
+  internal readonly plan: Plan,
 }
   claim @plan.masses.size == @system.masses.size
   // No integrator exists whose step overflows or loses digits when it's divided by a mass.
@@ -222,10 +222,16 @@ internal fn Integrator.shorter_step(self, start: State, time: F64, ranges: [Inte
     panic("a run's states are finite, and fit its system")
   }
 
+  // A position that comes round at the ends that were given is always between them.
+  is_rounded = ranges != @system.ranges
   for_each_update(@system, @scheme, time, update => {
     invariant identical(motion.float_ranges(), ranges) and motion.has_in_range(motion.state)
 
-    motion.apply(@plan, update)
+    if is_rounded {
+      motion.apply_confined(@plan, update, @system.ranges)
+    } else {
+      motion.apply(@plan, update)
+    }
   })
 
   motion.state

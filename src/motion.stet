@@ -10,7 +10,12 @@ pub trait Motion: Copy {
   type Snapshot: Owned + Copy
 
   snapshot(self) -> Self.Snapshot
+
+  // The state as the caller's functions see it, in the ranges that were given.
   to_floats(self) -> State
+
+  // Where motion in floats has to go on from, or none if that's just what `to_floats` gives.
+  unconfined(self) -> State?
 
   // Where motion in floats has to come round, to agree with this one.
   float_ranges(self) -> List<Interval?>
@@ -30,9 +35,6 @@ pub trait Motion: Copy {
   // Each of a state's positions is in this motion's range for it.
   spec has_in_range(self, snapshot: Self.Snapshot) -> Bool
   spec has_ranges_of(self, other: Self) -> Bool
-
-  // Whether `to_floats` and `float_ranges` round nothing.
-  spec is_in_floats(self) -> Bool { false }
 }
 
 pub fn Motion.advance(edit self, plan: Plan, steps: Size) fails Breakdown {

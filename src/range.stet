@@ -40,6 +40,16 @@ pub fn by_coordinate(ranges: [Range], size: Size) -> List<Interval?> fails Input
 
 pub fn Interval.has(self, position: F64) -> Bool { @low <= position < @high }
 
+// The float in the range that's nearest to a position.
+pub fn Interval.confined(self, position: F64) -> F64 {
+  claim @low <= result < @high
+  claim if @has(position) { identical(result, position) }
+
+  if @has(position) { return position }
+  last = @high.nextafter(@low)
+  if position >= @high and @has(last) { last } else { @low }
+}
+
 // Moves a finite position into the range, by whole lengths.
 fn Interval.brought_in(self, position: F64) -> F64 {
   claim @low <= result < @high
@@ -74,6 +84,27 @@ pub fn bring_in(edit positions: [F64], ranges: [Interval?]) fails Cause {
       positions[at] = range.brought_in(positions[at])
     }
   }
+}
+
+// Motion on a grid comes round at the rounded ends, so it can be just outside the ranges that were
+// given. This makes its positions fit to show to the caller.
+pub fn confine(edit positions: [F64], ranges: [Interval?]) {
+  require ranges.size <= positions.size
+  spec were_finite = every position in old positions { position.is_finite() }
+
+  claim are_within(positions, ranges)
+  claim if were_finite {
+    every position in positions { position.is_finite() }
+  }
+
+  for at, slot in ranges {
+    if slot is some(range) { positions[at] = range.confined(positions[at]) }
+  }
+}
+
+pub fn all_confined(take positions: List<F64>, ranges: [Interval?]) -> List<F64> {
+  confine(edit positions, ranges)
+  positions
 }
 
 pub spec fn are_within(positions: [F64], ranges: [Interval?]) -> Bool {

@@ -444,7 +444,9 @@ test "the checks on a grid never show the force a position outside its range" {
 
 test "a body at a low end that was rounded down isn't taken to move in floats" {
   start = Grid(0.5, 1e-30).snap(point(0.0, 0.0))
-  system = springs([1.0], 1.0, [Range { coordinate: 0, low: 0.2, high: 9.8 }])
+  links: List<Link> = [Link { stiffness: 1.0, length: 0.2 }]
+  ranges = [Range { coordinate: 0, low: 0.2, high: 9.8 }]
+  system = System([1.0], chain_energy(_, links), chain_force(_, _, links), ranges)
   search = Search { tolerance: :absolute(1e-6), trial_span: 1.0 }
   expect search.choose_step_int(system, Scheme.leapfrog(), start) succeeds
 }

@@ -3,7 +3,8 @@
 import ./errors { Breakdown }
 import ./integrator { Integrator }
 import ./mechanics { State }
-import ./range { Interval, are_within }
+import ./motion { Motion }
+import ./range { Interval, are_within, confine }
 
 // Step 0 is the start of the run, which is both before and after it.
 pub type Stride {
@@ -13,18 +14,35 @@ pub type Stride {
   pub readonly end_time: F64,
   pub readonly before: State,
   pub readonly after: State,
-  pub readonly ranges: List<Interval?>,
+  // Where shorter steps go on from, if not from those two, and where they come round.
+  unconfined_before: State?,
+  unconfined_after: State?,
+  ranges: List<Interval?>,
 }
 
-pub fn Stride.new(take start: State, step_time: F64, take ranges: List<Interval?>) -> Stride {
-  Stride { step: 0, step_time, start_time: 0.0, end_time: 0.0, before: start, after: start, ranges }
+pub fn Stride.new(start: any Motion, step_time: F64) -> Stride {
+  (state, unconfined) = (start.to_floats(), start.unconfined())
+  Stride {
+    step: 0,
+    step_time,
+    start_time: 0.0,
+    end_time: 0.0,
+    before: state,
+    after: state,
+    unconfined_before: unconfined,
+    unconfined_after: unconfined,
+    ranges: start.float_ranges(),
+  }
 }
 
-// Moves on to the next step, which ends at this time and in this state.
-pub fn Stride.move_to(edit self, time: F64, take state: State) {
+// Moves on to the next step, which ends at this time and where the motion now is.
+pub fn Stride.move_to(edit self, time: F64, motion: any Motion) {
   @step += 1
   @start_time = replace(edit @end_time, time)
-  @before = replace(edit @after, state)
+  @before = replace(edit @after, motion.to_floats())
+  if not @ranges.is_empty() {
+    @unconfined_before = replace(edit @unconfined_after, motion.unconfined())
+  }
 }
 
 // The time after a share of this step. Rounding never takes it past the step's end.
@@ -40,23 +58,21 @@ pub fn Stride.state_at(self, integrator: Integrator, time: F64) -> State fails B
   if time.abs() < @end_time.abs() {
     @state_into(integrator, time - @start_time)
   } else {
-    @follow(integrator, @after, time - @end_time)
+    @follow(integrator, @unconfined_after else @after, time - @end_time)
   }
 }
 
 // The state this long after the step's start.
 pub fn Stride.state_into(self, integrator: Integrator, elapsed: F64) -> State fails Breakdown {
-  @follow(integrator, @before, elapsed)
+  @follow(integrator, @unconfined_before else @before, elapsed)
 }
 
 fn Stride.follow(self, integrator: Integrator, from: State, elapsed: F64) -> State fails Breakdown {
   claim if succeeds { result.is_finite() }
-  claim if succeeds and are_within(from.positions, @ranges) {
-    are_within(result.positions, @ranges)
-  }
+  claim if succeeds { are_within(result.positions, integrator.system.ranges) }
 
   // A step of length 0 would still evaluate the forces, and could change the sign of a zero.
-  state = if elapsed == 0.0 {
+  var state = if elapsed == 0.0 {
     from
   } else {
     integrator.shorter_step(from, elapsed, @ranges) catch cause {
@@ -65,9 +81,6 @@ fn Stride.follow(self, integrator: Integrator, from: State, elapsed: F64) -> Sta
   }
 
   if not state.is_finite() { fail Breakdown { step: @step, cause: :not_finite } }
+  confine(edit state.positions, integrator.system.ranges)
   state
-}
-
-pub spec fn Stride.is_in_range(self) -> Bool {
-  are_within(@before.positions, @ranges) and are_within(@after.positions, @ranges)
 }

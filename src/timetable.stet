@@ -50,12 +50,12 @@ fn covering_step(time: F64, integrator: Integrator, step_time: F64) -> Size? {
 
 // Reads the state at each time that's due by the end of this step.
 pub fn Timetable.observe(edit self, integrator: Integrator, stride: Stride) fails Breakdown {
-  spec were_in_range = stride.is_in_range() and (old self).is_within(stride.ranges)
+  spec were_in_range = (old self).is_within(integrator.system.ranges)
 
-  claim if were_in_range { @is_within(stride.ranges) }
+  claim if were_in_range { @is_within(integrator.system.ranges) }
 
   while @waiting.last() is some(Request { time, place, step }) and step <= stride.step {
-    invariant if were_in_range { @is_within(stride.ranges) }
+    invariant if were_in_range { @is_within(integrator.system.ranges) }
 
     @readings[place] = Reading { time, state: stride.state_at(integrator, time) }
     _ = @waiting.pop()

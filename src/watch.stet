@@ -129,16 +129,14 @@ fn Watch.record<M: Motion>(
 
   claim if succeeds { @has_ended_rightly(result, integrator, old start, steps) }
   claim if succeeds and starts_in_range { keeps_ranges_of(old start, result.run) }
-  claim if succeeds and starts_in_range and (old start).is_in_floats() {
-    has_findings_within(result, (old start).float_ranges())
-  }
+  claim if succeeds { has_findings_within(result, integrator.system.ranges) }
 
   var timetable = Timetable(@times, integrator, step_time, steps)
   allowed_error = @allowed_error(start.energy(integrator.system))
   var recording = Recording(integrator, start, step_time, sample_every)
   spec first = recording
   initial = recording.energy
-  var stride = Stride(recording.motion.to_floats(), step_time, recording.motion.float_ranges())
+  var stride = Stride(recording.motion, step_time)
   var lookout = Lookout(@events, stride.after)
   timetable.observe(integrator, stride)
 
@@ -147,13 +145,8 @@ fn Watch.record<M: Motion>(
     invariant recording.steps == done and identical(first.after(integrator, done), some(recording))
     invariant if M.is_finite((old start).snapshot()) { recording.is_finite() }
     invariant if starts_in_range { recording.is_in_ranges_of(old start) }
-    invariant if starts_in_range and (old start).is_in_floats() {
-      identical(stride.ranges, (old start).float_ranges())
-        and stride.is_in_range()
-        and timetable.is_within(stride.ranges)
-        and are_all_within(lookout.crossings, stride.ranges)
-    }
-
+    invariant timetable.is_within(integrator.system.ranges)
+    invariant are_all_within(lookout.crossings, integrator.system.ranges)
     invariant every crossing in lookout.crossings { crossing.is_finite() }
     invariant identical(integrator.reaches(old start, done), some(recording.motion))
     invariant identical(integrator.floats_after(old start, done), some(stride.after))
@@ -171,7 +164,7 @@ fn Watch.record<M: Motion>(
     prove identical(integrator.reaches(old start, done + 1), some(recording.motion))
       and identical(integrator.energy_of(old start), some(initial))
       and identical(integrator.energy_of(recording.motion), some(recording.energy))
-    stride.move_to(recording.time, recording.motion.to_floats())
+    stride.move_to(recording.time, recording.motion)
     timetable.observe(integrator, stride)
     lookout.observe(integrator, stride)
     error = (recording.energy - initial).abs()
