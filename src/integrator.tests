@@ -265,3 +265,10 @@ test "a span to cover has to be positive and finite" {
   span = each(0.0, -1.0, F64.nan(), F64.infinity())
   expect Integrator(kepler(), Scheme.leapfrog(), 0.1).steps_to_cover(span) fails :bad_span
 }
+
+test "a long span doesn't lose its last steps" {
+  integrator = Integrator(kepler(), Scheme.leapfrog(), each(1.0, -1.0))
+  expect integrator.steps_to_cover(1e15) == 1_000_000_000_000_000
+  expect integrator.steps_to_cover(2e15) == 2_000_000_000_000_000
+  expect integrator.steps_to_cover(1e16) == 10_000_000_000_000_000
+}
