@@ -59,6 +59,9 @@ pub fn Integrator.new(take system: System, scheme: Scheme, step: F64) -> Integra
 
 // Returns the fewest steps that last at least as long as `span`.
 pub fn Integrator.steps_to_cover(self, span: F64) -> Count fails InputError {
+  // No whole step that fits in the span is left out.
+  claim if succeeds { F64(result) >= (span / @step.abs()).floor() }
+
   if not is_positive(span) { fail :bad_span }
 
   // A span that's a whole number of steps mustn't get one more just because the division rounds up.

@@ -272,3 +272,15 @@ test "a long span doesn't lose its last steps" {
   expect integrator.steps_to_cover(2e15) == 2_000_000_000_000_000
   expect integrator.steps_to_cover(1e16) == 10_000_000_000_000_000
 }
+
+type Bits = Int where 1 <= it <= 56
+
+test "a span of exactly so many steps takes that many, however long it is" (
+  digits: u64,
+  bits: Bits,
+  power: i8,
+) {
+  (steps, step) = (F64((digits | (1 << 63)) >> (64 - bits)), F64(1).ldexp(power))
+  integrator = Integrator(kepler(), Scheme.leapfrog(), each(step, -step))
+  expect F64(integrator.steps_to_cover(steps * step)) == steps
+}
