@@ -251,6 +251,8 @@ package. The rules that compare several calls are stated in proved.stet.
   turning a scheme into a step's updates, are only tested.
 - In every integrator that exists, the step's size divided by each mass is finite, and at least the
   smallest normal float. That every such step is accepted is only tested.
+- A count from `steps_to_cover` is never less than the span divided by the step's size, in floats, and
+  rounded down. When it's one more than that, and which spans are refused, are only tested.
 
 **Choosing a step**
 - The chosen step is the largest that was tried and met your tolerance. Every trial is listed and

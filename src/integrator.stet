@@ -65,10 +65,11 @@ pub fn Integrator.steps_to_cover(self, span: F64) -> Count fails InputError {
   if not is_positive(span) { fail :bad_span }
 
   // A span that's a whole number of steps mustn't get one more just because the division rounds up.
-  steps = span / @step.abs() * (1.0 - 4.0 * F64.epsilon())
-  if steps <= 1.0 { return 1 }
-  whole = steps.ceil().to_int() else fail :span_too_long
-  Count.of(whole) else fail :span_too_long
+  // But in a long span, that allowance comes to whole steps.
+  ratio = span / @step.abs()
+  whole = ratio.floor().to_int() else fail :span_too_long
+  covering = (ratio * (1.0 - 4.0 * F64.epsilon())).ceil().to_int() else fail :span_too_long
+  Count.of(max(max(whole, covering), 1)) else fail :span_too_long
 }
 
 // Returns the state after some steps in floating point, and measures nothing on the way.
