@@ -1,0 +1,73 @@
+import ./grid { Grid }
+import ./known_systems { hanging, point }
+import ./scheme { Scheme }
+import ./search { Search }
+
+// The step that an integer search chooses, or none if it says that the grid is too coarse.
+fn step_for(
+  system: System,
+  start: State,
+  unit: F64,
+  trial_span: F64,
+  allowed_error: F64,
+  scheme: Scheme = Scheme.leapfrog(),
+) -> F64? {
+  search = Search { tolerance: :absolute(allowed_error), trial_span }
+  choice = search.choose_step_int(
+    system,
+    scheme,
+    Grid(unit, unit).snap(start),
+  ) catch :grid_too_coarse {
+    return none
+  }
+
+  choice.integrator.step
+}
+
+// A sun, a planet and an asteroid in a plane, and the first coordinates of each pair of them.
+const sky_masses = [1.0, 1.0, 1e-3, 1e-3, 1e-13, 1e-13]
+const sky_pairs = [(0, 2), (0, 4), (2, 4)]
+
+fn sky_energy(positions: [F64]) -> F64 {
+  sky_pairs.sum(((a, b)) => {
+    gap = (positions[b] - positions[a]).hypot(positions[b + 1] - positions[a + 1])
+    -sky_masses[a] * sky_masses[b] / gap
+  })
+}
+
+fn sky_force(positions: [F64], edit forces: [F64]) {
+  for (a, b) in sky_pairs {
+    gap = [positions[b] - positions[a], positions[b + 1] - positions[a + 1]]
+    strength = sky_masses[a] * sky_masses[b] / gap[0].hypot(gap[1]).powi(3)
+    for axis, part in gap {
+      forces[a + axis] += strength * part
+      forces[b + axis] -= strength * part
+    }
+  }
+}
+
+test "a grid on which an asteroid would ignore gravity is refused" {
+  (sky, scheme) = (System(sky_masses, sky_energy, sky_force), Scheme.suzuki4())
+  start = State {
+    positions: [0.0, 0.0, 1.0, 0.0, -4.0, 0.0],
+    momenta: [0.0, -1e-3, 0.0, 1e-3, 0.0, -0.5e-13],
+  }
+
+  expect step_for(sky, start, 1e-15, 25.0, 1e-12, scheme) is none
+  expect step_for(sky, start, 1e-18, 25.0, 1e-12, scheme) == 25.0 / 288.0
+  end = Integrator(sky, scheme, 25.0 / 288.0).advance_int(Grid(1e-18, 1e-18).snap(start), 288)
+  positions = end.to_floats().positions
+  expect (positions[4] - 3.995).hypot(positions[5] + 0.05) < 0.01
+}
+
+test "lost kicks may come to one unit, or a hundredth of the momentum, and no more" {
+  (force, momentum, step) = each<(F64, F64, F64?)>(
+    (0.5, 799.0, none),
+    (0.5, 800.0, 1.0),
+    (0.125, 10.0, none),
+    (0.0625, 10.0, 1.0),
+  )
+
+  (body, start) = (hanging([1.0], 0.0, each(force, -force)), point(0.0, each(momentum, -momentum)))
+  expect step_for(body, start, 1.0, 16.0, 1e6) == step
+}
