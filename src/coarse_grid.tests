@@ -1,5 +1,5 @@
 import ./grid { Grid }
-import ./known_systems { hanging, point }
+import ./known_systems { hanging, point, spring_energy }
 import ./scheme { Scheme }
 import ./search { Search }
 
@@ -70,4 +70,50 @@ test "lost kicks may come to one unit, or a hundredth of the momentum, and no mo
 
   (body, start) = (hanging([1.0], 0.0, each(force, -force)), point(0.0, each(momentum, -momentum)))
   expect step_for(body, start, 1.0, 16.0, 1e6) == step
+}
+
+// A body that coasts under two steady forces. Those are in eighths of a unit.
+type Push = Int where -20 <= it <= 20
+type Speed = Int where 1 <= it <= 2000
+data Coaster { slow: Push, fast: Push, speed: Speed }
+type Coasters = List<Coaster> where it.size <= 4
+
+fn steady(_positions: [F64], edit forces: [F64], pushes: List<F64>) {
+  for at, push in pushes { forces[at] = push }
+}
+
+test "a grid is refused just if some body would coast on, though its forces should turn it" (
+  coasters: Coasters,
+) {
+  (unit, sign) = (each(1.0, 0.03125), each(1.0, -1.0))
+  slow = steady(_, _, coasters.map(body => F64(body.slow) / 8.0 * unit))
+  fast = steady(_, _, coasters.map(body => F64(body.fast) / 8.0 * unit))
+  system = System.split(coasters.map(_ => 1.0), spring_energy(_, 0.0), slow, fast, 2)
+  start = State {
+    positions: coasters.map(_ => 0.0),
+    momenta: coasters.map(body => sign * F64(body.speed) * unit),
+  }
+
+  // A slow kick lasts half a step, and a fast one a quarter.
+  is_wrong = coasters.any(body => {
+    change = 2 * (body.slow + body.fast).abs()
+    body.slow.abs() < 8 and body.fast.abs() < 16 and change > 1 and 100 * change > body.speed
+  })
+
+  expect step_for(system, start, unit, 16.0, 1e9) == if is_wrong { none } else { some(1.0) }
+}
+
+fn stepped_force(positions: [F64], edit forces: [F64], place: F64, beyond: F64) {
+  forces[0] = if positions[0] < place { 0.5 } else { beyond }
+}
+
+test "lost kicks count even if they cancel by the trial's end" {
+  system = System([1.0], spring_energy(_, 0.0), stepped_force(_, _, 80.0, -0.5))
+  expect step_for(system, point(0.0, 10.0), 1.0, 16.0, 1e6) is none
+}
+
+test "one kick that's felt excuses the lost ones, if it comes within the trial" {
+  (place, step) = each<(F64, F64?)>((160.0, 1.0), (161.0, none))
+  system = System([1.0], spring_energy(_, 0.0), stepped_force(_, _, place, 1.0))
+  expect step_for(system, point(0.0, 10.0), 1.0, 16.0, 1e6) == step
 }
