@@ -53,7 +53,8 @@ None.
 - The search fails in the same way if the chosen step's own run never moves some coordinates, whose
   kinetic energy in floats would at any step exceed the tolerance plus the float run's own energy
   error. They're let off if they start at rest on a hilltop.
-- For both of those checks, a coordinate that comes round to just where it was has moved.
+- The check for lost kicks looks only at the chosen step's own run, and not at its trial's second run.
+- For all of those checks, a coordinate that comes round to just where it was has moved.
 - A step of the caller's own isn't checked against the grid.
 - A grid is refused with `:bad_unit` if a float can't hold its units' ratio, at about 1e308 either way.
 - The integer form rounds halves away from 0, so negating the momenta also retraces a run.

@@ -108,6 +108,23 @@ demo/main.stet has four more examples to start from. It prints:
 bench/main.stet times the package. With 1,000 coordinates on springs, a leapfrog step of `advance`
 took about 1 ns a coordinate, and one of `advance_int` about 4 ns.
 
+## Choosing a grid's units
+
+On a grid, an update that's under half a unit rounds to 0. **All bodies share one unit of momentum, so
+a light or slow one can go badly wrong within the tolerance, or even move backward.** On units of
+1e-15, an asteroid of 1e-13 suns feels no gravity, and on 1e-18 it follows its orbit.
+
+So make each unit as small as overflow allows. The integers reach about 9e18, so divide the largest
+position that you expect by 1e18, and do the same for the largest momentum. Then check that the
+weakest force times the step is many units of momentum, and that the slowest speed times the step is
+many units of position. If they aren't, use floats. **Compare with floats** in any case: take the same
+steps with `advance` and `advance_int`, for less time than chaos needs, and look at each body's position.
+
+`choose_step_int` catches the plainest cases. It fails with `:grid_too_coarse` if the chosen step's own
+run freezes a body. It also does if that run moves a coordinate whose every kick rounds to 0, though at
+the end of some step those kicks, slow and fast together, come to more than one unit and more than a
+hundredth of its momentum. A single kick that's felt gets a coordinate past that check.
+
 ## Watching a run
 
 A `Watch` holds any times, any events and an optional energy limit. This one follows the pendulum
@@ -295,7 +312,7 @@ package. The rules that compare several calls are stated in proved.stet.
   shapes of wobble, none counts as drift after two periods, and none hides a drift of over 2.5 times
   its height from trough to crest.
 - That the integer search refuses a step that freezes a body on too coarse a grid, and accepts a
-  system at rest, on generated springs and grids.
+  system at rest, on generated springs and grids. That it refuses lost kicks, on generated steady forces.
 - That a free body coasts as far as it should in a leapfrog step, with steps and masses from the whole
   range of floats.
 - That the integer form gives the same integers in other units of measure.

@@ -1,10 +1,11 @@
 // An update that's under half a unit rounds to 0. So with a small enough step, a body that should
-// move stands still, and meets any tolerance. This tells that apart from a body that's at rest.
+// move stands still, or one that should turn goes straight on, and it meets the tolerance. This
+// finds those, and tells them apart from a body that's at rest.
 
 import math
 import ./errors { Breakdown, Cause, InputError }
 import ./float_motion { FloatMotion }
-import ./grid { IntState }
+import ./grid { IntState, nearest_int }
 import ./int_motion { IntMotion }
 import ./integrator { Integrator }
 import ./mechanics { Count, State, System }
@@ -53,6 +54,37 @@ internal fn is_partly_frozen(
   }
 
   false
+}
+
+// Whether these steps move a coordinate that feels none of its kicks, though at the end of some
+// step they come to more than one unit, and more than a hundredth of its momentum.
+internal fn ignores_force(
+  system: System,
+  integrator: Integrator,
+  start: IntState,
+  steps: Count,
+) -> Bool fails InputError | Breakdown {
+  var motion = IntMotion(system, start, :forward), unkicked = all_coordinates(start)
+  var lost = List.filled(unkicked.size, 0.0), has_lost_much = List.filled(unkicked.size, false)
+  for step in 1..=steps {
+    for update in integrator.plan.updates {
+      motion.apply(integrator.plan, update) catch cause { fail Breakdown { step, cause } }
+      unkicked.retain(at => nearest_int(motion.unrounded_kick(update, at)) == 0)
+      for at in unkicked { lost[at] += motion.unrounded_kick(update, at) }
+    }
+
+    if unkicked.is_empty() { break }
+    for at in unkicked {
+      if lost[at].abs() > max(1.0, F64(start.momenta[at]).abs() / 100.0) {
+        has_lost_much[at] = true
+      }
+    }
+  }
+
+  unkicked.retain(at => has_lost_much[at])
+  if unkicked.is_empty() { return false }
+  unmoved = Set.of(unmoved_coordinates(system, integrator, start, steps))
+  unkicked.any(at => not unmoved.has(at))
 }
 
 fn in_floats(system: System, motion: IntMotion) -> FloatMotion fails InputError {

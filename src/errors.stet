@@ -37,7 +37,7 @@ pub InputError is Shown {
       :bad_tolerance =>
         "the tolerance has to be positive, finite, and at least 2^-52 of the starting energy's size"
       :relative_to_zero => "the starting energy is 0, so the tolerance has to be absolute"
-      :grid_too_coarse => "the step that met the tolerance freezes a body, so use smaller units"
+      :grid_too_coarse => "the step that met the tolerance freezes a body or rounds away its force, so use smaller units"
       :bad_time(at) => "watched time {at} has to be finite, have the sign of the run's times, and be within the run"
       :bad_range(at) => "coordinate {at} has to exist and have just one range, whose length is positive and finite, and whose ends on a grid differ and fit in 64 bits"
       :outside_range(at) => "an integer run has to start with coordinate {at} in its range"

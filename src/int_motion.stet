@@ -132,7 +132,16 @@ pub IntMotion is Motion {
   }
 }
 
-fn IntMotion.apply(edit self, plan: Plan, update: Update) fails Cause {
+// What an update that has just been made would have added to a momentum, if it weren't rounded.
+pub fn IntMotion.unrounded_kick(self, update: Update, at: Int) -> F64 {
+  match update {
+    :drift(_) => 0.0
+    :slow_kick(time) => @slow.forces[at] * (time / @state.grid.momentum_unit)
+    :fast_kick(time) => @fast.forces[at] * (time / @state.grid.momentum_unit)
+  }
+}
+
+pub fn IntMotion.apply(edit self, plan: Plan, update: Update) fails Cause {
   spec exact = after_update(plan, old @ranges, old @state, update, old @direction)
 
   claim @direction == old @direction

@@ -2,7 +2,7 @@
 
 part search_rules
 
-import ./coarse_grid { is_frozen, is_partly_frozen }
+import ./coarse_grid { ignores_force, is_frozen, is_partly_frozen }
 import ./errors { Breakdown, InputError }
 import ./float_motion { FloatMotion }
 import ./grid { IntState }
@@ -125,6 +125,7 @@ pub fn Search.choose_step_int(self, system: System, scheme: Scheme, start: IntSt
     fail :grid_too_coarse
   }
 
+  if ignores_force(system, choice.integrator, start, steps) { fail :grid_too_coarse }
   choice
 }
 
