@@ -1,3 +1,4 @@
+import math { pi }
 import ./grid { Grid }
 import ./known_systems { hanging, point, spring_energy }
 import ./scheme { Scheme }
@@ -116,4 +117,60 @@ test "one kick that's felt excuses the lost ones, if it comes within the trial" 
   (place, step) = each<(F64, F64?)>((160.0, 1.0), (161.0, none))
   system = System([1.0], spring_energy(_, 0.0), stepped_force(_, _, place, 1.0))
   expect step_for(system, point(0.0, 10.0), 1.0, 16.0, 1e6) == step
+}
+
+// A part of a potential that depends on just one coordinate.
+type Term = pendulum | sine | spring(F64, F64) | slope(F64)
+
+fn Term.energy_and_force(self, x: F64) -> (F64, F64) {
+  match self {
+    :pendulum => (1.0 - x.cos(), -x.sin())
+    :sine => (x.sin(), -x.cos())
+    :spring(stiffness, balance) =>
+      (stiffness * (x - balance).powi(2) / 2.0, stiffness * (balance - x))
+    :slope(push) => (-push * x, push)
+  }
+}
+
+fn terms_energy(positions: [F64], terms: List<Term>) -> F64 {
+  var energy = 0.0
+  for at, term in terms { energy += term.energy_and_force(positions[at]).0 }
+  energy
+}
+
+fn terms_force(positions: [F64], edit forces: [F64], terms: List<Term>) {
+  for at, term in terms { forces[at] = term.energy_and_force(positions[at]).1 }
+}
+
+// Searches over 20, with each term's coordinate let go from its position. A mass is 1 unless it's
+// given.
+fn step_from_still(
+  bodies: [(Term, F64)],
+  unit: F64,
+  allowed_error: F64,
+  masses: [F64] = [],
+) -> F64? {
+  terms = bodies.map(body => body.0)
+  all_masses = List.filled_by(terms.size, at => masses.get(at) else 1.0)
+  system = System(all_masses, terms_energy(_, terms), terms_force(_, _, terms))
+  start = State { positions: bodies.map(body => body.1), momenta: bodies.map(_ => 0.0) }
+  step_for(system, start, unit, 20.0, allowed_error)
+}
+
+test "an upright pendulum doesn't hide a body that's frozen on a slope" {
+  bodies: List<(Term, F64)> = [(:pendulum, each(0.0, pi)), (:slope(1e-4), 0.0)]
+  expect step_from_still(bodies, 1e-3, 1e-7) is none
+  expect step_from_still(bodies, 1e-9, 1e-7) == 1.25
+
+  terms = bodies.map(body => body.0)
+  system = System([1.0, 1.0], terms_energy(_, terms), terms_force(_, _, terms))
+  start = Grid(1e-9, 1e-9).snap(State { positions: [pi, 0.0], momenta: [0.0, 0.0] })
+  end = Integrator(system, Scheme.leapfrog(), 1.25).advance_int(start, 16)
+  expect end.positions[1] == 20_000_000
+}
+
+test "a trial of many steps is checked for a frozen body to its end" {
+  bodies: List<(Term, F64)> = [(:spring(1.0, 0.0), 1.0), (:slope(3e-5), 0.0)]
+  expect step_from_still(bodies, 1e-6, 1e-4, [1.0, 1e-3]) is none
+  expect step_from_still(bodies, 1e-12, 1e-4, [1.0, 1e-3]) == 20.0 / 736.0
 }
