@@ -174,3 +174,86 @@ test "a trial of many steps is checked for a frozen body to its end" {
   expect step_from_still(bodies, 1e-6, 1e-4, [1.0, 1e-3]) is none
   expect step_from_still(bodies, 1e-12, 1e-4, [1.0, 1e-3]) == 20.0 / 736.0
 }
+
+table Terrain | sign: F64 {
+  hilltop     | -1.0
+  valley      | 1.0
+  level       | 0.0
+}
+
+type Axes = Int where 1 <= it <= 3
+type Digits = Int where 3 <= it <= 15
+type ToleranceDigits = Int where 1 <= it <= 12
+
+// A body at its point of balance. Its own coordinates act on each other.
+data Balanced { terrain: Terrain, axes: Axes, place: u8, steepness: u8 }
+type Landscape = List<Balanced> where it.size <= 4
+
+fn Balanced.balance(self, axis: Int) -> F64 { F64(@place) / F64(7 + 2 * axis) }
+
+// Returns the energy, and adds the forces. Coordinate 0 is pushed, and 1 is free. Then come all the
+// bodies' first axes, and so on, with the axes that a body doesn't use left free.
+fn survey(positions: [F64], edit forces: [F64], bodies: [Balanced], push: F64) -> F64 {
+  var energy = -push * positions[0]
+  forces[0] += push
+  for index, body in bodies {
+    height = body.terrain.sign * (1.0 + F64(body.steepness)) / 64.0
+    own = List.filled_by(body.axes, axis => 2 + axis * bodies.size + index)
+    offsets = List.filled_by(body.axes, axis => positions[own[axis]] - body.balance(axis))
+    for axis, offset in offsets {
+      energy += height * (1.0 - offset.cos())
+      forces[own[axis]] -= height * (offset.sin() + offsets.sum().sin())
+    }
+
+    energy += height * (1.0 - offsets.sum().cos())
+  }
+
+  energy
+}
+
+fn landscape_energy(positions: [F64], bodies: List<Balanced>, push: F64) -> F64 {
+  var forces = List.filled(positions.size, 0.0)
+  survey(positions, edit forces, bodies, push)
+}
+
+fn landscape_force(positions: [F64], edit forces: [F64], bodies: List<Balanced>, push: F64) {
+  _ = survey(positions, edit forces, bodies, push)
+}
+
+// What's beside the balanced bodies: one of this mass that's pushed, and one that coasts.
+data Company { push: F64 = 0.0, mass: F64 = 1.0, speed: F64 = 0.0 }
+
+fn step_in_landscape(bodies: [Balanced], company: Company, unit: F64, allowed_error: F64) -> F64? {
+  var positions: List<F64> = [0.0, 0.0]
+  for axis in 0..3 { positions += bodies.map(body => body.balance(axis)) }
+  var masses = positions.map(_ => 1.0), momenta = positions.map(_ => 0.0)
+  masses[0] = company.mass
+  momenta[1] = company.speed
+
+  potential = landscape_energy(_, copy bodies, company.push)
+  system = System(masses, potential, landscape_force(_, _, copy bodies, company.push))
+  step_for(system, State { positions, momenta }, unit, 20.0, allowed_error)
+}
+
+test "no bodies on hilltops hide a frozen body, whether or not they topple" (
+  bodies: Landscape,
+  digits: Digits,
+  tolerance_digits: ToleranceDigits,
+) {
+  (unit, allowed_error) = (F64(10).powi(-digits), F64(10).powi(-tolerance_digits))
+
+  // At the lighter mass, the pushed body should gain twice the tolerance. The heavier one only
+  // counts as frozen because nothing else moves.
+  light = unit * unit / allowed_error
+  (mass, speed) = each((light, 0.0), (light, 1.0), (100.0 * light, 0.0))
+  company = Company { push: unit / 10.0, mass, speed }
+  hilltops = bodies.map(body => Balanced { ..body, terrain: :hilltop })
+  expect step_in_landscape([], company, unit, allowed_error) is none
+  expect step_in_landscape(hilltops, company, unit, allowed_error) is none
+}
+
+test "a body that's exactly on a hilltop doesn't bring a frozen one within reach of its balance" {
+  weight: (Term, F64) = (:spring(0.01, 0.6), 0.0)
+  expect step_from_still([weight], 1.0, 1.0) is none
+  expect step_from_still([weight, (:spring(-1.0, 0.0), 0.0)], 1.0, 1.0) is none
+}
