@@ -24,6 +24,7 @@ None.
     and every position in a finding, is in the range that I gave. Those of samples and last states are
     in their ranges too, which in integer form lie between the rounded ends.
 11. Coming round changes a position only by whole lengths of its range, exactly so in integer form.
+12. Adding a separate body at rest on a hilltop never hides a frozen body.
 
 ## Other rules
 - The caller passes the potential energy as well as the forces, and says whether the tolerance is
@@ -52,7 +53,8 @@ None.
   whose force turns round within the distance that snapping can have moved it.
 - The search fails in the same way if the chosen step's own run never moves some coordinates, whose
   kinetic energy in floats would at any step exceed the tolerance plus the float run's own energy
-  error. They're let off if they start at rest on a hilltop.
+  error. Those that start at rest on a hilltop are let off, and are held still in floats. If such a body
+  topples on the grid, neither its motion nor its energy error excuses another, in either check.
 - The check for lost kicks looks only at the chosen step's own run, and not at its trial's second run.
 - For all of those checks, a coordinate that comes round to just where it was has moved.
 - A step of the caller's own isn't checked against the grid.

@@ -1,6 +1,7 @@
 import math { pi }
 import ./grid { Grid }
 import ./known_systems { hanging, point, spring_energy }
+import ./mechanics { System }
 import ./scheme { Scheme }
 import ./search { Search }
 

@@ -101,6 +101,10 @@ pub fn FloatMotion.apply_confined(edit self, plan: Plan, update: Update, given: 
   @apply(plan, update)
 }
 
+pub fn FloatMotion.stop(edit self, coordinates: [Int]) {
+  for at in coordinates { @state.momenta[at] = 0.0 }
+}
+
 fn drift(edit positions: [F64], momenta: [F64], masses: [F64], time: F64) {
   require momenta.size == positions.size, masses.size == positions.size
 

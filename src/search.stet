@@ -2,7 +2,7 @@
 
 part search_rules
 
-import ./coarse_grid { ignores_force, is_frozen, is_partly_frozen }
+import ./coarse_grid { is_too_coarse }
 import ./errors { Breakdown, InputError }
 import ./float_motion { FloatMotion }
 import ./grid { IntState }
@@ -119,13 +119,8 @@ pub fn Search.choose_step_int(self, system: System, scheme: Scheme, start: IntSt
   }
 
   choice = @choose(system, scheme, IntMotion(system, start, :forward))
-  if is_frozen(system, choice.integrator, start) { fail :grid_too_coarse }
   steps = choice.integrator.steps_to_cover(@trial_span)
-  if is_partly_frozen(system, choice.integrator, start, steps, choice.allowed_error) {
-    fail :grid_too_coarse
-  }
-
-  if ignores_force(system, choice.integrator, start, steps) { fail :grid_too_coarse }
+  if is_too_coarse(choice.integrator, start, steps, choice.allowed_error) { fail :grid_too_coarse }
   choice
 }
 
