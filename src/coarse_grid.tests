@@ -258,3 +258,12 @@ test "a body that's exactly on a hilltop doesn't bring a frozen one within reach
   expect step_from_still([weight], 1.0, 1.0) is none
   expect step_from_still([weight, (:spring(-1.0, 0.0), 0.0)], 1.0, 1.0) is none
 }
+
+test "one body on a hilltop and one in a valley are a system at rest" {
+  bodies = each<List<(Term, F64)>>(
+    [(:sine, pi / 2.0), (:sine, -pi / 2.0)],
+    [(:pendulum, pi), (:spring(2.0, 1.0 / 3.0), 1.0 / 3.0)],
+  )
+
+  expect step_from_still(bodies, each(1e-3, 1e-6, 1e-9, 1e-12, 1e-15), 1e-6) == 1.25
+}
