@@ -267,3 +267,28 @@ test "one body on a hilltop and one in a valley are a system at rest" {
 
   expect step_from_still(bodies, each(1e-3, 1e-6, 1e-9, 1e-12, 1e-15), 1e-6) == 1.25
 }
+
+test "no mix of bodies on hilltops, in valleys and on level ground is refused" (
+  bodies: Landscape,
+  digits: Digits,
+  tolerance_digits: ToleranceDigits,
+) {
+  (unit, allowed_error) = (F64(10).powi(-digits), F64(10).powi(-tolerance_digits))
+  on_lines = bodies.map(body => Balanced { ..body, axes: 1 })
+  expect step_in_landscape(on_lines, Company {}, unit, allowed_error) is not none
+
+  // Coordinates that act on each other count as frozen if snapping lifted them by more than the
+  // tolerance. For one of these bodies, that's at most 6 square units.
+  lift = 6.0 * unit * unit
+  expect step_in_landscape(bodies, Company {}, unit, max(allowed_error, lift)) is not none
+}
+
+test "bodies that each rest in a valley aren't refused for their number" {
+  bodies = List.filled(each(1, 40), Balanced { terrain: :valley, axes: 2, place: 3, steepness: 0 })
+  expect step_in_landscape(bodies, Company {}, 1e-3, 1e-8) == 1.25
+}
+
+test "a body on a slope keeps a system from being at rest, whatever the tolerance" {
+  bodies: List<(Term, F64)> = [(:sine, pi / 2.0), (:sine, -pi / 2.0), (:slope(1e-4), 0.0)]
+  expect step_from_still(bodies, 1e-3, each(1e-7, 1.0)) is none
+}
