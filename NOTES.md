@@ -1,7 +1,9 @@
 # Notes
 
 ## Open questions
-None.
+- Is a body at rest in a valley frozen, if snapping lifted it by more than the tolerance? The ticket on
+  five faults lets off only hilltops, but also counts any mix of bodies at rest as a system at rest. So
+  a separate coordinate is let off if the whole system is at rest, even a system of one, and not otherwise.
 
 ## Rules that must always hold
 1. In integer form, if I go any number of steps forward and as many backward, I get my starting
@@ -24,7 +26,8 @@ None.
     and every position in a finding, is in the range that I gave. Those of samples and last states are
     in their ranges too, which in integer form lie between the rounded ends.
 11. Coming round changes a position only by whole lengths of its range, exactly so in integer form.
-12. Adding a separate body at rest on a hilltop never hides a frozen body.
+12. Adding a separate body at rest on a hilltop never hides a frozen body, and never gets a system at
+    rest refused as too coarse for its grid.
 
 ## Other rules
 - The caller passes the potential energy as well as the forces, and says whether the tolerance is
@@ -50,11 +53,14 @@ None.
   its own run. The second run is never listed or chosen, and may go one step past `most_steps`.
 - If the step that's chosen for the integer form moves nothing on the grid, though it would in
   floats, the search fails with `:grid_too_coarse`. A system at rest is let off: one with no momentum,
-  whose force turns round within the distance that snapping can have moved it.
+  where each separate body's force is 0, or turns round within the distance that snapping can have moved
+  it. So is one that's in a valley by that test when its bodies are taken as one.
+- Coordinates that start with no momentum are one body if nudging one changes the force on another.
 - The search fails in the same way if the chosen step's own run never moves some coordinates, whose
   kinetic energy in floats would at any step exceed the tolerance plus the float run's own energy
   error. Those that start at rest on a hilltop are let off, and are held still in floats. If such a body
-  topples on the grid, neither its motion nor its energy error excuses another, in either check.
+  topples on the grid, neither its motion nor its energy error excuses another, in either check. In a
+  system at rest, this check takes each body by itself, and only those of several coordinates.
 - The check for lost kicks looks only at the chosen step's own run, and not at its trial's second run.
 - For all of those checks, a coordinate that comes round to just where it was has moved.
 - A step of the caller's own isn't checked against the grid.

@@ -125,6 +125,20 @@ run freezes a body. It also does if that run moves a coordinate whose every kick
 the end of some step those kicks, slow and fast together, come to more than one unit and more than a
 hundredth of its momentum. A single kick that's felt gets a coordinate past that check.
 
+A body counts as frozen if it should move and nothing does, or if it stands still though in floats it
+would have more kinetic energy than the tolerance. Separate bodies that are each at rest aren't frozen, in
+any mix of hilltops, valleys and level ground. Beside moving bodies, only one on a hilltop is let off, and
+it excuses no other. To tell which is which, the search calls your forces at positions just beside the start.
+
+**These checks can still misjudge:**
+- Coordinates that act on each other are judged as one body. A strong force on a hilltop can then hide a
+  weak one that's frozen. Such a body can also be refused though it's at rest, if it's on a saddle, or
+  if snapping lifted it by more than the tolerance. Bodies that only meet later count as separate.
+- A frozen body whose kinetic energy would be within the tolerance can pass, if another moves or rests in
+  a valley. A relative tolerance grows with every body's energy, including one that's on a hilltop.
+- A stiff spring at rest can be unstable in floats at the chosen step, and then hides any frozen body.
+- A body that moves at all isn't frozen, however wrong its speed or direction.
+
 ## Watching a run
 
 A `Watch` holds any times, any events and an optional energy limit. This one follows the pendulum
@@ -312,7 +326,8 @@ package. The rules that compare several calls are stated in proved.stet.
   shapes of wobble, none counts as drift after two periods, and none hides a drift of over 2.5 times
   its height from trough to crest.
 - That the integer search refuses a step that freezes a body on too coarse a grid, and accepts a
-  system at rest, on generated springs and grids. That it refuses lost kicks, on generated steady forces.
+  system at rest, on generated springs, hilltops, valleys and grids. That it refuses lost kicks, on
+  generated steady forces.
 - That a free body coasts as far as it should in a leapfrog step, with steps and masses from the whole
   range of floats.
 - That the integer form gives the same integers in other units of measure.

@@ -68,16 +68,25 @@ fn GridRun.freezes_body(self, moves: [Bool]) -> Bool fails InputError | Breakdow
 
   still = still_bodies(system, @first)
   perched = @resting_on([:hilltop, :summit], still)
-  if @freezes_all_but(perched, moves) { return true }
+  is_at_rest = @first.state.momenta.all(momentum => momentum == 0)
+    and resting_places(system, @first, still).all(place => place is not none)
+  if not is_at_rest and @freezes_all_but(perched, moves) { return true }
+
+  // A body of several coordinates may only seem to rest, because a stiff part hides a weak one.
+  suspects: List<List<Int>> = if is_at_rest {
+    still.filter(body => body.size > 1).map(body => body.filter(at => not moves[at]))
+  } else {
+    [unmoved]
+  }
 
   let_off = @resting_on([:hilltop], still.map(body => body.filter(at => not moves[at])))
-  verdict = @judge_in_floats(unmoved, let_off)
+  verdict = @judge_in_floats(suspects, let_off)
   if verdict is not :excused or perched.all(at => not moves[at]) { return verdict is :frozen }
 
   // The excuse may come from a body that topples on the grid too. That can't be held from the
   // first, since it may have been knocked off, and then holding it would change how the others
   // move.
-  @judge_in_floats(unmoved, let_off + perched) is :frozen
+  @judge_in_floats(suspects, let_off + perched) is :frozen
 }
 
 // The coordinates of those bodies that are at rest in one of these places.
@@ -103,9 +112,10 @@ fn GridRun.freezes_all_but(self, perched: [Int], moves: [Bool]) -> Bool
 
   var floats = @in_floats()
   @step_in_floats(edit floats, perched) catch cause { fail Breakdown { step: 1, cause } }
-  floats.state != float_start(@first)
-    and (@rest_as_one(others) is not some(:valley | :level | :summit)
-      or @rest_as_one(coordinates) is none)
+  if floats.state == float_start(@first) { return false }
+
+  // Bodies that don't each rest are still let off if, taken as one, they rest in a valley.
+  @rest_as_one(others) is not some(:valley) or @rest_as_one(coordinates) is none
 }
 
 fn GridRun.rest_as_one(self, coordinates: Body) -> Rest? {
@@ -116,8 +126,8 @@ fn GridRun.rest_as_one(self, coordinates: Body) -> Rest? {
 // float run's own energy error.
 type Verdict = within_tolerance | excused | frozen
 
-// How these coordinates would move in floats, with some held still.
-fn GridRun.judge_in_floats(self, unmoved: [Int], held: [Int]) -> Verdict fails InputError {
+// How the worst of these sets of coordinates would move in floats, with some held still.
+fn GridRun.judge_in_floats(self, suspects: [List<Int>], held: [Int]) -> Verdict fails InputError {
   var floats = @in_floats(), verdict = Verdict.within_tolerance
   (initial, masses) = (@energy_of(floats), @integrator.system.masses)
   for _ in 0..@steps {
@@ -128,9 +138,11 @@ fn GridRun.judge_in_floats(self, unmoved: [Int], held: [Int]) -> Verdict fails I
     if not energy.is_finite() { return :excused }
 
     momenta = floats.state.momenta
-    kinetic = unmoved.sum(at => momenta[at] * (momenta[at] / masses[at])) / 2.0
-    if kinetic > @allowed_error + (energy - initial).abs() { return :frozen }
-    if kinetic > @allowed_error { verdict = :excused }
+    for suspect in suspects {
+      kinetic = suspect.sum(at => momenta[at] * (momenta[at] / masses[at])) / 2.0
+      if kinetic > @allowed_error + (energy - initial).abs() { return :frozen }
+      if kinetic > @allowed_error { verdict = :excused }
+    }
   }
 
   verdict
