@@ -2,6 +2,7 @@ import math { pi }
 import ./grid { Grid }
 import ./known_systems { hanging, point, spring_energy }
 import ./mechanics { System }
+import ./range { Range }
 import ./scheme { Scheme }
 import ./search { Search }
 
@@ -288,7 +289,24 @@ test "bodies that each rest in a valley aren't refused for their number" {
   expect step_in_landscape(bodies, Company {}, 1e-3, 1e-8) == 1.25
 }
 
-test "a body on a slope keeps a system from being at rest, whatever the tolerance" {
+test "a hilltop, a valley and a body on a slope aren't a system at rest" {
   bodies: List<(Term, F64)> = [(:sine, pi / 2.0), (:sine, -pi / 2.0), (:slope(1e-4), 0.0)]
   expect step_from_still(bodies, 1e-3, each(1e-7, 1.0)) is none
+}
+
+test "a hilltop at a range's low end counts as one, whichever way that end was rounded" {
+  unit = F64(10).powi(-each(2..=15))
+  (push, step) = each<(F64, F64?)>((0.0, 1.25), (unit / 10.0, none))
+  terms: List<Term> = [:pendulum, :sine, :slope(push)]
+  ranges = [Range { coordinate: 0, low: -pi, high: pi }]
+  masses = [1.0, 1.0, 1e6 * unit * unit]  // The pushed body should gain twice the tolerance.
+  system = System(masses, terms_energy(_, terms), terms_force(_, _, terms), ranges)
+  start = State { positions: [-pi, -pi / 2.0, 0.0], momenta: [0.0, 0.0, 0.0] }
+  expect step_for(system, start, unit, 20.0, 1e-6) == step
+}
+
+test "a valley can hide a body on a gentler slope, but only within the tolerance" {
+  bodies: List<(Term, F64)> = [(:sine, -pi / 2.0), (:slope(1e-7), 0.0)]
+  expect step_from_still(bodies, 1e-6, 1e-6) == 1.25
+  expect step_from_still(bodies, 1e-6, 1e-12) is none
 }
