@@ -125,10 +125,11 @@ run freezes a body. It also does if that run moves a coordinate whose every kick
 the end of some step those kicks, slow and fast together, come to more than one unit and more than a
 hundredth of its momentum. A single kick that's felt gets a coordinate past that check.
 
-A body counts as frozen if it should move and nothing does, or if it stands still though in floats it
-would have more kinetic energy than the tolerance. Separate bodies that are each at rest aren't frozen, in
-any mix of hilltops, valleys and level ground. Beside moving bodies, only one on a hilltop is let off, and
-it excuses no other. To tell which is which, the search calls your forces at positions just beside the start.
+A body counts as frozen if it should move and nothing does, or if the bodies that stand still would,
+in floats, have more kinetic energy than the tolerance. Separate bodies that are each at rest aren't
+frozen, in any mix of hilltops, valleys and level ground. Beside moving bodies, only one on a hilltop
+is let off, and it excuses no other. To tell which is which, the search calls your forces at positions
+just beside the start.
 
 **These checks can still misjudge:**
 - Coordinates that act on each other are judged as one body. A strong force on a hilltop can then hide a
