@@ -120,6 +120,8 @@ fn Lookout.find(edit self, integrator: Integrator, stride: Stride) -> List<Cross
   }
 
   found.sort_by(located => located.share)
+
+  // This step and the invariant above keep the claim about ranges out of the longer search.
   prove every located in found {
     are_within(located.crossing.state.positions, integrator.system.ranges)
   }
