@@ -1,10 +1,5 @@
 # Notes
 
-## Open questions
-- Is a body at rest in a valley frozen, if snapping lifted it by more than the tolerance? The ticket on
-  five faults lets off only hilltops, but also counts any mix of bodies at rest as a system at rest. So
-  a separate coordinate is let off if the whole system is at rest, even a system of one, and not otherwise.
-
 ## Rules that must always hold
 1. In integer form, if I go any number of steps forward and as many backward, I get my starting
    state, bit for bit.
@@ -26,8 +21,8 @@
     and every position in a finding, is in the range that I gave. Those of samples and last states are
     in their ranges too, which in integer form lie between the rounded ends.
 11. Coming round changes a position only by whole lengths of its range, exactly so in integer form.
-12. Adding a separate body at rest on a hilltop never hides a frozen body, and never gets a system at
-    rest refused as too coarse for its grid.
+12. For the same allowed error in energy, adding a separate body at rest on a hilltop never hides a
+    frozen body, and never gets a system at rest refused as too coarse for its grid.
 
 ## Other rules
 - The caller passes the potential energy as well as the forces, and says whether the tolerance is
@@ -55,6 +50,8 @@
   floats, the search fails with `:grid_too_coarse`. A system at rest is let off: one with no momentum,
   where each separate body's force is 0, or turns round within the distance that snapping can have moved
   it. So is one that's in a valley by that test when its bodies are taken as one.
+- A body that snapping lifted in its valley by more than the tolerance is let off only if the whole
+  system is at rest.
 - Coordinates that start with no momentum are one body if nudging one changes the force on another.
 - The search fails in the same way if the chosen step's own run never moves some coordinates, whose
   kinetic energy in floats would at any step exceed the tolerance plus the float run's own energy
