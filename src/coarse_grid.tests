@@ -4,7 +4,7 @@ import ./known_systems { hanging, point, spring_energy }
 import ./mechanics { System }
 import ./range { Range }
 import ./scheme { Scheme }
-import ./search { Search }
+import ./search { Search, Tolerance }
 
 // The step that an integer search chooses, or none if it says that the grid is too coarse.
 fn step_for(
@@ -122,11 +122,11 @@ test "one kick that's felt excuses the lost ones, if it comes within the trial" 
 }
 
 // A part of a potential that depends on just one coordinate.
-type Term = pendulum | sine | spring(F64, F64) | slope(F64)
+type Term = pendulum(F64) | sine | spring(F64, F64) | slope(F64)
 
 fn Term.energy_and_force(self, x: F64) -> (F64, F64) {
   match self {
-    :pendulum => (1.0 - x.cos(), -x.sin())
+    :pendulum(weight) => (weight * (1.0 - x.cos()), -weight * x.sin())
     :sine => (x.sin(), -x.cos())
     :spring(stiffness, balance) =>
       (stiffness * (x - balance).powi(2) / 2.0, stiffness * (balance - x))
@@ -160,7 +160,7 @@ fn step_from_still(
 }
 
 test "an upright pendulum doesn't hide a body that's frozen on a slope" {
-  bodies: List<(Term, F64)> = [(:pendulum, each(0.0, pi)), (:slope(1e-4), 0.0)]
+  bodies: List<(Term, F64)> = [(:pendulum(1.0), each(0.0, pi)), (:slope(1e-4), 0.0)]
   expect step_from_still(bodies, 1e-3, 1e-7) is none
   expect step_from_still(bodies, 1e-9, 1e-7) == 1.25
 
@@ -263,7 +263,7 @@ test "a body that's exactly on a hilltop doesn't bring a frozen one within reach
 test "one body on a hilltop and one in a valley are a system at rest" {
   bodies = each<List<(Term, F64)>>(
     [(:sine, pi / 2.0), (:sine, -pi / 2.0)],
-    [(:pendulum, pi), (:spring(2.0, 1.0 / 3.0), 1.0 / 3.0)],
+    [(:pendulum(1.0), pi), (:spring(2.0, 1.0 / 3.0), 1.0 / 3.0)],
   )
 
   expect step_from_still(bodies, each(1e-3, 1e-6, 1e-9, 1e-12, 1e-15), 1e-6) == 1.25
@@ -297,7 +297,7 @@ test "a hilltop, a valley and a body on a slope aren't a system at rest" {
 test "a hilltop at a range's low end counts as one, whichever way that end was rounded" {
   unit = F64(10).powi(-each(2..=15))
   (push, step) = each<(F64, F64?)>((0.0, 1.25), (unit / 10.0, none))
-  terms: List<Term> = [:pendulum, :sine, :slope(push)]
+  terms: List<Term> = [:pendulum(1.0), :sine, :slope(push)]
   ranges = [Range { coordinate: 0, low: -pi, high: pi }]
   masses = [1.0, 1.0, 1e6 * unit * unit]  // The pushed body should gain twice the tolerance.
   system = System(masses, terms_energy(_, terms), terms_force(_, _, terms), ranges)
@@ -309,4 +309,64 @@ test "a valley can hide a body on a gentler slope, but only within the tolerance
   bodies: List<(Term, F64)> = [(:sine, -pi / 2.0), (:slope(1e-7), 0.0)]
   expect step_from_still(bodies, 1e-6, 1e-6) == 1.25
   expect step_from_still(bodies, 1e-6, 1e-12) is none
+}
+
+// Like `step_from_still`, with a free body beside the others.
+fn choose_beside_free(
+  bodies: [(Term, F64)],
+  masses: [F64],
+  momentum: F64,
+  unit: F64,
+  tolerance: Tolerance,
+) -> F64 {
+  terms = bodies.map(body => body.0)
+  system = System(masses + [1.0], terms_energy(_, terms), terms_force(_, _, terms))
+  start = Grid(unit, unit).snap(State {
+    positions: bodies.map(body => body.1) + [0.0],
+    momenta: bodies.map(_ => 0.0) + [momentum],
+  })
+
+  search = Search { tolerance, trial_span: 20.0 }
+  search.choose_step_int(system, Scheme.leapfrog(), start).integrator.step
+}
+
+test "a body that snapping lifted in its valley is let off only if the whole system is at rest" {
+  lifted: (Term, F64) = (:spring(1.0, 1.0 / 3.0), 1.0 / 3.0)
+  expect choose_beside_free([lifted], [1.0], 0.0, 0.1, :absolute(1e-6)) == 1.25
+  expect choose_beside_free([lifted], [1.0], 1.0, 0.1, :absolute(1e-6)) fails :grid_too_coarse
+}
+
+test "a body that topples on the grid doesn't excuse a frozen one" {
+  // The body on the slope never moves, though it should gain an energy of 20.
+  bodies: List<(Term, F64)> = [(:pendulum(2.0), pi), (:slope(1e-4), 0.0)]
+  expect choose_beside_free(bodies, [1.0, 1e-7], 1.0, 1e-3, :absolute(19.0)) fails :grid_too_coarse
+  expect choose_beside_free(bodies, [1.0, 1e-7], 1.0, 1e-3, :absolute(21.0)) == 1.25
+}
+
+// The first coordinate is on a summit at 0 until the second moves. The third is a pendulum.
+fn knocked_energy(positions: [F64]) -> F64 {
+  [x, y, z] = positions else panic("there are three coordinates")
+  -x * x / 2.0 - 1e-5 * x * y + 1.0 - z.cos()
+}
+
+fn knocked_force(positions: [F64], edit forces: [F64]) {
+  forces[0] = positions[0] + 1e-5 * positions[1]
+  forces[1] = 1e-5 * positions[0]
+  forces[2] = -positions[2].sin()
+}
+
+test "a body on a summit is frozen if another should knock it off" {
+  (momentum, step) = each<(F64, F64?)>((0.0, 1.25), (1.0, none))
+  system = System([1.0, 1.0, 1.0], knocked_energy, knocked_force)
+  start = State { positions: [0.0, 0.0, pi], momenta: [0.0, momentum, 0.0] }
+  expect step_for(system, start, 1e-3, 20.0, 1e-6) == step
+}
+
+test "a relative tolerance grows with a hilltop's energy, and so can let a frozen body pass" {
+  down: List<(Term, F64)> = [(:pendulum(1.0), 0.0), (:slope(1e-4), 0.0)]
+  up: List<(Term, F64)> = [(:pendulum(1.0), pi), (:slope(1e-4), 0.0)]
+  expect choose_beside_free(down, [1.0, 1.0], 1.0, 1e-3, :relative(1e-6)) fails :grid_too_coarse
+  expect choose_beside_free(up, [1.0, 1.0], 1.0, 1e-3, :relative(1e-6)) == 1.25
+  either = each(down, up)
+  expect choose_beside_free(either, [1.0, 1.0], 1.0, 1e-3, :relative(1e-7)) fails :grid_too_coarse
 }

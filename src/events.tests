@@ -94,6 +94,14 @@ test "two crossings within one step are both missed" {
   expect crossings(coasting(0.5), point(0.0, 1.0), 6, [Event { number: gap }]).size == 2
 }
 
+fn cubic(state: State) -> F64 { above(state, 0.2) * above(state, 0.4) * above(state, 0.8) }
+
+test "three crossings within one step count as one, which needn't be the first" {
+  found = crossings(coasting(1.0), point(0.0, 1.0), 4, [Event { number: cubic }])
+  [crossing] = found else panic("there's one crossing")
+  expect crossing.rose and crossing.step == 1 and crossing.time.is_near(0.8, 1e-12)
+}
+
 test "late in a run, crossings keep their order and stay within their step" {
   // The body reaches 0 late, so its position is far finer than the time.
   (step, last) = (each(0.1, 0.3), each(100_001..=100_005))

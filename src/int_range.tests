@@ -86,6 +86,13 @@ test "on a grid that's finer than floats, the force and the potential never see 
   expect high - 1e-13 < watched.readings[0].state.positions[0] < high
 }
 
+test "the last integer in a range can convert to a float past its end, but isn't read as one" {
+  watched = Watch { times: [1.0] }.run_int(coasting(0.0, 12.0), counted(1e-15, 0, -1), 1, 1)
+  expect watched.run.end.positions == [11_999_999_999_999_999]
+  expect watched.run.end.to_floats().positions == [12.000000000000002]
+  expect watched.readings[0].state.positions == [11.999999999999998]
+}
+
 fn fussy_above(state: State, level: F64, low: F64, high: F64) -> F64 {
   insist_within(state.positions, low, high)
   above(state, level)
@@ -117,6 +124,16 @@ test "at a low end that was rounded down, the force sees the end that was given"
   integrator = Integrator(each(system, fussy_body(low, high)), Scheme.leapfrog(), 1.0)
   end = integrator.run_int(start, 1, 1).end
   expect end.positions == [landing] and integrator.advance_int(end, 1, :backward) == start
+}
+
+test "a search, and a time just past the last step, also see the low end that was given" {
+  (body, scheme, grid) = (fussy_body(0.2, 9.8), Scheme.leapfrog(), Grid(0.5, 0.5))
+  search = Search { tolerance: :absolute(1e-6), trial_span: 20.0 }
+  expect search.choose_step_int(body, scheme, grid.snap(point(0.2, 0.0))).integrator.step == 1.25
+
+  integrator = Integrator(body, scheme, 0.3)
+  watched = Watch { times: [0.9] }.run_int(integrator, grid.snap(point(5.5, 5.0)), 3, 1)
+  expect watched.run.end.positions == [0] and watched.readings[0].state.positions == [0.2]
 }
 
 fn fussy_sine(angles: [F64]) -> F64 {

@@ -171,3 +171,9 @@ test "a range's coordinate has to exist, and have no other range" {
   expect springs([1.0, 1.0], 1.0, [unit_range(1), unit_range(0)]) succeeds
   expect springs([1.0, 1.0], 1.0, [unit_range(1), unit_range(0), unit_range(1)]) fails :bad_range(1)
 }
+
+test "a system checks its masses, and then its ranges in the order given" {
+  ranges = [unit_range(3), Range { coordinate: 0, low: 1.0, high: 1.0 }]
+  expect springs([0.0], 0.0, ranges) fails :bad_mass(0)
+  expect springs([1.0], 0.0, ranges) fails :bad_range(3)
+}

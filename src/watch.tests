@@ -83,6 +83,14 @@ test "a watched run's state has to fit the system" {
   expect watch.run_int(spring(0.5), Grid(1.0, 1.0).snap(short), 1, 1) fails :wrong_size
 }
 
+test "a watched run checks its start, then its times, and then its energy limit" {
+  coasting = Integrator(springs([1.0], 0.0), Scheme.leapfrog(), 1.0)
+  watch = Watch { times: [1.0, 5.0], energy_limit: :absolute(-1.0) }
+  expect watch.run(coasting, point(F64.nan(), 1.0), 4, 1) fails :state_not_finite
+  expect watch.run(coasting, point(0.0, 1.0), 4, 1) fails :bad_time(1)
+  expect Watch { ..watch, times: [1.0] }.run(coasting, point(0.0, 1.0), 4, 1) fails :bad_tolerance
+}
+
 fn falling(step: F64) -> Integrator { Integrator(dropped_weight(), Scheme.leapfrog(), step) }
 
 fn stops_at(level: F64) -> Event { Event { number: above(_, level), stop_at: 1 } }
