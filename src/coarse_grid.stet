@@ -1,8 +1,9 @@
 // An update that's under half a unit rounds to 0. So with a small enough step, a body that should
 // move stands still, or one that should turn goes straight on, and it meets the tolerance. This
 // finds those, and tells them apart from a body that's at rest.
+//
+// There are three rules: `freezes_system`, `freezes_part` and `loses_kicks`.
 
-import ./bodies { Body }
 import ./errors { Breakdown, Cause, InputError }
 import ./float_motion { FloatMotion }
 import ./grid { IntState, nearest_int }
@@ -10,10 +11,17 @@ import ./int_motion { IntMotion }
 import ./integrator { Integrator }
 import ./mechanics { Count, State }
 import ./range { all_confined }
-import ./rest { Rest, all_coordinates, float_start, resting_places, still_bodies }
+import ./rest { Stance, Surroundings }
 
 // The chosen step's own run.
-data GridRun { integrator: read Integrator, first: IntMotion, steps: Count, allowed_error: F64 }
+data GridRun {
+  integrator: read Integrator,
+  first: IntMotion,
+  steps: Count,
+  allowed_error: F64,
+  // Whether each coordinate has moved by the end of any step.
+  moves: List<Bool>,
+}
 
 internal fn is_too_coarse(
   integrator: Integrator,
@@ -22,18 +30,18 @@ internal fn is_too_coarse(
   allowed_error: F64,
 ) -> Bool fails InputError | Breakdown {
   first = IntMotion(integrator.system, start, :forward)
-  run = GridRun { integrator, first, steps, allowed_error }
-  moves = run.which_move()
-  run.freezes_body(moves) or run.ignores_force(moves)
+  moves = which_move(integrator, first, steps)
+  run = GridRun { integrator, first, steps, allowed_error, moves }
+  run.freezes_body() or run.loses_kicks()
 }
 
-// Whether each coordinate has moved by the end of any step.
-fn GridRun.which_move(self) -> List<Bool> fails Breakdown {
-  var motion = copy @first, unmoved = all_coordinates(@integrator.system)
+fn which_move(integrator: Integrator, first: IntMotion, steps: Count) -> List<Bool>
+    fails Breakdown {
+  var motion = copy first, unmoved = integrator.system.coordinates()
   var moves = List.filled(unmoved.size, true)
-  for step in 1..=@steps {
-    @integrator.take_step(edit motion, step)
-    unmoved.retain(at => motion.is_unmoved(at, @first.state))
+  for step in 1..=steps {
+    integrator.take_step(edit motion, step)
+    unmoved.retain(at => motion.is_unmoved(at, first.state))
     if unmoved.is_empty() { break }
   }
 
@@ -41,115 +49,108 @@ fn GridRun.which_move(self) -> List<Bool> fails Breakdown {
   moves
 }
 
-// Whether a coordinate that moves feels none of its kicks, though at the end of some step they come
-// to more than one unit, and more than a hundredth of its momentum.
-fn GridRun.ignores_force(self, moves: [Bool]) -> Bool fails Breakdown {
-  var motion = copy @first, unkicked = all_coordinates(@integrator.system).filter(at => moves[at])
-  var lost = List.filled(moves.size, 0.0), most_lost = List.filled(moves.size, 0.0)
-  for step in 1..=@steps {
-    if unkicked.is_empty() { break }
-    for update in @integrator.plan.updates {
-      motion.apply(@integrator.plan, update) catch cause { fail Breakdown { step, cause } }
-      unkicked.retain(at => nearest_int(motion.unrounded_kick(update, at)) == 0)
-      for at in unkicked { lost[at] += motion.unrounded_kick(update, at) }
-    }
+fn GridRun.freezes_body(self) -> Bool fails InputError | Breakdown {
+  if not @moves.has(false) { return false }
 
-    for at in unkicked { most_lost[at] = max(most_lost[at], lost[at].abs()) }
-  }
-
-  unkicked.any(at => most_lost[at] > max(1.0, F64(@first.state.momenta[at]).abs() / 100.0))
+  surroundings = Surroundings(@integrator.system, @first)
+  stance = surroundings.stance(@moves)
+  @freezes_system(stance, surroundings) or @freezes_part(stance)
 }
 
-// Bodies on hilltops are set aside, since only rounding topples them, on the grid or in floats.
-fn GridRun.freezes_body(self, moves: [Bool]) -> Bool fails InputError | Breakdown {
-  system = @integrator.system
-  unmoved = all_coordinates(system).filter(at => not moves[at])
-  if unmoved.is_empty() { return false }
-
-  still = still_bodies(system, @first)
-  perched = @resting_on([:hilltop, :summit], still)
-  is_at_rest = @first.state.momenta.all(momentum => momentum == 0)
-    and resting_places(system, @first, still).all(place => place is not none)
-  if not is_at_rest and @freezes_all_but(perched, moves) { return true }
-
-  // A body of several coordinates may only seem to rest, because a stiff part hides a weak one.
-  suspects: List<List<Int>> = if is_at_rest {
-    still.filter(body => body.size > 1).map(body => body.filter(at => not moves[at]))
-  } else {
-    [unmoved]
-  }
-
-  let_off = @resting_on([:hilltop], still.map(body => body.filter(at => not moves[at])))
-  verdict = @judge_in_floats(suspects, let_off)
-  if verdict is not :excused or perched.all(at => not moves[at]) { return verdict is :frozen }
-
-  // The excuse may come from a body that topples on the grid too. That can't be held from the
-  // first, since it may have been knocked off, and then holding it would change how the others
-  // move.
-  @judge_in_floats(suspects, let_off + perched) is :frozen
-}
-
-// The coordinates of those bodies that are at rest in one of these places.
-fn GridRun.resting_on(self, places: [Rest], still: [Body]) -> List<Int> {
-  var coordinates = List<Int>()
-  for index, found in resting_places(@integrator.system, @first, still) {
-    if found is some(place) and places.has(place) { coordinates.extend(still[index]) }
-  }
-
-  coordinates
-}
-
-// Whether nothing else changes in the first step or moves later, though it should.
-fn GridRun.freezes_all_but(self, perched: [Int], moves: [Bool]) -> Bool
+// A system is frozen if it isn't at rest, and stands still on the grid but not in floats. Perched
+// bodies are left out, so that one which topples isn't taken for motion in either.
+fn GridRun.freezes_system(self, stance: Stance, surroundings: Surroundings) -> Bool
     fails InputError | Breakdown {
-  (coordinates, aside) = (all_coordinates(@integrator.system), Set.of(perched))
-  others = coordinates.filter(at => not aside.has(at))
-  if others.any(at => moves[at]) { return false }
+  if stance.is_at_rest { return false }
 
-  var ints = copy @first
-  @integrator.take_step(edit ints, 1)
-  if others.any(at => ints.state.momenta[at] != @first.state.momenta[at]) { return false }
+  perched = Set.of(stance.perched)
+  others = @integrator.system.coordinates().filter(at => not perched.has(at))
+  @all_stand_still(others)
+    and @changes_in_floats(stance.perched)
+    and not surroundings.share_valley(others)
+}
 
+// Whether these coordinates never move, and the first step leaves their momenta as they were.
+fn GridRun.all_stand_still(self, coordinates: [Int]) -> Bool fails Breakdown {
+  if coordinates.any(at => @moves[at]) { return false }
+
+  var motion = copy @first
+  @integrator.take_step(edit motion, 1)
+  coordinates.all(at => motion.state.momenta[at] == @first.state.momenta[at])
+}
+
+// Whether the first step changes anything in floats, with some coordinates held still.
+fn GridRun.changes_in_floats(self, held: [Int]) -> Bool fails InputError | Breakdown {
   var floats = @in_floats()
-  @step_in_floats(edit floats, perched) catch cause { fail Breakdown { step: 1, cause } }
-  if floats.state == float_start(@first) { return false }
-
-  // Bodies that don't each rest are still let off if, taken as one, they rest in a valley.
-  @rest_as_one(others) is not some(:valley) or @rest_as_one(coordinates) is none
+  @step_in_floats(edit floats, held) catch cause { fail Breakdown { step: 1, cause } }
+  floats.state != @float_start()
 }
 
-fn GridRun.rest_as_one(self, coordinates: Body) -> Rest? {
-  resting_places(@integrator.system, @first, [coordinates])[0]
+// Part of a system is frozen if it never moves, though in floats its kinetic energy would pass the
+// tolerance. The coordinates that only rounding would topple are held still for that.
+fn GridRun.freezes_part(self, stance: Stance) -> Bool fails InputError {
+  match @judge_in_floats(@suspects(stance), stance.teetering) {
+    :frozen => true
+    :within_tolerance => false
+    :within_float_error | :floats_broke_down => @is_hidden_by_toppling(stance)
+  }
 }
 
-// Coordinates are excused if their kinetic energy passes the tolerance, but never by more than the
-// float run's own energy error.
-type Verdict = within_tolerance | excused | frozen
+// The sets of coordinates whose kinetic energy is judged. All those that never move count together,
+// unless the system is at rest. Then only a doubtful body's do, and each body is judged by itself.
+fn GridRun.suspects(self, stance: Stance) -> List<List<Int>> {
+  if stance.is_at_rest { return stance.doubtful.map(body => @unmoved_among(body)) }
+  [@unmoved_among(@integrator.system.coordinates())]
+}
 
-// How the worst of these sets of coordinates would move in floats, with some held still.
+fn GridRun.unmoved_among(self, coordinates: [Int]) -> List<Int> {
+  coordinates.filter(at => not @moves[at])
+}
+
+// A perched body that topples on the grid excuses no other, and it may be what spoiled the floats.
+// So they get a second run, in which it's held too. The first run can't hold it, since it may have
+// been knocked off, and then holding it would change how the others move.
+fn GridRun.is_hidden_by_toppling(self, stance: Stance) -> Bool fails InputError {
+  stance.perched.any(at => @moves[at])
+    and @judge_in_floats(@suspects(stance), stance.teetering + stance.perched) is :frozen
+}
+
+// What a run in floats shows of the suspects' kinetic energy.
+type Verdict =
+  // It passes the tolerance by more than that run's own energy error.
+  | frozen
+  | within_tolerance
+  // It passes the tolerance, but never by more than that error.
+  | within_float_error
+  | floats_broke_down
+
+// Judges the worst of the suspects, with some coordinates held still.
+//
+// A stiff spring at rest on the grid can be unstable in floats, at a step that never had to follow
+// it. That isn't motion, so neither a breakdown nor the energy that it gains counts as freezing.
 fn GridRun.judge_in_floats(self, suspects: [List<Int>], held: [Int]) -> Verdict fails InputError {
   var floats = @in_floats(), verdict = Verdict.within_tolerance
   (initial, masses) = (@energy_of(floats), @integrator.system.masses)
   for _ in 0..@steps {
-    // A stiff spring at rest on the grid can be unstable in floats, at a step that never had to
-    // follow it. That isn't motion, so neither a breakdown nor the energy that it gains counts.
-    @step_in_floats(edit floats, held) catch _ { return :excused }
+    @step_in_floats(edit floats, held) catch _ { return :floats_broke_down }
     energy = @energy_of(floats)
-    if not energy.is_finite() { return :excused }
+    if not energy.is_finite() { return :floats_broke_down }
 
     momenta = floats.state.momenta
     for suspect in suspects {
       kinetic = suspect.sum(at => momenta[at] * (momenta[at] / masses[at])) / 2.0
       if kinetic > @allowed_error + (energy - initial).abs() { return :frozen }
-      if kinetic > @allowed_error { verdict = :excused }
+      if kinetic > @allowed_error { verdict = :within_float_error }
     }
   }
 
   verdict
 }
 
+fn GridRun.float_start(self) -> State { @first.unconfined() else @first.to_floats() }
+
 fn GridRun.in_floats(self) -> FloatMotion fails InputError {
-  FloatMotion.within(@first.float_ranges(), @integrator.system, float_start(@first))
+  FloatMotion.within(@first.float_ranges(), @integrator.system, @float_start())
 }
 
 fn GridRun.step_in_floats(self, edit floats: FloatMotion, held: [Int]) fails Cause {
@@ -164,4 +165,23 @@ fn GridRun.step_in_floats(self, edit floats: FloatMotion, held: [Int]) fails Cau
 fn GridRun.energy_of(self, floats: FloatMotion) -> F64 {
   positions = all_confined(floats.state.positions, @integrator.system.ranges)
   @integrator.system.energy(State { positions, momenta: floats.state.momenta })
+}
+
+// Kicks are lost if a coordinate that moves feels none of its own, though at the end of some step
+// they come to more than one unit, and more than a hundredth of its momentum.
+fn GridRun.loses_kicks(self) -> Bool fails Breakdown {
+  var motion = copy @first, unkicked = @integrator.system.coordinates().filter(at => @moves[at])
+  var lost = List.filled(@moves.size, 0.0), most_lost = List.filled(@moves.size, 0.0)
+  for step in 1..=@steps {
+    if unkicked.is_empty() { break }
+    for update in @integrator.plan.updates {
+      motion.apply(@integrator.plan, update) catch cause { fail Breakdown { step, cause } }
+      unkicked.retain(at => nearest_int(motion.unrounded_kick(update, at)) == 0)
+      for at in unkicked { lost[at] += motion.unrounded_kick(update, at) }
+    }
+
+    for at in unkicked { most_lost[at] = max(most_lost[at], lost[at].abs()) }
+  }
+
+  unkicked.any(at => most_lost[at] > max(1.0, F64(@first.state.momenta[at]).abs() / 100.0))
 }

@@ -87,6 +87,8 @@ pub fn System.energy(self, state: State) -> F64 {
   twice_kinetic / 2.0 + @potential(state.positions)
 }
 
+internal fn System.coordinates(self) -> List<Int> { List.filled_by(@masses.size, at => Int(at)) }
+
 // Returns the whole force on each coordinate, both slow and fast.
 internal fn System.forces(self, positions: [F64]) -> List<F64> {
   var slow = List.filled(positions.size, 0.0), fast = List.filled(positions.size, 0.0)

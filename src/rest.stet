@@ -1,31 +1,97 @@
-// Tells whether a body on a grid is at rest, from the forces near its start.
+// Tells whether a system on a grid, or a body in it, starts at rest, from the forces near its
+// start.
 
 import ./bodies { Body, separate_bodies }
 import ./int_motion { IntMotion }
 import ./mechanics { State, System }
 import ./range { Interval, all_confined, bring_in }
 
-// A body on a summit is so exactly on a hilltop that there's no force on it.
+// Where a body can be at rest. On a hilltop, rounding has left a force on it, which topples it in
+// floats. A summit is a hilltop that it's so exactly on that there's no force, so it stays there
+// unless another body knocks it off.
 internal type Rest = level | valley | hilltop | summit
 
-// Groups the coordinates that have no momentum. If none of them has a force on it, then none can
-// topple or be frozen by its own force, so this spares the work and returns no bodies.
-internal fn still_bodies(system: System, motion: IntMotion) -> List<Body> {
-  (positions, ranges) = (float_start(motion).positions, motion.float_ranges())
-  still = all_coordinates(system).filter(at => motion.state.momenta[at] == 0)
-  forces = forces_at(system, positions, ranges)
-  if still.all(at => forces[at] == 0.0) { return [] }
+// The forces at and around the start of a motion on a grid.
+internal type Surroundings {
+  system: read System,
+  start: State,
+  ranges: List<Interval?>,
+  // How far snapping can have moved a position.
+  half_unit: F64,
+  forces: List<F64>,
+}
 
+internal fn Surroundings.new(system: System, motion: IntMotion) -> Surroundings {
+  (start, ranges) = (motion.unconfined() else motion.to_floats(), motion.float_ranges())
+  forces = forces_at(system, start.positions, ranges)
+  Surroundings { system, start, ranges, half_unit: motion.state.grid.position_unit / 2.0, forces }
+}
+
+// How a system stands at its start.
+internal data Stance {
+  // Nothing has momentum, and each separate body is at rest.
+  is_at_rest: Bool,
+  // The coordinates of the bodies that rest on a hilltop or a summit. Neither kind may excuse
+  // another body, as it could by toppling, or by adding to the distance within which that one
+  // rests.
+  perched: List<Int> = [],
+  // The bodies that may only seem to rest. They have several coordinates, so a strong force on one
+  // can hide a weak one on another.
+  doubtful: List<Body> = [],
+  // The coordinates that never move on the grid, and that rounding alone would topple in floats.
+  // Those on a summit aren't among them, since if one moves in floats, it was really knocked off.
+  teetering: List<Int> = [],
+}
+
+// `moves` says which coordinates ever move on the grid.
+internal fn Surroundings.stance(self, moves: [Bool]) -> Stance {
+  still = @system.coordinates().filter(at => @start.momenta[at] == 0.0)
+  has_no_momentum = still.size == @start.momenta.size
+
+  // With no force on any of those, each is at rest, and none can topple by itself or hide another's
+  // force. So none needs singling out, which spares the work of telling their bodies apart.
+  if still.all(at => @forces[at] == 0.0) { return Stance { is_at_rest: has_no_momentum } }
+
+  bodies = @bodies_among(still)
+  places = @resting_places(bodies)
+  unmoved_parts = bodies.map(body => body.filter(at => not moves[at]))
+  Stance {
+    is_at_rest: has_no_momentum and places.all(place => place is not none),
+    perched: resting_on([:hilltop, :summit], bodies, places),
+    doubtful: bodies.filter(body => body.size > 1),
+    teetering: resting_on([:hilltop], unmoved_parts, @resting_places(unmoved_parts)),
+  }
+}
+
+// The coordinates of each body whose place is one of those that are wanted.
+fn resting_on(wanted: [Rest], bodies: [Body], places: [Rest?]) -> List<Int> {
+  var coordinates = List<Int>()
+  for index, body in bodies {
+    if places[index] is some(place) and wanted.has(place) { coordinates.extend(body) }
+  }
+
+  coordinates
+}
+
+fn Surroundings.bodies_among(self, coordinates: [Int]) -> List<Body> {
   // A nudge has to outlast rounding in a difference of any two positions. They vary, so that two
   // don't cancel.
+  positions = @start.positions
   farthest = positions.map(position => position.abs()).max() else 0.0
-  least = motion.state.grid.position_unit / 2.0 + 1e-12 * farthest
+  least = @half_unit + 1e-12 * farthest
   nudges = List.filled_by(positions.size, at => least * (1.5 + F64(at).sin() / 2.0))
-  separate_bodies(still, nudged => {
+  separate_bodies(coordinates, nudged => {
     var nearby = copy positions
     for at in nudged { nearby[at] += nudges[at] }
-    forces_at(system, nearby, ranges)
+    forces_at(@system, nearby, @ranges)
   })
+}
+
+// Whether these coordinates, taken as one body, rest in a valley, and the whole system, taken as
+// one, is at rest too. They can do so though they don't each rest by themselves.
+internal fn Surroundings.share_valley(self, coordinates: Body) -> Bool {
+  @resting_places([coordinates]) is [some(:valley)]
+    and @resting_places([@system.coordinates()]) is [some(_)]
 }
 
 // Where each of these separate bodies is at rest, or none if it isn't.
@@ -33,20 +99,17 @@ internal fn still_bodies(system: System, motion: IntMotion) -> List<Body> {
 // Snapping moves a body off its point of balance, so the force on one at rest is seldom 0. But that
 // force turns round within the distance that rounding can have moved it: ahead of it in a valley,
 // and behind it on a hilltop.
-internal fn resting_places(system: System, motion: IntMotion, bodies: [Body]) -> List<Rest?> {
-  (positions, ranges) = (float_start(motion).positions, motion.float_ranges())
-  forces = forces_at(system, positions, ranges)
-  half_unit = motion.state.grid.position_unit / 2.0
-
+fn Surroundings.resting_places(self, bodies: [Body]) -> List<Rest?> {
+  positions = @start.positions
   var heading = List.filled(positions.size, 0.0), ahead = copy positions, behind = copy positions
   for body in bodies {
-    strength = length(body.map(at => forces[at]))
-    reach = length(body.map(at => half_unit + float_rounding(positions, ranges, at)))
+    strength = length(body.map(at => @forces[at]))
+    reach = length(body.map(at => @half_unit + float_rounding(positions, @ranges, at)))
     for at in body {
       heading[at] = if strength == 0.0 {
         1.0 / F64(body.size).sqrt()
       } else {
-        forces[at] / strength
+        @forces[at] / strength
       }
 
       ahead[at] += reach * heading[at]
@@ -55,11 +118,11 @@ internal fn resting_places(system: System, motion: IntMotion, bodies: [Body]) ->
   }
 
   (forces_ahead, forces_behind) =
-    (forces_at(system, ahead, ranges), forces_at(system, behind, ranges))
+    (forces_at(@system, ahead, @ranges), forces_at(@system, behind, @ranges))
   bodies.map(body => {
-    if body.any(at => motion.state.momenta[at] != 0) { return none }
+    if body.any(at => @start.momenta[at] != 0.0) { return none }
     resting_place(
-      body.all(at => forces[at] == 0.0),
+      body.all(at => @forces[at] == 0.0),
       body.sum(at => forces_ahead[at] * heading[at]),
       body.sum(at => forces_behind[at] * heading[at]),
     )
@@ -74,13 +137,6 @@ fn resting_place(has_no_force: Bool, ahead: F64, behind: F64) -> Rest? {
 
   if ahead <= 0.0 { return :valley }
   if behind <= 0.0 { :hilltop } else { none }
-}
-
-// Where motion in floats starts, to be compared with this one.
-internal fn float_start(motion: IntMotion) -> State { motion.unconfined() else motion.to_floats() }
-
-internal fn all_coordinates(system: System) -> List<Int> {
-  List.filled_by(system.masses.size, at => Int(at))
 }
 
 // The positions come round at these ranges first. If one can't, the forces are all NaN.
