@@ -155,7 +155,7 @@ fn GridRun.in_floats(self) -> FloatMotion fails InputError {
 
 fn GridRun.step_in_floats(self, edit floats: FloatMotion, held: [Int]) fails Cause {
   for update in @integrator.plan.updates {
-    floats.apply_confined(@integrator.plan, update, @integrator.system.ranges)
+    floats.apply_confined(@integrator.plan, update, @integrator.system.given_ranges)
     floats.stop(held)
   }
 
@@ -163,7 +163,7 @@ fn GridRun.step_in_floats(self, edit floats: FloatMotion, held: [Int]) fails Cau
 }
 
 fn GridRun.energy_of(self, floats: FloatMotion) -> F64 {
-  positions = all_confined(floats.state.positions, @integrator.system.ranges)
+  positions = all_confined(floats.state.positions, @integrator.system.given_ranges)
   @integrator.system.energy(State { positions, momenta: floats.state.momenta })
 }
 

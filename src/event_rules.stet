@@ -14,8 +14,8 @@ pub spec fn Event.is_counted(self, before: F64, after: F64, step_time: F64) -> B
   }
 }
 
-pub spec fn are_all_within(crossings: [Crossing], ranges: [Interval?]) -> Bool {
-  every crossing in crossings { are_within(crossing.state.positions, ranges) }
+pub spec fn are_all_within(crossings: [Crossing], given_ranges: [Interval?]) -> Bool {
+  every crossing in crossings { are_within(crossing.state.positions, given_ranges) }
 }
 
 pub spec fn times_listed(crossings: [Crossing], step: Int, event: Int) -> Int {

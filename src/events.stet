@@ -75,8 +75,8 @@ pub fn Lookout.observe(edit self, integrator: Integrator, stride: Stride) fails 
     }
   }
 
-  claim if are_all_within(old @crossings, integrator.system.ranges) {
-    are_all_within(@crossings, integrator.system.ranges)
+  claim if are_all_within(old @crossings, integrator.system.given_ranges) {
+    are_all_within(@crossings, integrator.system.given_ranges)
   }
 
   found = @find(integrator, stride)
@@ -101,12 +101,12 @@ fn Lookout.find(edit self, integrator: Integrator, stride: Stride) -> List<Cross
     }
   }
 
-  claim if succeeds { are_all_within(result, integrator.system.ranges) }
+  claim if succeeds { are_all_within(result, integrator.system.given_ranges) }
 
   var found = List<Located>()
   for at, event in @events {
     invariant every located in found {
-      are_within(located.crossing.state.positions, integrator.system.ranges)
+      are_within(located.crossing.state.positions, integrator.system.given_ranges)
     }
 
     after = event.measure(stride.after, stride.step)
@@ -123,7 +123,7 @@ fn Lookout.find(edit self, integrator: Integrator, stride: Stride) -> List<Cross
 
   // This step and the invariant above keep the claim about ranges out of the longer search.
   prove every located in found {
-    are_within(located.crossing.state.positions, integrator.system.ranges)
+    are_within(located.crossing.state.positions, integrator.system.given_ranges)
   }
 
   found.map(located => located.crossing)
@@ -141,7 +141,9 @@ fn has_crossed(before: F64, after: F64) -> Bool {
 fn Event.locate(self, before: F64, integrator: Integrator, stride: Stride) -> (F64, State)
     fails Breakdown {
   claim if succeeds { result.1.is_finite() }
-  claim if succeeds { are_within(result.1.positions, integrator.system.ranges) }
+  claim if succeeds {
+    are_within(result.1.positions, integrator.system.given_ranges)
+  }
 
   var near = 0.0, far = 1.0, far_state = stride.state_at(integrator, stride.end_time)
   for _ in 0..halvings {

@@ -15,7 +15,7 @@ pub type FloatMotion {
 }
 
 pub fn FloatMotion.new(system: System, take start: State) -> FloatMotion fails InputError {
-  FloatMotion.within(system.ranges, system, start)
+  FloatMotion.within(system.given_ranges, system, start)
 }
 
 // Uses these ranges in place of the system's own. A start that's outside them is brought in.

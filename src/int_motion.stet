@@ -28,7 +28,7 @@ pub fn Direction.opposite(self) -> Direction {
 pub type IntMotion {
   pub readonly state: IntState,
   direction: Direction,
-  pub readonly ranges: List<IntInterval?>,
+  pub readonly rounded_ranges: List<IntInterval?>,
   // How many times each of those has been gone round upward, less the times downward.
   laps: List<i128>,
   // The positions as the force functions see them.
@@ -43,26 +43,26 @@ pub fn IntMotion.new(system: System, take start: IntState, direction: Direction)
   claim if succeeds {
     identical(result.state, old start)
       and result.direction == direction
-      and identical(result.ranges, on_grid(system.ranges, (old start).grid))
+      and identical(result.rounded_ranges, on_grid(system.given_ranges, (old start).grid))
       and result.is_fresh()
   }
 
   size = system.masses.size
   if start.positions.size != size or start.momenta.size != size { fail :wrong_size }
-  ranges = on_grid(system.ranges, start.grid)
+  rounded_ranges = on_grid(system.given_ranges, start.grid)
 
   // If the start were brought in, going back couldn't restore it.
-  for at, slot in ranges {
+  for at, slot in rounded_ranges {
     if slot is some(range) and not range.has(start.positions[at]) { fail :outside_range(at) }
   }
 
   var float_positions = to_values(start.positions, start.grid.position_unit)
-  keep_in_given_ranges(edit float_positions, ranges)
+  keep_in_given_ranges(edit float_positions, rounded_ranges)
   IntMotion {
     state: start,
     direction,
-    laps: List.filled(ranges.size, 0),
-    ranges,
+    laps: List.filled(rounded_ranges.size, 0),
+    rounded_ranges,
     float_positions,
     slow: ForceCache(size),
     fast: ForceCache(size),
@@ -78,38 +78,44 @@ pub IntMotion is Motion {
   Snapshot = IntState
 
   fn snapshot(self) -> IntState { @state }
-  fn to_floats(self) -> State { as_seen(@state, @ranges) }
-  fn float_ranges(self) -> List<Interval?> { as_floats(@ranges) }
-  fn energy(self, system: System) -> F64 { system.energy(as_seen(@state, @ranges)) }
+  fn to_floats(self) -> State { as_seen(@state, @rounded_ranges) }
+  fn float_ranges(self) -> List<Interval?> { as_floats(@rounded_ranges) }
+  fn energy(self, system: System) -> F64 { system.energy(as_seen(@state, @rounded_ranges)) }
 
   fn unconfined(self) -> State? {
-    if @ranges.is_empty() { none } else { as_unconfined(@state, @ranges) }
+    if @rounded_ranges.is_empty() { none } else { as_unconfined(@state, @rounded_ranges) }
   }
 
   spec fn is_after(self, plan: Plan, start: IntMotion, steps: Int) -> Bool {
     if start.is_ready_for(plan) {
       @is_ready_for(plan)
         and @direction == start.direction
-        and identical(@ranges, start.ranges)
+        and identical(@rounded_ranges, start.rounded_ranges)
         and identical(@state.grid, start.state.grid)
-        and identical(after_steps(plan, @ranges, start.state, steps, @direction), some(@state))
+        and identical(
+          after_steps(plan, @rounded_ranges, start.state, steps, @direction),
+          some(@state),
+        )
     }
   }
 
   spec fn may_break_within(self, plan: Plan, steps: Int) -> Bool {
     if @is_ready_for(plan) {
-      after_steps(plan, @ranges, @state, steps, @direction) is none
+      after_steps(plan, @rounded_ranges, @state, steps, @direction) is none
     }
   }
 
   spec fn has_in_range(self, snapshot: IntState) -> Bool {
-    are_in_range(snapshot.positions, @ranges)
+    are_in_range(snapshot.positions, @rounded_ranges)
   }
 
-  spec fn has_ranges_of(self, other: IntMotion) -> Bool { identical(@ranges, other.ranges) }
+  spec fn has_ranges_of(self, other: IntMotion) -> Bool {
+    identical(@rounded_ranges, other.rounded_ranges)
+  }
 
   fn step(edit self, plan: Plan) fails Cause {
-    spec exact = after_updates(plan, old @ranges, old @state, plan.updates.size, old @direction)
+    spec exact =
+      after_updates(plan, old @rounded_ranges, old @state, plan.updates.size, old @direction)
 
     claim @direction == old @direction
     claim if succeeds and @has_in_range(old @state) { @has_in_range(@state) }
@@ -122,10 +128,20 @@ pub IntMotion is Motion {
       invariant if @has_in_range(old @state) { @has_in_range(@state) }
       invariant if (old self).is_ready_for(plan) {
         @is_ready_for(plan)
-          and identical(after_updates(plan, @ranges, old @state, done, @direction), some(@state))
+          and identical(
+            after_updates(plan, @rounded_ranges, old @state, done, @direction),
+            some(@state),
+          )
       }
 
-      proof updates_stay_failed(plan, @ranges, old @state, done + 1, plan.updates.size, @direction)
+      proof updates_stay_failed(
+        plan,
+        @rounded_ranges,
+        old @state,
+        done + 1,
+        plan.updates.size,
+        @direction,
+      )
       at = if @direction is :forward { done } else { plan.updates.size - 1 - done }
       @apply(plan, plan.updates[at])
     }
@@ -142,7 +158,7 @@ pub fn IntMotion.unrounded_kick(self, update: Update, at: Int) -> F64 {
 }
 
 pub fn IntMotion.apply(edit self, plan: Plan, update: Update) fails Cause {
-  spec exact = after_update(plan, old @ranges, old @state, update, old @direction)
+  spec exact = after_update(plan, old @rounded_ranges, old @state, update, old @direction)
 
   claim @direction == old @direction
   claim if succeeds and @has_in_range(old @state) { @has_in_range(@state) }
@@ -159,12 +175,12 @@ pub fn IntMotion.apply(edit self, plan: Plan, update: Update) fails Cause {
         edit @laps,
         @state.momenta,
         plan.masses,
-        @ranges,
+        @rounded_ranges,
         scale,
         @direction,
       )
       for at, count in @state.positions { @float_positions[at] = F64(count) * grid.position_unit }
-      keep_in_given_ranges(edit @float_positions, @ranges)
+      keep_in_given_ranges(edit @float_positions, @rounded_ranges)
       @slow.expire()
       @fast.expire()
     }
@@ -184,25 +200,25 @@ fn drift(
   edit laps: [i128],
   momenta: [Int],
   masses: [F64],
-  ranges: [IntInterval?],
+  rounded_ranges: [IntInterval?],
   scale: F64,
   direction: Direction,
 ) fails Cause {
   require momenta.size == positions.size, masses.size == positions.size
-  require ranges.size <= positions.size, laps.size == ranges.size
+  require rounded_ranges.size <= positions.size, laps.size == rounded_ranges.size
   spec amounts = drift_amounts(momenta, masses, scale)
 
-  claim if are_in_range(old positions, ranges) {
-    succeeds == all_fit(old positions, amounts, ranges, direction)
+  claim if are_in_range(old positions, rounded_ranges) {
+    succeeds == all_fit(old positions, amounts, rounded_ranges, direction)
   }
 
   claim if succeeds {
-    positions == all_shifted(old positions, amounts, ranges, direction)
+    positions == all_shifted(old positions, amounts, rounded_ranges, direction)
   }
 
-  claim if succeeds { are_in_range(positions, ranges) }
+  claim if succeeds { are_in_range(positions, rounded_ranges) }
 
-  for at, slot in ranges {
+  for at, slot in rounded_ranges {
     amount = F64(momenta[at]) * (scale / masses[at])
     positions[at] = if slot is some(range) {
       shifted_within(range, positions[at], edit laps[at], amount, direction)
@@ -211,7 +227,7 @@ fn drift(
     }
   }
 
-  for at in ranges.size..positions.size {
+  for at in rounded_ranges.size..positions.size {
     positions[at] = shifted(positions[at], F64(momenta[at]) * (scale / masses[at]), direction)
   }
 }

@@ -21,18 +21,19 @@ pub type IntInterval {
   claim @given.low <= @ceiling < @given.high
 
 // Rounds each range's ends as `snap` rounds a position.
-pub fn on_grid(ranges: [Interval?], grid: Grid) -> List<IntInterval?> fails InputError {
-  claim succeeds == every slot in ranges {
+pub fn on_grid(given_ranges: [Interval?], grid: Grid) -> List<IntInterval?> fails InputError {
+  claim succeeds == every slot in given_ranges {
     if slot is some(range) { suits_unit(range, grid.position_unit) }
   }
 
   claim if succeeds {
-    result.size == ranges.size
-      and every at in 0..ranges.size { is_rounded_from(result[at], ranges[at], grid.position_unit) }
+    result.size == given_ranges.size and every at in 0..given_ranges.size {
+      is_rounded_from(result[at], given_ranges[at], grid.position_unit)
+    }
   }
 
   var rounded = List<IntInterval?>()
-  for at, slot in ranges {
+  for at, slot in given_ranges {
     if slot is some(range) {
       rounded.push(IntInterval.nearest(range, grid.position_unit) else fail :bad_range(at))
     } else {
@@ -75,24 +76,26 @@ pub fn IntInterval.brought_in(self, count: i128) -> Int {
 pub fn IntInterval.laps_to(self, count: i128) -> i128 { (count - @low).floor_div(@length()) }
 
 // The ranges for motion in floats that goes on from a state on the grid.
-pub fn as_floats(ranges: [IntInterval?]) -> List<Interval?> { ranges.map(slot => slot?.floats) }
+pub fn as_floats(rounded_ranges: [IntInterval?]) -> List<Interval?> {
+  rounded_ranges.map(slot => slot?.floats)
+}
 
 // A state as the forces, the potential and events see it.
-pub inline fn as_seen(state: IntState, ranges: [IntInterval?]) -> State {
-  claim identical(result.positions, float_positions_of(state, ranges))
+pub inline fn as_seen(state: IntState, rounded_ranges: [IntInterval?]) -> State {
+  claim identical(result.positions, float_positions_of(state, rounded_ranges))
   claim identical(result.momenta, state.to_floats().momenta)
-  claim if ranges.is_empty() { identical(result, state.to_floats()) }
+  claim if rounded_ranges.is_empty() { identical(result, state.to_floats()) }
 
   var floats = state.to_floats()
-  keep_in_given_ranges(edit floats.positions, ranges)
+  keep_in_given_ranges(edit floats.positions, rounded_ranges)
   floats
 }
 
 // The same, but a position that's under the low end that was given stays there. Motion in floats
 // has to go on from here, or it would start up to half a unit off.
-pub fn as_unconfined(state: IntState, ranges: [IntInterval?]) -> State {
+pub fn as_unconfined(state: IntState, rounded_ranges: [IntInterval?]) -> State {
   var floats = state.to_floats()
-  for at, slot in ranges {
+  for at, slot in rounded_ranges {
     if slot is some(range) {
       floats.positions[at] = min(floats.positions[at], range.ceiling)
     }
@@ -103,12 +106,12 @@ pub fn as_unconfined(state: IntState, ranges: [IntInterval?]) -> State {
 
 // A low end may have been rounded down, and where a grid is finer than floats, a range's last few
 // points round up to its high end. A force that looks up a cell of its box mustn't be given those.
-pub inline fn keep_in_given_ranges(edit positions: [F64], ranges: [IntInterval?]) {
+pub inline fn keep_in_given_ranges(edit positions: [F64], rounded_ranges: [IntInterval?]) {
   claim every at in 0..positions.size {
-    identical(positions[at], in_given_range((old positions)[at], range_at(ranges, at)))
+    identical(positions[at], in_given_range((old positions)[at], range_at(rounded_ranges, at)))
   }
 
-  for at, slot in ranges {
+  for at, slot in rounded_ranges {
     range = slot else continue
     if positions[at] > range.ceiling {
       positions[at] = range.ceiling

@@ -2,13 +2,13 @@
 
 part of int_range
 
-pub spec fn range_at(ranges: [IntInterval?], at: Int) -> IntInterval? {
-  if 0 <= at < ranges.size { ranges[at] } else { none }
+pub spec fn range_at(rounded_ranges: [IntInterval?], at: Int) -> IntInterval? {
+  if 0 <= at < rounded_ranges.size { rounded_ranges[at] } else { none }
 }
 
-pub spec fn are_in_range(counts: [Int], ranges: [IntInterval?]) -> Bool {
-  ranges.size <= counts.size and every at in 0..ranges.size {
-    if ranges[at] is some(range) { range.low <= counts[at] < range.high }
+pub spec fn are_in_range(counts: [Int], rounded_ranges: [IntInterval?]) -> Bool {
+  rounded_ranges.size <= counts.size and every at in 0..rounded_ranges.size {
+    if rounded_ranges[at] is some(range) { range.low <= counts[at] < range.high }
   }
 }
 
@@ -51,10 +51,13 @@ spec fn in_given_range(position: F64, slot: IntInterval?) -> F64 {
   if position < range.given.low { range.given.low } else { position }
 }
 
-pub spec fn float_positions_of(state: IntState, ranges: [IntInterval?]) -> [F64] {
+pub spec fn float_positions_of(state: IntState, rounded_ranges: [IntInterval?]) -> [F64] {
   claim result.size == state.positions.size
 
   range_list(0, state.positions.size).map(at => {
-    in_given_range(F64(state.positions[at]) * state.grid.position_unit, range_at(ranges, at))
+    in_given_range(
+      F64(state.positions[at]) * state.grid.position_unit,
+      range_at(rounded_ranges, at),
+    )
   })
 }

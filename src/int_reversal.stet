@@ -6,13 +6,13 @@ part of int_motion
 // An update leaves alone the half of the state that its amounts come from.
 proof fn update_is_undone(
   plan: Plan,
-  ranges: [IntInterval?],
+  rounded_ranges: [IntInterval?],
   start: IntState,
   update: Update,
   direction: Direction,
 ) {
-  claim if after_update(plan, ranges, start, update, direction) is some(end) {
-    identical(after_update(plan, ranges, end, update, direction.opposite()), some(start))
+  claim if after_update(plan, rounded_ranges, start, update, direction) is some(end) {
+    identical(after_update(plan, rounded_ranges, end, update, direction.opposite()), some(start))
   }
 
   if update is :drift(time)
@@ -21,9 +21,9 @@ proof fn update_is_undone(
     scale = time * (start.grid.momentum_unit / start.grid.position_unit)
     amounts = drift_amounts(start.momenta, plan.masses, scale)
     prove every at in 0..amounts.size {
-      is_undone(range_at(ranges, at), start.positions[at], amounts[at], direction)
+      is_undone(range_at(rounded_ranges, at), start.positions[at], amounts[at], direction)
     } by {
-      shift_is_undone(range_at(ranges, at), start.positions[at], amounts[at], direction)
+      shift_is_undone(range_at(rounded_ranges, at), start.positions[at], amounts[at], direction)
     }
   }
 }
@@ -46,65 +46,65 @@ proof fn shift_is_undone(slot: IntInterval?, count: Int, amount: F64, direction:
 // Going back through a step passes through the same states as going out did.
 proof fn updates_are_undone(
   plan: Plan,
-  ranges: [IntInterval?],
+  rounded_ranges: [IntInterval?],
   start: IntState,
   undone: Int,
   direction: Direction,
 ) {
   require 0 <= undone <= plan.updates.size
-  claim if after_updates(plan, ranges, start, plan.updates.size, direction) is some(end) {
+  claim if after_updates(plan, rounded_ranges, start, plan.updates.size, direction) is some(end) {
     identical(
-      after_updates(plan, ranges, end, undone, direction.opposite()),
-      after_updates(plan, ranges, start, plan.updates.size - undone, direction),
+      after_updates(plan, rounded_ranges, end, undone, direction.opposite()),
+      after_updates(plan, rounded_ranges, start, plan.updates.size - undone, direction),
     )
   }
 
   if undone == 0 { return }
   left = plan.updates.size - undone
-  updates_are_undone(plan, ranges, start, undone - 1, direction)
-  updates_stay_failed(plan, ranges, start, left, plan.updates.size, direction)
-  updates_stay_failed(plan, ranges, start, left + 1, plan.updates.size, direction)
-  if after_updates(plan, ranges, start, left, direction) is some(before) {
+  updates_are_undone(plan, rounded_ranges, start, undone - 1, direction)
+  updates_stay_failed(plan, rounded_ranges, start, left, plan.updates.size, direction)
+  updates_stay_failed(plan, rounded_ranges, start, left + 1, plan.updates.size, direction)
+  if after_updates(plan, rounded_ranges, start, left, direction) is some(before) {
     at = if direction is :forward { left } else { undone - 1 }
-    update_is_undone(plan, ranges, before, plan.updates[at], direction)
+    update_is_undone(plan, rounded_ranges, before, plan.updates[at], direction)
   }
 }
 
 // Going back through a run passes through the same states as going out did.
 proof fn steps_are_retraced(
   plan: Plan,
-  ranges: [IntInterval?],
+  rounded_ranges: [IntInterval?],
   start: IntState,
   steps: Int,
   undone: Int,
   direction: Direction,
 ) {
   require 0 <= undone <= steps
-  claim if after_steps(plan, ranges, start, steps, direction) is some(end) {
+  claim if after_steps(plan, rounded_ranges, start, steps, direction) is some(end) {
     identical(
-      after_steps(plan, ranges, end, undone, direction.opposite()),
-      after_steps(plan, ranges, start, steps - undone, direction),
+      after_steps(plan, rounded_ranges, end, undone, direction.opposite()),
+      after_steps(plan, rounded_ranges, start, steps - undone, direction),
     )
   }
 
   if undone == 0 { return }
-  steps_are_retraced(plan, ranges, start, steps, undone - 1, direction)
-  steps_stay_failed(plan, ranges, start, steps, direction)
-  if after_steps(plan, ranges, start, steps - undone, direction) is some(before) {
-    updates_are_undone(plan, ranges, before, plan.updates.size, direction)
+  steps_are_retraced(plan, rounded_ranges, start, steps, undone - 1, direction)
+  steps_stay_failed(plan, rounded_ranges, start, steps, direction)
+  if after_steps(plan, rounded_ranges, start, steps - undone, direction) is some(before) {
+    updates_are_undone(plan, rounded_ranges, before, plan.updates.size, direction)
   }
 }
 
 pub proof fn steps_are_undone(
   plan: Plan,
-  ranges: [IntInterval?],
+  rounded_ranges: [IntInterval?],
   start: IntState,
   steps: Size,
   direction: Direction,
 ) {
-  claim if after_steps(plan, ranges, start, steps, direction) is some(end) {
-    identical(after_steps(plan, ranges, end, steps, direction.opposite()), some(start))
+  claim if after_steps(plan, rounded_ranges, start, steps, direction) is some(end) {
+    identical(after_steps(plan, rounded_ranges, end, steps, direction.opposite()), some(start))
   }
 
-  steps_are_retraced(plan, ranges, start, steps, steps, direction)
+  steps_are_retraced(plan, rounded_ranges, start, steps, steps, direction)
 }

@@ -32,28 +32,30 @@ spec fn exactly_shifted_within(
 spec fn all_fit(
   counts: [Int],
   amounts: [F64],
-  ranges: [IntInterval?],
+  rounded_ranges: [IntInterval?],
   direction: Direction,
 ) -> Bool {
   amounts.size == counts.size and every at in 0..counts.size {
-    fits_within(range_at(ranges, at), counts[at], amounts[at], direction)
+    fits_within(range_at(rounded_ranges, at), counts[at], amounts[at], direction)
   }
 }
 
 spec fn all_shifted(
   counts: [Int],
   amounts: [F64],
-  ranges: [IntInterval?],
+  rounded_ranges: [IntInterval?],
   direction: Direction,
 ) -> [Int] {
   require amounts.size == counts.size
   claim result.size == counts.size
   claim every at in 0..counts.size {
-    result[at] == exactly_shifted_within(range_at(ranges, at), counts[at], amounts[at], direction)
+    result[at]
+      == exactly_shifted_within(range_at(rounded_ranges, at), counts[at], amounts[at], direction)
   }
 
-  range_list(0, counts.size)
-    .map(at => exactly_shifted_within(range_at(ranges, at), counts[at], amounts[at], direction))
+  range_list(0, counts.size).map(
+    at => exactly_shifted_within(range_at(rounded_ranges, at), counts[at], amounts[at], direction)
+  )
 }
 
 spec fn drift_amounts(momenta: [Int], masses: [F64], scale: F64) -> [F64] {
@@ -66,7 +68,7 @@ spec fn kick_amounts(forces: [F64], scale: F64) -> [F64] { forces.map(force => f
 
 spec fn after_drift(
   state: IntState,
-  ranges: [IntInterval?],
+  rounded_ranges: [IntInterval?],
   masses: [F64],
   time: F64,
   direction: Direction,
@@ -74,18 +76,18 @@ spec fn after_drift(
   if masses.size != state.momenta.size { return none }
   scale = time * (state.grid.momentum_unit / state.grid.position_unit)
   amounts = drift_amounts(state.momenta, masses, scale)
-  if not all_fit(state.positions, amounts, ranges, direction) { return none }
-  IntState { ..state, positions: all_shifted(state.positions, amounts, ranges, direction) }
+  if not all_fit(state.positions, amounts, rounded_ranges, direction) { return none }
+  IntState { ..state, positions: all_shifted(state.positions, amounts, rounded_ranges, direction) }
 }
 
 spec fn after_kick(
   state: IntState,
-  ranges: [IntInterval?],
+  rounded_ranges: [IntInterval?],
   force: Force,
   time: F64,
   direction: Direction,
 ) -> IntState? {
-  forces = try answer_of(force, float_positions_of(state, ranges))
+  forces = try answer_of(force, float_positions_of(state, rounded_ranges))
   amounts = kick_amounts(forces, time / state.grid.momentum_unit)
   if not all_fit(state.momenta, amounts, [], direction) { return none }
   IntState { ..state, momenta: all_shifted(state.momenta, amounts, [], direction) }
@@ -93,22 +95,22 @@ spec fn after_kick(
 
 spec fn after_update(
   plan: Plan,
-  ranges: [IntInterval?],
+  rounded_ranges: [IntInterval?],
   state: IntState,
   update: Update,
   direction: Direction,
 ) -> IntState? {
   match update {
-    :drift(time) => after_drift(state, ranges, plan.masses, time, direction)
-    :slow_kick(time) => after_kick(state, ranges, plan.slow, time, direction)
-    :fast_kick(time) => after_kick(state, ranges, plan.fast, time, direction)
+    :drift(time) => after_drift(state, rounded_ranges, plan.masses, time, direction)
+    :slow_kick(time) => after_kick(state, rounded_ranges, plan.slow, time, direction)
+    :fast_kick(time) => after_kick(state, rounded_ranges, plan.fast, time, direction)
   }
 }
 
 // The state after a step's first `done` updates. A backward step starts from the last update.
 pub spec fn after_updates(
   plan: Plan,
-  ranges: [IntInterval?],
+  rounded_ranges: [IntInterval?],
   state: IntState,
   done: Int,
   direction: Direction,
@@ -116,32 +118,32 @@ pub spec fn after_updates(
   require 0 <= done <= plan.updates.size
 
   if done == 0 { return state }
-  before = try after_updates(plan, ranges, state, done - 1, direction)
+  before = try after_updates(plan, rounded_ranges, state, done - 1, direction)
   at = if direction is :forward { done - 1 } else { plan.updates.size - done }
-  after_update(plan, ranges, before, plan.updates[at], direction)
+  after_update(plan, rounded_ranges, before, plan.updates[at], direction)
 }
 
 pub spec fn after_steps(
   plan: Plan,
-  ranges: [IntInterval?],
+  rounded_ranges: [IntInterval?],
   state: IntState,
   steps: Int,
   direction: Direction,
 ) -> IntState? {
   if steps <= 0 { return state }
-  before = try after_steps(plan, ranges, state, steps - 1, direction)
-  after_updates(plan, ranges, before, plan.updates.size, direction)
+  before = try after_steps(plan, rounded_ranges, state, steps - 1, direction)
+  after_updates(plan, rounded_ranges, before, plan.updates.size, direction)
 }
 
 pub spec fn can_start(system: System, state: IntState) -> Bool {
   state.positions.size == system.masses.size
     and state.momenta.size == system.masses.size
-    and on_grid(system.ranges, state.grid) returns ranges
-    and are_in_range(state.positions, ranges)
+    and on_grid(system.given_ranges, state.grid) returns rounded_ranges
+    and are_in_range(state.positions, rounded_ranges)
 }
 
 spec fn IntMotion.is_fresh(self) -> Bool {
-  identical(@float_positions, float_positions_of(@state, @ranges))
+  identical(@float_positions, float_positions_of(@state, @rounded_ranges))
     and identical(@slow, ForceCache(@state.positions.size))
     and identical(@fast, ForceCache(@state.positions.size))
 }
@@ -150,42 +152,44 @@ spec fn IntMotion.is_fresh(self) -> Bool {
 pub spec fn IntMotion.is_ready_for(self, plan: Plan) -> Bool {
   @state.positions.size == plan.masses.size
     and @state.momenta.size == plan.masses.size
-    and are_in_range(@state.positions, @ranges)
-    and identical(@float_positions, float_positions_of(@state, @ranges))
+    and are_in_range(@state.positions, @rounded_ranges)
+    and identical(@float_positions, float_positions_of(@state, @rounded_ranges))
     and @slow.is_for(plan.slow, @float_positions)
     and @fast.is_for(plan.fast, @float_positions)
 }
 
 proof fn updates_stay_failed(
   plan: Plan,
-  ranges: [IntInterval?],
+  rounded_ranges: [IntInterval?],
   state: IntState,
   done: Int,
   later: Int,
   direction: Direction,
 ) {
   require 0 <= done <= later <= plan.updates.size
-  claim if after_updates(plan, ranges, state, done, direction) is none {
-    after_updates(plan, ranges, state, later, direction) is none
+  claim if after_updates(plan, rounded_ranges, state, done, direction) is none {
+    after_updates(plan, rounded_ranges, state, later, direction) is none
   }
 
   if later > done {
-    updates_stay_failed(plan, ranges, state, done, later - 1, direction)
+    updates_stay_failed(plan, rounded_ranges, state, done, later - 1, direction)
   }
 }
 
 pub proof fn steps_stay_failed(
   plan: Plan,
-  ranges: [IntInterval?],
+  rounded_ranges: [IntInterval?],
   state: IntState,
   steps: Int,
   direction: Direction,
 ) {
   claim every earlier in 0..=steps {
-    if after_steps(plan, ranges, state, earlier, direction) is none {
-      after_steps(plan, ranges, state, steps, direction) is none
+    if after_steps(plan, rounded_ranges, state, earlier, direction) is none {
+      after_steps(plan, rounded_ranges, state, steps, direction) is none
     }
   }
 
-  if steps > 0 { steps_stay_failed(plan, ranges, state, steps - 1, direction) }
+  if steps > 0 {
+    steps_stay_failed(plan, rounded_ranges, state, steps - 1, direction)
+  }
 }

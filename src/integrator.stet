@@ -75,7 +75,7 @@ pub fn Integrator.steps_to_cover(self, span: F64) -> Count fails InputError {
 // Returns the state after some steps in floating point, and measures nothing on the way.
 pub fn Integrator.advance(self, start: State, steps: Size) -> State fails InputError | Breakdown {
   claim if succeeds {
-    result.is_finite() and are_within(result.positions, @system.ranges)
+    result.is_finite() and are_within(result.positions, @system.given_ranges)
   }
 
   claim if FloatMotion(@system, start) returns first and @reaches(first, steps) is some(last) {
@@ -128,8 +128,8 @@ pub fn Integrator.advance_int(
   }
 
   var motion = IntMotion(@system, start, direction)
-  proof steps_stay_failed(@plan, motion.ranges, start, steps, direction)
-  proof steps_are_undone(@plan, motion.ranges, start, steps, direction)
+  proof steps_stay_failed(@plan, motion.rounded_ranges, start, steps, direction)
+  proof steps_are_undone(@plan, motion.rounded_ranges, start, steps, direction)
   motion.advance(@plan, steps)
   motion.state
 }
@@ -165,8 +165,8 @@ spec fn Integrator.exactly_after(
   steps: Int,
   direction: Direction,
 ) -> IntState? {
-  if on_grid(@system.ranges, start.grid) returns ranges {
-    after_steps(@plan, ranges, start, steps, direction)
+  if on_grid(@system.given_ranges, start.grid) returns rounded_ranges {
+    after_steps(@plan, rounded_ranges, start, steps, direction)
   } else {
     none
   }
@@ -176,15 +176,15 @@ spec fn Integrator.fits(self, state: IntState) -> Bool { can_start(@system, stat
 
 // Every position of the samples and the last state is in its range.
 pub spec fn Integrator.keeps_ranges(self, run: Run<State>) -> Bool {
-  are_within(run.end.positions, @system.ranges)
-    and every sample in run.samples { are_within(sample.state.positions, @system.ranges) }
+  are_within(run.end.positions, @system.given_ranges)
+    and every sample in run.samples { are_within(sample.state.positions, @system.given_ranges) }
 }
 
 // The same, with the ranges' ends rounded to this grid.
 pub spec fn Integrator.keeps_int_ranges(self, run: Run<IntState>, grid: Grid) -> Bool {
-  on_grid(@system.ranges, grid) returns ranges
-    and are_in_range(run.end.positions, ranges)
-    and every sample in run.samples { are_in_range(sample.state.positions, ranges) }
+  on_grid(@system.given_ranges, grid) returns rounded_ranges
+    and are_in_range(run.end.positions, rounded_ranges)
+    and every sample in run.samples { are_in_range(sample.state.positions, rounded_ranges) }
 }
 
 fn Integrator.record<M: Motion>(
@@ -227,12 +227,12 @@ internal fn Integrator.shorter_step(self, start: State, time: F64, ranges: [Inte
   }
 
   // A position that comes round at the ends that were given is always between them.
-  is_rounded = ranges != @system.ranges
+  is_rounded = ranges != @system.given_ranges
   for_each_update(@system, @scheme, time, update => {
     invariant identical(motion.float_ranges(), ranges) and motion.has_in_range(motion.state)
 
     if is_rounded {
-      motion.apply_confined(@plan, update, @system.ranges)
+      motion.apply_confined(@plan, update, @system.given_ranges)
     } else {
       motion.apply(@plan, update)
     }

@@ -34,9 +34,9 @@ pub type System {
   internal slow: Force,
   internal fast: FastPart?,
   // Each is at its coordinate's place. The coordinates after the last of these have none.
-  internal readonly ranges: List<Interval?>,
+  internal readonly given_ranges: List<Interval?>,
 }
-  claim @ranges.size <= @masses.size
+  claim @given_ranges.size <= @masses.size
 
 // Takes a mass for each coordinate, so a body in space has its mass listed three times.
 pub fn System.new(
@@ -46,14 +46,20 @@ pub fn System.new(
   ranges: [Range] = [],
 ) -> System fails InputError {
   claim if succeeds {
-    every given in ranges { is_kept(given, result.ranges) }
+    every given in ranges { is_kept(given, result.given_ranges) }
   }
 
   if masses.find_where(mass => not is_positive(mass)) is some(coordinate) {
     fail :bad_mass(coordinate)
   }
 
-  System { masses, potential, slow: force, fast: none, ranges: by_coordinate(ranges, masses.size) }
+  System {
+    masses,
+    potential,
+    slow: force,
+    fast: none,
+    given_ranges: by_coordinate(ranges, masses.size),
+  }
 }
 
 // Makes a system whose force is the sum of two parts, so that a costly part that changes slowly is
@@ -71,7 +77,7 @@ pub fn System.split(
   ranges: [Range] = [],
 ) -> System fails InputError {
   claim if succeeds {
-    every given in ranges { is_kept(given, result.ranges) }
+    every given in ranges { is_kept(given, result.given_ranges) }
   }
 
   fast_part = FastPart { force: fast, substeps, scheme: fast_scheme }

@@ -67,18 +67,18 @@ fn Interval.brought_in(self, position: F64) -> F64 {
 }
 
 // Brings in each position that's outside its range. No length brings in a NaN or an infinity.
-pub fn bring_in(edit positions: [F64], ranges: [Interval?]) fails Cause {
-  require ranges.size <= positions.size
+pub fn bring_in(edit positions: [F64], intervals: [Interval?]) fails Cause {
+  require intervals.size <= positions.size
   spec were_finite = every position in old positions { position.is_finite() }
 
-  claim if succeeds { are_within(positions, ranges) }
+  claim if succeeds { are_within(positions, intervals) }
   claim if were_finite {
     succeeds and every position in positions { position.is_finite() }
   }
 
-  claim if are_within(old positions, ranges) { succeeds and identical(positions, old positions) }
+  claim if are_within(old positions, intervals) { succeeds and identical(positions, old positions) }
 
-  for at, slot in ranges {
+  for at, slot in intervals {
     if slot is some(range) and not range.has(positions[at]) {
       if not positions[at].is_finite() { fail :not_finite }
       positions[at] = range.brought_in(positions[at])
@@ -88,28 +88,28 @@ pub fn bring_in(edit positions: [F64], ranges: [Interval?]) fails Cause {
 
 // Motion on a grid comes round at the rounded ends, so it can be just outside the ranges that were
 // given. This makes its positions fit to show to the caller.
-pub fn confine(edit positions: [F64], ranges: [Interval?]) {
-  require ranges.size <= positions.size
+pub fn confine(edit positions: [F64], given_ranges: [Interval?]) {
+  require given_ranges.size <= positions.size
   spec were_finite = every position in old positions { position.is_finite() }
 
-  claim are_within(positions, ranges)
+  claim are_within(positions, given_ranges)
   claim if were_finite {
     every position in positions { position.is_finite() }
   }
 
-  for at, slot in ranges {
+  for at, slot in given_ranges {
     if slot is some(range) { positions[at] = range.confined(positions[at]) }
   }
 }
 
-pub fn all_confined(take positions: List<F64>, ranges: [Interval?]) -> List<F64> {
-  confine(edit positions, ranges)
+pub fn all_confined(take positions: List<F64>, given_ranges: [Interval?]) -> List<F64> {
+  confine(edit positions, given_ranges)
   positions
 }
 
-pub spec fn are_within(positions: [F64], ranges: [Interval?]) -> Bool {
-  ranges.size <= positions.size and every at in 0..ranges.size {
-    if ranges[at] is some(range) { range.low <= positions[at] < range.high }
+pub spec fn are_within(positions: [F64], intervals: [Interval?]) -> Bool {
+  intervals.size <= positions.size and every at in 0..intervals.size {
+    if intervals[at] is some(range) { range.low <= positions[at] < range.high }
   }
 }
 

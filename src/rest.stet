@@ -142,7 +142,7 @@ fn resting_place(has_no_force: Bool, ahead: F64, behind: F64) -> Rest? {
 // The positions come round at these ranges first. If one can't, the forces are all NaN.
 fn forces_at(system: System, take positions: List<F64>, ranges: [Interval?]) -> List<F64> {
   bring_in(edit positions, ranges) catch _ { return List.filled(positions.size, F64.nan()) }
-  system.forces(all_confined(positions, system.ranges))
+  system.forces(all_confined(positions, system.given_ranges))
 }
 
 // A range's low end is also its high end, where floats may be further apart.

@@ -69,7 +69,7 @@ pub fn Stride.state_into(self, integrator: Integrator, elapsed: F64) -> State fa
 
 fn Stride.follow(self, integrator: Integrator, from: State, elapsed: F64) -> State fails Breakdown {
   claim if succeeds { result.is_finite() }
-  claim if succeeds { are_within(result.positions, integrator.system.ranges) }
+  claim if succeeds { are_within(result.positions, integrator.system.given_ranges) }
 
   // A step of length 0 would still evaluate the forces, and could change the sign of a zero.
   var state = if elapsed == 0.0 {
@@ -81,6 +81,6 @@ fn Stride.follow(self, integrator: Integrator, from: State, elapsed: F64) -> Sta
   }
 
   if not state.is_finite() { fail Breakdown { step: @step, cause: :not_finite } }
-  confine(edit state.positions, integrator.system.ranges)
+  confine(edit state.positions, integrator.system.given_ranges)
   state
 }

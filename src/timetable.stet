@@ -50,12 +50,12 @@ fn covering_step(time: F64, integrator: Integrator, step_time: F64) -> Size? {
 
 // Reads the state at each time that's due by the end of this step.
 pub fn Timetable.observe(edit self, integrator: Integrator, stride: Stride) fails Breakdown {
-  spec were_in_range = (old self).is_within(integrator.system.ranges)
+  spec were_in_range = (old self).is_within(integrator.system.given_ranges)
 
-  claim if were_in_range { @is_within(integrator.system.ranges) }
+  claim if were_in_range { @is_within(integrator.system.given_ranges) }
 
   while @waiting.last() is some(Request { time, place, step }) and step <= stride.step {
-    invariant if were_in_range { @is_within(integrator.system.ranges) }
+    invariant if were_in_range { @is_within(integrator.system.given_ranges) }
 
     @readings[place] = Reading { time, state: stride.state_at(integrator, time) }
     _ = @waiting.pop()
@@ -77,8 +77,8 @@ pub fn Timetable.finish(take self) -> List<Reading> {
   readings
 }
 
-pub spec fn Timetable.is_within(self, ranges: [Interval?]) -> Bool {
+pub spec fn Timetable.is_within(self, given_ranges: [Interval?]) -> Bool {
   every slot in @readings {
-    if slot is some(reading) { are_within(reading.state.positions, ranges) }
+    if slot is some(reading) { are_within(reading.state.positions, given_ranges) }
   }
 }

@@ -50,7 +50,7 @@ pub fn Watch.run(
 ) -> WatchedRun<State> fails InputError | Breakdown {
   claim if succeeds { result.is_finite() and has_finite_states(result.run) }
   claim if succeeds { integrator.keeps_ranges(result.run) }
-  claim if succeeds { has_findings_within(result, integrator.system.ranges) }
+  claim if succeeds { has_findings_within(result, integrator.system.given_ranges) }
   claim if succeeds {
     @has_ended_rightly(result, integrator, FloatMotion(integrator.system, start), steps)
   }
@@ -80,7 +80,7 @@ pub fn Watch.run_int(
 ) -> WatchedRun<IntState> fails InputError | Breakdown {
   claim if succeeds { result.is_finite() }
   claim if succeeds { integrator.keeps_int_ranges(result.run, start.grid) }
-  claim if succeeds { has_findings_within(result, integrator.system.ranges) }
+  claim if succeeds { has_findings_within(result, integrator.system.given_ranges) }
   claim if succeeds {
     @has_ended_rightly(result, integrator, IntMotion(integrator.system, start, direction), steps)
   }
@@ -129,7 +129,7 @@ fn Watch.record<M: Motion>(
 
   claim if succeeds { @has_ended_rightly(result, integrator, old start, steps) }
   claim if succeeds and starts_in_range { keeps_ranges_of(old start, result.run) }
-  claim if succeeds { has_findings_within(result, integrator.system.ranges) }
+  claim if succeeds { has_findings_within(result, integrator.system.given_ranges) }
 
   var timetable = Timetable(@times, integrator, step_time, steps)
   allowed_error = @allowed_error(start.energy(integrator.system))
@@ -145,8 +145,8 @@ fn Watch.record<M: Motion>(
     invariant recording.steps == done and identical(first.after(integrator, done), some(recording))
     invariant if M.is_finite((old start).snapshot()) { recording.is_finite() }
     invariant if starts_in_range { recording.is_in_ranges_of(old start) }
-    invariant timetable.is_within(integrator.system.ranges)
-    invariant are_all_within(lookout.crossings, integrator.system.ranges)
+    invariant timetable.is_within(integrator.system.given_ranges)
+    invariant are_all_within(lookout.crossings, integrator.system.given_ranges)
     invariant every crossing in lookout.crossings { crossing.is_finite() }
     invariant identical(integrator.reaches(old start, done), some(recording.motion))
     invariant identical(integrator.floats_after(old start, done), some(stride.after))

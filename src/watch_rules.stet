@@ -9,9 +9,12 @@ pub spec fn WatchedRun.is_finite(self) -> Bool {
     and every crossing in @crossings { crossing.is_finite() }
 }
 
-pub spec fn has_findings_within<S: Owned>(watched: WatchedRun<S>, ranges: [Interval?]) -> Bool {
-  are_all_within(watched.crossings, ranges)
-    and every reading in watched.readings { are_within(reading.state.positions, ranges) }
+pub spec fn has_findings_within<S: Owned>(
+  watched: WatchedRun<S>,
+  given_ranges: [Interval?],
+) -> Bool {
+  are_all_within(watched.crossings, given_ranges)
+    and every reading in watched.readings { are_within(reading.state.positions, given_ranges) }
 }
 
 // In each of these steps, each event's crossing is listed once if it counts. Nothing else is
