@@ -135,14 +135,14 @@ pub fn chosen_int_step_keeps_tolerance(
   prove choice.integrator.reaches(first, steps) is not none
   end = choice.integrator.advance_int(start, steps)
   prove choice.integrator.reaches(first, steps) is some(last) and identical(last.state, end)
-  (initial, final) = (system.energy(seen(system, start)), system.energy(seen(system, end)))
+  (initial, final) = (system.energy(shown(system, start)), system.energy(shown(system, end)))
   prove identical(choice.integrator.error_after(first, steps), some((final - initial).abs()))
   proof_only((final - initial).abs() <= search.tolerance.amount(initial))
 }
 
 // An integer state as the potential sees it. That's `to_floats`, but for a position that would lie
 // outside its range.
-fn seen(system: System, state: IntState) -> State { IntMotion(system, state, :forward).to_floats() }
+fn shown(system: System, state: IntState) -> State { IntMotion(system, state, :forward).shown() }
 
 fn chosen_trial(choice: Choice) -> Trial? {
   choice.trials.first_where(trial => trial.passed() and trial.step == choice.integrator.step)

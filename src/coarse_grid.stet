@@ -12,6 +12,7 @@ import ./integrator { Integrator }
 import ./mechanics { Count, State }
 import ./range { all_confined }
 import ./rest { Stance, Surroundings }
+import ./motion { Motion }
 
 // The chosen step's own run.
 data GridRun {
@@ -83,7 +84,7 @@ fn GridRun.all_stand_still(self, coordinates: [Int]) -> Bool fails Breakdown {
 fn GridRun.changes_in_floats(self, held: [Int]) -> Bool fails InputError | Breakdown {
   var floats = @in_floats()
   @step_in_floats(edit floats, held) catch cause { fail Breakdown { step: 1, cause } }
-  floats.state != @float_start()
+  floats.state != @true_start()
 }
 
 // Part of a system is frozen if it never moves, though in floats its kinetic energy would pass the
@@ -147,10 +148,10 @@ fn GridRun.judge_in_floats(self, suspects: [List<Int>], held: [Int]) -> Verdict 
   verdict
 }
 
-fn GridRun.float_start(self) -> State { @first.unconfined() else @first.to_floats() }
+fn GridRun.true_start(self) -> State { @first.view().true_state() }
 
 fn GridRun.in_floats(self) -> FloatMotion fails InputError {
-  FloatMotion.within(@first.float_ranges(), @integrator.system, @float_start())
+  FloatMotion.within(@first.float_ranges(), @integrator.system, @true_start())
 }
 
 fn GridRun.step_in_floats(self, edit floats: FloatMotion, held: [Int]) fails Cause {

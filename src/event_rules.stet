@@ -24,7 +24,7 @@ pub spec fn times_listed(crossings: [Crossing], step: Int, event: Int) -> Int {
 
 // How many crossings this stride adds for a step and an event, which is 1 or 0.
 pub spec fn times_counted(events: [Event], stride: Stride, step: Int, event: Int) -> Int {
-  is_counted = has_counted(events, event, stride.before, stride.after, stride.step_time)
+  is_counted = has_counted(events, event, stride.before.shown, stride.after.shown, stride.step_time)
   if step == stride.step and is_counted { 1 } else { 0 }
 }
 

@@ -68,8 +68,8 @@ pub fn Lookout.observe(edit self, integrator: Integrator, stride: Stride) fails 
     every crossing in @crossings { crossing.is_finite() }
   }
 
-  claim if succeeds and (old self).is_at(stride.before) {
-    @is_at(stride.after) and every step: Int, at: Int {
+  claim if succeeds and (old self).is_at(stride.before.shown) {
+    @is_at(stride.after.shown) and every step: Int, at: Int {
       times_listed(@crossings, step, at) - times_listed(old @crossings, step, at)
         == times_counted(@events, stride, step, at)
     }
@@ -95,8 +95,8 @@ fn Lookout.find(edit self, integrator: Integrator, stride: Stride) -> List<Cross
     every crossing in result { crossing.is_finite() }
   }
 
-  claim if succeeds and (old self).is_at(stride.before) {
-    @is_at(stride.after) and every step: Int, at: Int {
+  claim if succeeds and (old self).is_at(stride.before.shown) {
+    @is_at(stride.after.shown) and every step: Int, at: Int {
       times_listed(result, step, at) == times_counted(@events, stride, step, at)
     }
   }
@@ -109,7 +109,7 @@ fn Lookout.find(edit self, integrator: Integrator, stride: Stride) -> List<Cross
       are_within(located.crossing.state.positions, integrator.system.given_ranges)
     }
 
-    after = event.measure(stride.after, stride.step)
+    after = event.measure(stride.after.shown, stride.step)
     before = replace(edit @numbers[at], after)
     rose = (before < 0.0) == (stride.step_time > 0.0)
     if has_crossed(before, after) and event.counts.includes(rose) {

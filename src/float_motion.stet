@@ -6,6 +6,7 @@ import ./mechanics { State, System }
 import ./motion { Motion }
 import ./plan { Plan, Update }
 import ./range { Interval, all_confined, are_within, bring_in }
+import ./view { Stray }
 
 pub type FloatMotion {
   pub readonly state: State,
@@ -43,8 +44,8 @@ pub FloatMotion is Motion {
   Snapshot = State
 
   fn snapshot(self) -> State { @state }
-  fn to_floats(self) -> State { @state }
-  fn unconfined(self) -> State? { none }
+  fn shown(self) -> State { @state }
+  fn strays(self) -> List<Stray> { [] }
   fn float_ranges(self) -> List<Interval?> { @ranges }
   fn energy(self, system: System) -> F64 { system.energy(@state) }
 

@@ -11,13 +11,14 @@ import ./errors { Breakdown, Cause, InputError }
 import ./force_cache { ForceCache, answer_of }
 import ./grid { IntState, nearest_int, to_values }
 import ./int_range {
-  IntInterval, are_in_range, as_floats, as_seen, as_unconfined, float_positions_of,
-  keep_in_given_ranges, on_grid, range_at,
+  IntInterval, are_in_range, as_floats, as_shown, confine_from_grid, shown_positions_of, on_grid,
+  range_at, strays_of,
 }
 import ./mechanics { Force, State, System }
 import ./motion { Motion }
 import ./plan { Plan, Update }
 import ./range { Interval }
+import ./view { Stray }
 
 pub type Direction = forward | backward
 
@@ -32,7 +33,7 @@ pub type IntMotion {
   // How many times each of those has been gone round upward, less the times downward.
   laps: List<i128>,
   // The positions as the force functions see them.
-  float_positions: List<F64>,
+  shown_positions: List<F64>,
   slow: ForceCache,
   fast: ForceCache,
 }
@@ -56,14 +57,14 @@ pub fn IntMotion.new(system: System, take start: IntState, direction: Direction)
     if slot is some(range) and not range.has(start.positions[at]) { fail :outside_range(at) }
   }
 
-  var float_positions = to_values(start.positions, start.grid.position_unit)
-  keep_in_given_ranges(edit float_positions, rounded_ranges)
+  var shown_positions = to_values(start.positions, start.grid.position_unit)
+  confine_from_grid(edit shown_positions, rounded_ranges)
   IntMotion {
     state: start,
     direction,
     laps: List.filled(rounded_ranges.size, 0),
     rounded_ranges,
-    float_positions,
+    shown_positions,
     slow: ForceCache(size),
     fast: ForceCache(size),
   }
@@ -78,13 +79,10 @@ pub IntMotion is Motion {
   Snapshot = IntState
 
   fn snapshot(self) -> IntState { @state }
-  fn to_floats(self) -> State { as_seen(@state, @rounded_ranges) }
+  fn shown(self) -> State { as_shown(@state, @rounded_ranges) }
+  fn strays(self) -> List<Stray> { strays_of(@state, @rounded_ranges) }
   fn float_ranges(self) -> List<Interval?> { as_floats(@rounded_ranges) }
-  fn energy(self, system: System) -> F64 { system.energy(as_seen(@state, @rounded_ranges)) }
-
-  fn unconfined(self) -> State? {
-    if @rounded_ranges.is_empty() { none } else { as_unconfined(@state, @rounded_ranges) }
-  }
+  fn energy(self, system: System) -> F64 { system.energy(as_shown(@state, @rounded_ranges)) }
 
   spec fn is_after(self, plan: Plan, start: IntMotion, steps: Int) -> Bool {
     if start.is_ready_for(plan) {
@@ -179,17 +177,17 @@ pub fn IntMotion.apply(edit self, plan: Plan, update: Update) fails Cause {
         scale,
         @direction,
       )
-      for at, count in @state.positions { @float_positions[at] = F64(count) * grid.position_unit }
-      keep_in_given_ranges(edit @float_positions, @rounded_ranges)
+      for at, count in @state.positions { @shown_positions[at] = F64(count) * grid.position_unit }
+      confine_from_grid(edit @shown_positions, @rounded_ranges)
       @slow.expire()
       @fast.expire()
     }
     :slow_kick(time) => {
-      @slow.refresh(plan.slow, @float_positions)
+      @slow.refresh(plan.slow, @shown_positions)
       kick(edit @state.momenta, @slow.forces, time / grid.momentum_unit, @direction)
     }
     :fast_kick(time) => {
-      @fast.refresh(plan.fast, @float_positions)
+      @fast.refresh(plan.fast, @shown_positions)
       kick(edit @state.momenta, @fast.forces, time / grid.momentum_unit, @direction)
     }
   }

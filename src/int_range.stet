@@ -6,6 +6,7 @@ import ./errors { InputError }
 import ./grid { Grid, IntState, nearest_int }
 import ./mechanics { State }
 import ./range { Interval }
+import ./view { Stray }
 
 // A range's ends, counted in a grid's units. Its length may not fit in 64 bits.
 pub type IntInterval {
@@ -14,7 +15,9 @@ pub type IntInterval {
   // The same ends as floats.
   floats: Interval,
   given: Interval,
-  // The last float that's under the high end, both as it was given and as it was rounded.
+  // The last float that's under the high end, both as it was given and as it was rounded. Every
+  // point of the range is truly under both, but on a grid that's finer than floats, the last few
+  // can round up to one. A force that looks up a cell of its box mustn't be given those.
   ceiling: F64,
 }
   claim @low < @high
@@ -81,34 +84,21 @@ pub fn as_floats(rounded_ranges: [IntInterval?]) -> List<Interval?> {
 }
 
 // A state as the forces, the potential and events see it.
-pub inline fn as_seen(state: IntState, rounded_ranges: [IntInterval?]) -> State {
-  claim identical(result.positions, float_positions_of(state, rounded_ranges))
+pub inline fn as_shown(state: IntState, rounded_ranges: [IntInterval?]) -> State {
+  claim identical(result.positions, shown_positions_of(state, rounded_ranges))
   claim identical(result.momenta, state.to_floats().momenta)
   claim if rounded_ranges.is_empty() { identical(result, state.to_floats()) }
 
   var floats = state.to_floats()
-  keep_in_given_ranges(edit floats.positions, rounded_ranges)
+  confine_from_grid(edit floats.positions, rounded_ranges)
   floats
 }
 
-// The same, but a position that's under the low end that was given stays there. Motion in floats
-// has to go on from here, or it would start up to half a unit off.
-pub fn as_unconfined(state: IntState, rounded_ranges: [IntInterval?]) -> State {
-  var floats = state.to_floats()
-  for at, slot in rounded_ranges {
-    if slot is some(range) {
-      floats.positions[at] = min(floats.positions[at], range.ceiling)
-    }
-  }
-
-  floats
-}
-
-// A low end may have been rounded down, and where a grid is finer than floats, a range's last few
-// points round up to its high end. A force that looks up a cell of its box mustn't be given those.
-pub inline fn keep_in_given_ranges(edit positions: [F64], rounded_ranges: [IntInterval?]) {
+// What `confine` does, for points of a grid that have just been converted to floats. It also keeps
+// them under the ceiling, which only undoes that conversion's rounding, and so makes no stray.
+pub inline fn confine_from_grid(edit positions: [F64], rounded_ranges: [IntInterval?]) {
   claim every at in 0..positions.size {
-    identical(positions[at], in_given_range((old positions)[at], range_at(rounded_ranges, at)))
+    identical(positions[at], confined_from_grid((old positions)[at], range_at(rounded_ranges, at)))
   }
 
   for at, slot in rounded_ranges {
@@ -119,4 +109,16 @@ pub inline fn keep_in_given_ranges(edit positions: [F64], rounded_ranges: [IntIn
       positions[at] = range.given.low
     }
   }
+}
+
+// A point of a grid can only stray at a low end that was rounded down.
+pub fn strays_of(state: IntState, rounded_ranges: [IntInterval?]) -> List<Stray> {
+  var strays = List<Stray>()
+  for coordinate, slot in rounded_ranges {
+    range = slot else continue
+    position = F64(state.positions[coordinate]) * state.grid.position_unit
+    if position < range.given.low { strays.push(Stray { coordinate, position }) }
+  }
+
+  strays
 }

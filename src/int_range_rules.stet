@@ -41,7 +41,7 @@ pub proof fn IntInterval.comes_back(self, count: Int, change: Int) {
   claim if @low <= count < @high { @place_of(@place_of(count + change) - change) == count }
 }
 
-spec fn in_given_range(position: F64, slot: IntInterval?) -> F64 {
+spec fn confined_from_grid(position: F64, slot: IntInterval?) -> F64 {
   claim if slot is some(ends) and not position.is_nan() {
     ends.given.low <= result < ends.given.high
   }
@@ -51,11 +51,11 @@ spec fn in_given_range(position: F64, slot: IntInterval?) -> F64 {
   if position < range.given.low { range.given.low } else { position }
 }
 
-pub spec fn float_positions_of(state: IntState, rounded_ranges: [IntInterval?]) -> [F64] {
+pub spec fn shown_positions_of(state: IntState, rounded_ranges: [IntInterval?]) -> [F64] {
   claim result.size == state.positions.size
 
   range_list(0, state.positions.size).map(at => {
-    in_given_range(
+    confined_from_grid(
       F64(state.positions[at]) * state.grid.position_unit,
       range_at(rounded_ranges, at),
     )

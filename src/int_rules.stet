@@ -87,7 +87,7 @@ spec fn after_kick(
   time: F64,
   direction: Direction,
 ) -> IntState? {
-  forces = try answer_of(force, float_positions_of(state, rounded_ranges))
+  forces = try answer_of(force, shown_positions_of(state, rounded_ranges))
   amounts = kick_amounts(forces, time / state.grid.momentum_unit)
   if not all_fit(state.momenta, amounts, [], direction) { return none }
   IntState { ..state, momenta: all_shifted(state.momenta, amounts, [], direction) }
@@ -143,7 +143,7 @@ pub spec fn can_start(system: System, state: IntState) -> Bool {
 }
 
 spec fn IntMotion.is_fresh(self) -> Bool {
-  identical(@float_positions, float_positions_of(@state, @rounded_ranges))
+  identical(@shown_positions, shown_positions_of(@state, @rounded_ranges))
     and identical(@slow, ForceCache(@state.positions.size))
     and identical(@fast, ForceCache(@state.positions.size))
 }
@@ -153,9 +153,9 @@ pub spec fn IntMotion.is_ready_for(self, plan: Plan) -> Bool {
   @state.positions.size == plan.masses.size
     and @state.momenta.size == plan.masses.size
     and are_in_range(@state.positions, @rounded_ranges)
-    and identical(@float_positions, float_positions_of(@state, @rounded_ranges))
-    and @slow.is_for(plan.slow, @float_positions)
-    and @fast.is_for(plan.fast, @float_positions)
+    and identical(@shown_positions, shown_positions_of(@state, @rounded_ranges))
+    and @slow.is_for(plan.slow, @shown_positions)
+    and @fast.is_for(plan.fast, @shown_positions)
 }
 
 proof fn updates_stay_failed(

@@ -218,8 +218,12 @@ fn Integrator.record<M: Motion>(
 
 // Takes one step of another length in floating point, from a state that a run has reached. The
 // result may not be finite. It makes no plan, since one with many substeps takes a lot of memory.
-internal fn Integrator.shorter_step(self, start: State, time: F64, ranges: [Interval?]) -> State
-    fails Cause {
+internal fn Integrator.shorter_step(
+  self,
+  take start: State,
+  time: F64,
+  ranges: [Interval?],
+) -> State fails Cause {
   claim if succeeds { are_within(result.positions, ranges) }
 
   var motion = FloatMotion.within(ranges, @system, start) catch _ {
@@ -265,10 +269,10 @@ pub spec fn Integrator.error_after<M: Motion>(self, start: M, steps: Int) -> F64
   ((try @energy_of(end)) - (try @energy_of(start))).abs()
 }
 
-// The state after some steps, as floats, or none if they break down.
-pub spec fn Integrator.floats_after<M: Motion>(self, start: M, steps: Int) -> State? {
+// The state after some steps, as it's shown, or none if they break down.
+pub spec fn Integrator.shown_after<M: Motion>(self, start: M, steps: Int) -> State? {
   end = try @reaches(start, steps)
-  if end.to_floats() returns _ { end.to_floats() } else { none }
+  if end.shown() returns _ { end.shown() } else { none }
 }
 
 pub spec fn Integrator.reaches<M: Motion>(self, start: M, steps: Int) -> M? {

@@ -4,6 +4,7 @@ import ./errors { Breakdown, Cause }
 import ./mechanics { State, System }
 import ./plan { Plan }
 import ./range { Interval }
+import ./view { Stray, View }
 
 // A state that's on its way.
 pub trait Motion: Copy {
@@ -11,11 +12,11 @@ pub trait Motion: Copy {
 
   snapshot(self) -> Self.Snapshot
 
-  // The state as the caller's functions see it, in the ranges that were given.
-  to_floats(self) -> State
+  // The state as the caller's functions see it, confined to the ranges that were given.
+  shown(self) -> State
 
-  // Where motion in floats has to go on from, or none if that's just what `to_floats` gives.
-  unconfined(self) -> State?
+  // The positions that `shown` has to confine.
+  strays(self) -> List<Stray>
 
   // Where motion in floats has to come round, to agree with this one.
   float_ranges(self) -> List<Interval?>
@@ -36,6 +37,8 @@ pub trait Motion: Copy {
   spec has_in_range(self, snapshot: Self.Snapshot) -> Bool
   spec has_ranges_of(self, other: Self) -> Bool
 }
+
+pub fn Motion.view(self) -> View { View { shown: @shown(), strays: @strays() } }
 
 pub fn Motion.advance(edit self, plan: Plan, steps: Size) fails Breakdown {
   claim if succeeds { @is_after(plan, old self, steps) }

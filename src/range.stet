@@ -86,8 +86,7 @@ pub fn bring_in(edit positions: [F64], intervals: [Interval?]) fails Cause {
   }
 }
 
-// Motion on a grid comes round at the rounded ends, so it can be just outside the ranges that were
-// given. This makes its positions fit to show to the caller.
+// Turns true positions into those that the caller is shown. view.stet says how they can differ.
 pub fn confine(edit positions: [F64], given_ranges: [Interval?]) {
   require given_ranges.size <= positions.size
   spec were_finite = every position in old positions { position.is_finite() }

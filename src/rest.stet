@@ -5,6 +5,7 @@ import ./bodies { Body, separate_bodies }
 import ./int_motion { IntMotion }
 import ./mechanics { State, System }
 import ./range { Interval, all_confined, bring_in }
+import ./motion { Motion }
 
 // Where a body can be at rest. On a hilltop, rounding has left a force on it, which topples it in
 // floats. A summit is a hilltop that it's so exactly on that there's no force, so it stays there
@@ -22,7 +23,7 @@ internal type Surroundings {
 }
 
 internal fn Surroundings.new(system: System, motion: IntMotion) -> Surroundings {
-  (start, ranges) = (motion.unconfined() else motion.to_floats(), motion.float_ranges())
+  (start, ranges) = (motion.view().true_state(), motion.float_ranges())
   forces = forces_at(system, start.positions, ranges)
   Surroundings { system, start, ranges, half_unit: motion.state.grid.position_unit / 2.0, forces }
 }

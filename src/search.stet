@@ -99,11 +99,11 @@ pub fn Search.choose_step_int(self, system: System, scheme: Scheme, start: IntSt
 
   claim if succeeds {
     result.allowed_error
-      == @tolerance.amount(system.energy(IntMotion(system, start, :forward).to_floats()))
+      == @tolerance.amount(system.energy(IntMotion(system, start, :forward).shown()))
   }
 
   claim if succeeds or Search.run_trial.calls.size > 0 {
-    @tolerance.is_resolved_in(system.energy(IntMotion(system, start, :forward).to_floats()))
+    @tolerance.is_resolved_in(system.energy(IntMotion(system, start, :forward).shown()))
   }
 
   claim if succeeds {

@@ -5,6 +5,7 @@ import ./integrator { Integrator }
 import ./mechanics { State }
 import ./motion { Motion }
 import ./range { Interval, are_within, confine }
+import ./view { View }
 
 // Step 0 is the start of the run, which is both before and after it.
 pub type Stride {
@@ -12,25 +13,21 @@ pub type Stride {
   pub readonly step_time: F64,
   start_time: F64,
   pub readonly end_time: F64,
-  pub readonly before: State,
-  pub readonly after: State,
-  // Where shorter steps go on from, if not from those two, and where they come round.
-  unconfined_before: State?,
-  unconfined_after: State?,
+  pub readonly before: View,
+  pub readonly after: View,
+  // Where shorter steps come round.
   ranges: List<Interval?>,
 }
 
 pub fn Stride.new(start: any Motion, step_time: F64) -> Stride {
-  (state, unconfined) = (start.to_floats(), start.unconfined())
+  view = start.view()
   Stride {
     step: 0,
     step_time,
     start_time: 0.0,
     end_time: 0.0,
-    before: state,
-    after: state,
-    unconfined_before: unconfined,
-    unconfined_after: unconfined,
+    before: view,
+    after: view,
     ranges: start.float_ranges(),
   }
 }
@@ -39,10 +36,7 @@ pub fn Stride.new(start: any Motion, step_time: F64) -> Stride {
 pub fn Stride.move_to(edit self, time: F64, motion: any Motion) {
   @step += 1
   @start_time = replace(edit @end_time, time)
-  @before = replace(edit @after, motion.to_floats())
-  if not @ranges.is_empty() {
-    @unconfined_before = replace(edit @unconfined_after, motion.unconfined())
-  }
+  @before = replace(edit @after, motion.view())
 }
 
 // The time after a share of this step. Rounding never takes it past the step's end.
@@ -58,24 +52,24 @@ pub fn Stride.state_at(self, integrator: Integrator, time: F64) -> State fails B
   if time.abs() < @end_time.abs() {
     @state_into(integrator, time - @start_time)
   } else {
-    @follow(integrator, @unconfined_after else @after, time - @end_time)
+    @follow(integrator, @after, time - @end_time)
   }
 }
 
 // The state this long after the step's start.
 pub fn Stride.state_into(self, integrator: Integrator, elapsed: F64) -> State fails Breakdown {
-  @follow(integrator, @unconfined_before else @before, elapsed)
+  @follow(integrator, @before, elapsed)
 }
 
-fn Stride.follow(self, integrator: Integrator, from: State, elapsed: F64) -> State fails Breakdown {
+fn Stride.follow(self, integrator: Integrator, from: View, elapsed: F64) -> State fails Breakdown {
   claim if succeeds { result.is_finite() }
   claim if succeeds { are_within(result.positions, integrator.system.given_ranges) }
 
   // A step of length 0 would still evaluate the forces, and could change the sign of a zero.
   var state = if elapsed == 0.0 {
-    from
+    from.true_state()
   } else {
-    integrator.shorter_step(from, elapsed, @ranges) catch cause {
+    integrator.shorter_step(from.true_state(), elapsed, @ranges) catch cause {
       fail Breakdown { step: @step, cause }
     }
   }

@@ -137,7 +137,7 @@ fn Watch.record<M: Motion>(
   spec first = recording
   initial = recording.energy
   var stride = Stride(recording.motion, step_time)
-  var lookout = Lookout(@events, stride.after)
+  var lookout = Lookout(@events, stride.after.shown)
   timetable.observe(integrator, stride)
 
   var ending = Ending.took_all_steps
@@ -149,9 +149,9 @@ fn Watch.record<M: Motion>(
     invariant are_all_within(lookout.crossings, integrator.system.given_ranges)
     invariant every crossing in lookout.crossings { crossing.is_finite() }
     invariant identical(integrator.reaches(old start, done), some(recording.motion))
-    invariant identical(integrator.floats_after(old start, done), some(stride.after))
+    invariant identical(integrator.shown_after(old start, done), some(stride.after.shown))
     invariant stride.step == done and identical(stride.step_time, step_time)
-    invariant identical(lookout.events, @events) and lookout.is_at(stride.after)
+    invariant identical(lookout.events, @events) and lookout.is_at(stride.after.shown)
     invariant @are_listed_once(lookout.crossings, integrator, old start, step_time, done)
     invariant ending is :took_all_steps
     invariant every step in 1..=done { not @is_over_limit(integrator, old start, step) }

@@ -45,8 +45,8 @@ spec fn Watch.counts_in<M: Motion>(
   start: M,
   step_time: F64,
 ) -> Bool {
-  integrator.floats_after(start, step - 1) is some(from)
-    and integrator.floats_after(start, step) is some(to)
+  integrator.shown_after(start, step - 1) is some(from)
+    and integrator.shown_after(start, step) is some(to)
     and has_counted(@events, at, from, to, step_time)
 }
 
