@@ -151,12 +151,12 @@ fn GridRun.judge_in_floats(self, suspects: [List<Int>], held: [Int]) -> Verdict 
 fn GridRun.true_start(self) -> State { @first.view().true_state() }
 
 fn GridRun.in_floats(self) -> FloatMotion fails InputError {
-  FloatMotion.within(@first.float_ranges(), @integrator.system, @true_start())
+  FloatMotion.within(@first.float_ranges().come_round_at, @integrator.system, @true_start())
 }
 
 fn GridRun.step_in_floats(self, edit floats: FloatMotion, held: [Int]) fails Cause {
   for update in @integrator.plan.updates {
-    floats.apply_confined(@integrator.plan, update, @integrator.system.given_ranges)
+    floats.apply(@integrator.plan, update, confine_to: @integrator.system.given_ranges)
     floats.stop(held)
   }
 

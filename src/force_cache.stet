@@ -2,6 +2,7 @@
 // step's first. So forces are kept until the positions move.
 
 import ./mechanics { Force }
+import ./range { Interval, all_confined }
 
 pub type ForceCache { pub readonly forces: List<F64>, is_current: Bool }
 
@@ -23,6 +24,21 @@ pub fn ForceCache.refresh(edit self, force: Force, positions: [F64]) {
   @forces.fill(0.0)
   force(positions, edit @forces)
   @is_current = true
+}
+
+// The same for true positions, which the force is shown within these ranges.
+pub inline fn ForceCache.refresh_confined(
+  edit self,
+  force: Force,
+  positions: [F64],
+  given_ranges: [Interval?],
+) {
+  if @is_current { return }
+  if given_ranges.is_empty() {
+    @refresh(force, positions)
+  } else {
+    @refresh(force, all_confined(positions, given_ranges))
+  }
 }
 
 // Whatever the cache counts as current is what this force gives at these positions.

@@ -17,7 +17,7 @@ import ./int_range {
 import ./mechanics { Force, State, System }
 import ./motion { Motion }
 import ./plan { Plan, Update }
-import ./range { Interval }
+import ./range { FloatRanges }
 import ./view { Stray }
 
 pub type Direction = forward | backward
@@ -81,7 +81,7 @@ pub IntMotion is Motion {
   fn snapshot(self) -> IntState { @state }
   fn shown(self) -> State { as_shown(@state, @rounded_ranges) }
   fn strays(self) -> List<Stray> { strays_of(@state, @rounded_ranges) }
-  fn float_ranges(self) -> List<Interval?> { as_floats(@rounded_ranges) }
+  fn float_ranges(self) -> FloatRanges { as_floats(@rounded_ranges) }
   fn energy(self, system: System) -> F64 { system.energy(as_shown(@state, @rounded_ranges)) }
 
   spec fn is_after(self, plan: Plan, start: IntMotion, steps: Int) -> Bool {

@@ -5,7 +5,7 @@ part int_range_rules
 import ./errors { InputError }
 import ./grid { Grid, IntState, nearest_int }
 import ./mechanics { State }
-import ./range { Interval }
+import ./range { FloatRanges, Interval }
 import ./view { Stray }
 
 // A range's ends, counted in a grid's units. Its length may not fit in 64 bits.
@@ -79,8 +79,16 @@ pub fn IntInterval.brought_in(self, count: i128) -> Int {
 pub fn IntInterval.laps_to(self, count: i128) -> i128 { (count - @low).floor_div(@length()) }
 
 // The ranges for motion in floats that goes on from a state on the grid.
-pub fn as_floats(rounded_ranges: [IntInterval?]) -> List<Interval?> {
-  rounded_ranges.map(slot => slot?.floats)
+pub fn as_floats(rounded_ranges: [IntInterval?]) -> FloatRanges {
+  can_stray = rounded_ranges.any(slot => slot is some(range) and range.was_rounded_outward())
+  FloatRanges {
+    come_round_at: rounded_ranges.map(slot => slot?.floats),
+    confine_to: if can_stray { rounded_ranges.map(slot => slot?.given) } else { [] },
+  }
+}
+
+fn IntInterval.was_rounded_outward(self) -> Bool {
+  @floats.low < @given.low or @floats.high > @given.high
 }
 
 // A state as the forces, the potential and events see it.
@@ -112,7 +120,7 @@ pub inline fn confine_from_grid(edit positions: [F64], rounded_ranges: [IntInter
 }
 
 // A point of a grid can only stray at a low end that was rounded down.
-pub fn strays_of(state: IntState, rounded_ranges: [IntInterval?]) -> List<Stray> {
+pub inline fn strays_of(state: IntState, rounded_ranges: [IntInterval?]) -> List<Stray> {
   var strays = List<Stray>()
   for coordinate, slot in rounded_ranges {
     range = slot else continue

@@ -11,7 +11,7 @@ import ./int_range { are_in_range, on_grid }
 import ./mechanics { Count, State, System, is_positive }
 import ./motion { Motion, reached }
 import ./plan { Plan, for_each_update }
-import ./range { Interval, are_within }
+import ./range { FloatRanges, are_within }
 import ./recording { Recording, keeps_ranges_of, recorded, stays_broken }
 import ./scheme { Scheme }
 
@@ -222,24 +222,19 @@ internal fn Integrator.shorter_step(
   self,
   take start: State,
   time: F64,
-  ranges: [Interval?],
+  float_ranges: FloatRanges,
 ) -> State fails Cause {
-  claim if succeeds { are_within(result.positions, ranges) }
+  claim if succeeds { are_within(result.positions, float_ranges.come_round_at) }
 
-  var motion = FloatMotion.within(ranges, @system, start) catch _ {
+  var motion = FloatMotion.within(float_ranges.come_round_at, @system, start) catch _ {
     panic("a run's states are finite, and fit its system")
   }
 
-  // A position that comes round at the ends that were given is always between them.
-  is_rounded = ranges != @system.given_ranges
   for_each_update(@system, @scheme, time, update => {
-    invariant identical(motion.float_ranges(), ranges) and motion.has_in_range(motion.state)
+    invariant identical(motion.float_ranges().come_round_at, float_ranges.come_round_at)
+      and motion.has_in_range(motion.state)
 
-    if is_rounded {
-      motion.apply_confined(@plan, update, @system.given_ranges)
-    } else {
-      motion.apply(@plan, update)
-    }
+    motion.apply(@plan, update, float_ranges.confine_to)
   })
 
   motion.state

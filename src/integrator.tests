@@ -78,18 +78,20 @@ test "a negative step retraces a run, apart from rounding" {
   expect distance(back, perihelion(0.5)) < 1e-11
 }
 
+fn no_ranges() -> FloatRanges { FloatRanges { come_round_at: [] } }
+
 test "a shorter step is exactly a step of an integrator of that length" {
   system = each(springs([3.0], 2.0), two_springs(3), two_springs(2, Scheme.yoshida4()))
   drift_first = Scheme.new([:drift(0.5), :kick(1.0), :drift(0.5)])
   scheme = each(Scheme.leapfrog(), Scheme.kahan_li8(), drift_first)
   (start, time) = (point(1.0, 0.5), each(0.07, -0.013, 1e-20))
-  expect Integrator(system, scheme, 0.1).shorter_step(start, time, [])
+  expect Integrator(system, scheme, 0.1).shorter_step(start, time, no_ranges())
     == Integrator(system, scheme, time).advance(start, 1)
 }
 
 test "a shorter step can be too short for an integrator" {
   coasting = Integrator(springs([1.0], 0.0), Scheme.leapfrog(), 0.1)
-  expect coasting.shorter_step(point(0.0, 2.0), 5e-324, []) == point(1e-323, 2.0)
+  expect coasting.shorter_step(point(0.0, 2.0), 5e-324, no_ranges()) == point(1e-323, 2.0)
 }
 
 test "a step has to be finite, and can't be 0" {

@@ -3,7 +3,7 @@
 import ./errors { Breakdown, Cause }
 import ./mechanics { State, System }
 import ./plan { Plan }
-import ./range { Interval }
+import ./range { FloatRanges }
 import ./view { Stray, View }
 
 // A state that's on its way.
@@ -18,8 +18,8 @@ pub trait Motion: Copy {
   // The positions that `shown` has to confine.
   strays(self) -> List<Stray>
 
-  // Where motion in floats has to come round, to agree with this one.
-  float_ranges(self) -> List<Interval?>
+  // How motion in floats has to keep to the ranges, to agree with this one.
+  float_ranges(self) -> FloatRanges
   energy(self, system: System) -> F64
 
   // Takes one step. After a failure the state is part-way through it, and has to be thrown away.
@@ -38,7 +38,7 @@ pub trait Motion: Copy {
   spec has_ranges_of(self, other: Self) -> Bool
 }
 
-pub fn Motion.view(self) -> View { View { shown: @shown(), strays: @strays() } }
+pub inline fn Motion.view(self) -> View { View { shown: @shown(), strays: @strays() } }
 
 pub fn Motion.advance(edit self, plan: Plan, steps: Size) fails Breakdown {
   claim if succeeds { @is_after(plan, old self, steps) }

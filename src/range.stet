@@ -10,6 +10,14 @@ pub data Range { coordinate: Int, low: F64, high: F64 }
 pub type Interval { pub readonly low: F64, pub readonly high: F64 }
   claim @low < @high and @low.is_finite() and @high.is_finite()
 
+// How motion in floats keeps to a system's ranges.
+pub data FloatRanges {
+  // These are the given ranges, or the rounded ones if the motion goes on from a grid.
+  come_round_at: List<Interval?>,
+  // These are the given ranges if a position can stray from them. Otherwise the list is empty.
+  confine_to: List<Interval?> = [],
+}
+
 // None unless the ends are in order, and they and the length are finite.
 pub fn Interval.between(low: F64, high: F64) -> Interval? {
   if low.is_finite() and high.is_finite() and low < high and (high - low).is_finite() {

@@ -16,16 +16,23 @@ internal type Rest = level | valley | hilltop | summit
 internal type Surroundings {
   system: read System,
   start: State,
-  ranges: List<Interval?>,
+  rounded_ranges: List<Interval?>,
   // How far snapping can have moved a position.
   half_unit: F64,
   forces: List<F64>,
 }
 
 internal fn Surroundings.new(system: System, motion: IntMotion) -> Surroundings {
-  (start, ranges) = (motion.view().true_state(), motion.float_ranges())
-  forces = forces_at(system, start.positions, ranges)
-  Surroundings { system, start, ranges, half_unit: motion.state.grid.position_unit / 2.0, forces }
+  start = motion.view().true_state()
+  rounded_ranges = motion.float_ranges().come_round_at
+  forces = forces_at(system, start.positions, rounded_ranges)
+  Surroundings {
+    system,
+    start,
+    rounded_ranges,
+    half_unit: motion.state.grid.position_unit / 2.0,
+    forces,
+  }
 }
 
 // How a system stands at its start.
@@ -84,7 +91,7 @@ fn Surroundings.bodies_among(self, coordinates: [Int]) -> List<Body> {
   separate_bodies(coordinates, nudged => {
     var nearby = copy positions
     for at in nudged { nearby[at] += nudges[at] }
-    forces_at(@system, nearby, @ranges)
+    forces_at(@system, nearby, @rounded_ranges)
   })
 }
 
@@ -105,7 +112,7 @@ fn Surroundings.resting_places(self, bodies: [Body]) -> List<Rest?> {
   var heading = List.filled(positions.size, 0.0), ahead = copy positions, behind = copy positions
   for body in bodies {
     strength = length(body.map(at => @forces[at]))
-    reach = length(body.map(at => @half_unit + float_rounding(positions, @ranges, at)))
+    reach = length(body.map(at => @half_unit + float_rounding(positions, @rounded_ranges, at)))
     for at in body {
       heading[at] = if strength == 0.0 {
         1.0 / F64(body.size).sqrt()
@@ -119,7 +126,7 @@ fn Surroundings.resting_places(self, bodies: [Body]) -> List<Rest?> {
   }
 
   (forces_ahead, forces_behind) =
-    (forces_at(@system, ahead, @ranges), forces_at(@system, behind, @ranges))
+    (forces_at(@system, ahead, @rounded_ranges), forces_at(@system, behind, @rounded_ranges))
   bodies.map(body => {
     if body.any(at => @start.momenta[at] != 0.0) { return none }
     resting_place(
@@ -141,15 +148,15 @@ fn resting_place(has_no_force: Bool, ahead: F64, behind: F64) -> Rest? {
 }
 
 // The positions come round at these ranges first. If one can't, the forces are all NaN.
-fn forces_at(system: System, take positions: List<F64>, ranges: [Interval?]) -> List<F64> {
-  bring_in(edit positions, ranges) catch _ { return List.filled(positions.size, F64.nan()) }
+fn forces_at(system: System, take positions: List<F64>, rounded_ranges: [Interval?]) -> List<F64> {
+  bring_in(edit positions, rounded_ranges) catch _ { return List.filled(positions.size, F64.nan()) }
   system.forces(all_confined(positions, system.given_ranges))
 }
 
 // A range's low end is also its high end, where floats may be further apart.
-fn float_rounding(positions: [F64], ranges: [Interval?], at: Int) -> F64 {
+fn float_rounding(positions: [F64], rounded_ranges: [Interval?], at: Int) -> F64 {
   var size = positions[at].abs()
-  if at < ranges.size and ranges[at] is some(range) and positions[at] == range.low {
+  if at < rounded_ranges.size and rounded_ranges[at] is some(range) and positions[at] == range.low {
     size = max(size, range.high.abs())
   }
 

@@ -4,7 +4,7 @@ import ./errors { Breakdown }
 import ./integrator { Integrator }
 import ./mechanics { State }
 import ./motion { Motion }
-import ./range { Interval, are_within, confine }
+import ./range { FloatRanges, are_within, confine }
 import ./view { View }
 
 // Step 0 is the start of the run, which is both before and after it.
@@ -15,8 +15,8 @@ pub type Stride {
   pub readonly end_time: F64,
   pub readonly before: View,
   pub readonly after: View,
-  // Where shorter steps come round.
-  ranges: List<Interval?>,
+  // Shorter steps keep to these.
+  float_ranges: FloatRanges,
 }
 
 pub fn Stride.new(start: any Motion, step_time: F64) -> Stride {
@@ -28,7 +28,7 @@ pub fn Stride.new(start: any Motion, step_time: F64) -> Stride {
     end_time: 0.0,
     before: view,
     after: view,
-    ranges: start.float_ranges(),
+    float_ranges: start.float_ranges(),
   }
 }
 
@@ -69,7 +69,7 @@ fn Stride.follow(self, integrator: Integrator, from: View, elapsed: F64) -> Stat
   var state = if elapsed == 0.0 {
     from.true_state()
   } else {
-    integrator.shorter_step(from.true_state(), elapsed, @ranges) catch cause {
+    integrator.shorter_step(from.true_state(), elapsed, @float_ranges) catch cause {
       fail Breakdown { step: @step, cause }
     }
   }
