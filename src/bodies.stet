@@ -9,36 +9,51 @@
 internal type Body = List<Int>
 
 // `forces_with` gives all the forces when some coordinates are nudged.
+//
+// Each coordinate starts as a part of its own. Parts that act on each other are joined, and one
+// that feels no other is a whole body.
 internal fn separate_bodies(coordinates: [Int], forces_with: fn([Int]) -> List<F64>) -> List<Body> {
   var whole = List<Body>(), parts = coordinates.map(at => List.filled(1, at))
   while not parts.is_empty() {
+    decreases parts.size
+
     signals = listen(parts, 1, forces_with)
     var linked = List<Body>()
     for number, part in take parts {
       if signals[number].is_only_from(number) { whole.push(part) } else { linked.push(part) }
     }
 
-    // The more neighbors a part has, the fewer can be nudged if it's to feel just one.
-    parts = linked
-    var spacing = 3
-    while not parts.is_empty() {
-      count = parts.size
-      parts = joined(parts, spacing, forces_with)
-      if spacing >= count {
-        // Just the first was nudged, so if nothing felt that, it's whole.
-        if parts.size == count { whole.push(parts.remove(0)) }
-        break
-      }
+    if linked.is_empty() { break }
+    join_in_bulk(edit linked, forces_with)
 
-      if parts.size > count - count / 4 - 1 { spacing *= 3 }
-    }
+    // That may have joined none, so now just the first part is nudged. Either another is joined to
+    // it or it's whole, so every round leaves fewer parts.
+    if join(edit linked, linked.size, forces_with) == 0 { whole.push(linked.remove(0)) }
+    parts = linked
   }
 
   whole
 }
 
+// Joins parts by nudging many at once, ever further apart, until just one would be nudged.
+fn join_in_bulk(edit parts: List<Body>, forces_with: fn([Int]) -> List<F64>) {
+  // In a chain, nudging every third part lets each of the others feel just one.
+  var spacing = 3
+  while spacing < parts.size {
+    // A pass either joins some parts or widens the spacing.
+    decreases parts.size - spacing
+
+    // The more neighbors a part has, the fewer can be nudged if it's to feel just one. So a spacing
+    // is only kept while it joins over a quarter of the parts, which keeps the passes few.
+    quarter = parts.size / 4
+    if join(edit parts, spacing, forces_with) <= quarter { spacing *= 3 }
+  }
+}
+
 // Nudges one part in every `spacing`. Any other that feels just one of those is joined to it.
-fn joined(take parts: List<Body>, spacing: Int, forces_with: fn([Int]) -> List<F64>) -> List<Body> {
+// Returns how many were joined.
+fn join(edit parts: List<Body>, spacing: Int, forces_with: fn([Int]) -> List<F64>) -> Size {
+  count = parts.size
   for at, signal in listen(parts, spacing, forces_with) {
     if at % spacing != 0 and signal.sender() is some(number) and number * spacing < parts.size {
       part = replace(edit parts[at], [])
@@ -47,7 +62,7 @@ fn joined(take parts: List<Body>, spacing: Int, forces_with: fn([Int]) -> List<F
   }
 
   parts.retain(part => not part.is_empty())
-  parts
+  count - parts.size
 }
 
 // What a part felt. A bit of `zeros` is set if it felt the senders whose numbers have a 0 there.
