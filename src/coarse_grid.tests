@@ -121,6 +121,22 @@ test "one kick that's felt excuses the lost ones, if it comes within the trial" 
   expect step_for(system, point(0.0, 10.0), 1.0, 16.0, 1e6) == step
 }
 
+test "kicks are added up over the whole span, even if the trial's steps round short of it" {
+  // A sixteenth of either span rounds to two ticks, and each such step loses a sixteenth of a unit.
+  tick = 5e-324
+  (ticks, step) = each<(F64, F64?)>((32.0, 2.0 * tick), (39.0, none))
+  body = hanging([F64(1).ldexp(-73)], 0.0, F64(1).ldexp(1009))
+  grid = Grid(F64(1).ldexp(-1060), F64(1).ldexp(-60))
+  start = grid.snap(point(0.0, 10.0 * grid.momentum_unit))
+  search = Search { tolerance: :absolute(1.0), trial_span: ticks * tick }
+  choice = search.choose_step_int(body, Scheme.leapfrog(), start) catch :grid_too_coarse {
+    expect step is none
+    return
+  }
+
+  expect choice.integrator.step == step
+}
+
 // A part of a potential that depends on just one coordinate.
 type Term = pendulum(F64) | sine | spring(F64, F64) | slope(F64)
 

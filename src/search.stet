@@ -119,6 +119,9 @@ pub fn Search.choose_step_int(self, system: System, scheme: Scheme, start: IntSt
   }
 
   choice = @choose(system, scheme, IntMotion(system, start, :forward))
+
+  // The grid is checked over the whole span. That takes the steps that the chosen trial lists,
+  // unless the step is under the smallest normal float, where rounding can leave those well short.
   steps = choice.integrator.steps_to_cover(@trial_span)
   if is_too_coarse(choice.integrator, start, steps, choice.allowed_error) { fail :grid_too_coarse }
   choice
