@@ -157,7 +157,7 @@ fn GridRun.in_floats(self) -> FloatMotion fails InputError {
 fn GridRun.step_in_floats(self, edit floats: FloatMotion, held: [Int]) fails Cause {
   for update in @integrator.plan.updates {
     floats.apply(@integrator.plan, update, confine_to: @integrator.system.given_ranges)
-    floats.stop(held)
+    floats.zero_momenta(held)
   }
 
   if not floats.state.is_finite() { fail :not_finite }

@@ -101,7 +101,7 @@ pub inline fn FloatMotion.apply(edit self, plan: Plan, update: Update, confine_t
   }
 }
 
-pub fn FloatMotion.stop(edit self, coordinates: [Int]) {
+pub fn FloatMotion.zero_momenta(edit self, coordinates: [Int]) {
   for at in coordinates { @state.momenta[at] = 0.0 }
 }
 

@@ -29,7 +29,8 @@ pub data IntState { grid: Grid, positions: List<Int>, momenta: List<Int> }
 // Rounds a state to the nearest point of the grid.
 pub fn Grid.snap(self, state: State) -> IntState fails InputError {
   claim succeeds
-    == (all_fit(state.positions, @position_unit) and all_fit(state.momenta, @momentum_unit))
+    == (all_counts_fit(state.positions, @position_unit)
+      and all_counts_fit(state.momenta, @momentum_unit))
   claim if succeeds {
     identical(result.grid, self)
       and are_nearest(result.positions, state.positions, @position_unit)
@@ -44,7 +45,8 @@ pub fn Grid.snap(self, state: State) -> IntState fails InputError {
   }
 }
 
-spec fn all_fit(values: [F64], unit: F64) -> Bool {
+// Counted in this unit, each value fits in 64 bits.
+spec fn all_counts_fit(values: [F64], unit: F64) -> Bool {
   every value in values { value.is_finite() and -int_limit <= value / unit < int_limit }
 }
 

@@ -207,7 +207,7 @@ fn drift(
   spec amounts = drift_amounts(momenta, masses, scale)
 
   claim if are_in_range(old positions, rounded_ranges) {
-    succeeds == all_fit(old positions, amounts, rounded_ranges, direction)
+    succeeds == all_shifts_fit(old positions, amounts, rounded_ranges, direction)
   }
 
   claim if succeeds {
@@ -234,7 +234,7 @@ fn kick(edit momenta: [Int], forces: [F64], scale: F64, direction: Direction) fa
   require forces.size == momenta.size
   spec amounts = kick_amounts(forces, scale)
 
-  claim succeeds == all_fit(old momenta, amounts, [], direction)
+  claim succeeds == all_shifts_fit(old momenta, amounts, [], direction)
   claim if succeeds { momenta == all_shifted(old momenta, amounts, [], direction) }
 
   for at in 0..momenta.size {
@@ -244,7 +244,7 @@ fn kick(edit momenta: [Int], forces: [F64], scale: F64, direction: Direction) fa
 
 // Rounds an amount, and adds it going forward or subtracts it going backward.
 fn shifted(count: Int, amount: F64, direction: Direction) -> Int fails Cause {
-  claim succeeds == fits(count, amount, direction)
+  claim succeeds == shift_fits(count, amount, direction)
   claim if succeeds { result == exactly_shifted(count, amount, direction) }
 
   change = rounded(amount)

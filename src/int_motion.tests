@@ -112,7 +112,7 @@ fn pushed(force: F64) -> Integrator {
   Integrator(System([1.0], spring_energy(_, 0.0), steady(_, _, force)), Scheme.leapfrog(), 1.0)
 }
 
-test "a position can reach either end of the range, and overflows one step later" {
+test "a position can reach either limit of 64 bits, and overflows one step later" {
   (start, direction, end) = each(
     (whole(top - 3, 1), Direction.forward, top),
     (whole(top - 3, -1), Direction.backward, top),

@@ -30,7 +30,7 @@ proof fn update_is_undone(
 
 spec fn is_undone(slot: IntInterval?, count: Int, amount: F64, direction: Direction) -> Bool {
   end = exactly_shifted_within(slot, count, amount, direction)
-  if slot is not none and fits_within(slot, count, amount, direction) {
+  if slot is not none and shift_fits_within(slot, count, amount, direction) {
     exactly_shifted_within(slot, end, amount, direction.opposite()) == count
   }
 }

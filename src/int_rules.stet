@@ -8,14 +8,20 @@ spec fn exactly_shifted(count: Int, amount: F64, direction: Direction) -> Int {
   if direction is :forward { count + change } else { count - change }
 }
 
-spec fn fits(count: Int, amount: F64, direction: Direction) -> Bool {
+// Both the change and the sum fit in 64 bits.
+spec fn shift_fits(count: Int, amount: F64, direction: Direction) -> Bool {
   nearest_int(amount) is not none
     and Int.min_value() <= exactly_shifted(count, amount, direction) <= Int.max_value()
 }
 
 // In a range, only the change has to fit.
-spec fn fits_within(slot: IntInterval?, count: Int, amount: F64, direction: Direction) -> Bool {
-  range = slot else return fits(count, amount, direction)
+spec fn shift_fits_within(
+  slot: IntInterval?,
+  count: Int,
+  amount: F64,
+  direction: Direction,
+) -> Bool {
+  range = slot else return shift_fits(count, amount, direction)
   range.low <= count < range.high and nearest_int(amount) is not none
 }
 
@@ -29,14 +35,14 @@ spec fn exactly_shifted_within(
   if slot is some(range) { range.place_of(moved) } else { moved }
 }
 
-spec fn all_fit(
+spec fn all_shifts_fit(
   counts: [Int],
   amounts: [F64],
   rounded_ranges: [IntInterval?],
   direction: Direction,
 ) -> Bool {
   amounts.size == counts.size and every at in 0..counts.size {
-    fits_within(range_at(rounded_ranges, at), counts[at], amounts[at], direction)
+    shift_fits_within(range_at(rounded_ranges, at), counts[at], amounts[at], direction)
   }
 }
 
@@ -76,7 +82,7 @@ spec fn after_drift(
   if masses.size != state.momenta.size { return none }
   scale = time * (state.grid.momentum_unit / state.grid.position_unit)
   amounts = drift_amounts(state.momenta, masses, scale)
-  if not all_fit(state.positions, amounts, rounded_ranges, direction) { return none }
+  if not all_shifts_fit(state.positions, amounts, rounded_ranges, direction) { return none }
   IntState { ..state, positions: all_shifted(state.positions, amounts, rounded_ranges, direction) }
 }
 
@@ -89,7 +95,7 @@ spec fn after_kick(
 ) -> IntState? {
   forces = try answer_of(force, shown_positions_of(state, rounded_ranges))
   amounts = kick_amounts(forces, time / state.grid.momentum_unit)
-  if not all_fit(state.momenta, amounts, [], direction) { return none }
+  if not all_shifts_fit(state.momenta, amounts, [], direction) { return none }
   IntState { ..state, momenta: all_shifted(state.momenta, amounts, [], direction) }
 }
 
@@ -148,7 +154,7 @@ spec fn IntMotion.is_fresh(self) -> Bool {
     and identical(@fast, ForceCache(@state.positions.size))
 }
 
-// The state fits the plan, and nothing that's kept beside it is out of date.
+// The state suits the plan, and nothing that's kept beside it is out of date.
 pub spec fn IntMotion.is_ready_for(self, plan: Plan) -> Bool {
   @state.positions.size == plan.masses.size
     and @state.momenta.size == plan.masses.size

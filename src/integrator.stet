@@ -120,8 +120,8 @@ pub fn Integrator.advance_int(
     identical(@exactly_after(result, steps, direction.opposite()), some(start))
   }
 
-  claim (fails InputError) == not @fits(start)
-  claim if succeeds { @fits(result) }
+  claim (fails InputError) == not @can_start(start)
+  claim if succeeds { @can_start(result) }
   claim if IntMotion(@system, start, direction) returns first
       and @reaches(first, steps) is some(last) {
     succeeds and identical(result, last.state)
@@ -146,7 +146,7 @@ pub fn Integrator.run_int(
     identical(@exactly_after(start, steps, direction), some(result.end))
   }
 
-  claim if succeeds { @fits(start) and @fits(result.end) }
+  claim if succeeds { @can_start(start) and @can_start(result.end) }
   claim if succeeds { result.has_finite_measurements() }
   claim if succeeds { @keeps_int_ranges(result, start.grid) }
 
@@ -172,7 +172,7 @@ spec fn Integrator.exactly_after(
   }
 }
 
-spec fn Integrator.fits(self, state: IntState) -> Bool { can_start(@system, state) }
+spec fn Integrator.can_start(self, state: IntState) -> Bool { can_start(@system, state) }
 
 // Every position of the samples and the last state is in its range.
 pub spec fn Integrator.keeps_ranges(self, run: Run<State>) -> Bool {

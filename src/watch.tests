@@ -6,11 +6,12 @@ import ./scheme { Scheme }
 
 fn spring(step: F64) -> Integrator { Integrator(springs([1.0], 1.0), Scheme.leapfrog(), step) }
 
-fn at_rest() -> State { point(1.0, 0.0) }
+// The body is let go from position 1.
+fn released() -> State { point(1.0, 0.0) }
 
 test "an empty watch gives an ordinary run" (steps: u8, sample_every: Count) {
-  watched = Watch {}.run(spring(0.5), at_rest(), steps, sample_every)
-  expect watched.run == spring(0.5).run(at_rest(), steps, sample_every)
+  watched = Watch {}.run(spring(0.5), released(), steps, sample_every)
+  expect watched.run == spring(0.5).run(released(), steps, sample_every)
   expect watched.steps == steps and watched.ending == :took_all_steps
 }
 
@@ -24,18 +25,18 @@ test "an energy limit stops a run at the first step that's over it" {
   )
 
   sample_every = each(1, 2, 7)
-  watched = Watch { energy_limit: limit }.run(spring(0.5), at_rest(), 100, sample_every)
+  watched = Watch { energy_limit: limit }.run(spring(0.5), released(), 100, sample_every)
   expect watched.steps == steps and watched.ending == ending
-  expect watched.run == spring(0.5).run(at_rest(), steps, sample_every)
+  expect watched.run == spring(0.5).run(released(), steps, sample_every)
 }
 
 test "an energy limit that's passed in the last step is still the reason" {
-  watched = Watch { energy_limit: :absolute(0.007) }.run(spring(0.5), at_rest(), 1, 1)
+  watched = Watch { energy_limit: :absolute(0.007) }.run(spring(0.5), released(), 1, 1)
   expect watched.steps == 1 and watched.ending == :energy_limit
 }
 
 test "an integer run that its energy limit stops still goes back to its start" {
-  (start, direction) = (Grid(1e-15, 1e-15).snap(at_rest()), each(Direction.all))
+  (start, direction) = (Grid(1e-15, 1e-15).snap(released()), each(Direction.all))
   watched = Watch { energy_limit: :absolute(0.01) }.run_int(spring(0.5), start, 100, 7, direction)
   expect watched.steps == 2 and watched.ending == :energy_limit
   expect watched.run == spring(0.5).run_int(start, 2, 7, direction)
@@ -53,8 +54,8 @@ test "an energy limit is refused as a search's tolerance is" {
   )
 
   watch = Watch { energy_limit: limit }
-  expect watch.run(spring(0.5), at_rest(), each(0, 100), 1) fails :bad_tolerance
-  expect watch.run_int(spring(0.5), Grid(1.0, 1.0).snap(at_rest()), 9, 1) fails :bad_tolerance
+  expect watch.run(spring(0.5), released(), each(0, 100), 1) fails :bad_tolerance
+  expect watch.run_int(spring(0.5), Grid(1.0, 1.0).snap(released()), 9, 1) fails :bad_tolerance
 }
 
 test "an energy limit needs a starting energy that it can be measured from" {
@@ -102,7 +103,8 @@ test "an event stops the run, which finishes that step and keeps all of its cros
     events: [landing, Event { number: above(_, -0.21) }, Event { number: above(_, 0.0975) }],
   }
 
-  WatchedRun { run, readings, crossings, steps, ending } = watch.run(falling(0.3), at_rest(), 10, 3)
+  WatchedRun { run, readings, crossings, steps, ending } =
+    watch.run(falling(0.3), released(), 10, 3)
   expect steps == 4 and ending == :event(0) and distance(run.end, point(-0.44, -2.4)) < 1e-11
   expect run.samples.map(sample => sample.step) == [0, 3, 4] and run.samples[2].state == run.end
 
@@ -123,7 +125,7 @@ test "an integer run stops at the second rising crossing, either way, and still 
   )
 
   integrator = Integrator(springs([1.0], 1.0), Scheme.kahan_li8(), 0.25)
-  start = Grid(1e-15, 1e-15).snap(at_rest())
+  start = Grid(1e-15, 1e-15).snap(released())
   watch = Watch { events: [Event { number: above(_, 0.0), counts: :rising, stop_at: 2 }] }
   watched = watch.run_int(integrator, start, 1000, 10, direction)
   expect watched.steps == steps and watched.ending == :event(0) and watched.crossings.size == 2
@@ -139,13 +141,13 @@ test "of several crossings that stop one step, the first that's listed is the re
   // The stop is the reason even in the last step, and the steps that are left cost nothing.
   steps = each(4, 10, 1 << 56)
   watch = Watch { events: [stops_at(-0.21), stops_at(0.0), stops_at(0.0)] }
-  watched = watch.run(falling(0.3), at_rest(), steps, 1)
+  watched = watch.run(falling(0.3), released(), steps, 1)
   expect watched.steps == 4 and watched.ending == :event(1) and watched.crossings.size == 3
 }
 
 test "the energy limit wins over an event, whose crossing is still listed" {
   watch = Watch { events: [stops_at(0.9)], energy_limit: :absolute(0.007) }
-  watched = watch.run(spring(0.5), at_rest(), 100, 1)
+  watched = watch.run(spring(0.5), released(), 100, 1)
   expect watched.steps == 1 and watched.ending == :energy_limit
   [crossing] = watched.crossings else panic("there's one crossing")
   expect not crossing.rose and crossing.step == 1 and crossing.time.is_near(F64(0.2).sqrt(), 1e-11)
@@ -155,7 +157,7 @@ fn root_above(state: State, level: F64) -> F64 { above(state, level).sqrt() }
 
 test "a breakdown wins over a stop in its own step, and can't happen after one" {
   same_step = Watch { events: [stops_at(0.0), Event { number: root_above(_, -0.3) }] }
-  expect same_step.run(falling(0.3), at_rest(), 10, 1) fails Breakdown { step: 4, .. }
+  expect same_step.run(falling(0.3), released(), 10, 1) fails Breakdown { step: 4, .. }
   next_step = Watch { events: [stops_at(0.0), Event { number: root_above(_, -0.5) }] }
-  expect next_step.run(falling(0.3), at_rest(), 10, 1).steps == 4
+  expect next_step.run(falling(0.3), released(), 10, 1).steps == 4
 }
