@@ -1,13 +1,9 @@
 import math { pi }
 import ./grid { Grid }
 import ./int_motion { Direction }
-import ./known_systems { above, distance, dropped_weight, momentum_of, point, springs }
+import ./known_systems { above, coasting, distance, falling, momentum_of, point, springs }
 import ./scheme { Scheme }
 import ./watch { Watch }
-
-fn falling(step: F64) -> Integrator { Integrator(dropped_weight(), Scheme.leapfrog(), step) }
-
-fn coasting(step: F64) -> Integrator { Integrator(springs([1.0], 0.0), Scheme.leapfrog(), step) }
 
 fn passes(level: F64, counts: Sense = :both) -> Event { Event { number: above(_, level), counts } }
 

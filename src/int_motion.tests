@@ -1,18 +1,17 @@
 import ./errors { Breakdown }
 import ./grid { Grid }
 import ./integrator { Integrator }
-import ./known_systems { distance, kepler, perihelion, point, spring_energy, springs, two_springs }
-import ./scheme { Scheme }
-
-fn whole(position: Int, momentum: Int) -> IntState {
-  IntState { grid: Grid(1.0, 1.0), positions: [position], momenta: [momentum] }
+import ./known_systems {
+  coasting, counted, distance, driven_by, kepler, perihelion, point, spring_energy, springs,
+  two_springs,
 }
+import ./scheme { Scheme }
 
 test "one step matches a step worked by hand" {
   // The kicks of -2.5 and -4.75 round to -3 and -5, and the drift of 9.25 rounds to 9.
   integrator = Integrator(springs([2.0], 1.0), Scheme.leapfrog(), 0.5)
-  expect integrator.advance_int(whole(10, 40), 1) == whole(19, 32)
-  expect integrator.advance_int(whole(19, 32), 1, :backward) == whole(10, 40)
+  expect integrator.advance_int(counted(10, 40), 1) == counted(19, 32)
+  expect integrator.advance_int(counted(19, 32), 1, :backward) == counted(10, 40)
 }
 
 test "the integer form follows the same path as floating point" {
@@ -108,16 +107,14 @@ const bottom = Int.min_value()
 
 fn steady(_positions: [F64], edit forces: [F64], force: F64) { forces.fill(force) }
 
-fn pushed(force: F64) -> Integrator {
-  Integrator(System([1.0], spring_energy(_, 0.0), steady(_, _, force)), Scheme.leapfrog(), 1.0)
-}
+fn pushed(force: F64) -> Integrator { driven_by(steady(_, _, force)) }
 
 test "a position can reach either limit of 64 bits, and overflows one step later" {
   (start, direction, end) = each(
-    (whole(top - 3, 1), Direction.forward, top),
-    (whole(top - 3, -1), Direction.backward, top),
-    (whole(bottom + 3, -1), Direction.forward, bottom),
-    (whole(bottom + 3, 1), Direction.backward, bottom),
+    (counted(top - 3, 1), Direction.forward, top),
+    (counted(top - 3, -1), Direction.backward, top),
+    (counted(bottom + 3, -1), Direction.forward, bottom),
+    (counted(bottom + 3, 1), Direction.backward, bottom),
   )
 
   expect pushed(0.0).advance_int(start, 3, direction).positions == [end]
@@ -127,7 +124,7 @@ test "a position can reach either limit of 64 bits, and overflows one step later
 
 test "a momentum or a kick that doesn't fit is an overflow" {
   (force, momentum) = each((2.0, top), (-2.0, bottom), (1e30, 0), (F64.infinity(), 0))
-  expect pushed(force).advance_int(whole(0, momentum), 1) fails Breakdown {
+  expect pushed(force).advance_int(counted(0, momentum), 1) fails Breakdown {
     step: 1,
     cause: :overflow,
   }
@@ -140,8 +137,7 @@ fn step_on_grid(integrator: Integrator, position_unit: F64, momentum_unit: F64) 
 
 test "a body that would leave the grid in one step can't just stand still" {
   // It should move by about 100 units, but the ratio of these units underflows to 0.
-  coasting = Integrator(springs([1e-208], 0.0), Scheme.leapfrog(), 1e100)
-  expect step_on_grid(coasting, 1e162, 1e-162) fails :bad_unit
+  expect step_on_grid(coasting(1e100, mass: 1e-208), 1e162, 1e-162) fails :bad_unit
 }
 
 // Every power of 2 that can be a unit.
@@ -156,10 +152,9 @@ fn check_coasting(position_power: UnitPower, momentum_power: UnitPower, momentum
 
   // With this mass, each unit of momentum moves it by two units of position in a step.
   step_power = min(gap / 2, momentum_power + 1024)
-  system = springs([F64(1).ldexp(step_power - gap - 1)], 0.0)
-  coasting = Integrator(system, Scheme.leapfrog(), F64(1).ldexp(step_power))
+  integrator = coasting(F64(1).ldexp(step_power), mass: F64(1).ldexp(step_power - gap - 1))
   start = IntState { grid, positions: [0], momenta: [Int(momentum)] }
-  expect coasting.advance_int(start, 1).positions == [2 * Int(momentum)]
+  expect integrator.advance_int(start, 1).positions == [2 * Int(momentum)]
 }
 
 test "a body can coast on any grid that's accepted" (
@@ -176,13 +171,13 @@ test "a body can coast where the units are as far apart as they can be" {
 }
 
 test "a force that's NaN is an error" {
-  expect pushed(F64.nan()).advance_int(whole(0, 0), 1) fails Breakdown {
+  expect pushed(F64.nan()).advance_int(counted(0, 0), 1) fails Breakdown {
     step: 1,
     cause: :not_finite,
   }
 }
 
 test "a state has to fit the system" {
-  expect pushed(0.0).advance_int(IntState { ..whole(0, 0), momenta: [] }, 1) fails :wrong_size
-  expect pushed(0.0).advance_int(IntState { ..whole(0, 0), positions: [] }, 1) fails :wrong_size
+  expect pushed(0.0).advance_int(IntState { ..counted(0, 0), momenta: [] }, 1) fails :wrong_size
+  expect pushed(0.0).advance_int(IntState { ..counted(0, 0), positions: [] }, 1) fails :wrong_size
 }

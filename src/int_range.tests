@@ -5,21 +5,14 @@ import ./grid { IntState }
 import ./int_motion { Direction }
 import ./integrator { Integrator }
 import ./known_systems {
-  above, distance, free_body, fussy_body, insist_within, pendulum, point, spring_energy, springs,
+  above, coasting_within, counted, distance, fussy_body, insist_within, pendulum, point,
+  spring_energy, springs,
 }
 import ./mechanics { System }
 import ./range { Range }
 import ./scheme { Scheme }
 import ./search { Search }
 import ./watch { Watch }
-
-fn coasting(low: F64, high: F64, step: F64 = 1.0) -> Integrator {
-  Integrator(free_body(low, high), Scheme.leapfrog(), step)
-}
-
-fn counted(unit: F64, position: Int, momentum: Int) -> IntState {
-  IntState { grid: Grid(unit, unit), positions: [position], momenta: [momentum] }
-}
 
 test "a free body comes round at the rounded ends, in either direction" {
   (position, direction, path) = each<(Int, Direction, List<Int>)>(
@@ -29,14 +22,14 @@ test "a free body comes round at the rounded ends, in either direction" {
     (3, :backward, [0]),
   )
 
-  run = coasting(0.2, 9.8).run_int(counted(0.5, position, 3), path.size, 1, direction)
-  expect run.samples[1..].map(sample => sample.state) == path.map(x => counted(0.5, x, 3))
+  run = coasting_within(0.2, 9.8).run_int(counted(position, 3, 0.5), path.size, 1, direction)
+  expect run.samples[1..].map(sample => sample.state) == path.map(x => counted(x, 3, 0.5))
 }
 
 test "a move can be any number of lengths, so long as it fits in 64 bits" {
-  start = counted(1.0, 0, 1 << 62)
-  expect coasting(0.0, 10.0).advance_int(start, 1) == counted(1.0, 4, 1 << 62)
-  expect coasting(0.0, 10.0, 4.0).advance_int(start, 1) fails Breakdown {
+  start = counted(0, 1 << 62)
+  expect coasting_within(0.0, 10.0).advance_int(start, 1) == counted(4, 1 << 62)
+  expect coasting_within(0.0, 10.0, 4.0).advance_int(start, 1) fails Breakdown {
     step: 1,
     cause: :overflow,
   }
@@ -44,13 +37,13 @@ test "a move can be any number of lengths, so long as it fits in 64 bits" {
 
 test "neither a range's length, nor a position before it comes round, has to fit in 64 bits" {
   edge = F64(1).ldexp(63)
-  (widest, last) = (coasting(-edge, edge - 1024.0), Int.max_value() - 1024)
-  (before, after) = (counted(1.0, last, 4096), counted(1.0, Int.min_value() + 4095, 4096))
+  (widest, last) = (coasting_within(-edge, edge - 1024.0), Int.max_value() - 1024)
+  (before, after) = (counted(last, 4096), counted(Int.min_value() + 4095, 4096))
   expect widest.advance_int(before, 1) == after
   expect widest.advance_int(after, 1, :backward) == before
 
   // 2^63 is 8 more than a multiple of 10.
-  expect coasting(0.0, 10.0).advance_int(counted(1.0, 0, Int.min_value()), 1, :backward).positions
+  expect coasting_within(0.0, 10.0).advance_int(counted(0, Int.min_value()), 1, :backward).positions
     == [8]
 }
 
@@ -78,16 +71,16 @@ test "a pendulum spins for a million steps within its range, and goes back" {
 test "on a grid that's finer than floats, the force and the potential never see the high end" {
   (high, unit) = (each(10.0, 64.0, 100.0, 2.0 * pi), each(1e-15, 3e-17))
   integrator = Integrator(fussy_body(0.0, high), Scheme.leapfrog(), 1.0)
-  out = integrator.run_int(counted(unit, 0, -1), 1, 1)
+  out = integrator.run_int(counted(0, -1, unit), 1, 1)
   expect out.end.positions[0] == Grid(unit, unit).snap(point(high, 0.0)).positions[0] - 1
-  expect integrator.run_int(out.end, 1, 1, :backward).end == counted(unit, 0, -1)
+  expect integrator.run_int(out.end, 1, 1, :backward).end == counted(0, -1, unit)
 
-  watched = Watch { times: [1.0] }.run_int(integrator, counted(unit, 0, -1), 1, 1)
+  watched = Watch { times: [1.0] }.run_int(integrator, counted(0, -1, unit), 1, 1)
   expect high - 1e-13 < watched.readings[0].state.positions[0] < high
 }
 
 test "the last integer in a range can convert to a float past its end, but isn't read as one" {
-  watched = Watch { times: [1.0] }.run_int(coasting(0.0, 12.0), counted(1e-15, 0, -1), 1, 1)
+  watched = Watch { times: [1.0] }.run_int(coasting_within(0.0, 12.0), counted(0, -1, 1e-15), 1, 1)
   expect watched.run.end.positions == [11_999_999_999_999_999]
   expect watched.run.end.to_floats().positions == [12.000000000000002]
   expect watched.readings[0].state.positions == [11.999999999999998]
@@ -136,43 +129,35 @@ test "a search, and a time just past the last step, also see the low end that wa
   expect watched.run.end.positions == [0] and watched.readings[0].state.positions == [0.2]
 }
 
-fn fussy_sine(angles: [F64]) -> F64 {
-  insist_within(angles, -pi, pi)
-  angles[0].sin()
+fn sine_of(state: State) -> F64 {
+  insist_within(state.positions, -pi, pi)
+  state.positions[0].sin()
 }
-
-fn fussy_swing_energy(angles: [F64]) -> F64 {
-  insist_within(angles, -pi, pi)
-  1.0 - angles[0].cos()
-}
-
-fn fussy_swing_force(angles: [F64], edit forces: [F64]) { forces[0] = -fussy_sine(angles) }
-fn sine_of(state: State) -> F64 { fussy_sine(state.positions) }
 
 test "a spinning pendulum can be watched, though both of its ends were rounded outward" {
-  ranges = [Range { coordinate: 0, low: -pi, high: pi }]
-  system = System([1.0], fussy_swing_energy, fussy_swing_force, ranges)
-  integrator = Integrator(system, Scheme.suzuki4(), 0.1)
+  integrator = Integrator(pendulum(), Scheme.suzuki4(), 0.1)
   start = Grid(1e-9, 1e-9).snap(point(0.0, 3.0))
   watched = Watch { events: [Event { number: sine_of }] }.run_int(integrator, start, 1000, 1000)
   expect watched.crossings.size == 82 and watched.run.end.positions == [2_838_752_755]
   expect watched.run.end == integrator.advance_int(start, 1000)
 }
 
-type Digits = Int where 1 <= it <= 17
+// The decimal places of a unit, from a grid that has few points in a range to one finer than
+// floats.
+type Fineness = Int where 1 <= it <= 17
 type Offset = Int where 0 <= it <= 2
 
 test "on any grid, no call shows or finds a position outside the range that was given" (
   low_sevenths: i8,
   length: u8,
-  digits: Digits,
+  fineness: Fineness,
   offset: Offset,
   momentum: i8,
 ) {
-  (low, unit) = (F64(low_sevenths) / 7.0, F64(10).powi(-digits))
+  (low, unit) = (F64(low_sevenths) / 7.0, F64(10).powi(-fineness))
   high = low + 1.0 + F64(length) / 7.0
   ends = Grid(unit, unit).snap(State { positions: [low, high], momenta: [] }).positions
-  start = counted(unit, each(ends[0] + offset, ends[1] - 1 - offset), each(0, Int(momentum)))
+  start = counted(each(ends[0] + offset, ends[1] - 1 - offset), each(0, Int(momentum)), unit)
   (body, scheme) = (fussy_body(low, high, push: each(0.1, -0.1) * unit), Scheme.yoshida4())
 
   event = Event { number: fussy_above(_, low + 0.5, low, high) }
@@ -192,7 +177,7 @@ test "between an integer run's steps, a position comes round at the rounded ends
     events: [Event { number: above(_, 4.0) }],
   }
 
-  watched = watch.run_int(coasting(0.2, 9.8), counted(0.5, 0, 3), 7, 1)
+  watched = watch.run_int(coasting_within(0.2, 9.8), counted(0, 3, 0.5), 7, 1)
   expect watched.readings.map(reading => reading.state.positions[0])
     == [0.2, 0.2, 0.75, F64(9.8).nextafter(0.0), 0.2, 0.3125]
 
@@ -204,7 +189,7 @@ test "between an integer run's steps, a position comes round at the rounded ends
 test "a range can be watched on a grid, though its rounded length is too large for a float" {
   (edge, grid) = (F64.max_value() / 2.0, Grid(1.5e289, 1.0))
   start = grid.snap(point(0.9 * edge, 1e18))
-  watched = Watch { times: [0.5e290] }.run_int(coasting(-edge, edge, 1e290), start, 1, 1)
+  watched = Watch { times: [0.5e290] }.run_int(coasting_within(-edge, edge, 1e290), start, 1, 1)
   expect watched.readings[0].state.positions[0].is_near(0.5e308 - 1.1 * edge, 1e294)
 }
 
@@ -223,14 +208,14 @@ fn begin(call: Call, integrator: Integrator, start: IntState) {
 
 test "a range is refused if its rounded ends are equal, or either doesn't fit" {
   (low, high, unit) = each((0.1, 0.3, 1.0), (0.0, 10_000.0, 1e-15), (-10_000.0, 1.0, 1e-15))
-  expect coasting(low, high).advance(point(0.2, 0.0), 1) == point(0.2, 0.0)
-  expect begin(each(Call.all), coasting(low, high), counted(unit, 0, 0)) fails :bad_range(0)
+  expect coasting_within(low, high).advance(point(0.2, 0.0), 1) == point(0.2, 0.0)
+  expect begin(each(Call.all), coasting_within(low, high), counted(0, 0, unit)) fails :bad_range(0)
 }
 
 test "a start that's outside its rounded range is refused" {
-  call = each(Call.all)
-  expect begin(call, coasting(0.2, 9.8), counted(0.5, each(-1, 20), 0)) fails :outside_range(0)
-  expect begin(call, coasting(0.2, 9.8), counted(0.5, each(0, 19), 0)) succeeds
+  (call, integrator) = (each(Call.all), coasting_within(0.2, 9.8))
+  expect begin(call, integrator, counted(each(-1, 20), 0, 0.5)) fails :outside_range(0)
+  expect begin(call, integrator, counted(each(0, 19), 0, 0.5)) succeeds
 }
 
 test "a refusal names its coordinate, and every range is checked before the start" {

@@ -2,7 +2,8 @@ import math { tau }
 import ./energy { EnergyMeter }
 import ./grid { Grid }
 import ./known_systems {
-  cliff, distance, kepler, perihelion, point, spring_energy, spring_force, springs, two_springs,
+  cliff, coasting, coasting_through, distance, kepler, perihelion, point, spring, spring_energy,
+  springs, two_springs,
 }
 
 test "one leapfrog step matches a step worked by hand" {
@@ -90,8 +91,8 @@ test "a shorter step is exactly a step of an integrator of that length" {
 }
 
 test "a shorter step can be too short for an integrator" {
-  coasting = Integrator(springs([1.0], 0.0), Scheme.leapfrog(), 0.1)
-  expect coasting.shorter_step(point(0.0, 2.0), 5e-324, no_ranges()) == point(1e-323, 2.0)
+  integrator = coasting(0.1)
+  expect integrator.shorter_step(point(0.0, 2.0), 5e-324, no_ranges()) == point(1e-323, 2.0)
 }
 
 test "a step has to be finite, and can't be 0" {
@@ -100,14 +101,14 @@ test "a step has to be finite, and can't be 0" {
 }
 
 test "a step is refused if a float can't hold its ratio to a mass" {
-  (scheme, sign) = (Scheme.leapfrog(), each(1.0, -1.0))
-  expect Integrator(springs([1.0, 1e170], 0.0), scheme, sign * 1e-170) fails :bad_step
-  expect Integrator(springs([1e-170], 0.0), scheme, sign * 1e170) fails :bad_step
+  sign = each(1.0, -1.0)
+  expect Integrator(springs([1.0, 1e170], 0.0), Scheme.leapfrog(), sign * 1e-170) fails :bad_step
+  expect coasting(sign * 1e170, mass: 1e-170) fails :bad_step
 }
 
 test "a very heavy body still moves in a very short step" {
-  coasting = Integrator(springs([1e150], 0.0), Scheme.leapfrog(), -1e-150)
-  expect coasting.advance(point(0.0, 1e200), 1).positions[0].is_near(-1e-100, 1e-115)
+  integrator = coasting(-1e-150, mass: 1e150)
+  expect integrator.advance(point(0.0, 1e200), 1).positions[0].is_near(-1e-100, 1e-115)
 }
 
 // Every power of 2 that a float can hold.
@@ -121,35 +122,35 @@ test "a body coasts as far as it should, with any step and mass that are accepte
   var masses = List.filled(2, F64(1).ldexp(step_power))
   masses[at] = F64(1).ldexp(mass_power)
   step = sign * F64(1).ldexp(step_power)
-  coasting = Integrator(springs(masses, 0.0), Scheme.leapfrog(), step) catch :bad_step {
+  integrator = Integrator(springs(masses, 0.0), Scheme.leapfrog(), step) catch :bad_step {
     expect not (-1022 <= gap <= 1023)
     return
   }
 
   var start = State { positions: [0.0, 0.0], momenta: [0.0, 0.0] }
   start.momenta[at] = F64(3).ldexp(-gap / 2)
-  end = coasting.advance(start, 1)
+  end = integrator.advance(start, 1)
   expect end.positions[at] == sign * start.momenta[at].ldexp(gap) and end.positions[1 - at] == 0.0
 }
 
 test "a step's ratio to a mass can be any normal float, and nothing beyond" {
   (lowest, highest) = (F64.smallest_normal(), F64.max_value())
-  (scheme, sign) = (Scheme.leapfrog(), each(1.0, -1.0))
-  expect Integrator(springs([1.0], 0.0), scheme, sign * each(lowest, highest)) succeeds
-  expect Integrator(springs([1.0], 0.0), scheme, sign * lowest.nextafter(0.0)) fails :bad_step
-  expect Integrator(springs([F64(1).nextafter(0.0)], 0.0), scheme, sign * highest) fails :bad_step
+  sign = each(1.0, -1.0)
+  expect coasting(sign * each(lowest, highest)) succeeds
+  expect coasting(sign * lowest.nextafter(0.0)) fails :bad_step
+  expect coasting(sign * highest, mass: F64(1).nextafter(0.0)) fails :bad_step
 }
 
 test "a state has to fit the system, and be finite" {
-  integrator = Integrator(springs([1.0], 1.0), Scheme.leapfrog(), 0.1)
+  integrator = spring(0.1)
   expect integrator.advance(State { positions: [1.0], momenta: [] }, 1) fails :wrong_size
   expect integrator.advance(State { positions: [], momenta: [1.0] }, 1) fails :wrong_size
   expect integrator.advance(point(F64.nan(), 0.0), 0) fails :state_not_finite
 }
 
 test "a run that blows up says at which step" {
-  coasting = Integrator(springs([1.0], 0.0), Scheme.leapfrog(), 1.0)
-  expect coasting.advance(point(0.0, 5e307), 9) fails Breakdown { step: 4, cause: :not_finite }
+  integrator = coasting(1.0)
+  expect integrator.advance(point(0.0, 5e307), 9) fails Breakdown { step: 4, cause: :not_finite }
 }
 
 test "a run samples its start, its end and each interval" (steps: u8, sample_every: Count) {
@@ -185,8 +186,8 @@ test "an integer run's times follow both its step's sign and its direction" {
   )
 
   // A unit mass that coasts from 0 at unit speed is a clock.
-  coasting = Integrator(springs([1.0], 0.0), Scheme.leapfrog(), step)
-  samples = coasting.run_int(Grid(0.5, 1.0).snap(point(0.0, 1.0)), 3, 2, direction).samples
+  integrator = coasting(step)
+  samples = integrator.run_int(Grid(0.5, 1.0).snap(point(0.0, 1.0)), 3, 2, direction).samples
   expect samples.map(sample => sample.time) == [0.0, 2.0 * time, 3.0 * time]
   expect samples.all(sample => sample.state.to_floats().positions == [sample.time])
 }
@@ -194,7 +195,7 @@ test "an integer run's times follow both its step's sign and its direction" {
 test "a spring's energy wobbles by just what theory says" {
   // From rest, leapfrog's energy falls by h^2 / 8 times the square of a sine.
   depth = 0.1 * 0.1 / 8.0
-  integrator = Integrator(springs([1.0], 1.0), Scheme.leapfrog(), 0.1)
+  integrator = spring(0.1)
   report = integrator.run(point(1.0, 0.0), 20_000, 20_000).energy
   expect report.initial == 0.5 and report.largest_error.is_near(depth, 1e-9)
   expect report.wobble.is_near(depth / F64(8).sqrt(), depth / 1000.0)
@@ -203,7 +204,7 @@ test "a spring's energy wobbles by just what theory says" {
 
 test "part of one wobble looks like a drift, and two whole ones don't" {
   // The energy wobbles twice in each swing, so once in about 314 steps.
-  integrator = Integrator(springs([1.0], 1.0), Scheme.leapfrog(), 0.01)
+  integrator = spring(0.01)
   expect integrator.run(point(1.0, 0.0), 200, 200).energy.is_drifting()
 
   (phase, steps) = (F64(each(0..8)) * tau / 16.0, each(629, 700, 800, 900))
@@ -232,18 +233,18 @@ test "a force that feeds energy in is reported as drift" {
 fn logarithm(positions: [F64]) -> F64 { positions[0].ln() }
 
 test "an energy that isn't finite is an error, even between samples" {
-  coasting = Integrator(System([1.0], logarithm, spring_force(_, _, 0.0)), Scheme.leapfrog(), 1.0)
-  expect coasting.run(point(3.0, -1.0), 9, 9) fails Breakdown { step: 3, cause: :not_finite }
-  expect coasting.run(point(-3.0, 0.0), 9, 9) fails Breakdown { step: 0, cause: :not_finite }
+  integrator = coasting_through(logarithm)
+  expect integrator.run(point(3.0, -1.0), 9, 9) fails Breakdown { step: 3, cause: :not_finite }
+  expect integrator.run(point(-3.0, 0.0), 9, 9) fails Breakdown { step: 0, cause: :not_finite }
 }
 
 test "a change in energy that's too large for a float is an error" {
-  coasting = Integrator(System([1.0], cliff, spring_force(_, _, 0.0)), Scheme.leapfrog(), 1.0)
-  expect coasting.run(point(2.5, -1.0), 9, 9) fails Breakdown { step: 9, cause: :not_finite }
+  integrator = coasting_through(cliff)
+  expect integrator.run(point(2.5, -1.0), 9, 9) fails Breakdown { step: 9, cause: :not_finite }
 }
 
 test "a time that's too large for a float is an error, even between samples" {
-  resting = Integrator(springs([1.0], 0.0), Scheme.leapfrog(), each(1e308, -1e308))
+  resting = coasting(each(1e308, -1e308))
   (start, sample_every) = (point(0.0, 0.0), each(1, 3))
   (int_start, direction) = (Grid(1.0, 1.0).snap(start), each(Direction.all))
   expect resting.run(start, 1, sample_every).samples[1].time == resting.step

@@ -1,7 +1,9 @@
-// Systems whose motion is known, for the other tests.
+// Systems whose motion is known, and integrators and states of them, for the other tests.
 
 import math { pi }
-import ./mechanics { Count, State, System }
+import ./grid { Grid, IntState }
+import ./integrator { Integrator }
+import ./mechanics { Count, Force, Potential, State, System }
 import ./range { Range }
 import ./scheme { Scheme }
 
@@ -18,12 +20,34 @@ pub fn springs(masses: [F64], stiffness: F64, ranges: [Range] = []) -> System {
   System.new(masses, spring_energy(_, stiffness), spring_force(_, _, stiffness), ranges)
 }
 
+// A unit mass on a unit spring. Like the other integrators here, it takes leapfrog steps.
+pub fn spring(step: F64) -> Integrator { Integrator(springs([1.0], 1.0), Scheme.leapfrog(), step) }
+
 fn no_energy(_positions: [F64]) -> F64 { 0.0 }
 pub fn no_force(_positions: [F64], edit _forces: [F64]) {}
+
+// A body with no force on it.
+pub fn coasting(step: F64, mass: F64 = 1.0) -> Integrator {
+  Integrator(springs([mass], 0.0), Scheme.leapfrog(), step)
+}
+
+// A unit mass that feels no force, whatever its potential says, in steps of 1.
+pub fn coasting_through(take potential: Potential) -> Integrator {
+  Integrator(System([1.0], potential, no_force), Scheme.leapfrog(), 1.0)
+}
+
+// A unit mass under a force that its potential leaves out, in steps of 1.
+pub fn driven_by(take force: Force) -> Integrator {
+  Integrator(System([1.0], no_energy, force), Scheme.leapfrog(), 1.0)
+}
 
 // A unit mass with no force on it, which comes round at these ends.
 pub fn free_body(low: F64, high: F64) -> System {
   System.new([1.0], no_energy, no_force, [Range { coordinate: 0, low, high }])
+}
+
+pub fn coasting_within(low: F64, high: F64, step: F64 = 1.0) -> Integrator {
+  Integrator(free_body(low, high), Scheme.leapfrog(), step)
 }
 
 pub fn insist_within(positions: [F64], low: F64, high: F64) {
@@ -46,10 +70,17 @@ pub fn fussy_body(low: F64, high: F64, push: F64 = 0.0) -> System {
   System.new([1.0], potential, force, [Range { coordinate: 0, low, high }])
 }
 
-fn pendulum_energy(angles: [F64]) -> F64 { 1.0 - angles[0].cos() }
-fn pendulum_force(angles: [F64], edit forces: [F64]) { forces[0] = -angles[0].sin() }
+fn pendulum_energy(angles: [F64]) -> F64 {
+  insist_within(angles, -pi, pi)
+  1.0 - angles[0].cos()
+}
 
-// README.md's pendulum, with its angle kept from -pi to pi.
+fn pendulum_force(angles: [F64], edit forces: [F64]) {
+  insist_within(angles, -pi, pi)
+  forces[0] = -angles[0].sin()
+}
+
+// README.md's pendulum, with its angle kept from -pi to pi. It panics if it's shown any other.
 pub fn pendulum() -> System {
   System.new([1.0], pendulum_energy, pendulum_force, [Range { coordinate: 0, low: -pi, high: pi }])
 }
@@ -85,12 +116,19 @@ pub fn hanging(masses: [F64], stiffness: F64, weight: F64) -> System {
 // A unit mass under a constant force of -2. From position 1 at rest, it's at 1 - t^2.
 pub fn dropped_weight() -> System { hanging([1.0], 0.0, -2.0) }
 
+pub fn falling(step: F64) -> Integrator { Integrator(dropped_weight(), Scheme.leapfrog(), step) }
+
 // Two numbers for events to watch.
 pub fn above(state: State, level: F64) -> F64 { state.positions[0] - level }
 pub fn momentum_of(state: State) -> F64 { state.momenta[0] }
 
 pub fn point(position: F64, momentum: F64) -> State {
   State { positions: [position], momenta: [momentum] }
+}
+
+// A point that's counted in units.
+pub fn counted(position: Int, momentum: Int, unit: F64 = 1.0) -> IntState {
+  IntState { grid: Grid(unit, unit), positions: [position], momenta: [momentum] }
 }
 
 // A potential that's finite everywhere, but whose jump at 0 is too large for a float.

@@ -3,17 +3,13 @@ import ./errors { Breakdown }
 import ./events { Event }
 import ./integrator { Integrator }
 import ./known_systems {
-  above, distance, free_body, fussy_body, no_force, pendulum, point, spring_energy, spring_force,
-  springs,
+  above, coasting_within, distance, free_body, fussy_body, no_force, pendulum, point, spring_energy,
+  spring_force, springs,
 }
 import ./mechanics { State, System }
 import ./scheme { Scheme }
 import ./search { Search }
 import ./watch { Watch }
-
-fn coasting(low: F64, high: F64) -> Integrator {
-  Integrator(free_body(low, high), Scheme.leapfrog(), 1.0)
-}
 
 test "a free body comes round at either end, by as many lengths as it takes" {
   (position, momentum, path) = each<(F64, F64, List<F64>)>(
@@ -25,17 +21,17 @@ test "a free body comes round at either end, by as many lengths as it takes" {
     (9.0, -25.0, [4.0]),
   )
 
-  run = coasting(0.0, 10.0).run(point(position, momentum), path.size, 1)
+  run = coasting_within(0.0, 10.0).run(point(position, momentum), path.size, 1)
   expect run.samples[1..].map(sample => sample.state) == path.map(x => point(x, momentum))
 }
 
 test "a position that's barely under the low end doesn't round to the high end" {
-  expect coasting(0.0, 10.0).advance(point(0.0, -1e-20), 1) == point(0.0, -1e-20)
-  expect coasting(0.5, 1.5).advance(point(0.5, -1e-16), 1) == point(0.5, -1e-16)
+  expect coasting_within(0.0, 10.0).advance(point(0.0, -1e-20), 1) == point(0.0, -1e-20)
+  expect coasting_within(0.5, 1.5).advance(point(0.5, -1e-16), 1) == point(0.5, -1e-16)
 }
 
 test "a run into the past comes round too" {
-  past = Integrator(free_body(0.0, 10.0), Scheme.leapfrog(), -1.0)
+  past = coasting_within(0.0, 10.0, step: -1.0)
   expect past.advance(point(3.5, 1.5), 3) == point(9.0, 1.5)
 }
 
@@ -65,8 +61,8 @@ test "a pendulum spins within its range" {
 
 test "a start that's outside its range is brought in" {
   (outside, inside) = each((10.0, 0.0), (-0.5, 9.5), (34.0, 4.0))
-  expect coasting(0.0, 10.0).run(point(outside, 1.0), 3, 1)
-    == coasting(0.0, 10.0).run(point(inside, 1.0), 3, 1)
+  expect coasting_within(0.0, 10.0).run(point(outside, 1.0), 3, 1)
+    == coasting_within(0.0, 10.0).run(point(inside, 1.0), 3, 1)
 }
 
 test "a search starts from the position that's brought in" {
@@ -91,7 +87,7 @@ test "a watched run's findings are in range, and a jump through zero is a crossi
 }
 
 fn brought_into(low: F64, high: F64, position: F64) -> F64 {
-  coasting(low, high).advance(point(position, 0.0), 0).positions[0]
+  coasting_within(low, high).advance(point(position, 0.0), 0).positions[0]
 }
 
 test "any position ends up in any range, and the high end gives the low end" (

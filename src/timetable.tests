@@ -1,11 +1,11 @@
 import ./grid { Grid }
 import ./int_motion { Direction }
-import ./known_systems { distance, point, spring_energy, spring_force, springs }
+import ./known_systems {
+  coasting, distance, driven_by, point, spring, spring_energy, spring_force, springs,
+}
 import ./mechanics { System }
 import ./scheme { Scheme }
 import ./watch { Watch }
-
-fn spring(step: F64) -> Integrator { Integrator(springs([1.0], 1.0), Scheme.leapfrog(), step) }
 
 // Starts from position 1 at rest.
 fn states_at(integrator: Integrator, steps: Size, times: [F64]) -> List<State> {
@@ -69,13 +69,13 @@ test "a stop leaves out just the times that the run no longer covers" {
 
 test "between the steps of an integer run, a state is worked out in floats" {
   // Each step rounds to a move of 1.
-  coasting = Integrator(springs([1.0], 0.0), Scheme.leapfrog(), 0.75)
   start = Grid(1.0, 1.0).snap(point(0.0, 1.0))
   (direction, sign) = each((Direction.forward, 1.0), (Direction.backward, -1.0))
   watch = Watch { times: [sign * 0.5, sign * 0.75, sign] }
-  expect watch.run_int(coasting, start, 2, 1, direction).readings.map(reading => reading.state)
+  expect watch.run_int(coasting(0.75), start, 2, 1, direction).readings
+      .map(reading => reading.state)
     == [point(sign * 0.5, 1.0), point(sign, 1.0), point(sign * 1.25, 1.0)]
-  expect watch.run_int(coasting, start, 2, 1, direction.opposite()) fails :bad_time(0)
+  expect watch.run_int(coasting(0.75), start, 2, 1, direction.opposite()) fails :bad_time(0)
 }
 
 fn split_energy(positions: [F64]) -> F64 { spring_energy(positions, 1.0) + 2.0 * positions[0] }
@@ -95,16 +95,14 @@ fn thorn(positions: [F64], edit forces: [F64]) {
 }
 
 test "a shorter step that isn't finite breaks the run down at its step" {
-  coasting = Integrator(System([1.0], spring_energy(_, 0.0), thorn), Scheme.leapfrog(), 1.0)
-  expect Watch { times: [1.25] }.run(coasting, point(0.0, 1.0), 5, 1) succeeds
-  expect Watch { times: [1.5] }.run(coasting, point(0.0, 1.0), 5, 1) fails Breakdown {
+  expect Watch { times: [1.25] }.run(driven_by(thorn), point(0.0, 1.0), 5, 1) succeeds
+  expect Watch { times: [1.5] }.run(driven_by(thorn), point(0.0, 1.0), 5, 1) fails Breakdown {
     step: 2,
     cause: :not_finite,
   }
 }
 
 test "a step's own time takes no shorter step, even one of length 0" {
-  coasting = Integrator(System([1.0], spring_energy(_, 0.0), thorn), Scheme.leapfrog(), 1.0)
   start = point(1.5, 1.0)
-  expect Watch { times: [0.0] }.run(coasting, start, 0, 1).readings[0].state == start
+  expect Watch { times: [0.0] }.run(driven_by(thorn), start, 0, 1).readings[0].state == start
 }

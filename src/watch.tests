@@ -1,10 +1,10 @@
 import math { pi }
 import ./grid { Grid }
-import ./known_systems { above, cliff, distance, dropped_weight, point, spring_force, springs }
+import ./known_systems {
+  above, cliff, coasting, coasting_through, distance, falling, point, spring, springs,
+}
 import ./mechanics { System }
 import ./scheme { Scheme }
-
-fn spring(step: F64) -> Integrator { Integrator(springs([1.0], 1.0), Scheme.leapfrog(), step) }
 
 // The body is let go from position 1.
 fn released() -> State { point(1.0, 0.0) }
@@ -69,9 +69,8 @@ test "an energy limit needs a starting energy that it can be measured from" {
 }
 
 test "an energy error that's too large for a float is a breakdown, and not a stop" {
-  coasting = Integrator(System([1.0], cliff, spring_force(_, _, 0.0)), Scheme.leapfrog(), 1.0)
   expect Watch { energy_limit: :relative(0.1) }.run(
-    coasting,
+    coasting_through(cliff),
     point(2.5, -1.0),
     9,
     9,
@@ -85,14 +84,13 @@ test "a watched run's state has to fit the system" {
 }
 
 test "a watched run checks its start, then its times, and then its energy limit" {
-  coasting = Integrator(springs([1.0], 0.0), Scheme.leapfrog(), 1.0)
   watch = Watch { times: [1.0, 5.0], energy_limit: :absolute(-1.0) }
-  expect watch.run(coasting, point(F64.nan(), 1.0), 4, 1) fails :state_not_finite
-  expect watch.run(coasting, point(0.0, 1.0), 4, 1) fails :bad_time(1)
-  expect Watch { ..watch, times: [1.0] }.run(coasting, point(0.0, 1.0), 4, 1) fails :bad_tolerance
-}
+  expect watch.run(coasting(1.0), point(F64.nan(), 1.0), 4, 1) fails :state_not_finite
+  expect watch.run(coasting(1.0), point(0.0, 1.0), 4, 1) fails :bad_time(1)
 
-fn falling(step: F64) -> Integrator { Integrator(dropped_weight(), Scheme.leapfrog(), step) }
+  timely = Watch { ..watch, times: [1.0] }
+  expect timely.run(coasting(1.0), point(0.0, 1.0), 4, 1) fails :bad_tolerance
+}
 
 fn stops_at(level: F64) -> Event { Event { number: above(_, level), stop_at: 1 } }
 
