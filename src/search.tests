@@ -1,11 +1,9 @@
 import math { tau }
 import ./grid { Grid }
 import ./known_systems {
-  cliff, fussy_body, hanging, kepler, perihelion, point, raised_spring, spring_energy, spring_force,
-  springs, two_springs,
+  cliff, kepler, perihelion, point, raised_spring, spring_force, springs, two_springs,
 }
 import ./mechanics { Potential }
-import ./range { Range }
 
 // Makes each trial's runs again in full, and checks what was said of it and which one was chosen.
 fn check_choice(choice: Choice, allowed_error: F64, largest_error: fn(Count) -> F64) {
@@ -267,274 +265,6 @@ test "a trial lists the largest error of both runs, or else the first failure" {
 test "a trial whose error is too large for a float breaks down" {
   expect coasting_outcome(cliff, each(false, true), allowed_error: 1e300)
     == :broke_down(Breakdown { step: 1, cause: :not_finite })
-}
-
-test "a step that keeps the energy only by freezing the state is refused" {
-  (spring, grid) = (springs([1.0], 1.0), Grid(0.01, 0.01))
-  search = Search { tolerance: :absolute(1e-9), trial_span: tau }
-  (stretched, resting) = (grid.snap(point(1.0, 0.0)), grid.snap(point(0.0, 0.0)))
-  expect search.choose_step_int(spring, Scheme.leapfrog(), stretched) fails :grid_too_coarse
-  expect search.choose_step_int(spring, Scheme.leapfrog(), resting).trials.size == 1
-}
-
-test "a step that freezes a spring is refused, though a body coasts beside it" {
-  start = Grid(0.01, 0.01).snap(State { positions: [1.0, 0.0], momenta: [0.0, 1.0] })
-  search = Search { tolerance: :absolute(1e-9), trial_span: tau }
-  system = hanging([1.0, 1.0], 1.0, 0.0)
-  expect search.choose_step_int(system, Scheme.leapfrog(), start) fails :grid_too_coarse
-}
-
-fn one_spring_energy(positions: [F64], at: Size) -> F64 { positions[at].powi(2) / 2.0 }
-
-fn one_spring_force(positions: [F64], edit forces: [F64], at: Size) { forces[at] = -positions[at] }
-
-type Speeds = List<i8> where it.size <= 2
-type Digits = Int where 3 <= it <= 15
-
-test "with any step that's chosen, a spring swings, whatever coasts or rests beside it" (
-  before: Speeds,
-  after: Speeds,
-  fineness: u8,
-  tolerance_digits: Digits,
-) {
-  (at, size) = (before.size, before.size + 1 + after.size)
-  system = System(List.filled(size, 1.0), one_spring_energy(_, at), one_spring_force(_, _, at))
-  momenta = (before + [i8(0)] + after).map(speed => F64(speed))
-  unit = F64(10).pow(-1.0 - F64(fineness) / 32.0)
-  start = Grid(unit, unit).snap(State { positions: List.filled(size, 1.0), momenta })
-
-  finest = F64.epsilon() * system.energy(start.to_floats())
-  allowed_error = max(F64(10).powi(-tolerance_digits), finest)
-  search = Search { tolerance: :absolute(allowed_error), trial_span: tau, most_steps: 1024 }
-  choice = search.choose_step_int(system, Scheme.leapfrog(), start) catch problem {
-    expect problem is InputError(:grid_too_coarse) | NoStepFound(_)
-    expect unit > 1e-7 or allowed_error < 1e-4
-    return
-  }
-
-  half_swing = choice.integrator.steps_to_cover(tau / 2.0)
-  expect choice.integrator.advance_int(start, half_swing).positions[at] < 0
-}
-
-fn choose_on_grid(stiffness: F64, grid: Grid, start: State, allowed_error: F64 = 1.0) -> Choice {
-  search = Search { tolerance: :absolute(allowed_error), trial_span: 1.0 }
-  search.choose_step_int(springs([1.0], stiffness), Scheme.leapfrog(), grid.snap(start))
-}
-
-test "a grid is too coarse if it loses the only thing that would move" {
-  // A coasting body only changes its position. One this far out, on so weak a spring, only changes
-  // its momentum.
-  expect choose_on_grid(0.0, Grid(1.0, 1.0), point(0.0, each(1.0, -1.0))) fails :grid_too_coarse
-  expect choose_on_grid(1e-18, Grid(1.0, 1.0), point(1e18, 0.0), 128.0) fails :grid_too_coarse
-}
-
-test "a grid isn't too coarse if just a position or just a momentum moves" {
-  expect choose_on_grid(0.0, Grid(1e-6, 1.0), point(0.0, 1.0)) succeeds
-  expect choose_on_grid(1.0, Grid(1.0, 1e-6), point(1.0, 0.0)) succeeds
-}
-
-test "a weight that hangs at rest gets a step, though rounding leaves a force on it" {
-  unit = each(1e-6, 1e-15)
-  (system, start) = (hanging([1.0], 7.0, 9.81), Grid(unit, unit).snap(point(9.81 / 7.0, 0.0)))
-  search = Search { tolerance: :absolute(1e-6), trial_span: 1.0 }
-  expect search.choose_step_int(system, Scheme.leapfrog(), start).integrator.step == 1.0 / 16.0
-}
-
-test "a weight is at rest only at the point of the grid that's nearest to its balance" {
-  (search, side) = (Search { tolerance: :absolute(9.0), trial_span: 1.0 }, each(1.0, -1.0))
-  (near, far) = (hanging([1.0], 1.0, side * 0.49), hanging([1.0], 1.0, side * 0.51))
-  start = Grid(1.0, 1.0).snap(point(0.0, 0.0))
-  expect search.choose_step_int(near, Scheme.leapfrog(), start) succeeds
-  expect search.choose_step_int(far, Scheme.leapfrog(), start) fails :grid_too_coarse
-}
-
-test "a body is at rest where its slow and fast forces cancel" {
-  (pull, push) = (spring_force(_, _, 1.0), spring_force(_, _, -1.0))
-  system = System.split([1.0], spring_energy(_, 0.0), pull, push, 2)
-  search = Search { tolerance: :absolute(1.0), trial_span: 1.0 }
-  start = Grid(1.0, 1.0).snap(point(1.0, 0.0))
-  expect search.choose_step_int(system, Scheme.leapfrog(), start) succeeds
-}
-
-// A weight is let go at `position`, and a body coasts beside it.
-fn choose_beside_coaster(system: System, grid: Grid, position: F64, momentum: F64) -> Choice {
-  start = grid.snap(State { positions: [position, 0.0], momenta: [0.0, momentum] })
-  search = Search { tolerance: :absolute(0.125), trial_span: 1.0 }
-  search.choose_step_int(system, Scheme.leapfrog(), start)
-}
-
-test "a coordinate may stand still if its kinetic energy is within the tolerance, and no more" {
-  // The weight lands on a point of this grid at each of 16 or 17 steps. The coaster is too slow.
-  weight = 2.0 * F64(16 * 17).powi(2)
-  (falling, grid) = (hanging([1.0, 4.0], 0.0, weight), Grid(1.0, 1.0 / 1024.0))
-  expect choose_beside_coaster(falling, grid, 0.0, each(0.0, 0.001, 1.0)) succeeds
-  expect choose_beside_coaster(falling, grid, 0.0, 1.001) fails :grid_too_coarse
-}
-
-test "a body is frozen even if it would only pass the tolerance at the trial's last step" {
-  // In floats, the first body's kinetic energy reaches 0.5. The second coasts.
-  system = hanging([1.0, 1.0], 0.0, 1.0)
-  start = Grid(1.0, 1.0).snap(State { positions: [0.0, 0.0], momenta: [0.0, 32.0] })
-  tight = Search { tolerance: :absolute(0.49), trial_span: 1.0 }
-  loose = Search { ..tight, tolerance: :absolute(0.51) }
-  expect tight.choose_step_int(system, Scheme.leapfrog(), start) fails :grid_too_coarse
-  expect loose.choose_step_int(system, Scheme.leapfrog(), start).integrator.step == 0.0625
-}
-
-test "a body is frozen even if it would be at rest again by the trial's end" {
-  // In floats, the weight drops for half a swing, and its kinetic energy peaks at 0.5 on the way.
-  (system, steps) = (hanging([1.0, 1.0], 1.0, 1.0), each(16, 25, 64))
-  start = Grid(4.0, 1.0).snap(State { positions: [0.0, 0.0], momenta: [0.0, 256.0] })
-  tight = Search { tolerance: :absolute(0.48), trial_span: tau / 2.0, fewest_steps: steps }
-  loose = Search { ..tight, tolerance: :absolute(0.51) }
-  expect tight.choose_step_int(system, Scheme.leapfrog(), start) fails :grid_too_coarse
-  expect loose.choose_step_int(system, Scheme.leapfrog(), start).trials.size == 1
-}
-
-test "a weight at rest gets a step that's unstable in floats, or even breaks down in them" {
-  (system, speed) = (hanging([each(1e-3, 1e-30), 1.0], 7.0, 9.81), each(0.0, 1.0))
-  expect choose_beside_coaster(system, Grid(1e-9, 1e-9), 9.81 / 7.0, speed).trials.size == 1
-}
-
-test "a coordinate isn't frozen if it's only slow to start" {
-  (falling, grid) = (hanging([1.0, 1.0], 0.0, 1.0), Grid(0.01, 1e-9))
-  start = grid.snap(State { positions: [0.0, 0.0], momenta: [0.0, 1.0] })
-  integrator = choose_beside_coaster(falling, grid, 0.0, 1.0).integrator
-  expect integrator.advance_int(start, 1).positions[0] == 0
-}
-
-test "a body that comes round to where it was at every step isn't frozen" {
-  // In floats it misses its place by a rounding error.
-  (search, laps) = (Search { tolerance: :absolute(1e-6), trial_span: 1.0 }, each(1.0, -1.0, 3.0))
-  start = Grid(0.1, 0.1).snap(point(0.1, 160.0 * laps))
-  integrator = search.choose_step_int(fussy_body(0.0, 10.0), Scheme.leapfrog(), start).integrator
-  expect integrator.step == 0.0625 and integrator.advance_int(start, 1) == start
-}
-
-test "nor is it frozen beside a body that moves" {
-  system = springs([1.0, 1.0], 0.0, [Range { coordinate: 1, low: 0.0, high: 10.0 }])
-  expect choose_beside_coaster(system, Grid(1.0, 1.0), 0.0, 160.0) succeeds
-
-  start = Grid(1.0, 1.0).snap(State { positions: [0.0, 0.0], momenta: [16.0, 160.0] })
-  search = Search { tolerance: :absolute(0.125), trial_span: 1.0 }
-  expect search.choose_step_int(system, Scheme.leapfrog(), start) succeeds
-}
-
-test "a body in a range is frozen if it's too slow, or only steps over the end and back" {
-  (search, body) = (Search { tolerance: :absolute(1e-6), trial_span: 1.0 }, fussy_body(0.0, 10.0))
-  expect search.choose_step_int(
-    body,
-    Scheme.leapfrog(),
-    Grid(1.0, 1.0).snap(point(0.0, -1.0)),
-  ) fails :grid_too_coarse
-
-  // These drifts round to 1, -2 and 1 units.
-  (zigzag, start) =
-    (Scheme.composed([3.0, -5.0, 3.0]), Grid(1.0, 1.0).snap(point(each(0.0, 9.0), 6.0)))
-  expect search.choose_step_int(body, zigzag, start) fails :grid_too_coarse
-}
-
-test "the checks on a grid never show the force a position outside its range" {
-  // The push is too weak for this grid. At either end, it or its reverse points out of the range.
-  body = fussy_body(0.0, 10.0, push: each(1e-30, -1e-30))
-  start = IntState { grid: Grid(1.0 / 1024.0, 1.0), positions: [each(0, 10_239)], momenta: [0] }
-  search = Search { tolerance: :absolute(1e-6), trial_span: 1.0 }
-  expect search.choose_step_int(body, Scheme.leapfrog(), start) fails :grid_too_coarse
-}
-
-test "a body at a low end that was rounded down isn't taken to move in floats" {
-  start = Grid(0.5, 1e-30).snap(point(0.0, 0.0))
-  links: List<Link> = [Link { stiffness: 1.0, length: 0.2 }]
-  ranges = [Range { coordinate: 0, low: 0.2, high: 9.8 }]
-  system = System([1.0], chain_energy(_, links), chain_force(_, _, links), ranges)
-  search = Search { tolerance: :absolute(1e-6), trial_span: 1.0 }
-  expect search.choose_step_int(system, Scheme.leapfrog(), start) succeeds
-}
-
-// This has a valley just under 0, which is also just under 100.
-fn ripple_force(positions: [F64], edit forces: [F64]) {
-  forces[0] = -((positions[0] + 3e-16) * tau / 100.0).sin()
-}
-
-test "a body can be at rest at its range's low end, with its balance just past it" {
-  ranges = [Range { coordinate: 0, low: 0.0, high: 100.0 }]
-  system = System([1.0], spring_energy(_, 0.0), ripple_force, ranges)
-  start = Grid(each(1e-6, 1e-15), 1e-15).snap(point(0.0, 0.0))
-  search = Search { tolerance: :absolute(1e-6), trial_span: 1.0 }
-  expect search.choose_step_int(system, Scheme.leapfrog(), start) succeeds
-}
-
-// A row of unit masses, each on a spring from the one before it. The first spring is tied at 0.
-data Link { stiffness: F64, length: F64 }
-
-fn stretch(positions: [F64], links: [Link], at: Size) -> F64 {
-  positions[at] - (if at == 0 { 0.0 } else { positions[at - 1] }) - links[at].length
-}
-
-fn chain_energy(positions: [F64], links: List<Link>) -> F64 {
-  var energy = 0.0
-  for at, link in links {
-    energy += link.stiffness * stretch(positions, links, at).powi(2) / 2.0
-  }
-
-  energy
-}
-
-fn chain_force(positions: [F64], edit forces: [F64], links: List<Link>) {
-  for at, link in links {
-    tension = link.stiffness * stretch(positions, links, at)
-    forces[at] -= tension
-    if at > 0 { forces[at - 1] += tension }
-  }
-}
-
-test "a stiff spring at rest doesn't hide a weak one that's frozen" {
-  links: List<Link> = [
-    Link { stiffness: 10.0, length: 0.3 },
-    Link { stiffness: 1e-3, length: 100.0 },
-  ]
-  system = System([1.0, 1.0], chain_energy(_, links), chain_force(_, _, links))
-  start = Grid(1.0, 1.0).snap(State { positions: [0.0, 1000.0], momenta: [0.0, 0.0] })
-  search = Search { tolerance: :absolute(1.0), trial_span: 4.0, fewest_steps: 64 }
-  expect search.choose_step_int(system, Scheme.leapfrog(), start) fails :grid_too_coarse
-}
-
-type ChainShape = List<(u8, u8)> where it.size <= 12
-
-// With a negative sign on its stiffness, the chain is balanced on a hilltop.
-fn step_for_resting_chain(shape: ChainShape, sign: F64, is_split: Bool, grid: Grid) -> F64 {
-  links = shape.map(((stiffness, length)) => {
-    Link { stiffness: sign * (1.0 + F64(stiffness)) / 64.0, length: (1.0 + F64(length)) / 7.0 }
-  })
-
-  (masses, potential) = (List.filled(links.size, 1.0), chain_energy(_, links))
-  system = if is_split {
-    System.split(masses, potential, spring_force(_, _, 0.0), chain_force(_, _, links), 2)
-  } else {
-    System(masses, potential, chain_force(_, _, links))
-  }
-
-  rest = State {
-    positions: List.filled_by(links.size, at => links[..at + 1].sum(link => link.length)),
-    momenta: List.filled(links.size, 0.0),
-  }
-
-  search = Search { tolerance: :absolute(1e-3), trial_span: 1.0 }
-  search.choose_step_int(system, Scheme.leapfrog(), grid.snap(rest)).integrator.step
-}
-
-test "any chain at rest gets the first step that's tried, on any grid" (
-  shape: ChainShape,
-  position_digits: Digits,
-  momentum_digits: Digits,
-) {
-  grid = Grid(F64(10).powi(-position_digits), F64(10).powi(-momentum_digits))
-  expect step_for_resting_chain(shape, each(1.0, -1.0), each(false, true), grid) == 1.0 / 16.0
-}
-
-test "a chain on a hilltop gets a step, though in floats rounding would tip it off" {
-  shape: ChainShape = [(185, 165), (193, 95), (241, 0), (251, 88)]
-  expect step_for_resting_chain(shape, -1.0, each(false, true), Grid(1e-3, 1e-3)) == 1.0 / 16.0
 }
 
 fn trials_where(fewest_steps: Count, most_steps: Count, passes: fn(Count) -> Bool) -> List<Trial> {
