@@ -1,17 +1,23 @@
 // Systems of several bodies, for the tests of the checks on a grid.
 
+import ./mechanics { State, System }
+import ./range { Range }
+
+// A system, and where it starts.
+pub type Scene = (System, State)
+
 // A sun, a planet and an asteroid in a plane, and the first coordinates of each pair of them.
-pub const sky_masses = [1.0, 1.0, 1e-3, 1e-3, 1e-13, 1e-13]
+const sky_masses = [1.0, 1.0, 1e-3, 1e-3, 1e-13, 1e-13]
 const sky_pairs = [(0, 2), (0, 4), (2, 4)]
 
-pub fn sky_energy(positions: [F64]) -> F64 {
+fn sky_energy(positions: [F64]) -> F64 {
   sky_pairs.sum(((a, b)) => {
     gap = (positions[b] - positions[a]).hypot(positions[b + 1] - positions[a + 1])
     -sky_masses[a] * sky_masses[b] / gap
   })
 }
 
-pub fn sky_force(positions: [F64], edit forces: [F64]) {
+fn sky_force(positions: [F64], edit forces: [F64]) {
   for (a, b) in sky_pairs {
     gap = [positions[b] - positions[a], positions[b + 1] - positions[a + 1]]
     strength = sky_masses[a] * sky_masses[b] / gap[0].hypot(gap[1]).powi(3)
@@ -21,6 +27,8 @@ pub fn sky_force(positions: [F64], edit forces: [F64]) {
     }
   }
 }
+
+pub fn sky() -> System { System(sky_masses, sky_energy, sky_force) }
 
 // A part of a potential that depends on just one coordinate.
 pub type Term = pendulum(F64) | sine | spring(F64, F64) | slope(F64)
@@ -35,14 +43,29 @@ fn Term.energy_and_force(self, x: F64) -> (F64, F64) {
   }
 }
 
-pub fn terms_energy(positions: [F64], terms: List<Term>) -> F64 {
+fn terms_energy(positions: [F64], terms: List<Term>) -> F64 {
   var energy = 0.0
   for at, term in terms { energy += term.energy_and_force(positions[at]).0 }
   energy
 }
 
-pub fn terms_force(positions: [F64], edit forces: [F64], terms: List<Term>) {
+fn terms_force(positions: [F64], edit forces: [F64], terms: List<Term>) {
   for at, term in terms { forces[at] = term.energy_and_force(positions[at]).1 }
+}
+
+// A body of one coordinate, which acts on no other.
+pub data Loner {
+  term: Term = :slope(0.0),
+  position: F64 = 0.0,
+  momentum: F64 = 0.0,
+  mass: F64 = 1.0,
+}
+
+pub fn loners(bodies: [Loner], ranges: [Range] = []) -> Scene {
+  (terms, masses) = (bodies.map(body => body.term), bodies.map(body => body.mass))
+  (positions, momenta) = (bodies.map(body => body.position), bodies.map(body => body.momentum))
+  system = System(masses, terms_energy(_, terms), terms_force(_, _, terms), ranges)
+  (system, State { positions, momenta })
 }
 
 // A row of unit masses, each on a spring from the one before it. The first spring is tied at 0.
@@ -103,11 +126,26 @@ fn survey(positions: [F64], edit forces: [F64], bodies: [Balanced], push: F64) -
   energy
 }
 
-pub fn landscape_energy(positions: [F64], bodies: List<Balanced>, push: F64) -> F64 {
+fn landscape_energy(positions: [F64], bodies: List<Balanced>, push: F64) -> F64 {
   var forces = List.filled(positions.size, 0.0)
   survey(positions, edit forces, bodies, push)
 }
 
-pub fn landscape_force(positions: [F64], edit forces: [F64], bodies: List<Balanced>, push: F64) {
+fn landscape_force(positions: [F64], edit forces: [F64], bodies: List<Balanced>, push: F64) {
   _ = survey(positions, edit forces, bodies, push)
+}
+
+// What's beside the balanced bodies: one of this mass that's pushed, and one that coasts.
+pub data Company { push: F64 = 0.0, mass: F64 = 1.0, speed: F64 = 0.0 }
+
+pub fn landscape(bodies: [Balanced], company: Company = Company {}) -> Scene {
+  var positions: List<F64> = [0.0, 0.0]
+  for axis in 0..3 { positions += bodies.map(body => body.balance(axis)) }
+  var masses = positions.map(_ => 1.0), momenta = positions.map(_ => 0.0)
+  masses[0] = company.mass
+  momenta[1] = company.speed
+
+  potential = landscape_energy(_, copy bodies, company.push)
+  system = System(masses, potential, landscape_force(_, _, copy bodies, company.push))
+  (system, State { positions, momenta })
 }

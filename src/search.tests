@@ -65,9 +65,15 @@ test "an error that equals the tolerance meets it, and the next float up doesn't
     and choose_for_spring(:absolute(error.nextafter(0.0))).integrator.step < tau / 16.0
 }
 
-fn choose_in_form(search: Search, system: System, start: State, is_int: Bool) -> Choice {
+fn choose_in_form(
+  search: Search,
+  system: System,
+  start: State,
+  is_int: Bool,
+  unit: F64 = 1e-12,
+) -> Choice {
   if is_int {
-    search.choose_step_int(system, Scheme.leapfrog(), Grid(1e-12, 1e-12).snap(start))
+    search.choose_step_int(system, Scheme.leapfrog(), Grid(unit, unit).snap(start))
   } else {
     search.choose_step(system, Scheme.leapfrog(), start)
   }
@@ -217,13 +223,7 @@ fn coasting_outcome(take potential: Potential, is_int: Bool, allowed_error: F64 
   }
 
   (system, start) = (System([1.0], potential, spring_force(_, _, 0.0)), point(-1.0, 1.0))
-  choice = {
-    if is_int {
-      search.choose_step_int(system, Scheme.leapfrog(), Grid(1.0, 1.0).snap(start))
-    } else {
-      search.choose_step(system, Scheme.leapfrog(), start)
-    }
-  } catch NoStepFound { trials } {
+  choice = choose_in_form(search, system, start, is_int, unit: 1.0) catch NoStepFound { trials } {
     return trials[0].outcome
   }
 
