@@ -13,6 +13,8 @@ internal type Body = List<Int>
 // Each coordinate starts as a part of its own. Parts that act on each other are joined, and one
 // that feels no other is a whole body.
 internal fn separate_bodies(coordinates: [Int], forces_with: fn([Int]) -> List<F64>) -> List<Body> {
+  claim terminates
+
   var whole = List<Body>(), parts = coordinates.map(at => List.filled(1, at))
   while not parts.is_empty() {
     decreases parts.size
