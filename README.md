@@ -1,15 +1,27 @@
 # leapfrog
 
-A Stet package that integrates frictionless motion, such as orbits, molecules and pendulums, over
-long spans without the steady gain or loss of energy that ordinary solvers have. It picks a fixed
-step from short trial runs, and reports energy wobble apart from drift. Its integer form runs
-backward to precisely its starting state. A run can be watched for states at chosen times and for
-crossings, and can stop early. An angle, or a position in a repeating box, can be kept within a range.
+Orbits, molecules and pendulums slowly gain or lose energy under ordinary solvers. This Stet package
+integrates such frictionless motion over long spans without that steady drift. You give it masses,
+forces and a starting state. It picks a fixed step from short trial runs, and returns sampled states and
+a report that tells energy wobble from drift.
 
-Add it to a program with `stet add PATH_TO_THIS_FOLDER physics/leapfrog`.
+It can also [run in integers](#running-backward-in-integer-form), and then go back to precisely its
+start. You can [watch a run](#watching-a-run) for chosen times and events, and
+[keep an angle within its range](#keeping-an-angle-within-its-range). The last sections give the
+[rare limits](#rare-limits), [what's proved](#whats-proved) and [what's only tested](#whats-only-tested).
+
+## A first run
+
+Make a program, and add the package to it:
+
+    stet new swing tool empty
+    cd swing
+    stet add PATH_TO_THIS_FOLDER physics/leapfrog
+
+Put this pendulum in src/main.stet, and run it with `stet run src/main.stet`.
 
 ```stet
-import physics/leapfrog { Grid, Scheme, Search, State, System }
+import physics/leapfrog { Scheme, Search, State, System }
 
 fn potential(angles: [F64]) -> F64 { 1.0 - angles[0].cos() }
 fn force(angles: [F64], edit forces: [F64]) { forces[0] = -angles[0].sin() }
@@ -20,43 +32,42 @@ fn main() {
 
   // Pick a step from trials of 20 units of time, and then run for 10,000.
   search = Search { tolerance: :relative(1e-6), trial_span: 20.0 }
-  found = leapfrog.integrate(pendulum, Scheme.suzuki4(), start, 10_000.0, search)
-  for sample in found.run.samples { Console.print("{sample.time} {sample.state.positions[0]}") }
-  Console.print("wobble {found.run.energy.wobble}, drift {found.run.energy.drift}")
+  run = leapfrog.integrate(pendulum, Scheme.suzuki4(), start, 10_000.0, search, intervals: 2).run
+  for sample in run.samples {
+    Console.print("time {sample.time.to_fixed(1)}, angle {sample.state.positions[0].to_fixed(3)}")
+  }
 
-  // Take a million of those steps in integers, and then undo them.
-  integrator = found.choice.integrator
-  first = Grid(1e-15, 1e-15).snap(start)
-  last = integrator.advance_int(first, 1_000_000)
-  Console.print("{integrator.advance_int(last, 1_000_000, :backward) == first}")  // true
+  Console.print("wobble {run.energy.wobble.to_fixed(9)}, drifting: {run.energy.is_drifting()}")
 }
 ```
 
+It prints:
+
+    time 0.0, angle 2.000
+    time 5000.0, angle 0.932
+    time 10000.0, angle -1.355
+    wobble 0.000000507, drifting: false
+
 Positions, momenta and masses are flat lists with one item for each coordinate. A force or a
-potential is a named function, and can carry parameters, as in `spring(_, _, stiffness)`.
+potential is a named function, and can carry parameters, as in `spring(_, _, stiffness)`. The scheme is
+the pattern of position updates (drifts) and momentum updates (kicks) that makes one step. The samples
+divide the run into at most `intervals` parts, which is 100 unless you give it.
 
-## Calls
+## Choosing a step
 
-| Call | What it does |
-|-|-|
-| `System(masses, potential, force)` | Describes what moves. |
-| `System.split(masses, potential, slow, fast, substeps)` | The same, with a fast force that takes `substeps` small steps between kicks of the slow one. |
-| `System(…, ranges)`, `System.split(…, ranges: ranges)` | Either of those, with coordinates that [come round](#keeping-an-angle-within-its-range). |
-| `Scheme.leapfrog()`, `yoshida4()`, `suzuki4()`, `yoshida6()`, `kahan_li8()` | Schemes of order 2 to 8. |
-| `Scheme.composed(weights)`, `Scheme(stages)` | Your own scheme, from leapfrog steps or from drifts and kicks. It's refused unless it's symmetric. |
-| `integrate(system, scheme, start, span, search)` | Chooses a step, and runs in floating point. |
-| `search.choose_step(system, scheme, start)` | Just chooses. Returns an integrator and every trial. |
-| `Integrator(system, scheme, step)` | Uses a step of your own. |
-| `integrator.steps_to_cover(span)` | Counts the steps in a span. |
-| `integrator.run(start, steps, sample_every)` | Returns samples, the last state and an energy report. |
-| `integrator.advance(start, steps)` | Returns just the last state, and never evaluates the potential. |
-| `Grid(position_unit, momentum_unit).snap(state)`, `to_floats()` | Converts a state to 64-bit integers, and back. |
-| `choose_step_int`, `run_int`, `advance_int` | The integer forms. The last two also take `:backward`. |
-| `watch.run(integrator, start, steps, sample_every)`, `watch.run_int(…)` | Like `run` and `run_int`, but [watched](#watching-a-run). |
-| `integrate_watched(system, scheme, start, span, search, watch)` | Like `integrate`, but watched. Returns `choice` and `watched`. |
+A `Search` says how far the energy may stray, as a `:relative` share of the starting energy or as an
+`:absolute` amount. It tries smaller and smaller steps, and chooses the largest whose trial passed.
 
-A call can fail with a `SchemeError`, an `InputError`, `NoStepFound`, or a `Breakdown`, which names
-the step at which a number overflowed or stopped being finite.
+A trial of n steps is two runs over the whole `trial_span`, from the same start: one of n steps and,
+if that keeps the tolerance, one of n + 1. It passes just if both do, since one step that's in time
+with the motion can keep the energy by luck.
+
+No rule catches all luck, and **both runs can still step over a brief encounter.** So set the search's
+`fewest_steps` (16) to put several steps in the briefest one. The tolerance is only enforced in the
+trials, so make them long enough to include the hardest part of the motion, and check the full run's
+`largest_error`.
+
+## Reading the energy report
 
 The energy report fits a straight line to the energy after every step. `drift` is that line's rise
 over the run, `wobble` is the root mean square of what's left, and `is_drifting()` says whether the
@@ -72,43 +83,34 @@ drifting after 100 orbits, and not after 1,000. A very accurate run can count as
 all that's left is rounding that adds up. So look at the size of `drift`, and at whether it grows
 in a longer run.
 
-A trial of n steps is two runs over the whole `trial_span`, from the same start: one of n steps and,
-if that keeps the tolerance, one of n + 1. It passes just if both do, since one step that's in time
-with the motion can keep the energy by luck. No rule catches all luck, and **both runs can still step
-over a brief encounter.** So set the search's `fewest_steps` (16) to put several steps in the briefest
-one. The tolerance is only enforced in the trials, so make them long enough to include the hardest
-part of the motion, and check the full run's `largest_error`.
+## Running backward in integer form
 
-A tolerance that comes to less than 2^-52 times the size of the starting energy is refused with
-`:bad_tolerance`, since a float would round such an error away. So leave any large constant out of
-the potential. Only the total is checked: if a large kinetic energy cancels a large potential, their
-rounding can still hide an error.
+Floats round at every step, so a run in floats can't be undone exactly, and in chaotic motion it can
+miss its start by far. The integer form holds each position and momentum as a 64-bit count of a small
+unit. A `Grid` gives the two units, and its `snap` rounds a state to whole units. Your forces are still
+the same functions of floats, but each update is rounded to whole units before it's added, so going
+backward can subtract just the same amount. A number that doesn't fit in 64 bits is an error.
 
-`Integrator` fails with `:bad_step` if the step's size divided by any mass is infinite, or under the
-smallest normal float, about 2e-308. So does a search that comes to such a step, in either run of a
-trial. **A step's ratio to a grid's units isn't checked.** Beyond about 1e308 either way, an integer
-run can break down or silently lose motion. Nor are a step's parts checked, so one that's at the very
-edge of a float's range can still overflow or lose digits in a scheme's weights or in substeps.
+```stet
+import physics/leapfrog { Grid, Scheme, Search, State, System }
 
-demo/main.stet has four more examples to start from. It prints:
+fn potential(angles: [F64]) -> F64 { 1.0 - angles[0].cos() }
+fn force(angles: [F64], edit forces: [F64]) { forces[0] = -angles[0].sin() }
 
-    A comet, for 100 orbits
-      step 0.0115, from 11 trials
-      energy wobble 0.083 ppm, drift 0.000 ppm
-    The same comet, watched for 1257 steps
-      x = -1.8000 at time 3.1416
-      perihelion at time 6.2832
-      perihelion at time 12.5664
-    A molecule, with 20 fast steps to each slow one
-      energy wobble 98.824 ppm, drift 0.177 ppm
-    Two chaotic pendulums, 20000 steps forward and back
-      floats miss by 87.0 radians
-      integers return bit for bit: true
+fn main() {
+  pendulum = System([1.0], potential, force)
+  first = Grid(1e-15, 1e-15).snap(State { positions: [2.0], momenta: [0.0] })
+  search = Search { tolerance: :relative(1e-6), trial_span: 20.0 }
+  integrator = search.choose_step_int(pendulum, Scheme.suzuki4(), first).integrator
 
-bench/main.stet times the package. With 1,000 coordinates on springs, a leapfrog step of `advance`
-took about 1 ns a coordinate, and one of `advance_int` about 4 ns.
+  // Take a million steps, and then undo them.
+  last = integrator.advance_int(first, 1_000_000)
+  Console.print("the angle is {last.to_floats().positions[0]}")
+  Console.print("{integrator.advance_int(last, 1_000_000, :backward) == first}")  // true
+}
+```
 
-## Choosing a grid's units
+### Choosing a grid's units
 
 On a grid, an update that's under half a unit rounds to 0. **All bodies share one unit of momentum, so
 a light or slow one can go badly wrong within the tolerance, or even move backward.** On units of
@@ -120,25 +122,9 @@ weakest force times the step is many units of momentum, and that the slowest spe
 many units of position. If they aren't, use floats. **Compare with floats** in any case: take the same
 steps with `advance` and `advance_int`, for less time than chaos needs, and look at each body's position.
 
-`choose_step_int` catches the plainest cases. It fails with `:grid_too_coarse` if the chosen step's own
-run freezes a body. It also does if that run moves a coordinate whose every kick rounds to 0, though at
-the end of some step those kicks, slow and fast together, come to more than one unit and more than a
-hundredth of its momentum. A single kick that's felt gets a coordinate past that check.
-
-A body counts as frozen if it should move and nothing does, or if the bodies that stand still would,
-in floats, have more kinetic energy than the tolerance. Separate bodies that are each at rest aren't
-frozen, in any mix of hilltops, valleys and level ground. Beside moving bodies, only one on a hilltop
-is let off, and it excuses no other. To tell which is which, the search calls your forces at positions
-just beside the start.
-
-**These checks can still misjudge:**
-- Coordinates that act on each other are judged as one body. A strong force on a hilltop can then hide a
-  weak one that's frozen. Such a body can also be refused though it's at rest, if it's on a saddle, or
-  if snapping lifted it by more than the tolerance. Bodies that only meet later count as separate.
-- A frozen body whose kinetic energy would be within the tolerance can pass, if another moves or rests in
-  a valley. A relative tolerance grows with every body's energy, including one that's on a hilltop.
-- A stiff spring at rest can be unstable in floats at the chosen step, and then hides any frozen body.
-- A body that moves at all isn't frozen, however wrong its speed or direction.
+`choose_step_int` catches the plainest cases. It fails with `:grid_too_coarse` if the chosen step would
+freeze a body or round away its force, though [it can misjudge](#the-checks-for-a-coarse-grid). A step
+of your own isn't checked against the grid.
 
 ## Watching a run
 
@@ -237,21 +223,111 @@ other.** As this pendulum spins, its angle rises through zero at the bottom, and
 at the top, from pi to -pi. A jump can hide a true crossing in the same step, too. To leave jumps out,
 watch a number that repeats, such as the sine of the angle.
 
-In integer form, each end is rounded to the grid as a position is, and the range lies between those
-two. So its length can be up to a unit off the one that you gave. A single move that doesn't fit in 64
-bits is still an overflow.
-
-Positions come round at the rounded ends, so one can be just outside the range that you gave. Your
-functions and the findings then get the nearest float inside. **`to_floats` knows nothing of ranges, so
-its positions can land just outside either end.**
+In integer form, each end is rounded to the grid as a position is, and positions come round at those
+rounded ends. So the range's length can be up to a unit off the one that you gave.
 
 In floats, a start that's outside its range is brought in. **An integer start has to be in range,** or
-the call fails with `:outside_range(coordinate)`, since going back couldn't restore it. `snap` knows
-nothing of ranges, so if it rounds a position up to the high end, start from the low end instead.
+the call fails with `:outside_range(coordinate)`, since going back couldn't restore it.
 
 `:bad_range(coordinate)` refuses a range whose coordinate doesn't exist or has another range, whose
 ends or length aren't finite, or whose low end isn't below its high end. An integer run or search also
 gives it, before any step, if the rounded ends are equal or either doesn't fit in 64 bits.
+
+## Calls
+
+| Call | What it does |
+|-|-|
+| `System(masses, potential, force)` | Describes what moves. |
+| `System.split(masses, potential, slow, fast, substeps)` | Does the same, with a fast force that takes `substeps` small steps between kicks of the slow one. |
+| `System(…, ranges)`, `System.split(…, ranges: ranges)` | Makes either of those, with coordinates that [come round](#keeping-an-angle-within-its-range). |
+| `Scheme.leapfrog()`, `yoshida4()`, `suzuki4()`, `yoshida6()`, `kahan_li8()` | Give schemes of order 2 to 8. |
+| `Scheme.composed(weights)`, `Scheme(stages)` | Make your own scheme, from leapfrog steps or from drifts and kicks. It's refused unless it's symmetric. |
+| `integrate(system, scheme, start, span, search)` | Chooses a step, and runs in floating point. |
+| `search.choose_step(system, scheme, start)` | Just chooses a step, and returns an integrator and every trial. |
+| `Integrator(system, scheme, step)` | Uses a step of your own. |
+| `integrator.steps_to_cover(span)` | Counts the steps in a span. |
+| `integrator.run(start, steps, sample_every)` | Returns samples, the last state and an energy report. |
+| `integrator.advance(start, steps)` | Returns just the last state, and never evaluates the potential. |
+| `Grid(position_unit, momentum_unit).snap(state)`, `to_floats()` | Converts a state to 64-bit integers, and back. |
+| `choose_step_int`, `run_int`, `advance_int` | Choose a step, run and advance in integer form. The last two also take `:backward`. |
+| `watch.run(integrator, start, steps, sample_every)`, `watch.run_int(…)` | Do what `run` and `run_int` do, and [watch the run](#watching-a-run). |
+| `integrate_watched(system, scheme, start, span, search, watch)` | Does what `integrate` does, and watches the run. It returns `choice` and `watched`. |
+
+A call can fail with a `SchemeError`, an `InputError`, `NoStepFound`, or a `Breakdown`, which names
+the step at which a number overflowed or stopped being finite.
+
+## More examples, and speed
+
+demo/main.stet has four more examples to start from. It prints:
+
+    A comet, for 100 orbits
+      step 0.0115, from 11 trials
+      energy wobble 0.083 ppm, drift 0.000 ppm
+    The same comet, watched for 1257 steps
+      x = -1.8000 at time 3.1416
+      perihelion at time 6.2832
+      perihelion at time 12.5664
+    A molecule, with 20 fast steps to each slow one
+      energy wobble 98.824 ppm, drift 0.177 ppm
+    Two chaotic pendulums, 20000 steps forward and back
+      floats miss by 87.0 radians
+      integers return bit for bit: true
+
+bench/main.stet times the package. With 1,000 coordinates on springs, a leapfrog step of `advance`
+took about 1 ns a coordinate, and one of `advance_int` about 4 ns.
+
+## Rare limits
+
+### At the edges of what a float can hold
+
+A tolerance that comes to less than 2^-52 times the size of the starting energy is refused with
+`:bad_tolerance`, since a float would round such an error away. So leave any large constant out of
+the potential. Only the total is checked: if a large kinetic energy cancels a large potential, their
+rounding can still hide an error.
+
+`Integrator` fails with `:bad_step` if the step's size divided by any mass is infinite, or under the
+smallest normal float, about 2e-308. So does a search that comes to such a step, in either run of a
+trial. **A step's ratio to a grid's units isn't checked.** Beyond about 1e308 either way, an integer
+run can break down or silently lose motion. Nor are a step's parts checked, so one that's at the very
+edge of a float's range can still overflow or lose digits in a scheme's weights or in substeps.
+
+### With very many substeps
+
+An integrator's memory grows with `substeps`, to about 460 MB for a million under `kahan_li8()`.
+
+### At the ends of a range on a grid
+
+A position between the rounded ends can be just outside the range that you gave. Your functions and the
+findings then get the nearest float inside.
+
+`snap` and `to_floats` know nothing of ranges. So **a position from `to_floats` can land just outside
+either end.** If `snap` rounds a position up to the high end, start from the low end instead.
+
+Even in a range, a single move that doesn't fit in 64 bits is an overflow.
+
+### The checks for a coarse grid
+
+`choose_step_int` fails with `:grid_too_coarse` if the chosen step's own run does any of these:
+- **It freezes the system.** A body should move, and nothing does.
+- **It freezes part of the system.** The bodies that stand still would, in floats, together have more
+  kinetic energy than the tolerance.
+- **It loses kicks.** It moves a coordinate whose every kick rounds to 0, though at the end of some step
+  those kicks, slow and fast together, come to more than one unit and more than a hundredth of its
+  momentum.
+
+Separate bodies that are each at rest aren't frozen, in any mix of hilltops, valleys and level ground.
+Beside moving bodies, only one on a hilltop is let off, and it excuses no other. To tell which is which,
+the search calls your forces at positions just beside the start.
+
+**These checks can still misjudge:**
+- Coordinates that act on each other are judged as one body. A strong force on a hilltop can then hide a
+  weak one that's frozen. Such a body can also be refused though it's at rest, if it's on a saddle, or
+  if snapping lifted it by more than the tolerance. Bodies that only meet later count as separate.
+- A frozen body whose kinetic energy would be within the tolerance can pass, if another moves or rests in
+  a valley. A relative tolerance grows with every body's energy, including one that's on a hilltop.
+- A stiff spring at rest can be unstable in floats at the chosen step, and then hides any frozen body.
+- A body that moves at all isn't frozen, however wrong its speed or direction.
+- A single kick that's felt gets a coordinate past the check for lost kicks.
 
 ## What's proved
 
