@@ -25,71 +25,69 @@
     frozen body, and never gets a system at rest refused as too coarse for its grid.
 
 ## Other rules
-- The caller passes the potential energy as well as the forces, and says whether the tolerance is
-  relative or absolute. A relative one is a share of the starting energy's size, and is refused if
-  that energy is 0.
-- In the integer form only the state is integers. The forces are the same functions of floats in both
-  forms, and each update is rounded before it's added.
-- A report has no "too short to tell" and no floor on drift. So `is_drifting()` can be true for part
-  of one wobble, or for a drift that's only rounding.
-- An integrator's memory grows with `substeps`, to about 460 MB for a million under `kahan_li8()`.
-  A million are enough.
+Neither SPEC.md nor README.md gives these.
+
+### Systems and schemes
+- A system checks its masses, and then its ranges in the order given.
+- `System.energy` takes positions as they're given, and brings none into range. It panics on a state of
+  the wrong size, where a run or a search fails with `:wrong_size`.
 - Symmetric means that the stages, as written, are exactly the same from both ends. A table that's
   padded with a zero weight at one end has to have that stage left out.
-- A scheme's drifts and its kicks each have to add up to 1, within 1e-9.
 - A split system keeps the order of a composed scheme. With a scheme that's made from stages, it may
   fall to order 2, unless its `fast_scheme` has the higher order too.
+
+### Runs
 - `integrate` never shortens its step, so its run can end up to one step after the span.
-- A search divides its trial span into `fewest_steps` (16), doubles that until a trial passes or
-  `most_steps` (2^20) fails, and then bisects up to four times. An error equal to the tolerance
-  passes, and a trial that breaks down fails. An error that's too large for a float is a breakdown.
-- A trial is listed once, with its first run's steps and step. `met` holds the largest error of both
-  runs. `exceeded` and `broke_down` hold the first failure, with a breakdown's step counted within
-  its own run. The second run is never listed or chosen, and may go one step past `most_steps`.
-- If the step that's chosen for the integer form moves nothing on the grid, though it would in
-  floats, the search fails with `:grid_too_coarse`. A system at rest is let off: one with no momentum,
-  where each separate body's force is 0, or turns round within the distance that snapping can have moved
-  it. So is one that's in a valley by that test when its bodies are taken as one.
-- A body that snapping lifted in its valley by more than the tolerance is let off only if the whole
-  system is at rest.
-- Coordinates that start with no momentum are one body if nudging one changes the force on another.
-- The search fails in the same way if the chosen step's own run never moves some coordinates, whose
-  kinetic energy in floats would at any step exceed the tolerance plus the float run's own energy
-  error. Those that start at rest on a hilltop are let off, and are held still in floats. If such a body
-  topples on the grid, neither its motion nor its energy error excuses another, in either check. In a
-  system at rest, this check takes each body by itself, and only those of several coordinates.
-- The check for lost kicks looks only at the chosen step's own run, and not at its trial's second run.
-- For all of those checks, a coordinate that comes round to just where it was has moved.
-- A step of the caller's own isn't checked against the grid.
-- A grid is refused with `:bad_unit` if a float can't hold its units' ratio, at about 1e308 either way.
-- The integer form rounds halves away from 0, so negating the momenta also retraces a run.
-- A change that doesn't fit in 64 bits is an overflow, even if the sum would fit. In a range only the
-  change has to fit, and neither the sum before it comes round nor the range's length does.
 - `run` and `run_int` break down at the first step whose time is too large for a float, whether or
   not it's sampled. `advance` and `advance_int` give no times, so they go on.
 - A run that fails returns no samples, and leaves the caller's state as it was.
-- `System.energy` panics on a state of the wrong size. The runs and the search fail with `:wrong_size`.
+
+### Searches
+- A relative tolerance goes by the starting energy's size, and is refused if that energy is 0.
+- A search divides its trial span into `fewest_steps`, doubles that until a trial passes or
+  `most_steps` (2^20) fails, and then bisects up to four times.
+- A trial is listed once, with its first run's steps and step. Its second run is never listed or chosen,
+  and may go one step past `most_steps`. `met` holds the largest error of both runs, which may equal the
+  tolerance. `exceeded` and `broke_down` hold the first failure, with a breakdown's step counted within
+  its own run. An error that's too large for a float is a breakdown.
+
+### The integer form
+- A grid is refused with `:bad_unit` if a float can't hold its units' ratio, at about 1e308 either way.
+- Halves round away from 0, so negating the momenta also retraces a run.
+- A change that doesn't fit in 64 bits is an overflow, even if the sum would fit. In a range, neither
+  the sum before it comes round nor the range's length has to fit.
+- A run or a search checks its start's size, then every range's rounded ends, and then that the start is
+  in range.
+- A grid is judged too coarse from the chosen step's run over the whole trial span, and never from the
+  trial's second run. A coordinate that comes round to just where it was has moved. Coordinates that start
+  with no momentum are one body if nudging one changes the force on another. A body is at rest if its
+  force is 0, or turns round within the distance that snapping can have moved it.
+  - In judging a frozen system, bodies at rest on hilltops are left out. The others are let off if, taken
+    as one, they rest in a valley, and the whole system, taken as one, is at rest.
+  - A frozen part's kinetic energy has to exceed, at some step in floats, the tolerance plus that run's
+    own energy error. A body at rest on a hilltop is held still in floats, unless it's so exactly on top
+    that only a knock would move it. If it topples on the grid, neither its motion nor its energy error
+    excuses another. In a system at rest, each body is judged by itself, and only if it has several
+    coordinates. So one that snapping lifted in its valley is let off only if the whole system is at rest.
+
+### Watching
+- A watched run checks its start, then its times, then its energy limit. With a limit, a starting
+  energy that isn't finite is `:energy_not_finite`, as in a search, and not a breakdown at 0.
+  `integrate_watched` makes those checks after its search, whose trials aren't watched.
 - A watched time belongs to the step that covers it, as `steps_to_cover` counts. So one that's a
   rounding error past a step's time is kept if the run ends there, and a breakdown on the way to it
   names that step. The times 0 and -0 take no steps, and suit a run in either direction.
 - A crossing's time is never past its step's own. Crossings in one step are ordered by where they were
   located, even if their times round to the same float.
-- If an event's number crosses zero three or more times in one step, one crossing is reported, which
-  has the step's overall direction but needn't be the first.
-- On a grid, shorter steps that cross zero and come back before the step's end can be missed in
-  locating a crossing, which is then put at the step's end.
+- If an event's number crosses zero three or more times in one step, at most one crossing is reported,
+  which has the step's overall direction but needn't be the first. On a grid, locating it can miss
+  shorter steps that cross zero and come back, and it's then put at the step's end.
 - A breakdown in a watched step wins over a stop in that step.
-- A watched run checks its start, then its times, then its energy limit. With a limit, a starting
-  energy that isn't finite is `:energy_not_finite`, as in a search, and not a breakdown at 0.
-- `integrate_watched` checks the watch after its search, since the times depend on the chosen step.
-  The trials aren't watched.
+
+### Ranges
 - A position comes round after every drift, and not just at the end of a step. In floats, one that
   would round to the high end gives the low end, and one that isn't finite is a breakdown.
-- A system checks its masses, and then its ranges in the order given. An integer run or search checks
-  its start's size, then every range's rounded ends, and then that the start is in range.
 - An integer run's shorter steps, and the floats that its search compares it with, come round at the
-  rounded ends. A position that's outside the given range is shown as the nearest float inside, but the
-  motion goes on from where it really is.
+  rounded ends. They go on from where a position really is, and not from where it's shown.
 - On a grid that's finer than floats, a position just under the high end can round up to it as a float.
   The forces, the potential, events and findings then get the float just under that end.
-- `System.energy`, `snap` and `to_floats` take positions as they're given, and bring none into range.
