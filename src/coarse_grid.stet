@@ -10,9 +10,9 @@ import ./grid { IntState, nearest_int }
 import ./int_motion { IntMotion }
 import ./integrator { Integrator }
 import ./mechanics { Count, State }
+import ./motion { Motion }
 import ./range { all_confined }
 import ./rest { Stance, Surroundings }
-import ./motion { Motion }
 
 // The chosen step's own run.
 data GridRun {

@@ -75,8 +75,8 @@ pub FloatMotion is Motion {
 
 // Makes one update with the plan's masses and forces. It needn't be one of the plan's own.
 //
-// `confine_to` is that of a FloatRanges. It's an argument, so that `step` compiles without the test
-// for it. As a field, it slowed small systems.
+// The forces are shown positions within `confine_to`, which is empty if none can stray. It's an
+// argument, so that `step` compiles without the test for it. As a field, it slowed small systems.
 pub inline fn FloatMotion.apply(edit self, plan: Plan, update: Update, confine_to: [Interval?])
     fails Cause {
   claim if succeeds and @has_in_range(old @state) { @has_in_range(@state) }

@@ -15,9 +15,9 @@ pub type IntInterval {
   // The same ends as floats.
   floats: Interval,
   given: Interval,
-  // The last float that's under the high end, both as it was given and as it was rounded. Every
-  // point of the range is truly under both, but on a grid that's finer than floats, the last few
-  // can round up to one. A force that looks up a cell of its box mustn't be given those.
+  // The last float that's under the high end, both as it was given and as it was rounded. On a
+  // grid that's finer than floats, the last few points can round up to that end as they're
+  // converted. A force that looks up a cell of its box mustn't be given those.
   ceiling: F64,
 }
   claim @low < @high

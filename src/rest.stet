@@ -1,11 +1,10 @@
-// Tells whether a system on a grid, or a body in it, starts at rest, from the forces near its
-// start.
+// Tells whether a system on a grid, or a body in it, starts at rest.
 
 import ./bodies { Body, separate_bodies }
 import ./int_motion { IntMotion }
 import ./mechanics { State, System }
-import ./range { Interval, all_confined, bring_in }
 import ./motion { Motion }
+import ./range { Interval, all_confined, bring_in }
 
 // Where a body can be at rest. On a hilltop, rounding has left a force on it, which topples it in
 // floats. A summit is a hilltop that it's so exactly on that there's no force, so it stays there
