@@ -54,8 +54,8 @@ fn GridRun.freezes_body(self) -> Bool fails InputError | Breakdown {
   if not @moves.has(false) { return false }
 
   surroundings = Surroundings(@integrator.system, @first)
-  stance = surroundings.stance(@moves)
-  @freezes_system(stance, surroundings) or @freezes_part(stance)
+  stance = surroundings.stance()
+  @freezes_system(stance, surroundings) or @freezes_part(stance, surroundings)
 }
 
 // A system is frozen if it isn't at rest, and stands still on the grid but not in floats. Perched
@@ -88,20 +88,30 @@ fn GridRun.changes_in_floats(self, held: [Int]) -> Bool fails InputError | Break
 }
 
 // Part of a system is frozen if it never moves, though in floats its kinetic energy would pass the
-// tolerance. The coordinates that only rounding would topple are held still for that.
-fn GridRun.freezes_part(self, stance: Stance) -> Bool fails InputError {
-  match @judge_in_floats(@suspects(stance), stance.teetering) {
+// tolerance.
+fn GridRun.freezes_part(self, stance: Stance, surroundings: Surroundings) -> Bool fails InputError {
+  (suspects, held) = (@suspects(stance), @teetering(stance, surroundings))
+  match @judge_in_floats(suspects, held) {
     :frozen => true
     :within_tolerance => false
-    :within_float_error | :floats_broke_down => @is_hidden_by_toppling(stance)
+    :within_float_error | :floats_broke_down =>
+      @is_hidden_by_toppling(stance.perched, suspects, held)
   }
 }
 
 // The sets of coordinates whose kinetic energy is judged. All those that never move count together,
-// unless the system is at rest. Then only a doubtful body's do, and each body is judged by itself.
+// unless the system is at rest. Then each body is judged by itself, and only if it has several
+// coordinates, since it may only seem to rest because a stiff part hides a weak one.
 fn GridRun.suspects(self, stance: Stance) -> List<List<Int>> {
-  if stance.is_at_rest { return stance.doubtful.map(body => @unmoved_among(body)) }
-  [@unmoved_among(@integrator.system.coordinates())]
+  if not stance.is_at_rest { return [@unmoved_among(@integrator.system.coordinates())] }
+  stance.bodies_to_check.filter(body => body.size > 1).map(body => @unmoved_among(body))
+}
+
+// The coordinates that never move on the grid, and that rounding alone would topple in floats.
+// They're let off, by being held still there. Unlike the perched ones, they leave out summits,
+// since a body that moves from a summit in floats was really knocked off.
+fn GridRun.teetering(self, stance: Stance, surroundings: Surroundings) -> List<Int> {
+  surroundings.on_hilltops(stance.bodies_to_check.map(body => @unmoved_among(body)))
 }
 
 fn GridRun.unmoved_among(self, coordinates: [Int]) -> List<Int> {
@@ -111,9 +121,9 @@ fn GridRun.unmoved_among(self, coordinates: [Int]) -> List<Int> {
 // A perched body that topples on the grid excuses no other, and it may be what spoiled the floats.
 // So they get a second run, in which it's held too. The first run can't hold it, since it may have
 // been knocked off, and then holding it would change how the others move.
-fn GridRun.is_hidden_by_toppling(self, stance: Stance) -> Bool fails InputError {
-  stance.perched.any(at => @moves[at])
-    and @judge_in_floats(@suspects(stance), stance.teetering + stance.perched) is :frozen
+fn GridRun.is_hidden_by_toppling(self, perched: [Int], suspects: [List<Int>], held: [Int]) -> Bool
+    fails InputError {
+  perched.any(at => @moves[at]) and @judge_in_floats(suspects, held + perched) is :frozen
 }
 
 // What a run in floats shows of the suspects' kinetic energy.

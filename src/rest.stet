@@ -42,16 +42,11 @@ internal data Stance {
   // another body, as it could by toppling, or by adding to the distance within which that one
   // rests.
   perched: List<Int> = [],
-  // The bodies that may only seem to rest. They have several coordinates, so a strong force on one
-  // can hide a weak one on another.
-  doubtful: List<Body> = [],
-  // The coordinates that never move on the grid, and that rounding alone would topple in floats.
-  // Those on a summit aren't among them, since if one moves in floats, it was really knocked off.
-  teetering: List<Int> = [],
+  // The separate bodies with no momentum, if any could topple or be frozen by its own force.
+  bodies_to_check: List<Body> = [],
 }
 
-// `moves` says which coordinates ever move on the grid.
-internal fn Surroundings.stance(self, moves: [Bool]) -> Stance {
+internal fn Surroundings.stance(self) -> Stance {
   still = @system.coordinates().filter(at => @start.momenta[at] == 0.0)
   has_no_momentum = still.size == @start.momenta.size
 
@@ -61,13 +56,16 @@ internal fn Surroundings.stance(self, moves: [Bool]) -> Stance {
 
   bodies = @bodies_among(still)
   places = @resting_places(bodies)
-  unmoved_parts = bodies.map(body => body.filter(at => not moves[at]))
   Stance {
     is_at_rest: has_no_momentum and places.all(place => place is not none),
     perched: resting_on([:hilltop, :summit], bodies, places),
-    doubtful: bodies.filter(body => body.size > 1),
-    teetering: resting_on([:hilltop], unmoved_parts, @resting_places(unmoved_parts)),
+    bodies_to_check: bodies,
   }
+}
+
+// The coordinates of those bodies that rounding alone would topple in floats.
+internal fn Surroundings.on_hilltops(self, bodies: [Body]) -> List<Int> {
+  resting_on([:hilltop], bodies, @resting_places(bodies))
 }
 
 // The coordinates of each body whose place is one of those that are wanted.
