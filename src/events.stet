@@ -105,14 +105,6 @@ fn Lookout.find(edit self, integrator: Integrator, stride: Stride) -> List<Cross
 
   var found = List<Located>()
   for at, event in @events {
-    invariant every located in found {
-      are_within(located.crossing.state.positions, integrator.system.given_ranges)
-    }
-
-    invariant if stride.end_time.is_finite() {
-      every located in found { located.crossing.is_finite() }
-    }
-
     after = event.measure(stride.after.shown, stride.step)
     before = replace(edit @numbers[at], after)
     rose = (before < 0.0) == (stride.step_time > 0.0)
@@ -125,13 +117,9 @@ fn Lookout.find(edit self, integrator: Integrator, stride: Stride) -> List<Cross
 
   found.sort_by(located => located.share)
 
-  // These steps and the invariants above keep two of the claims out of the longer search.
+  // This step keeps the claim about ranges out of the longer search.
   prove every located in found {
     are_within(located.crossing.state.positions, integrator.system.given_ranges)
-  }
-
-  prove if stride.end_time.is_finite() {
-    every located in found { located.crossing.is_finite() }
   }
 
   found.map(located => located.crossing)
